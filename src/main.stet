@@ -1,0 +1,46 @@
+// The command line. This is the only module that reads or writes anything.
+import cli
+import io
+import system
+import ./enrollment
+import ./input { Problem }
+
+// Weights survey responses to match enrollment totals, and prints the results.
+data Options {
+  totals: cli.File,  // the enrollment totals, as CSV
+}
+
+Options is cli.Cli { totals as "--totals FILE" }
+
+type Failure = invalid_input(Text) | read_failed(Text) | write_failed(Text)
+
+fn load<T: Owned>(file: cli.File, parse: fn(Str) -> T fails Problem) -> T {
+  text = io.read_text(file.path()) catch e { fail Failure.read_failed("{e.unquoted()}") }
+  parse(text) catch e { fail Failure.invalid_input("{file.text()}: {e.message}") }
+}
+
+fn run(options: Options) {
+  enrolled = load(options.totals, text => enrollment.parse(text))
+  output = "Enrolled: {enrolled.students.with_commas()}\n"
+  io.with_stdout(add => add(output)) catch e {
+    fail Failure.write_failed("the report is incomplete: {e.text()}")
+  }
+}
+
+// Prints the message on standard error, with any control characters escaped, and returns the code.
+fn report_error(exit_code: u8, message: Str) -> u8 {
+  io.report(exit_code, "weigh: {system.unquoted_line(message)}")
+}
+
+fn main() -> u8 {
+  options = cli.read<Options>("weigh") catch e { return cli.report(e) }
+  run(options) catch failure {
+    return match failure {
+      :invalid_input(message) => report_error(1, message)
+      :read_failed(message) => report_error(2, message)
+      :write_failed(message) => report_error(3, message)
+    }
+  }
+
+  0
+}
