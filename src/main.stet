@@ -4,13 +4,15 @@ import io
 import system
 import ./enrollment
 import ./input { Problem }
+import ./responses
 
 // Weights survey responses to match enrollment totals, and prints the results.
 data Options {
-  totals: cli.File,  // the enrollment totals, as CSV
+  responses: cli.File,  // the survey responses, as CSV
+  totals: cli.File,     // the enrollment totals, as CSV
 }
 
-Options is cli.Cli { totals as "--totals FILE" }
+Options is cli.Cli { responses as "RESPONSES", totals as "--totals FILE" }
 
 type Failure = invalid_input(Text) | read_failed(Text) | write_failed(Text)
 
@@ -21,7 +23,8 @@ fn load<T: Owned>(file: cli.File, parse: fn(Str) -> T fails Problem) -> T {
 
 fn run(options: Options) {
   enrolled = load(options.totals, text => enrollment.parse(text))
-  output = "Enrolled: {enrolled.students.with_commas()}\n"
+  respondents = load(options.responses, text => responses.parse(text, enrolled))
+  output = "Enrolled: {enrolled.students.with_commas()}\nRespondents: {respondents.size}\n"
   io.with_stdout(add => add(output)) catch e {
     fail Failure.write_failed("the report is incomplete: {e.text()}")
   }

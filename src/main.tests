@@ -2,15 +2,21 @@
 import server/scenarios { CommandResult, run_command, write_file }
 
 const totals = "variable,category,enrolled\nyear,First,400\nyear,Senior,600\n"
-const arguments = "--totals totals.csv"
+const answers = "year\nFirst\nFirst\nSenior\n"
+const arguments = "responses.csv --totals totals.csv"
 
 fn with_tool(scene: fn()) {
-  scenarios.run(main, autostart: false, files: [("totals.csv", totals)], scene)
+  scenarios.run(
+    main,
+    autostart: false,
+    files: [("totals.csv", totals), ("responses.csv", answers)],
+    scene,
+  )
 }
 
 test "prints the report" with scenarios {
   with_tool(() => {
-    expect run_command(arguments) == CommandResult { stdout: "Enrolled: 1,000\n" }
+    expect run_command(arguments) == CommandResult { stdout: "Enrolled: 1,000\nRespondents: 3\n" }
   })
 }
 

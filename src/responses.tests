@@ -1,0 +1,28 @@
+const totals = """
+  variable,category,enrolled
+  year,First,40
+  year,Senior,60
+  year,Fifth,0
+  load,Full,90
+  load,Part,10
+  """
+
+fn read(text: Str) -> List<Respondent> { parse(text, enrollment.parse(totals)) }
+
+fn refusal(text: Str) -> Text {
+  _ = read(text) catch e { return e.message }
+  "accepted"
+}
+
+test "columns are found by name, and equal rows are different respondents" {
+  respondents = read("load,comment,year\nPart,,First\nFull,\"a\nb\", Senior\n,,\nFull,,Senior\n")
+  expect respondents.map(respondent => respondent.categories) == [[0, 1], [1, 0], [1, 0]]
+}
+
+test "a respondent who has no category is refused, and not dropped" {
+  expect refusal("year,load\nFirst,Full\n,Full") == "line 3: year is blank"
+  expect refusal("year,load\nFirst,full") == "line 2: load \"full\" isn't in the enrollment totals"
+  expect refusal("year,load\nFifth,Full") == "line 2: nobody is enrolled in year \"Fifth\""
+  expect refusal("year\nFirst") == "there's no column \"load\""
+  expect refusal("year,load\nFirst").starts_with("line 2: ")
+}
