@@ -1,0 +1,89 @@
+// Decides which of one variable's categories are merged. A category is named by its position.
+part proofs/merging
+
+// For each category, the one that the office allows it to be merged into, if there is one.
+pub type Paths { pub readonly next: List<Size?> }
+  claim every step in @next {
+    if step is some(into) { into < @next.size }
+  }
+
+// Makes paths that allow no merges.
+pub fn Paths.new(category_count: Size) -> Paths {
+  claim result.next.size == category_count and every step in result.next { step is none }
+
+  Paths { next: List.filled(category_count, none) }
+}
+
+pub fn Paths.allow(edit self, from: Size, into: Size) {
+  require from < @next.size, into < @next.size
+  claim @next == (old @next).with_item_at(from, into)
+
+  @next[from] = into
+}
+
+// Whether following the paths from `from` arrives at `to`, in at most this many steps.
+pub spec fn leads_to(next: [Size?], from: Int, to: Int, steps: Int) -> Bool {
+  decreases steps
+
+  if from == to { return true }
+  if steps <= 0 or not 0 <= from < next.size { return false }
+  next[from] is some(into) and leads_to(next, into, to, steps - 1)
+}
+
+// Returns the home of each category, which is the category that it ends up merged into, or itself.
+// `counts` has the number of respondents in each.
+pub fn merge_thin(counts: [Size], paths: Paths, thin_below: Int) -> List<Size> {
+  require counts.size == paths.next.size
+
+  claim result.size == counts.size
+  claim every home in result { home < result.size and result[home] == home }
+  claim every category, home in result { leads_to(paths.next, category, home, counts.size) }
+
+  var homes = List.filled_by(counts.size, category => Size(category)), sizes = copy counts
+  loop {
+    invariant homes.size == counts.size and sizes.size == counts.size
+    invariant every home in homes { home < homes.size and homes[home] == home }
+    invariant follows_paths(paths.next, homes)
+
+    from = next_to_merge(homes, sizes, paths, thin_below) else break
+    into = destination(homes, paths, from) else panic("a group that's merged has a destination")
+    spec before = homes
+    homes = homes.map(home => if home == from { into } else { home })
+    sizes[into] += sizes[from]
+    prove every category, home in homes {
+      leads_to(paths.next, category, home, homes.count_of(home) - 1)
+    } by {
+      member_follows_paths(paths.next, before, homes, from, into, category)
+    }
+  }
+
+  prove every category, home in homes { leads_to(paths.next, category, home, counts.size) } by {
+    spare_steps(paths.next, category, home, homes.count_of(home) - 1, counts.size)
+  }
+
+  homes
+}
+
+// The group that this one's path leads to. A path that has come back into the group leads nowhere.
+fn destination(homes: [Size], paths: Paths, group: Size) -> Size? {
+  into = homes[try paths.next[group]]
+  if into == group { none } else { into }
+}
+
+// A thin group waits for the thin groups that lead into it, since they may fill it. Where paths
+// form a circle, they'd all wait, so the first goes.
+fn next_to_merge(homes: [Size], sizes: [Size], paths: Paths, thin_below: Int) -> Size? {
+  claim if result is some(group) { group < homes.size and homes[group] == group }
+
+  var movable = List<Size>(), is_waiting = List.filled(homes.size, false)
+  for group, home in homes {
+    if home == group
+        and sizes[group] < thin_below
+        and destination(homes, paths, group) is some(into) {
+      movable.push(group)
+      is_waiting[into] = true
+    }
+  }
+
+  movable.first_where(group => not is_waiting[group]) else movable.first()
+}
