@@ -1,0 +1,41 @@
+const totals = """
+  variable,category,enrolled
+  year,First,40
+  year,Senior,50
+  year,Fifth,10
+  load,Full,90
+  load,Part,10
+  """
+
+const required = `"min_respondents": 10, "thin_below": 20`
+
+fn read(settings: Str) -> Plan { parse("\{{settings}}", enrollment.parse(totals)) }
+
+fn refusal(settings: Str) -> Text {
+  _ = read(settings) catch e { return e.message }
+  "accepted"
+}
+
+test "only the merges that are listed are allowed, in their own direction" {
+  plan = read(required + `, "merges": {"year": {"Fifth": "Senior"}}`)
+  expect plan.min_respondents == 10 and plan.thin_below == 20
+  expect plan.paths[0].next == [none, none, some(1)] and plan.paths[1].next == [none, none]
+}
+
+test "a merge has to name two categories of one variable" {
+  expect refusal(required + `, "merges": {"age": {}}`)
+    == `"age" isn't a variable in the enrollment totals`
+  expect refusal(required + `, "merges": {"year": {"Fifth": "Part"}}`)
+    == `year "Part" isn't in the enrollment totals`
+  expect refusal(required + `, "merges": {"year": {"Fifth": "Fifth"}}`)
+    == `year "Fifth" is merged into itself`
+  expect refusal(required + `, "merges": {"year": {"Fifth": "Senior", "Fifth": "First"}}`)
+    == `"merges.*.*": appears twice`
+}
+
+test "a setting that's missing, misspelled or out of range is refused" {
+  expect refusal(required.replace(`"min_respondents": 10,`, "")) == `"min_respondents": is needed`
+  expect refusal(required + `, "merge": {}`)
+    == "line 1: merge isn't allowed here. Did you mean merges?"
+  expect refusal(required.replace("10", "0")) == `"min_respondents": must be at least 1`
+}
