@@ -1,0 +1,118 @@
+import random
+import ./samples { grouping }
+
+const loose = Limits { floor: 0.01, cap: 100 }
+
+fn capped(cap: Weight) -> Limits { Limits { floor: 0.01, cap } }
+
+// What the weights of a group add up to, as a share of the sample.
+fn share(weights: [Weight], grouping: Grouping, group: Size) -> F64 {
+  var total = 0.0
+  for at, weight in weights {
+    if grouping.group_of[at] == group { total += to_float(weight) }
+  }
+
+  total / F64(weights.size)
+}
+
+test "with one variable, a weight is the enrolled share over the sample's share" {
+  expect rake([grouping([30, 70], [0, 0, 0, 1])], 4, loose) == [0.4, 0.4, 0.4, 2.8]
+}
+
+test "what the cap or an empty group leaves is shared in proportion to enrollment" {
+  expect rake([grouping([10, 30, 60], [0, 1, 1, 2])], 4, capped(2)) == [0.5, 0.75, 0.75, 2]
+  expect rake([grouping([10, 30, 60], [0, 1])], 2, loose) == [0.5, 1.5]
+}
+
+test "the floor holds up a group that answered far too often" {
+  expect rake([grouping([1, 9999], [0, 1])], 2, loose) == [0.01, 1.99]
+}
+
+test "a cap of 1 leaves the sample unweighted" {
+  expect rake([grouping([10, 90], [0, 0, 1]), grouping([70, 30], [0, 1, 1])], 3, capped(1))
+    == [1, 1, 1]
+}
+
+test "the other weights make up for one at the cap" {
+  // Uncapped, these would be 1.96, 0.84, 0.84 and 0.36.
+  groupings = [grouping([70, 30], [0, 0, 1, 1]), grouping([70, 30], [0, 1, 0, 1])]
+  for at, weight in rake(groupings, 4, capped(1.7)) {
+    expect (to_float(weight) - [1.7, 1.1, 1.1, 0.1][at]).abs() < 1e-8
+  }
+}
+
+test "where totals conflict, the first variable is matched" {
+  expect rake([grouping([25, 75], [0, 1]), grouping([90, 10], [0, 1])], 2, loose) == [0.5, 1.5]
+}
+
+// Three variables with three categories each, and totals that `hidden` weights would match.
+fn survey_with(edit rng: random.Rng, hidden: [Int]) -> List<Grouping> {
+  var groupings = List<Grouping>()
+  for _ in 0..3 {
+    var enrolled = List.filled(3, 0), categories = List<Size>()
+    for weight in hidden {
+      category = min(rng.below(4), 2)
+      categories.push(category)
+      enrolled[category] += weight
+    }
+
+    groupings.push(grouping(enrolled, categories))
+  }
+
+  groupings
+}
+
+test "when no limit is reached, it agrees with textbook raking" (seed: u32) {
+  var rng = random.new(seed), hidden = List<Int>()
+  for _ in 0..120 { hidden.push(10 + rng.below(20)) }
+  groupings = survey_with(edit rng, hidden)
+
+  var model = List.filled(120, 1.0)
+  for _ in 0..60 {
+    for variable in groupings {
+      var sums = [0.0; 3]
+      for at, group in variable.group_of { sums[group] += model[at] }
+      for at, group in variable.group_of {
+        model[at] *= F64(variable.groups[group].enrolled) / F64(hidden.sum()) * 120.0 / sums[group]
+      }
+    }
+  }
+
+  for at, weight in rake(groupings, 120, loose) {
+    expect (to_float(weight) - model[at]).abs() < 1e-8
+  }
+}
+
+test "totals that can be matched under a tight cap are matched" (seed: u32) {
+  var rng = random.new(seed), hidden = List<Int>()
+  for _ in 0..5 + rng.below(40) {
+    hidden.push(if rng.below(4) == 0 { 30 } else { 1 + rng.below(5) })
+  }
+
+  groupings = survey_with(edit rng, hidden)
+  largest = hidden.max() else panic("there are respondents")
+  cap = Weight.from_ratio(largest * hidden.size, hidden.sum(), :ceiling) else panic("it's small")
+  weights = rake(groupings, hidden.size, capped(cap))
+  for variable in groupings {
+    for at, group in variable.groups {
+      expect (share(weights, variable, at) - F64(group.enrolled) / F64(hidden.sum())).abs() < 1e-6
+    }
+  }
+}
+
+test "whatever the totals, the weights average 1" (seed: u32) {
+  var rng = random.new(seed), groupings = List<Grouping>()
+  size = 1 + rng.below(12)
+  for _ in 0..3 {
+    var enrolled = List<Int>(), categories = List<Size>()
+    for _ in 0..3 { enrolled.push(10.pow(rng.below(8))) }
+    for _ in 0..size { categories.push(rng.below(3)) }
+    groupings.push(grouping(enrolled, categories))
+  }
+
+  floors: List<Weight> = [0.000000001, 0.01, 0.5, 1]
+  caps: List<Weight> = [1, 1.5, 4, 9_000_000_000]
+  limits = Limits { floor: floors[rng.below(4)], cap: caps[rng.below(4)] }
+  total = rake(groupings, size, limits).sum(weight => weight.units)
+  expect (total - size * 1_000_000_000).abs() <= size
+}
