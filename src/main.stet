@@ -4,15 +4,21 @@ import io
 import system
 import ./enrollment
 import ./input { Problem }
+import ./plan
+import ./report
 import ./responses
+import ./survey
 
 // Weights survey responses to match enrollment totals, and prints the results.
 data Options {
   responses: cli.File,  // the survey responses, as CSV
   totals: cli.File,     // the enrollment totals, as CSV
+  plan: cli.File,       // the cap, the minimum and the allowed merges, as JSON
 }
 
-Options is cli.Cli { responses as "RESPONSES", totals as "--totals FILE" }
+Options is cli.Cli {
+  responses as "RESPONSES", totals as "--totals FILE", plan as "--plan FILE"
+}
 
 type Failure = invalid_input(Text) | read_failed(Text) | write_failed(Text)
 
@@ -23,8 +29,14 @@ fn load<T: Owned>(file: cli.File, parse: fn(Str) -> T fails Problem) -> T {
 
 fn run(options: Options) {
   enrolled = load(options.totals, text => enrollment.parse(text))
+  planned = load(options.plan, text => plan.parse(text, enrolled))
   respondents = load(options.responses, text => responses.parse(text, enrolled))
-  output = "Enrolled: {enrolled.students.with_commas()}\nRespondents: {respondents.size}\n"
+  weighted = survey.weigh(enrolled, planned, respondents) catch survey.TooFewRespondents(_) {
+    minimum = planned.min_respondents.with_noun("respondent")
+    fail Failure.invalid_input("nothing can be published with fewer than {minimum}")
+  }
+
+  output = report.render(weighted, planned)
   io.with_stdout(add => add(output)) catch e {
     fail Failure.write_failed("the report is incomplete: {e.text()}")
   }

@@ -1,31 +1,99 @@
 // These tests run the real main on a simulated machine.
 import server/scenarios { CommandResult, run_command, write_file }
 
-const totals = "variable,category,enrolled\nyear,First,400\nyear,Senior,600\n"
-const answers = "year\nFirst\nFirst\nSenior\n"
-const arguments = "responses.csv --totals totals.csv"
+const totals = """
+  variable,category,enrolled
+  year,First,400
+  year,Senior,500
+  year,Fifth,100
+  """
+
+const settings = """
+  \{
+    "cap": 4,
+    "min_respondents": 3,
+    "thin_below": 3,
+    "merges": \{"year": \{"Fifth": "Senior"}}
+  }
+  """
+
+const answers = "year\n" + "First\n".repeat(6) + "Senior\nSenior\nFifth\n"
+const arguments = "responses.csv --totals totals.csv --plan plan.json"
 
 fn with_tool(scene: fn()) {
   scenarios.run(
     main,
     autostart: false,
-    files: [("totals.csv", totals), ("responses.csv", answers)],
+    files: [("totals.csv", totals), ("plan.json", settings), ("responses.csv", answers)],
     scene,
   )
 }
 
+// By hand, the weights are 0.4 * 9 / 6 and 0.6 * 9 / 3, and their squares add up to 11.88.
+const weighting = """
+  Weighting
+  =========
+  Students enrolled             1,000
+  Respondents                       9
+  Effective sample size           6.8
+  Design effect                  1.32
+  Smallest weight               0.600
+  Largest weight                1.800
+  Weights at the cap of 4           0
+  Weights at the floor of 0.01      0
+
+  Totals
+  ======
+  Variable  Category        Respondents  Enrolled  Weighted
+  year      First                     6       400       400
+            Senior + Fifth            3       600       600  merged
+
+  Unmatched totals
+  ================
+  None.
+
+  """
+
 test "prints the report" with scenarios {
   with_tool(() => {
-    expect run_command(arguments) == CommandResult { stdout: "Enrolled: 1,000\nRespondents: 3\n" }
+    expect run_command(arguments) == CommandResult { stdout: weighting }
+  })
+}
+
+test "lists the totals that the cap puts out of reach" with scenarios {
+  with_tool(() => {
+    write_file("plan.json", settings.replace("4", "1.5"))
+    expect run_command(arguments).stdout.contains("""
+      year "First" is 100 students over: not met together with the other totals
+      year "Senior + Fifth" is 100 students short: too few respondents to reach it under the cap
+      """)
+  })
+}
+
+test "a thin category with no path is kept apart, and its figures are withheld" with scenarios {
+  with_tool(() => {
+    write_file("plan.json", settings.replace(`"Fifth": "Senior"`, ""))
+    expect run_command(arguments).stdout
+      .contains("Fifth         under 3       100  withheld  thin, with no path left\n")
+  })
+}
+
+test "a survey below the minimum prints nothing" with scenarios {
+  with_tool(() => {
+    write_file("responses.csv", each("year\n", "year\nFirst\nSenior\n"))
+    expect run_command(arguments) == CommandResult {
+      exit_code: 1,
+      stderr: "weigh: nothing can be published with fewer than 3 respondents\n",
+    }
   })
 }
 
 test "a mistake in a file exits with 1, and names the file" with scenarios {
   with_tool(() => {
-    write_file("totals.csv", totals + "year,First,1\n")
+    write_file("totals.csv", totals + "\nyear,First,1\n")
     expect run_command(arguments) == CommandResult {
       exit_code: 1,
-      stderr: "weigh: totals.csv: line 4: year \"First\" is listed twice\n",
+      stderr: "weigh: totals.csv: line 5: year \"First\" is listed twice\n",
     }
   })
 }

@@ -3,14 +3,21 @@ import json { Json }
 import ./enrollment { Enrollment, Variable }
 import ./input { Problem }
 import ./merging { Paths }
+import ./raking { Limits, Weight }
 
 pub type Minimum = Int where it >= 1, "must be at least 1"
 
+// Weights average 1, so no weights could keep to a cap below that or a floor above it.
+type Cap = Weight where it >= 1, "must be at least 1"
+type Floor = Weight where 0 < it <= 1, "must be above 0 and at most 1"
+
 // `paths` has an entry for each variable, in the enrollment's order.
-pub data Plan { min_respondents: Minimum, thin_below: Minimum, paths: List<Paths> }
+pub data Plan { limits: Limits, min_respondents: Minimum, thin_below: Minimum, paths: List<Paths> }
 
 // The plan as it's written, with names in place of positions.
 data PlanFile is Json {
+  cap: Cap,
+  floor: Floor = 0.01,
   min_respondents: Minimum,
   thin_below: Minimum,
   merges: Map<Text, Map<Text, Text>> = Map(),
@@ -20,6 +27,7 @@ pub fn parse(text: Str, enrollment: Enrollment) -> Plan {
   // This is strict, so that a misspelled setting isn't ignored.
   file = json.decode_strict<PlanFile>(text) catch e { fail Problem { message: "{e}" } }
   Plan {
+    limits: Limits { floor: file.floor, cap: file.cap },
     min_respondents: file.min_respondents,
     thin_below: file.thin_below,
     paths: read_paths(file.merges, enrollment),

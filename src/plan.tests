@@ -7,7 +7,7 @@ const totals = """
   load,Part,10
   """
 
-const required = `"min_respondents": 10, "thin_below": 20`
+const required = `"cap": 2.5, "min_respondents": 10, "thin_below": 20`
 
 fn read(settings: Str) -> Plan { parse("\{{settings}}", enrollment.parse(totals)) }
 
@@ -38,4 +38,12 @@ test "a setting that's missing, misspelled or out of range is refused" {
   expect refusal(required + `, "merge": {}`)
     == "line 1: merge isn't allowed here. Did you mean merges?"
   expect refusal(required.replace("10", "0")) == `"min_respondents": must be at least 1`
+}
+
+test "the limits have to leave room for weights that average 1" {
+  expect read(required).limits == Limits { floor: 0.01, cap: 2.5 }
+  expect read(required + `, "floor": 0.2`).limits == Limits { floor: 0.2, cap: 2.5 }
+  expect refusal(required.replace("2.5", "0.99")) == `"cap": must be at least 1`
+  expect refusal(required + `, "floor": ` + each("0", "1.01"))
+    == `"floor": must be above 0 and at most 1`
 }

@@ -1,0 +1,87 @@
+// Lays out the printed report. It's never given anyone's answers.
+import printf
+import unicode
+import ./estimates
+import ./plan { Plan }
+import ./raking { Limits, Weight }
+import ./survey { Survey }
+import ./totals { Total }
+
+type ShownWeight = Decimal(3)
+
+pub fn render(survey: Survey, plan: Plan) -> Text {
+  [summary(survey, plan.limits), totals_table(survey, plan), unmatched(survey)].join("\n")
+}
+
+fn heading(title: Str) -> Text { "{title}\n{"=".repeat(title.size)}\n" }
+
+fn summary(survey: Survey, limits: Limits) -> Text {
+  weights = survey.weights
+  effective = estimates.effective_size(weights)
+  smallest = weights.min() else panic("a survey has respondents")
+  largest = weights.max() else panic("a survey has respondents")
+  at_cap = weights.count(weight => weight == limits.cap)
+  at_floor = weights.count(weight => weight == limits.floor)
+  rows: List<List<Text>> = [
+    ["Students enrolled", survey.students.with_commas()],
+    ["Respondents", weights.size.with_commas()],
+    ["Effective sample size", format_size(effective)],
+    ["Design effect", (F64(weights.size) / effective).to_fixed(2)],
+    ["Smallest weight", format_weight(smallest)],
+    ["Largest weight", format_weight(largest)],
+    ["Weights at the cap of {format_limit(limits.cap)}", at_cap.with_commas()],
+    ["Weights at the floor of {format_limit(limits.floor)}", at_floor.with_commas()],
+  ]
+  heading("Weighting") + unicode.format_table(rows, [:left, :right])
+}
+
+fn format_size(effective: F64) -> Text { effective.to_fixed(1).with_commas() }
+
+// This rounds down, so that a weight at the cap is never shown as above it.
+fn format_weight(weight: Weight) -> Text {
+  (ShownWeight.from_decimal(weight, :down) else panic("fewer places always fit")).text()
+}
+
+fn format_limit(limit: Weight) -> Text { limit.text().without_trailing_zeros() }
+
+fn totals_table(survey: Survey, plan: Plan) -> Text {
+  var rows: List<List<Text>> = [["Variable", "Category", "Respondents", "Enrolled", "Weighted"]]
+  for at, grouping in survey.groupings {
+    for position, total in survey.totals[at] {
+      group = grouping.groups[position]
+      var remarks = List<Text>()
+      if group.members.size > 1 { remarks.push("merged") }
+      if group.respondents < plan.thin_below { remarks.push("thin, with no path left") }
+      if total.miss is not none { remarks.push("unmatched") }
+      rows.push([
+        if position == 0 { grouping.variable } else { "" },
+        total.group,
+        total.sample?.respondents.with_commas() else "under {plan.min_respondents}",
+        total.enrolled.with_commas(),
+        total.sample?.weighted.with_commas() else "withheld",
+        remarks.join("; "),
+      ])
+    }
+  }
+
+  heading("Totals") + unicode.format_table(rows, [:left, :left, :right, :right, :right])
+}
+
+fn unmatched(survey: Survey) -> Text {
+  var lines = ""
+  for at, grouping in survey.groupings {
+    for total in survey.totals[at] {
+      miss = total.miss else continue
+      line = "{grouping.variable} \"{total.group}\"{format_gap(total)}: {miss.reason}"
+      lines.add("{printf.replace_control_chars(line)}\n")
+    }
+  }
+
+  heading("Unmatched totals") + if lines.is_empty() { "None.\n" } else { lines }
+}
+
+fn format_gap(total: Total) -> Text {
+  sample = total.sample else return ""
+  gap = sample.weighted - total.enrolled
+  " is {gap.abs().with_noun("student")} {if gap < 0 { "short" } else { "over" }}"
+}

@@ -1,0 +1,42 @@
+// Puts the steps together: merge, rake, and check the totals.
+import ./enrollment { Enrollment, Headcount }
+import ./groups { Grouping }
+import ./plan { Plan }
+import ./raking { Weight }
+import ./responses { Respondent }
+import ./totals { Total }
+
+// `groupings` and `totals` have an entry for each variable, and `weights` for each respondent.
+pub data Survey {
+  students: Headcount,
+  groupings: List<Grouping>,
+  weights: List<Weight>,
+  totals: List<List<Total>>,
+}
+
+pub data TooFewRespondents {}
+
+pub fn weigh(enrollment: Enrollment, plan: Plan, respondents: [Respondent]) -> Survey {
+  // Below the minimum, even the effective sample size would be based on too few.
+  claim fails == (respondents.size < plan.min_respondents)
+  claim if succeeds {
+    result.weights.size == respondents.size
+      and every weight in result.weights { weight <= plan.limits.cap }
+  }
+
+  if respondents.size < plan.min_respondents { fail TooFewRespondents {} }
+
+  var groupings = List<Grouping>()
+  for at, variable in enrollment.variables {
+    categories = respondents.map(respondent => respondent.categories[at])
+    groupings.push(Grouping.new(variable, categories, plan.paths[at], plan.thin_below))
+  }
+
+  weights = raking.rake(groupings, respondents.size, plan.limits)
+  students = enrollment.students
+  compared = groupings.map(grouping => {
+    totals.compare(grouping, weights, students, plan.limits, plan.min_respondents)
+  })
+
+  Survey { students, groupings, weights, totals: compared }
+}
