@@ -1,6 +1,12 @@
 // The statistics. Nothing here knows what may be published.
 import ./raking { Weight }
 
+// The normal distribution's cutoff for 95% confidence.
+const z = 1.959963984540054
+
+// A value and its margin of error, at 95% confidence.
+pub data Estimate { value: F64, margin: F64 }
+
 // Kish's effective sample size: how many equally weighted respondents would be as precise as these.
 pub fn effective_size(weights: [Weight]) -> F64 {
   require weights.size > 0
@@ -13,4 +19,27 @@ pub fn effective_size(weights: [Weight]) -> F64 {
   }
 
   total * total / squares
+}
+
+// Returns the weighted share of each choice. `choices` has the one that each respondent made.
+pub fn shares(choices: [Size], weights: [Weight], choice_count: Size) -> List<Estimate> {
+  require choices.size == weights.size, weights.size > 0
+
+  var sums = List.filled(choice_count, 0)
+  for at, choice in choices { sums[choice] += weights[at].units }
+  total = F64(sums.sum())
+  effective = effective_size(weights)
+  sums.map(sum => {
+    share = F64(sum) / total
+    Estimate { value: share, margin: share_margin(share, effective) }
+  })
+}
+
+// The longer side of Wilson's interval. In a large sample that's close to the familiar
+// z * sqrt(p * (1 - p) / n), but it doesn't shrink to nothing when a few respondents all agree.
+fn share_margin(share: F64, effective: F64) -> F64 {
+  prior = z * z / effective
+  center = (share + prior / 2.0) / (1.0 + prior)
+  half_width = (prior * share * (1.0 - share) + prior * prior / 4.0).sqrt() / (1.0 + prior)
+  (center - share).abs() + half_width
 }
