@@ -13,7 +13,7 @@ import ./survey
 data Options {
   responses: cli.File,  // the survey responses, as CSV
   totals: cli.File,     // the enrollment totals, as CSV
-  plan: cli.File,       // the cap, the minimum and the allowed merges, as JSON
+  plan: cli.File,       // the cap, the minimum, the merges and the questions, as JSON
 }
 
 Options is cli.Cli {
@@ -30,7 +30,7 @@ fn load<T: Owned>(file: cli.File, parse: fn(Str) -> T fails Problem) -> T {
 fn run(options: Options) {
   enrolled = load(options.totals, text => enrollment.parse(text))
   planned = load(options.plan, text => plan.parse(text, enrolled))
-  respondents = load(options.responses, text => responses.parse(text, enrolled))
+  respondents = load(options.responses, text => responses.parse(text, enrolled, planned.questions))
   weighted = survey.weigh(enrolled, planned, respondents) catch survey.TooFewRespondents(_) {
     minimum = planned.min_respondents.with_noun("respondent")
     fail Failure.invalid_input("nothing can be published with fewer than {minimum}")

@@ -13,11 +13,12 @@ const settings = """
     "cap": 4,
     "min_respondents": 3,
     "thin_below": 3,
-    "merges": \{"year": \{"Fifth": "Senior"}}
+    "merges": \{"year": \{"Fifth": "Senior"}},
+    "questions": [\{"column": "again", "title": "Enroll again?", "answers": ["Yes", "No"]}]
   }
   """
 
-const answers = "year\n" + "First\n".repeat(6) + "Senior\nSenior\nFifth\n"
+const answers = "year,again\n" + "First,Yes\n".repeat(6) + "Senior,Yes\nSenior,No\nFifth,No\n"
 const arguments = "responses.csv --totals totals.csv --plan plan.json"
 
 fn with_tool(scene: fn()) {
@@ -30,7 +31,7 @@ fn with_tool(scene: fn()) {
 }
 
 // By hand, the weights are 0.4 * 9 / 6 and 0.6 * 9 / 3, and their squares add up to 11.88.
-const weighting = """
+const whole_report = """
   Weighting
   =========
   Students enrolled             1,000
@@ -52,11 +53,21 @@ const weighting = """
   ================
   None.
 
+  Results
+  =======
+  Margins are for 95% confidence, and a share's is in percentage points.
+  A result is withheld if fewer than 3 answered.
+
+  Enroll again?
+  Group         Answered  Effective  Answer  Estimate  Margin
+  All students         9        6.8  Yes        60.0%   ±33.2
+                                     No         40.0%   ±33.2
+
   """
 
 test "prints the report" with scenarios {
   with_tool(() => {
-    expect run_command(arguments) == CommandResult { stdout: weighting }
+    expect run_command(arguments) == CommandResult { stdout: whole_report }
   })
 }
 
@@ -78,9 +89,16 @@ test "a thin category with no path is kept apart, and its figures are withheld" 
   })
 }
 
+test "a question that too few answered is withheld" with scenarios {
+  with_tool(() => {
+    write_file("responses.csv", answers.replace("Yes", ""))
+    expect run_command(arguments).stdout.ends_with("\nAll students  withheld\n")
+  })
+}
+
 test "a survey below the minimum prints nothing" with scenarios {
   with_tool(() => {
-    write_file("responses.csv", each("year\n", "year\nFirst\nSenior\n"))
+    write_file("responses.csv", each("year,again\n", "year,again\nFirst,No\nSenior,No\n"))
     expect run_command(arguments) == CommandResult {
       exit_code: 1,
       stderr: "weigh: nothing can be published with fewer than 3 respondents\n",

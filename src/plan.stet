@@ -1,5 +1,6 @@
 // The office's plan, which says how to weight the survey and what may be published.
 import json { Json }
+import unicode
 import ./enrollment { Enrollment, Variable }
 import ./input { Problem }
 import ./merging { Paths }
@@ -11,8 +12,17 @@ pub type Minimum = Int where it >= 1, "must be at least 1"
 type Cap = Weight where it >= 1, "must be at least 1"
 type Floor = Weight where 0 < it <= 1, "must be above 0 and at most 1"
 
+// Only the listed answers are accepted, so that nobody's own words can end up in the report.
+pub data Question { column: Text, title: Text, answers: List<Text> }
+
 // `paths` has an entry for each variable, in the enrollment's order.
-pub data Plan { limits: Limits, min_respondents: Minimum, thin_below: Minimum, paths: List<Paths> }
+pub data Plan {
+  limits: Limits,
+  min_respondents: Minimum,
+  thin_below: Minimum,
+  paths: List<Paths>,
+  questions: List<Question>,
+}
 
 // The plan as it's written, with names in place of positions.
 data PlanFile is Json {
@@ -21,7 +31,14 @@ data PlanFile is Json {
   min_respondents: Minimum,
   thin_below: Minimum,
   merges: Map<Text, Map<Text, Text>> = Map(),
+  questions: List<QuestionEntry> = [],
 }
+
+data QuestionEntry is Json { column: Name, title: Name?, answers: List<Name> }
+
+// A cell loses the spaces around it, so a name that had them would never match.
+type Name = Text
+  where not it.is_empty() and unicode.trim(it) == it, "can't be blank or have spaces around it"
 
 pub fn parse(text: Str, enrollment: Enrollment) -> Plan {
   // This is strict, so that a misspelled setting isn't ignored.
@@ -31,7 +48,18 @@ pub fn parse(text: Str, enrollment: Enrollment) -> Plan {
     min_respondents: file.min_respondents,
     thin_below: file.thin_below,
     paths: read_paths(file.merges, enrollment),
+    questions: file.questions.map(entry => read_question(entry)),
   }
+}
+
+fn read_question(entry: QuestionEntry) -> Question {
+  answers = entry.answers.map(answer => Text(answer))
+  if answers.is_empty() { fail Problem { message: "{entry.column} has no answers" } }
+  if Set.of(answers).size < answers.size {
+    fail Problem { message: "{entry.column} lists an answer twice" }
+  }
+
+  Question { column: entry.column, title: entry.title else entry.column, answers }
 }
 
 fn read_paths(merges: Map<Text, Map<Text, Text>>, enrollment: Enrollment) -> List<Paths> {

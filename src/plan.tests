@@ -47,3 +47,14 @@ test "the limits have to leave room for weights that average 1" {
   expect refusal(required + `, "floor": ` + each("0", "1.01"))
     == `"floor": must be above 0 and at most 1`
 }
+
+fn asking(question: Str) -> Text { "{required}, \"questions\": [\{{question}}]" }
+
+test "a question needs distinct answers that a cell could match" {
+  expect read(asking(`"column": "q", "answers": ["Yes", "No"]`)).questions
+    == [Question { column: "q", title: "q", answers: ["Yes", "No"] }]
+  expect refusal(asking(`"column": "q", "answers": []`)) == "q has no answers"
+  expect refusal(asking(`"column": "q", "answers": ["No", "No"]`)) == "q lists an answer twice"
+  expect refusal(asking(`"column": "q", "answers": ` + each(`[""]`, `["No "]`)))
+    == `"questions[0].answers[0]": can't be blank or have spaces around it`
+}

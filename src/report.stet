@@ -2,15 +2,23 @@
 import printf
 import unicode
 import ./estimates
-import ./plan { Plan }
+import ./plan { Plan, Question }
 import ./raking { Limits, Weight }
+import ./results { Figures, Results }
 import ./survey { Survey }
 import ./totals { Total }
 
 type ShownWeight = Decimal(3)
 
 pub fn render(survey: Survey, plan: Plan) -> Text {
-  [summary(survey, plan.limits), totals_table(survey, plan), unmatched(survey)].join("\n")
+  var sections: List<Text> = [
+    summary(survey, plan.limits),
+    totals_table(survey, plan),
+    unmatched(survey),
+  ]
+  if not plan.questions.is_empty() { sections.push(legend(plan.min_respondents)) }
+  for at, question in plan.questions { sections.push(results_table(question, survey.results[at])) }
+  sections.join("\n")
 }
 
 fn heading(title: Str) -> Text { "{title}\n{"=".repeat(title.size)}\n" }
@@ -85,3 +93,40 @@ fn format_gap(total: Total) -> Text {
   gap = sample.weighted - total.enrolled
   " is {gap.abs().with_noun("student")} {if gap < 0 { "short" } else { "over" }}"
 }
+
+fn legend(minimum: Int) -> Text {
+  heading("Results") + """
+    Margins are for 95% confidence, and a share's is in percentage points.
+    A result is withheld if fewer than {minimum.with_commas()} answered.
+
+    """
+}
+
+fn results_table(question: Question, results: Results) -> Text {
+  var rows: List<List<Text>> = [["Group", "Answered", "Effective", "Answer", "Estimate", "Margin"]]
+  rows.append(result_rows("All students", results.overall, question))
+  table = unicode.format_table(rows, [:left, :right, :right, :left, :right, :right])
+  "{printf.replace_control_chars(question.title)}\n{table}"
+}
+
+fn result_rows(group: Str, result: Figures?, question: Question) -> List<List<Text>> {
+  figures = result else return [[group, "withheld"]]
+  var rows = List<List<Text>>()
+  var lead: List<Text> = [
+    group,
+    figures.respondents.with_commas(),
+    format_size(figures.effective_size),
+  ]
+  for at, estimate in figures.estimates {
+    cells: List<Text> = [
+      question.answers[at],
+      "{format_points(estimate.value)}%",
+      "±{format_points(estimate.margin)}",
+    ]
+    rows.push(replace(edit lead, ["", "", ""]) + cells)
+  }
+
+  rows
+}
+
+fn format_points(share: F64) -> Text { (share * 100.0).to_fixed(1) }

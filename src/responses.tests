@@ -7,10 +7,12 @@ const totals = """
   load,Part,10
   """
 
-fn read(text: Str) -> List<Respondent> { parse(text, enrollment.parse(totals)) }
+fn read(text: Str, questions: [Question] = []) -> List<Respondent> {
+  parse(text, enrollment.parse(totals), questions)
+}
 
-fn refusal(text: Str) -> Text {
-  _ = read(text) catch e { return e.message }
+fn refusal(text: Str, questions: [Question] = []) -> Text {
+  _ = read(text, questions) catch e { return e.message }
   "accepted"
 }
 
@@ -25,4 +27,13 @@ test "a respondent who has no category is refused, and not dropped" {
   expect refusal("year,load\nFifth,Full") == "line 2: nobody is enrolled in year \"Fifth\""
   expect refusal("year\nFirst") == "there's no column \"load\""
   expect refusal("year,load\nFirst").starts_with("line 2: ")
+}
+
+test "an answer is one of those listed, or blank" {
+  questions = [Question { column: "q", title: "q", answers: ["Yes", "No"] }]
+  respondents = read("q,year,load\nNo,First,Full\n ,First,Full\n", questions)
+  expect respondents[0].answers == [some(1)] and respondents[1].answers == [none]
+  expect refusal("q,year,load\nMaybe,First,Full", questions)
+    == `line 2: q "Maybe" isn't among the plan's answers`
+  expect refusal("year,load\nFirst,Full", questions) == `there's no column "q"`
 }

@@ -1,17 +1,20 @@
-// Puts the steps together: merge, rake, and check the totals.
+// Puts the steps together: merge, rake, check the totals and answer the questions.
 import ./enrollment { Enrollment, Headcount }
 import ./groups { Grouping }
 import ./plan { Plan }
 import ./raking { Weight }
 import ./responses { Respondent }
+import ./results { Results }
 import ./totals { Total }
 
-// `groupings` and `totals` have an entry for each variable, and `weights` for each respondent.
+// `groupings` and `totals` have an entry for each variable, `weights` for each respondent, and
+// `results` for each question.
 pub data Survey {
   students: Headcount,
   groupings: List<Grouping>,
   weights: List<Weight>,
   totals: List<List<Total>>,
+  results: List<Results>,
 }
 
 pub data TooFewRespondents {}
@@ -38,5 +41,11 @@ pub fn weigh(enrollment: Enrollment, plan: Plan, respondents: [Respondent]) -> S
     totals.compare(grouping, weights, students, plan.limits, plan.min_respondents)
   })
 
-  Survey { students, groupings, weights, totals: compared }
+  var published = List<Results>()
+  for at, question in plan.questions {
+    answers = respondents.map(respondent => respondent.answers[at])
+    published.push(results.publish(question, answers, weights, plan.min_respondents))
+  }
+
+  Survey { students, groupings, weights, totals: compared, results: published }
 }
