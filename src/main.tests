@@ -14,7 +14,7 @@ const settings = """
     "min_respondents": 3,
     "thin_below": 3,
     "merges": \{"year": \{"Fifth": "Senior"}},
-    "questions": [\{"column": "again", "title": "Enroll again?", "answers": ["Yes", "No"]}]
+    "questions": [\{"column": "again", "title": "Enroll again?", "answers": ["Yes", "No"], "by": ["year"]}]
   }
   """
 
@@ -56,12 +56,17 @@ const whole_report = """
   Results
   =======
   Margins are for 95% confidence, and a share's is in percentage points.
-  A result is withheld if fewer than 3 answered.
+  A result is withheld if fewer than 3 answered, or if printing it would
+  reveal such a result by subtraction.
 
   Enroll again?
-  Group         Answered  Effective  Answer  Estimate  Margin
-  All students         9        6.8  Yes        60.0%   ±33.2
-                                     No         40.0%   ±33.2
+  Group                 Answered  Effective  Answer  Estimate  Margin
+  All students                 9        6.8  Yes        60.0%   ±33.2
+                                             No         40.0%   ±33.2
+  year: First                  6        6.0  Yes       100.0%   ±39.0
+                                             No          0.0%   ±39.0
+  year: Senior + Fifth         3        3.0  Yes        33.3%   ±45.9
+                                             No         66.7%   ±45.9
 
   """
 
@@ -92,7 +97,17 @@ test "a thin category with no path is kept apart, and its figures are withheld" 
 test "a question that too few answered is withheld" with scenarios {
   with_tool(() => {
     write_file("responses.csv", answers.replace("Yes", ""))
-    expect run_command(arguments).stdout.ends_with("\nAll students  withheld\n")
+    report = run_command(arguments).stdout
+    expect report.contains("\nAll students          withheld\n") and not report.contains("%  ")
+  })
+}
+
+test "a group that too few answered in is withheld, with one that would reveal it" with scenarios {
+  with_tool(() => {
+    write_file("responses.csv", answers.replace("Fifth,No", "Fifth,"))
+    report = run_command(arguments).stdout
+    expect report.contains("\nAll students                 8  ")
+    expect report.ends_with("\nyear: First           withheld\nyear: Senior + Fifth  withheld\n")
   })
 }
 

@@ -13,7 +13,8 @@ type Cap = Weight where it >= 1, "must be at least 1"
 type Floor = Weight where 0 < it <= 1, "must be above 0 and at most 1"
 
 // Only the listed answers are accepted, so that nobody's own words can end up in the report.
-pub data Question { column: Text, title: Text, answers: List<Text> }
+// `by` has the positions of the variables to break the result down by.
+pub data Question { column: Text, title: Text, answers: List<Text>, by: List<Size> = [] }
 
 // `paths` has an entry for each variable, in the enrollment's order.
 pub data Plan {
@@ -34,7 +35,7 @@ data PlanFile is Json {
   questions: List<QuestionEntry> = [],
 }
 
-data QuestionEntry is Json { column: Name, title: Name?, answers: List<Name> }
+data QuestionEntry is Json { column: Name, title: Name?, answers: List<Name>, by: List<Text> = [] }
 
 // A cell loses the spaces around it, so a name that had them would never match.
 type Name = Text
@@ -48,18 +49,23 @@ pub fn parse(text: Str, enrollment: Enrollment) -> Plan {
     min_respondents: file.min_respondents,
     thin_below: file.thin_below,
     paths: read_paths(file.merges, enrollment),
-    questions: file.questions.map(entry => read_question(entry)),
+    questions: file.questions.map(entry => read_question(entry, enrollment)),
   }
 }
 
-fn read_question(entry: QuestionEntry) -> Question {
+fn read_question(entry: QuestionEntry, enrollment: Enrollment) -> Question {
   answers = entry.answers.map(answer => Text(answer))
   if answers.is_empty() { fail Problem { message: "{entry.column} has no answers" } }
   if Set.of(answers).size < answers.size {
     fail Problem { message: "{entry.column} lists an answer twice" }
   }
 
-  Question { column: entry.column, title: entry.title else entry.column, answers }
+  Question {
+    column: entry.column,
+    title: entry.title else entry.column,
+    answers,
+    by: entry.by.map(name => find_variable(enrollment, name)),
+  }
 }
 
 fn read_paths(merges: Map<Text, Map<Text, Text>>, enrollment: Enrollment) -> List<Paths> {

@@ -58,3 +58,9 @@ test "a question needs distinct answers that a cell could match" {
   expect refusal(asking(`"column": "q", "answers": ` + each(`[""]`, `["No "]`)))
     == `"questions[0].answers[0]": can't be blank or have spaces around it`
 }
+
+test "a result can be broken down only by the weighting variables" {
+  question = `"column": "q", "answers": ["Yes"], "by": `
+  expect read(asking(question + `["load", "year"]`)).questions[0].by == [1, 0]
+  expect refusal(asking(question + `["age"]`)) == `"age" isn't a variable in the enrollment totals`
+}

@@ -2,6 +2,7 @@
 import printf
 import unicode
 import ./estimates
+import ./groups { Grouping }
 import ./plan { Plan, Question }
 import ./raking { Limits, Weight }
 import ./results { Figures, Results }
@@ -17,7 +18,10 @@ pub fn render(survey: Survey, plan: Plan) -> Text {
     unmatched(survey),
   ]
   if not plan.questions.is_empty() { sections.push(legend(plan.min_respondents)) }
-  for at, question in plan.questions { sections.push(results_table(question, survey.results[at])) }
+  for at, question in plan.questions {
+    sections.push(results_table(question, survey.results[at], survey.groupings))
+  }
+
   sections.join("\n")
 }
 
@@ -97,14 +101,23 @@ fn format_gap(total: Total) -> Text {
 fn legend(minimum: Int) -> Text {
   heading("Results") + """
     Margins are for 95% confidence, and a share's is in percentage points.
-    A result is withheld if fewer than {minimum.with_commas()} answered.
+    A result is withheld if fewer than {minimum.with_commas()} answered, or if printing it would
+    reveal such a result by subtraction.
 
     """
 }
 
-fn results_table(question: Question, results: Results) -> Text {
+fn results_table(question: Question, results: Results, groupings: [Grouping]) -> Text {
   var rows: List<List<Text>> = [["Group", "Answered", "Effective", "Answer", "Estimate", "Margin"]]
   rows.append(result_rows("All students", results.overall, question))
+  for at, variable in question.by {
+    grouping = groupings[variable]
+    for position, group in grouping.groups {
+      label = "{grouping.variable}: {group.name}"
+      rows.append(result_rows(label, results.breakdowns[at][position], question))
+    }
+  }
+
   table = unicode.format_table(rows, [:left, :right, :right, :left, :right, :right])
   "{printf.replace_control_chars(question.title)}\n{table}"
 }

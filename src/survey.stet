@@ -27,6 +27,10 @@ pub fn weigh(enrollment: Enrollment, plan: Plan, respondents: [Respondent]) -> S
       and every weight in result.weights { weight <= plan.limits.cap }
   }
 
+  claim if succeeds {
+    every each in result.results { results.meets_minimum(each, plan.min_respondents) }
+  }
+
   if respondents.size < plan.min_respondents { fail TooFewRespondents {} }
 
   var groupings = List<Grouping>()
@@ -44,7 +48,7 @@ pub fn weigh(enrollment: Enrollment, plan: Plan, respondents: [Respondent]) -> S
   var published = List<Results>()
   for at, question in plan.questions {
     answers = respondents.map(respondent => respondent.answers[at])
-    published.push(results.publish(question, answers, weights, plan.min_respondents))
+    published.push(results.publish(question, answers, weights, groupings, plan.min_respondents))
   }
 
   Survey { students, groupings, weights, totals: compared, results: published }
