@@ -6,8 +6,9 @@ import unicode
 pub data Problem { message: Text }
 
 // A row of a CSV file. `cells` has the columns that were asked for, in that order, without the
-// spaces around them.
-pub data Row { line: Size, cells: List<Text> }
+// spaces around them. `number` is what a spreadsheet shows beside the row, which differs from its
+// `line` once a cell has had a line break.
+pub data Row { line: Size, number: Size, cells: List<Text> }
 
 pub fn Row.problem(self, message: Str) -> Problem { Problem { message: "line {@line}: {message}" } }
 
@@ -23,7 +24,7 @@ pub fn each_row(text: Str, columns: [Text], handle: fn(Row) fails Problem) {
     while reader.next() {
       if reader.row.all(cell => unicode.trim(cell).is_empty()) { continue }
       cells: List<Text> = positions.map(position => copy unicode.trim(reader.row[position]))
-      handle(Row { line: reader.line, cells })
+      handle(Row { line: reader.line, number: reader.row_number, cells })
     }
   } catch csv.ParseError(e) {
     fail Problem { message: "line {e.line}: {e.kind.message()}" }

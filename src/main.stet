@@ -5,8 +5,9 @@ import system
 import ./enrollment
 import ./input { Problem }
 import ./plan
+import ./raking { Weight }
 import ./report
-import ./responses
+import ./responses { Respondent }
 import ./survey
 
 // Weights survey responses to match enrollment totals, and prints the results.
@@ -14,20 +15,49 @@ data Options {
   responses: cli.File,  // the survey responses, as CSV
   totals: cli.File,     // the enrollment totals, as CSV
   plan: cli.File,       // the cap, the minimum, the merges and the questions, as JSON
+  weights: cli.File?,   // also save each respondent's weight here, as CSV
 }
 
 Options is cli.Cli {
-  responses as "RESPONSES", totals as "--totals FILE", plan as "--plan FILE"
+  responses as "RESPONSES"
+  totals as "--totals FILE"
+  plan as "--plan FILE"
+  weights as "--weights FILE"
 }
 
-type Failure = invalid_input(Text) | read_failed(Text) | write_failed(Text)
+type Failure = invalid_input(Text) | bad_argument(Text) | write_failed(Text)
 
 fn load<T: Owned>(file: cli.File, parse: fn(Str) -> T fails Problem) -> T {
-  text = io.read_text(file.path()) catch e { fail Failure.read_failed("{e.unquoted()}") }
+  text = io.read_text(file.path()) catch e { fail Failure.bad_argument("{e.unquoted()}") }
   parse(text) catch e { fail Failure.invalid_input("{file.text()}: {e.message}") }
 }
 
+fn refuse_to_overwrite(output: cli.File, source: cli.File) {
+  is_same = io.is_same_file(output.path(), source.path()) catch e {
+    fail Failure.bad_argument("{e.unquoted()}")
+  }
+
+  if is_same {
+    fail Failure.bad_argument("--weights would overwrite {source.text()}")
+  }
+}
+
+fn save_weights(file: cli.File, respondents: [Respondent], weights: [Weight]) {
+  io.save_or_print(file.path(), add => {
+    add("row,weight\n")
+    for at, respondent in respondents { add("{respondent.row},{weights[at]}\n") }
+  }) catch e {
+    fail Failure.write_failed("the weights weren't saved: {e.unquoted()}")
+  }
+}
+
 fn run(options: Options) {
+  if options.weights is some(file) {
+    refuse_to_overwrite(file, options.responses)
+    refuse_to_overwrite(file, options.totals)
+    refuse_to_overwrite(file, options.plan)
+  }
+
   enrolled = load(options.totals, text => enrollment.parse(text))
   planned = load(options.plan, text => plan.parse(text, enrolled))
   respondents = load(options.responses, text => responses.parse(text, enrolled, planned.questions))
@@ -36,6 +66,7 @@ fn run(options: Options) {
     fail Failure.invalid_input("nothing can be published with fewer than {minimum}")
   }
 
+  if options.weights is some(file) { save_weights(file, respondents, weighted.weights) }
   output = report.render(weighted, planned)
   io.with_stdout(add => add(output)) catch e {
     fail Failure.write_failed("the report is incomplete: {e.text()}")
@@ -52,7 +83,7 @@ fn main() -> u8 {
   run(options) catch failure {
     return match failure {
       :invalid_input(message) => report_error(1, message)
-      :read_failed(message) => report_error(2, message)
+      :bad_argument(message) => report_error(2, message)
       :write_failed(message) => report_error(3, message)
     }
   }

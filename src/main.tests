@@ -1,5 +1,5 @@
 // These tests run the real main on a simulated machine.
-import server/scenarios { CommandResult, run_command, write_file }
+import server/scenarios { CommandResult, check_all_or_nothing, read_file, run_command, write_file }
 
 const totals = """
   variable,category,enrolled
@@ -136,5 +136,39 @@ test "a missing file or option exits with 2" with scenarios {
     expect run_command(arguments.replace("totals.csv", "x"))
       == CommandResult { exit_code: 2, stderr: "weigh: x: no such file or folder\n" }
     expect run_command("").exit_code == 2
+  })
+}
+
+test "saves each respondent's weight beside their row" with scenarios {
+  with_tool(() => {
+    write_file("responses.csv", "year,again\nSenior,No\n,\nFirst,\nFifth,Yes\n")
+    expect run_command("{arguments} --weights w.csv").exit_code == 0
+    expect read_file("w.csv") == "row,weight\n2,0.900000000\n4,1.200000000\n5,0.900000000\n"
+  })
+}
+
+test "the weights never overwrite an input" with scenarios {
+  name = each("responses.csv", "totals.csv", "plan.json")
+  with_tool(() => {
+    before = read_file(name)
+    expect run_command("{arguments} --weights ./{name}")
+      == CommandResult { exit_code: 2, stderr: "weigh: --weights would overwrite {name}\n" }
+    expect read_file(name) == before
+  })
+}
+
+test "weights that can't be saved exit with 3" with scenarios {
+  with_tool(() => {
+    expect run_command("{arguments} --weights missing/w.csv") == CommandResult {
+      exit_code: 3,
+      stderr: "weigh: the weights weren't saved: missing/w.csv: no such file or folder\n",
+    }
+  })
+}
+
+test "whatever fails, the weights file is the old one or the new one" with scenarios {
+  with_tool(() => {
+    write_file("w.csv", "last year's")
+    check_all_or_nothing("{arguments} --weights w.csv")
   })
 }

@@ -5,7 +5,7 @@ import ./plan { Question }
 
 // `categories` has a position among each variable's categories, in the enrollment's order.
 // `answers` has one among each question's answers, or none if the question was skipped.
-pub data Respondent { categories: List<Size>, answers: List<Size?> }
+pub data Respondent { row: Size, categories: List<Size>, answers: List<Size?> }
 
 pub fn parse(text: Str, enrollment: Enrollment, questions: [Question]) -> List<Respondent> {
   var respondents = List<Respondent>()
@@ -21,7 +21,7 @@ pub fn parse(text: Str, enrollment: Enrollment, questions: [Question]) -> List<R
       answers.push(read_answer(row, row.cells[variable_columns.size + at], question))
     }
 
-    respondents.push(Respondent { categories, answers })
+    respondents.push(Respondent { row: row.number, categories, answers })
   })
 
   respondents

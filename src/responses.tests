@@ -19,6 +19,7 @@ fn refusal(text: Str, questions: [Question] = []) -> Text {
 test "columns are found by name, and equal rows are different respondents" {
   respondents = read("load,comment,year\nPart,,First\nFull,\"a\nb\", Senior\n,,\nFull,,Senior\n")
   expect respondents.map(respondent => respondent.categories) == [[0, 1], [1, 0], [1, 0]]
+  expect respondents.map(respondent => respondent.row) == [2, 3, 5]
 }
 
 test "a respondent who has no category is refused, and not dropped" {
