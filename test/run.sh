@@ -1,9 +1,8 @@
 #!/bin/sh
-# Runs the built program, $PROGRAM, in an empty folder.
+# Runs the built program, $PROGRAM, on the example that README.md uses.
 set -e
 
-printf 'variable,category,enrolled\nyear,First,400\nyear,Senior,600\n' > totals.csv
-printf 'year\nFirst\nFirst\nSenior\n' > responses.csv
-echo '{"cap": 4, "min_respondents": 1, "thin_below": 1}' > plan.json
-"$PROGRAM" responses.csv --totals totals.csv --plan plan.json | grep -q 'Largest weight  *1.800'
+example=$(dirname "$0")/../example
+"$PROGRAM" "$example/responses.csv" --totals "$example/totals.csv" --plan "$example/plan.json" > out
+diff "$example/report.txt" out
 "$PROGRAM" --help | grep -q usage
