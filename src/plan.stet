@@ -29,6 +29,7 @@ pub data Plan {
 data PlanFile is Json {
   cap: Cap,
   floor: Floor = 0.01,
+  max_rounds: Minimum = raking.default_max_rounds,
   min_respondents: Minimum,
   thin_below: Minimum,
   merges: Map<Text, Map<Text, Text>> = Map(),
@@ -45,7 +46,7 @@ pub fn parse(text: Str, enrollment: Enrollment) -> Plan {
   // This is strict, so that a misspelled setting isn't ignored.
   file = json.decode_strict<PlanFile>(text) catch e { fail Problem { message: "{e}" } }
   Plan {
-    limits: Limits { floor: file.floor, cap: file.cap },
+    limits: Limits { floor: file.floor, cap: file.cap, max_rounds: file.max_rounds },
     min_respondents: file.min_respondents,
     thin_below: file.thin_below,
     paths: read_paths(file.merges, enrollment),

@@ -64,3 +64,8 @@ test "a result can be broken down only by the weighting variables" {
   expect read(asking(question + `["load", "year"]`)).questions[0].by == [1, 0]
   expect refusal(asking(question + `["age"]`)) == `"age" isn't a variable in the enrollment totals`
 }
+
+test "the plan can set the number of rounds" {
+  expect read(required + `, "max_rounds": 50`).limits.max_rounds == 50
+  expect refusal(required + `, "max_rounds": 0`) == `"max_rounds": must be at least 1`
+}

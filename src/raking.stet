@@ -8,10 +8,12 @@ import ./groups { Grouping }
 // A multiple of the average weight. It's a decimal, so that it compares exactly with the cap.
 pub type Weight = Decimal(9)
 
-pub data Limits { floor: Weight, cap: Weight } where 0 < floor <= 1 <= cap
+// Totals that conflict never settle, so raking has to stop somewhere. Most surveys need a few dozen
+// rounds, but variables that nearly duplicate each other can need thousands.
+pub const default_max_rounds = 10_000
 
-// Totals that conflict never settle, so raking has to stop somewhere.
-const max_rounds = 2000
+pub data Limits { floor: Weight, cap: Weight, max_rounds: Int = default_max_rounds }
+  where 0 < floor <= 1 <= cap
 
 // Raking stops early once every group is this close to its target, as a fraction of it.
 const tolerance = 1e-10
@@ -45,7 +47,7 @@ pub fn rake(groupings: [Grouping], respondents: Size, limits: Limits) -> List<We
 
   // The first variable is rescaled last, so it's the one that is matched if the totals conflict.
   targets = groupings.reversed().flat_map(grouping => targets_of(grouping, cell_of, bounds))
-  for _ in 0..max_rounds {
+  for _ in 0..limits.max_rounds {
     for target in targets { rescale(edit cells, target, bounds) }
     if targets.all(target => is_met(cells, target, bounds)) { break }
   }

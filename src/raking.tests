@@ -45,6 +45,14 @@ test "where totals conflict, the first variable is matched" {
   expect rake([grouping([25, 75], [0, 1]), grouping([90, 10], [0, 1])], 2, loose) == [0.5, 1.5]
 }
 
+test "variables that nearly duplicate each other are matched, given enough rounds" {
+  // One respondent in 2,001 tells the two variables apart, and needs a weight of 3.
+  first = grouping([1001, 1000], List.filled(1001, Size(0)) + List.filled(1000, Size(1)))
+  second = grouping([998, 1003], List.filled(1000, Size(0)) + List.filled(1001, Size(1)))
+  expect (to_float(rake([first, second], 2001, loose)[1000]) - 3.0).abs() < 1e-3
+  expect rake([first, second], 2001, Limits { ..loose, max_rounds: 10 })[1000] < 2
+}
+
 // Three variables with three categories each, and totals that `hidden` weights would match.
 fn survey_with(edit rng: random.Rng, hidden: [Int]) -> List<Grouping> {
   var groupings = List<Grouping>()
