@@ -172,3 +172,39 @@ test "whatever fails, the weights file is the old one or the new one" with scena
     check_all_or_nothing("{arguments} --weights w.csv")
   })
 }
+
+table InputFile | path: Str       | contents: Str {
+  totals        | "totals.csv"    | totals
+  plan          | "plan.json"     | settings
+  responses     | "responses.csv" | answers
+}
+
+// Changes one byte of a file, or cuts the file off there.
+test "a damaged file gives a report or a refusal, and never both" (
+  file: InputFile,
+  position: u16,
+  new_byte: u8?,
+) with scenarios {
+  var damaged = copy file.contents.bytes
+  at = Int(position) % damaged.size
+  if new_byte is some(byte) { damaged[at] = byte } else { damaged.truncate(at) }
+  with_tool(() => {
+    write_file(file.path, damaged)
+    outcome = run_command(arguments)
+    if outcome.exit_code == 0 {
+      expect outcome.stdout.starts_with("Weighting\n") and outcome.stderr.is_empty()
+    } else {
+      expect outcome.exit_code == (if damaged.utf8() is none { 2 } else { 1 })
+      expect outcome.stdout.is_empty() and outcome.stderr.starts_with("weigh: ")
+    }
+  })
+}
+
+test "a name can't send control characters to the terminal" with scenarios {
+  with_tool(() => {
+    write_file("totals.csv", totals + "\nyear,\u{1b}[2J,50")
+    write_file("plan.json", settings.replace("Enroll", `\u001b[2J`))
+    outcome = run_command(arguments)
+    expect outcome.exit_code == 0 and not outcome.stdout.contains("\u{1b}")
+  })
+}
