@@ -16,3 +16,14 @@
 6. Margins reflect the weighting: uneven weights make them wider.
 
 ## Other rules that a user would notice
+- Names and answers have to match exactly, including case. Spaces around a cell are ignored, and a row that's entirely blank isn't a respondent.
+- An answer that the plan doesn't list is refused, as is a respondent in a category where nobody is enrolled. Only a file's first mistake is reported.
+- A category may have more respondents than enrolled students, since students report their own category.
+- Enrollment can be at most 100,000,000.
+- A thin category waits for the thin ones whose paths lead into it, since they may fill it. In a circle of thin categories, the first in the totals moves first.
+- A thin category with no path is weighted by itself, and is marked as thin.
+- If a group can't reach its total, because of the cap, the floor or having no respondents, the variable's other groups make up the difference in proportion to their enrollment. They're then reported as unmatched too.
+- Breakdowns use the merged groups.
+- A group with fewer respondents than the minimum has its head count and weighted total withheld. It's still named if it's unmatched.
+- The report rounds the smallest and largest weights down, so that neither is shown above the cap.
+- `--weights` replaces its file all at once, and refuses to replace an input.
