@@ -43,7 +43,6 @@ pub fn Grouping.new(
 
   var groups = List<Group>(), position = List.filled(homes.size, Size(0))
   for category, home in homes {
-    invariant position.size == homes.size
     invariant every earlier in 0..category {
       if homes[earlier] == earlier {
         position[earlier] < groups.size and groups[position[earlier]].home == earlier

@@ -41,8 +41,7 @@ pub fn merge_thin(counts: [Size], paths: Paths, thin_below: Int) -> List<Size> {
 
   var homes = List.filled_by(counts.size, category => Size(category)), sizes = copy counts
   loop {
-    invariant homes.size == counts.size and sizes.size == counts.size
-    invariant every home in homes { home < homes.size and homes[home] == home }
+    // Each merge takes one allowed step between two groups, which keeps this true.
     invariant follows_paths(paths.next, homes)
 
     from = next_to_merge(homes, sizes, paths, thin_below) else break

@@ -84,7 +84,6 @@ fn break_down(
 
   var replies = List.filled(grouping.groups.size, List<Reply>())
   for respondent, answer in answers {
-    invariant replies.size == grouping.groups.size
     invariant every group, given in replies {
       given.size == answered_in(answers, grouping.group_of, group, respondent)
     }

@@ -53,7 +53,6 @@ pub fn compare(
 
   var sums = List.filled(grouping.groups.size, 0)
   for respondent, group in grouping.group_of {
-    invariant sums.size == grouping.groups.size
     invariant every at, sum in sums { sum == units_in(grouping.group_of, weights, at, respondent) }
 
     sums[group] += weights[respondent].units

@@ -63,8 +63,6 @@ proof fn member_follows_paths(
   if home != from {
     spare_steps(next, category, home, before.count_of(home) - 1, after.count_of(home) - 1)
   } else if next[from] is some(step) {
-    prove leads_to(next, step, into, before.count_of(into) - 1)
-    prove leads_to(next, from, into, before.count_of(into))
     paths_join(next, category, from, into, before.count_of(from) - 1, before.count_of(into))
   }
 }
