@@ -82,6 +82,14 @@ fn break_down(
     }
   }
 
+  // Subtracting what's printed from the overall result doesn't reveal a result from too few.
+  claim is_safe_to_subtract(
+    range_list(0, result.size)
+      .map(group => answered_in(answers, grouping.group_of, group, answers.size)),
+    result.map(shown => shown is none),
+    minimum,
+  )
+
   var replies = List.filled(grouping.groups.size, List<Reply>())
   for respondent, answer in answers {
     invariant every group, given in replies {
@@ -95,34 +103,41 @@ fn break_down(
     })
   }
 
-  is_withheld = choose_withheld(replies.map(given => given.size), minimum)
+  counts = replies.map(given => Int(given.size))
+  is_withheld = choose_withheld(counts, minimum)
   var results = List<Figures?>()
   for group, given in replies {
     results.push(if is_withheld[group] { none } else { measure(question, given) })
   }
 
+  prove results.map(shown => shown is none) == is_withheld
+  prove range_list(0, results.size)
+      .map(group => answered_in(answers, grouping.group_of, group, answers.size))
+    == counts
   results
 }
 
-// How many answered in the withheld groups among the first `count`.
-spec fn withheld_total(counts: [Size], is_withheld: [Bool], count: Int) -> Int {
-  range_list(0, min(count, min(counts.size, is_withheld.size)))
-    .sum(at => if is_withheld[at] { counts[at] } else { 0 })
+// Whether the withheld groups together hold nobody or at least the minimum, if any group is
+// printed.
+spec fn is_safe_to_subtract(counts: [Int], is_withheld: [Bool], minimum: Int) -> Bool {
+  if counts.size != is_withheld.size { return false }
+  hidden = range_list(0, counts.size).sum(at => if is_withheld[at] { counts[at] } else { 0 })
+  is_withheld.all(each => each) or not 0 < hidden < minimum
 }
 
 // Says which of a breakdown's groups to withhold, given how many answered in each.
 //
 // Subtracting the printed groups from the overall result gives the result for the withheld ones
 // together. If that would be based on too few, the smallest other group is withheld with them.
-fn choose_withheld(counts: [Size], minimum: Minimum) -> List<Bool> {
+fn choose_withheld(counts: [Int], minimum: Minimum) -> List<Bool> {
+  require every count in counts { count >= 0 }
+
   claim result.size == counts.size
   claim every group, count in counts {
     if count < minimum { result[group] }
   }
 
-  // If anything is printed, the subtraction reveals nobody or at least the minimum.
-  claim result.all(is_withheld => is_withheld)
-    or not 0 < withheld_total(counts, result, counts.size) < minimum
+  claim is_safe_to_subtract(counts, result, minimum)
 
   // No group is withheld needlessly.
   claim if not 0 < counts.sum(count => if count < minimum { count } else { 0 }) < minimum {
