@@ -1,4 +1,6 @@
 // A variable after merging. Weights and results use these groups in place of the categories.
+part proofs/groups
+
 import ./enrollment { Variable }
 import ./merging { Paths }
 
@@ -12,6 +14,61 @@ pub type Grouping {
   pub readonly group_of: List<Size>,
 }
   claim every group in @group_of { group < @groups.size }
+  claim every at, group in @groups { group.respondents == @group_of.count(each => each == at) }
+
+// Whether each of the variable's categories is in exactly one group, even if nobody responded from
+// it, and each group's enrollment is that of its categories.
+pub spec fn divides(grouping: Grouping, variable: Variable) -> Bool {
+  grouping.variable == variable.name
+    and (every category in 0..variable.categories.size {
+      any at in 0..grouping.groups.size { is_only_in(grouping.groups, category, at) }
+    })
+    and every group in grouping.groups { group.enrolled == enrolled_in(variable, group.members) }
+}
+
+// Whether each respondent is in the group that has their category, and no other group has it.
+pub spec fn places_each_once(grouping: Grouping, categories: [Size]) -> Bool {
+  grouping.group_of.size == categories.size and every respondent, category in categories {
+    is_only_in(grouping.groups, category, grouping.group_of[respondent])
+  }
+}
+
+// Whether the paths lead from each of a group's categories to its home.
+pub spec fn keeps_to_paths(grouping: Grouping, paths: Paths) -> Bool {
+  every group in grouping.groups {
+    group.members.has(group.home) and every member in group.members {
+      merging.leads_to(paths.next, member, group.home, paths.next.size)
+    }
+  }
+}
+
+// Whether only thin categories were moved, and no path leads out of a group that's still thin.
+pub spec fn merges_when_thin(
+  grouping: Grouping,
+  categories: [Size],
+  paths: Paths,
+  thin_below: Int,
+) -> Bool {
+  every group in grouping.groups {
+    (every member in group.members {
+      member == group.home or categories.count(each => each == member) < thin_below
+    })
+      and if group.respondents < thin_below and paths.next.get(group.home) is some(some(into)) {
+        group.members.has(into)
+      }
+  }
+}
+
+spec fn is_only_in(groups: [Group], category: Int, position: Int) -> Bool {
+  every at, group in groups {
+    (any member in group.members { member == category }) == (at == position)
+  }
+}
+
+spec fn enrolled_in(variable: Variable, members: [Size]) -> Int {
+  range_list(0, variable.categories.size)
+    .sum(at => if members.has(at) { variable.categories[at].enrolled } else { 0 })
+}
 
 // `categories` has each respondent's category.
 pub fn Grouping.new(
@@ -23,22 +80,20 @@ pub fn Grouping.new(
   require paths.next.size == variable.categories.size
   require every category in categories { category < variable.categories.size }
 
-  // Each respondent is in the group that has their category, and no other group has it.
-  claim result.group_of.size == categories.size
-  claim every respondent, category in categories {
-    every at, group in result.groups {
-      group.members.has(category) == (at == result.group_of[respondent])
-    }
-  }
-
-  claim every group in result.groups {
-    group.members.has(group.home) and every member in group.members {
-      merging.leads_to(paths.next, member, group.home, paths.next.size)
-    }
-  }
+  claim divides(result, variable)
+  claim places_each_once(result, categories)
+  claim keeps_to_paths(result, paths)
+  claim merges_when_thin(result, categories, paths, thin_below)
 
   var counts = List.filled(variable.categories.size, Size(0))
-  for category in categories { counts[category] += 1 }
+  for respondent, category in categories {
+    invariant every at, count in counts {
+      count == categories[..respondent].count(each => each == at)
+    }
+
+    counts[category] += 1
+  }
+
   homes = merging.merge_thin(counts, paths, thin_below)
 
   var groups = List<Group>(), position = List.filled(homes.size, Size(0))
@@ -53,7 +108,11 @@ pub fn Grouping.new(
       group.home < category and homes[group.home] == group.home and position[group.home] == at
     }
 
-    invariant every group in groups { has_its_members(group, homes) }
+    invariant every group in groups {
+      has_its_members(group, homes)
+        and group.enrolled == enrolled_in(variable, group.members)
+        and group.respondents == merging.group_size(counts, homes, group.home)
+    }
 
     if home != category { continue }
     position[home] = groups.size
@@ -61,6 +120,11 @@ pub fn Grouping.new(
   }
 
   group_of = categories.map(category => position[homes[category]])
+  prove every at, group in groups { group.respondents == group_of.count(each => each == at) } by {
+    counts_add_up(categories, counts, homes, group_of, group.home, at)
+  }
+
+  prove every category, home in homes { is_only_in(groups, category, position[home]) }
   Grouping { variable: variable.name, groups, group_of }
 }
 
@@ -72,7 +136,11 @@ spec fn has_its_members(group: Group, homes: [Size]) -> Bool {
 }
 
 fn gather(variable: Variable, counts: [Size], homes: [Size], home: Size) -> Group {
+  require counts.size == homes.size, variable.categories.size == homes.size
+
   claim result.home == home and has_its_members(result, homes)
+  claim result.enrolled == enrolled_in(variable, result.members)
+  claim result.respondents == merging.group_size(counts, homes, home)
 
   members = List.filled_by(homes.size, at => Size(at)).filter(category => homes[category] == home)
   Group {
