@@ -19,12 +19,43 @@ pub data Survey {
 
 pub data TooFewRespondents {}
 
+// Each respondent's category in one variable.
+spec fn categories_in(respondents: [Respondent], variable: Int) -> [Size] {
+  respondents.map(respondent => respondent.categories.get(variable) else 0)
+}
+
 pub fn weigh(enrollment: Enrollment, plan: Plan, respondents: [Respondent]) -> Survey {
+  require plan.paths.size == enrollment.variables.size
+
   // Below the minimum, even the effective sample size would be based on too few.
   claim fails == (respondents.size < plan.min_respondents)
   claim if succeeds {
     result.weights.size == respondents.size
-      and every weight in result.weights { weight <= plan.limits.cap }
+      and every weight in result.weights { plan.limits.floor <= weight <= plan.limits.cap }
+  }
+
+  // Each variable is merged by its own paths, and has every category and respondent once.
+  claim if succeeds {
+    result.groupings.size == enrollment.variables.size and every at, grouping in result.groupings {
+      categories = categories_in(respondents, at)
+      groups.divides(grouping, enrollment.variables[at])
+        and groups.places_each_once(grouping, categories)
+        and groups.keeps_to_paths(grouping, plan.paths[at])
+        and groups.merges_when_thin(grouping, categories, plan.paths[at], plan.thin_below)
+    }
+  }
+
+  // Every total is either matched by the final weights or marked as unmatched.
+  claim if succeeds {
+    result.students == enrollment.students
+      and result.totals.size == result.groupings.size
+      and every at, compared in result.totals {
+        grouping = result.groupings[at]
+        totals.marks_every_miss(compared, grouping, result.weights, result.students)
+          and totals.withholds_small_samples(
+            compared, grouping, result.weights, result.students, plan.min_respondents,
+          )
+      }
   }
 
   claim if succeeds {

@@ -32,6 +32,43 @@ spec fn is_match(units: Int, enrolled: Int, respondents: Int, students: Int) -> 
   -respondents * one <= 2 * error < respondents * one
 }
 
+// Whether every group has its total, which is marked as missed exactly when the weights miss it.
+pub spec fn marks_every_miss(
+  totals: [Total],
+  grouping: Grouping,
+  weights: [Weight],
+  students: Int,
+) -> Bool {
+  totals.size == grouping.groups.size and every at, total in totals {
+    group = grouping.groups[at]
+    units = units_in(grouping.group_of, weights, at, weights.size)
+    total.group == group.name
+      and total.enrolled == group.enrolled
+      and (total.miss is none) == is_match(units, group.enrolled, weights.size, students)
+  }
+}
+
+// Whether just the groups with enough respondents have a sample, and its numbers are the true ones.
+pub spec fn withholds_small_samples(
+  totals: [Total],
+  grouping: Grouping,
+  weights: [Weight],
+  students: Int,
+  minimum: Int,
+) -> Bool {
+  every at, total in totals {
+    respondents = grouping.group_of.count(group => group == at)
+    units = units_in(grouping.group_of, weights, at, weights.size)
+    if total.sample is some(sample) {
+      respondents >= minimum
+        and sample.respondents == respondents
+        and is_match(units, sample.weighted, weights.size, students)
+    } else {
+      respondents < minimum
+    }
+  }
+}
+
 pub fn compare(
   grouping: Grouping,
   weights: [Weight],
@@ -41,15 +78,8 @@ pub fn compare(
 ) -> List<Total> {
   require weights.size == grouping.group_of.size, weights.size > 0
 
-  claim result.size == grouping.groups.size
-  claim every at, total in result {
-    units = units_in(grouping.group_of, weights, at, weights.size)
-    (total.miss is none) == is_match(units, grouping.groups[at].enrolled, weights.size, students)
-  }
-
-  claim every at, total in result {
-    (total.sample is none) == (grouping.groups[at].respondents < min_respondents)
-  }
+  claim marks_every_miss(result, grouping, weights, students)
+  claim withholds_small_samples(result, grouping, weights, students, min_respondents)
 
   var sums = List.filled(grouping.groups.size, 0)
   for respondent, group in grouping.group_of {
