@@ -9,7 +9,9 @@ pub type Figures {
   pub readonly respondents: Size,
   pub readonly effective_size: F64,
   pub readonly estimates: List<Estimate>,
+  basis: ProofOnly<List<Reply>>,  // The replies that it was worked out from.
 }
+  claim @respondents == @basis.size
 
 // A result is none if it's withheld. `breakdowns` has an entry for each variable in the question's
 // `by`, with a result for each of its groups.
@@ -17,13 +19,95 @@ pub data Results { overall: Figures?, breakdowns: List<List<Figures?>> }
 
 data Reply { answer: Size, weight: Weight }
 
-// Whether nothing here is printed from fewer than `minimum` respondents.
-pub spec fn meets_minimum(results: Results, minimum: Int) -> Bool {
-  (if results.overall is some(figures) { figures.respondents >= minimum })
-    and every breakdown in results.breakdowns {
-      every result in breakdown {
-        if result is some(figures) { figures.respondents >= minimum }
+// The answers and weights of those among the first `count` respondents who answered.
+spec fn all_replies(answers: [Size?], weights: [Weight], count: Int) -> [Reply] {
+  if not 0 < count <= min(answers.size, weights.size) { return [] }
+  earlier = all_replies(answers, weights, count - 1)
+  answer = answers[count - 1] else return earlier
+  earlier + [Reply { answer, weight: weights[count - 1] }]
+}
+
+// The same, for just those in one group.
+spec fn replies_in(
+  answers: [Size?],
+  weights: [Weight],
+  group_of: [Size],
+  group: Int,
+  count: Int,
+) -> [Reply] {
+  if not 0 < count <= min(answers.size, min(weights.size, group_of.size)) { return [] }
+  earlier = replies_in(answers, weights, group_of, group, count - 1)
+  if group_of[count - 1] != group { return earlier }
+  answer = answers[count - 1] else return earlier
+  earlier + [Reply { answer, weight: weights[count - 1] }]
+}
+
+// Whether a result was worked out from just these replies, and there are enough of them.
+spec fn is_based_on(figures: Figures, replies: [Reply], minimum: Int) -> Bool {
+  figures.basis == replies and replies.size >= minimum
+}
+
+// Whether the overall result comes from all who answered, and is withheld just if they're too few.
+spec fn overall_meets_minimum(
+  overall: Figures?,
+  answers: [Size?],
+  weights: [Weight],
+  minimum: Int,
+) -> Bool {
+  replies = all_replies(answers, weights, answers.size)
+  if overall is some(figures) {
+    is_based_on(figures, replies, minimum)
+  } else {
+    replies.size < minimum
+  }
+}
+
+// Whether each result comes from enough of its own group's replies, and the groups are withheld so
+// that subtracting from the overall result doesn't reveal one from too few.
+spec fn breakdown_meets_minimum(
+  breakdown: [Figures?],
+  answers: [Size?],
+  weights: [Weight],
+  grouping: Grouping,
+  minimum: Int,
+) -> Bool {
+  counts = range_list(0, breakdown.size)
+    .map(group => replies_in(answers, weights, grouping.group_of, group, answers.size).size)
+  is_withheld = breakdown.map(shown => shown is none)
+  breakdown.size == grouping.groups.size
+    and is_safe_to_subtract(counts, is_withheld, minimum)
+    and withholds_sparingly(counts, is_withheld, minimum)
+    and every group, shown in breakdown {
+      if shown is some(figures) {
+        is_based_on(
+          figures,
+          replies_in(answers, weights, grouping.group_of, group, answers.size),
+          minimum,
+        )
       }
+    }
+}
+
+// Whether those rules hold of a question's overall result, and of each breakdown that it asks for.
+pub spec fn meets_minimum(
+  results: Results,
+  question: Question,
+  answers: [Size?],
+  weights: [Weight],
+  groupings: [Grouping],
+  minimum: Int,
+) -> Bool {
+  overall_meets_minimum(results.overall, answers, weights, minimum)
+    and results.breakdowns.size == question.by.size
+    and every at, variable in question.by {
+      variable < groupings.size
+        and breakdown_meets_minimum(
+          results.breakdowns[at],
+          answers,
+          weights,
+          groupings[variable],
+          minimum,
+        )
     }
 }
 
@@ -37,7 +121,7 @@ pub fn publish(
 ) -> Results {
   require answers.size == weights.size
 
-  claim meets_minimum(result, minimum)
+  claim meets_minimum(result, question, answers, weights, groupings, minimum)
   claim (result.overall is none) == (answers.count(answer => answer is not none) < minimum)
   claim if result.overall is some(figures) {
     figures.respondents == answers.count(answer => answer is not none)
@@ -45,6 +129,8 @@ pub fn publish(
 
   var replies = List<Reply>()
   for respondent, answer in answers {
+    invariant replies == all_replies(answers, weights, respondent)
+
     if answer is some(given) {
       replies.push(Reply { answer: given, weight: weights[respondent] })
     }
@@ -58,13 +144,6 @@ pub fn publish(
   }
 }
 
-// How many of the first `count` respondents are in this group and answered.
-spec fn answered_in(answers: [Size?], group_of: [Size], group: Int, count: Int) -> Int {
-  if not 0 < count <= min(answers.size, group_of.size) { return 0 }
-  is_counted = group_of[count - 1] == group and answers[count - 1] is not none
-  answered_in(answers, group_of, group, count - 1) + if is_counted { 1 } else { 0 }
-}
-
 fn break_down(
   question: Question,
   answers: [Size?],
@@ -74,26 +153,12 @@ fn break_down(
 ) -> List<Figures?> {
   require answers.size == weights.size, answers.size == grouping.group_of.size
 
-  claim result.size == grouping.groups.size
-  claim every group, shown in result {
-    if shown is some(figures) {
-      figures.respondents == answered_in(answers, grouping.group_of, group, answers.size)
-        and figures.respondents >= minimum
-    }
-  }
-
-  // Subtracting what's printed from the overall result doesn't reveal a result from too few.
-  claim is_safe_to_subtract(
-    range_list(0, result.size)
-      .map(group => answered_in(answers, grouping.group_of, group, answers.size)),
-    result.map(shown => shown is none),
-    minimum,
-  )
+  claim breakdown_meets_minimum(result, answers, weights, grouping, minimum)
 
   var replies = List.filled(grouping.groups.size, List<Reply>())
   for respondent, answer in answers {
     invariant every group, given in replies {
-      given.size == answered_in(answers, grouping.group_of, group, respondent)
+      given == replies_in(answers, weights, grouping.group_of, group, respondent)
     }
 
     given = answer else continue
@@ -112,7 +177,7 @@ fn break_down(
 
   prove results.map(shown => shown is none) == is_withheld
   prove range_list(0, results.size)
-      .map(group => answered_in(answers, grouping.group_of, group, answers.size))
+      .map(group => replies_in(answers, weights, grouping.group_of, group, answers.size).size)
     == counts
   results
 }
@@ -123,6 +188,19 @@ spec fn is_safe_to_subtract(counts: [Int], is_withheld: [Bool], minimum: Int) ->
   if counts.size != is_withheld.size { return false }
   hidden = range_list(0, counts.size).sum(at => if is_withheld[at] { counts[at] } else { 0 })
   is_withheld.all(each => each) or not 0 < hidden < minimum
+}
+
+// Whether a group with enough answers is withheld only if the small ones would be revealed, and
+// then it's the smallest such group, and the only one.
+spec fn withholds_sparingly(counts: [Int], is_withheld: [Bool], minimum: Int) -> Bool {
+  counts.size == is_withheld.size and every group, count in counts {
+    if is_withheld[group] and count >= minimum {
+      0 < counts.sum(each => if each < minimum { each } else { 0 }) < minimum
+        and every other, size in counts {
+          if other != group and size >= minimum { size >= count and not is_withheld[other] }
+        }
+    }
+  }
 }
 
 // Says which of a breakdown's groups to withhold, given how many answered in each.
@@ -138,11 +216,7 @@ fn choose_withheld(counts: [Int], minimum: Minimum) -> List<Bool> {
   }
 
   claim is_safe_to_subtract(counts, result, minimum)
-
-  // No group is withheld needlessly.
-  claim if not 0 < counts.sum(count => if count < minimum { count } else { 0 }) < minimum {
-    every group, count in counts { result[group] == (count < minimum) }
-  }
+  claim withholds_sparingly(counts, result, minimum)
 
   var is_withheld = counts.map(count => count < minimum)
   if 0 < counts.sum(count => if count < minimum { count } else { 0 }) < minimum {
@@ -155,12 +229,25 @@ fn choose_withheld(counts: [Int], minimum: Minimum) -> List<Bool> {
 }
 
 fn measure(question: Question, replies: [Reply]) -> Figures {
-  claim result.respondents == replies.size
+  claim result.basis == replies
+  claim identical(
+    result.effective_size,
+    estimates.effective_size(replies.map(reply => reply.weight)),
+  )
+  claim identical(
+    result.estimates,
+    estimates.shares(
+      replies.map(reply => reply.answer),
+      replies.map(reply => reply.weight),
+      question.answers.size,
+    ),
+  )
 
   weights = replies.map(reply => reply.weight)
   Figures {
     respondents: replies.size,
     effective_size: estimates.effective_size(weights),
     estimates: estimates.shares(replies.map(reply => reply.answer), weights, question.answers.size),
+    basis: proof_only(replies),
   }
 }

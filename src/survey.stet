@@ -24,6 +24,11 @@ spec fn categories_in(respondents: [Respondent], variable: Int) -> [Size] {
   respondents.map(respondent => respondent.categories.get(variable) else 0)
 }
 
+// Each respondent's answer to one question, or none if they skipped it.
+spec fn answers_to(respondents: [Respondent], question: Int) -> [Size?] {
+  respondents.map(respondent => respondent.answers.get(question) else none)
+}
+
 pub fn weigh(enrollment: Enrollment, plan: Plan, respondents: [Respondent]) -> Survey {
   require plan.paths.size == enrollment.variables.size
 
@@ -58,8 +63,19 @@ pub fn weigh(enrollment: Enrollment, plan: Plan, respondents: [Respondent]) -> S
       }
   }
 
+  // Each result comes from its own question's answers and the final weights, and is withheld if
+  // too few gave those answers, or if subtraction would reveal a result from too few.
   claim if succeeds {
-    every each in result.results { results.meets_minimum(each, plan.min_respondents) }
+    result.results.size == plan.questions.size and every at, published in result.results {
+      results.meets_minimum(
+        published,
+        plan.questions[at],
+        answers_to(respondents, at),
+        result.weights,
+        result.groupings,
+        plan.min_respondents,
+      )
+    }
   }
 
   if respondents.size < plan.min_respondents { fail TooFewRespondents {} }
