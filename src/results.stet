@@ -35,11 +35,22 @@ spec fn replies_in(
   group: Int,
   count: Int,
 ) -> [Reply] {
+  claim if weights.size == answers.size {
+    result.size == answered_in(answers, group_of, group, count)
+  }
+
   if not 0 < count <= min(answers.size, min(weights.size, group_of.size)) { return [] }
   earlier = replies_in(answers, weights, group_of, group, count - 1)
   if group_of[count - 1] != group { return earlier }
   answer = answers[count - 1] else return earlier
   earlier + [Reply { answer, weight: weights[count - 1] }]
+}
+
+// How many of the first `count` respondents are in this group and answered.
+pub spec fn answered_in(answers: [Size?], group_of: [Size], group: Int, count: Int) -> Int {
+  if not 0 < count <= min(answers.size, group_of.size) { return 0 }
+  is_counted = group_of[count - 1] == group and answers[count - 1] is not none
+  answered_in(answers, group_of, group, count - 1) + if is_counted { 1 } else { 0 }
 }
 
 // Whether a result was worked out from just these replies, and there are enough of them.

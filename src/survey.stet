@@ -1,4 +1,6 @@
 // Puts the steps together: merge, rake, check the totals and answer the questions.
+part proofs/survey
+
 import ./enrollment { Enrollment, Headcount }
 import ./groups { Grouping }
 import ./plan { Plan }
@@ -99,4 +101,39 @@ pub fn weigh(enrollment: Enrollment, plan: Plan, respondents: [Respondent]) -> S
   }
 
   Survey { students, groupings, weights, totals: compared, results: published }
+}
+
+// The harm to avoid, without the terms above: a result in a breakdown singles out a student,
+// because too few people in the categories that it's labeled with answered that question.
+pub proof fn nobody_is_singled_out(
+  enrollment: Enrollment,
+  plan: Plan,
+  respondents: [Respondent],
+  survey: Survey,
+  question: Size,
+  breakdown: Size,
+  group: Size,
+) {
+  require weigh(enrollment, plan, respondents) returns weighed and identical(weighed, survey)
+  require question < plan.questions.size, breakdown < plan.questions[question].by.size
+
+  claim if survey.results[question].breakdowns[breakdown].get(group) is some(some(figures)) {
+    variable = plan.questions[question].by[breakdown]
+    members = survey.groupings[variable].groups[group].members
+    answered = respondents.count(
+      respondent => members.has(respondent.categories.get(variable) else 0)
+        and respondent.answers.get(question) is some(some(_))
+    )
+    figures.respondents == answered and answered >= plan.min_respondents
+  } by {
+    variable = plan.questions[question].by[breakdown]
+    counts_the_same_people(
+      respondents,
+      survey.groupings[variable],
+      variable,
+      group,
+      question,
+      respondents.size,
+    )
+  }
 }
