@@ -13,10 +13,14 @@ pub data Variable { name: Text, categories: List<Category> }
 pub data Enrollment { students: Headcount, variables: List<Variable> }
 
 pub fn Variable.find(self, category: Str) -> Size? {
+  claim if result is some(at) { @categories.get(at)?.name == category }
+
   @categories.find_where(each => each.name == category)
 }
 
 pub fn Enrollment.find(self, variable: Str) -> Size? {
+  claim if result is some(at) { @variables.get(at)?.name == variable }
+
   @variables.find_where(each => each.name == variable)
 }
 

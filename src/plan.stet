@@ -32,9 +32,12 @@ data PlanFile is Json {
   max_rounds: Minimum = raking.default_max_rounds,
   min_respondents: Minimum,
   thin_below: Minimum,
-  merges: Map<Text, Map<Text, Text>> = Map(),
+  merges: Merges = Map(),
   questions: List<QuestionEntry> = [],
 }
+
+// For each variable, the category that each of its categories may be merged into.
+type Merges = Map<Text, Map<Text, Text>>
 
 data QuestionEntry is Json { column: Name, title: Name?, answers: List<Name>, by: List<Text> = [] }
 
@@ -42,7 +45,70 @@ data QuestionEntry is Json { column: Name, title: Name?, answers: List<Name>, by
 type Name = Text
   where not it.is_empty() and unicode.trim(it) == it, "can't be blank or have spaces around it"
 
+// Whether every step of every variable's paths is one that the office wrote under that variable.
+spec fn allows_only_listed(paths: [Paths], merges: Merges, enrollment: Enrollment) -> Bool {
+  paths.size == enrollment.variables.size and every at, variable in enrollment.variables {
+    if merges.get(variable.name) is some(steps) {
+      allows_only(paths[at], variable, steps)
+    } else {
+      every step in paths[at].next { step is none }
+    }
+  }
+}
+
+spec fn allows_only(paths: Paths, variable: Variable, steps: Map<Text, Text>) -> Bool {
+  paths.next.size == variable.categories.size and every from, step in paths.next {
+    if step is some(into) {
+      steps.get(variable.categories[from].name) == variable.categories[into].name
+    }
+  }
+}
+
+// Whether every merge that the office wrote is a step of its variable's paths.
+spec fn allows_all_listed(paths: [Paths], merges: Merges, enrollment: Enrollment) -> Bool {
+  every name, steps in merges {
+    enrollment.find(name) is some(at)
+      and at < paths.size
+      and allows_all(paths[at], enrollment.variables[at], steps)
+  }
+}
+
+spec fn allows_all(paths: Paths, variable: Variable, steps: Map<Text, Text>) -> Bool {
+  every from, into in steps { allows(paths, variable, from, into) }
+}
+
+spec fn allows(paths: Paths, variable: Variable, from: Text, into: Text) -> Bool {
+  variable.find(from) is some(source)
+    and variable.find(into) is some(target)
+    and source < paths.next.size
+    and paths.next[source] == target
+}
+
+// Whether a question has the entry's column and answers, and the variables that it names.
+spec fn asks(question: Question, entry: QuestionEntry, enrollment: Enrollment) -> Bool {
+  question.column == entry.column
+    and question.answers.size == entry.answers.size
+    and (every at, answer in question.answers { answer == entry.answers[at] })
+    and question.by.size == entry.by.size
+    and every at, position in question.by {
+      enrollment.variables.get(position)?.name == entry.by[at]
+    }
+}
+
 pub fn parse(text: Str, enrollment: Enrollment) -> Plan {
+  // The plan has just the settings, merges and questions that the office wrote.
+  claim if succeeds {
+    file = json.decode_strict<PlanFile>(text)
+    result.limits.cap == file.cap
+      and result.limits.floor == file.floor
+      and result.min_respondents == file.min_respondents
+      and result.thin_below == file.thin_below
+      and allows_only_listed(result.paths, file.merges, enrollment)
+      and allows_all_listed(result.paths, file.merges, enrollment)
+      and result.questions.size == file.questions.size
+      and every at, question in result.questions { asks(question, file.questions[at], enrollment) }
+  }
+
   // This is strict, so that a misspelled setting isn't ignored.
   file = json.decode_strict<PlanFile>(text) catch e { fail Problem { message: "{e}" } }
   Plan {
@@ -55,6 +121,8 @@ pub fn parse(text: Str, enrollment: Enrollment) -> Plan {
 }
 
 fn read_question(entry: QuestionEntry, enrollment: Enrollment) -> Question {
+  claim if succeeds { asks(result, entry, enrollment) }
+
   answers = entry.answers.map(answer => Text(answer))
   if answers.is_empty() { fail Problem { message: "{entry.column} has no answers" } }
   if Set.of(answers).size < answers.size {
@@ -69,18 +137,43 @@ fn read_question(entry: QuestionEntry, enrollment: Enrollment) -> Question {
   }
 }
 
-fn read_paths(merges: Map<Text, Map<Text, Text>>, enrollment: Enrollment) -> List<Paths> {
+fn read_paths(merges: Merges, enrollment: Enrollment) -> List<Paths> {
+  claim if succeeds { allows_only_listed(result, merges, enrollment) }
+  claim if succeeds { allows_all_listed(result, merges, enrollment) }
+
   var paths = enrollment.variables.map(variable => Paths.new(variable.categories.size))
   for name, steps in merges {
-    at = find_variable(enrollment, name)
-    variable = enrollment.variables[at]
-    for from, into in steps {
-      if from == into {
-        fail Problem { message: "{name} \"{from}\" is merged into itself" }
-      }
-
-      paths[at].allow(find_category(variable, from), find_category(variable, into))
+    invariant allows_only_listed(paths, merges, enrollment)
+    invariant every done, listed in merges {
+      _rest.has(done)
+        or (enrollment.find(done) is some(position)
+          and allows_all(paths[position], enrollment.variables[position], listed))
     }
+
+    at = find_variable(enrollment, name)
+    paths[at] = read_steps(steps, enrollment.variables[at])
+  }
+
+  paths
+}
+
+fn read_steps(steps: Map<Text, Text>, variable: Variable) -> Paths {
+  claim if succeeds {
+    allows_only(result, variable, steps) and allows_all(result, variable, steps)
+  }
+
+  var paths = Paths.new(variable.categories.size)
+  for from, into in steps {
+    invariant allows_only(paths, variable, steps)
+    invariant every done, target in steps {
+      _rest.has(done) or allows(paths, variable, done, target)
+    }
+
+    if from == into {
+      fail Problem { message: "{variable.name} \"{from}\" is merged into itself" }
+    }
+
+    paths.allow(find_category(variable, from), find_category(variable, into))
   }
 
   paths
