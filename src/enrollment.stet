@@ -24,8 +24,28 @@ pub fn Enrollment.find(self, variable: Str) -> Size? {
   @variables.find_where(each => each.name == variable)
 }
 
+spec fn are_distinct(names: [Text]) -> Bool {
+  every at, name in names {
+    every earlier in 0..at { names[earlier] != name }
+  }
+}
+
 // Reads CSV with the columns variable, category and enrolled, and keeps the file's order.
 pub fn parse(text: Str) -> Enrollment {
+  claim if succeeds {
+    result.students > 0 and every variable in result.variables {
+      variable.categories.sum(category => Int(category.enrolled)) == result.students
+    }
+  }
+
+  // A name means one thing, so a cell can't place a respondent in two categories.
+  claim if succeeds {
+    are_distinct(result.variables.map(variable => variable.name))
+      and every variable in result.variables {
+        are_distinct(variable.categories.map(category => category.name))
+      }
+  }
+
   var by_variable = Map<Text, Map<Text, Headcount>>()
   input.each_row(text, ["variable", "category", "enrolled"], row => {
     [variable, category, digits] = row.cells else panic("three columns were asked for")

@@ -11,20 +11,40 @@ pub fn parse(text: Str, enrollment: Enrollment, questions: [Question]) -> List<R
   var respondents = List<Respondent>()
   variable_columns = enrollment.variables.map(variable => variable.name)
   input.each_row(text, variable_columns + questions.map(question => question.column), row => {
-    var categories = List<Size>()
-    for at, variable in enrollment.variables {
-      categories.push(read_category(row, row.cells[at], variable))
-    }
-
-    var answers = List<Size?>()
-    for at, question in questions {
-      answers.push(read_answer(row, row.cells[variable_columns.size + at], question))
-    }
-
-    respondents.push(Respondent { row: row.number, categories, answers })
+    respondents.push(read_respondent(row, enrollment.variables, questions))
   })
 
   respondents
+}
+
+// The row has a cell for each variable, and then one for each question.
+fn read_respondent(row: Row, variables: [Variable], questions: [Question]) -> Respondent {
+  require row.cells.size == variables.size + questions.size
+
+  claim if succeeds {
+    result.categories.size == variables.size and every at, position in result.categories {
+      variables[at].categories.get(position)?.name == row.cells[at]
+    }
+  }
+
+  // A blank cell is never counted as an answer, since that would count toward the minimum.
+  claim if succeeds {
+    result.answers.size == questions.size and every at, answer in result.answers {
+      cell = row.cells[variables.size + at]
+      (answer is none) == cell.is_empty()
+        and if answer is some(position) { questions[at].answers.get(position) == cell }
+    }
+  }
+
+  var categories = List<Size>()
+  for at, variable in variables { categories.push(read_category(row, row.cells[at], variable)) }
+
+  var answers = List<Size?>()
+  for at, question in questions {
+    answers.push(read_answer(row, row.cells[variables.size + at], question))
+  }
+
+  Respondent { row: row.number, categories, answers }
 }
 
 fn read_category(row: Row, cell: Str, variable: Variable) -> Size {
