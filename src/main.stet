@@ -4,11 +4,11 @@ import io
 import system
 import ./enrollment
 import ./input { Problem }
-import ./plan
+import ./plan { Plan }
 import ./raking { Weight }
 import ./report
 import ./responses { Respondent }
-import ./survey
+import ./survey { Survey }
 
 // Weights survey responses to match enrollment totals, and prints the results.
 data Options {
@@ -26,6 +26,39 @@ Options is cli.Cli {
 }
 
 type Failure = invalid_input(Text) | bad_argument(Text) | write_failed(Text)
+
+// The survey is weighed from just what was read.
+claim before survey.weigh(enrolled, _, _) {
+  last enrollment.parse returned parsed and identical(parsed, enrolled)
+}
+
+claim before survey.weigh(enrolled, planned, _) {
+  last plan.parse(_, known) returned parsed
+    and identical(known, enrolled)
+    and identical(parsed, planned)
+}
+
+claim before survey.weigh(enrolled, planned, respondents) {
+  last responses.parse(_, known, asked) returned parsed
+    and identical(known, enrolled)
+    and asked == planned.questions
+    and parsed == respondents
+}
+
+// What's printed or saved comes from `survey.weigh` unchanged, so its claims hold of that too.
+claim before report.render(shown, settings) {
+  last survey.weigh(_, planned, _) returned weighted
+    and identical(shown, weighted)
+    and identical(settings, planned)
+}
+
+claim before save_weights(_, rows, weights) {
+  last survey.weigh(_, _, respondents) returned weighted
+    and rows == respondents
+    and weights == weighted.weights
+}
+
+claim never uses Stdout except [print_report, save_weights, cli.read, cli.report]
 
 fn load<T: Owned>(file: cli.File, parse: fn(Str) -> T fails Problem) -> T {
   text = io.read_text(file.path()) catch e { fail Failure.bad_argument("{e.unquoted()}") }
@@ -51,6 +84,13 @@ fn save_weights(file: cli.File, respondents: [Respondent], weights: [Weight]) {
   }
 }
 
+fn print_report(weighted: Survey, planned: Plan) {
+  output = report.render(weighted, planned)
+  io.with_stdout(add => add(output)) catch e {
+    fail Failure.write_failed("the report is incomplete: {e.text()}")
+  }
+}
+
 fn run(options: Options) {
   if options.weights is some(file) {
     refuse_to_overwrite(file, options.responses)
@@ -67,10 +107,7 @@ fn run(options: Options) {
   }
 
   if options.weights is some(file) { save_weights(file, respondents, weighted.weights) }
-  output = report.render(weighted, planned)
-  io.with_stdout(add => add(output)) catch e {
-    fail Failure.write_failed("the report is incomplete: {e.text()}")
-  }
+  print_report(weighted, planned)
 }
 
 // Prints the message on standard error, with any control characters escaped, and returns the code.
