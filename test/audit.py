@@ -1,6 +1,10 @@
 #!/usr/bin/env python3
-"""Runs the built program on made-up surveys, and audits each report against the saved weights."""
+"""Runs the built program on made-up surveys, and audits each report against the saved weights.
+
+Every line of the report is worked out again here, from README.md and NOTES.md.
+"""
 import csv
+import itertools
 import json
 import math
 import os
@@ -9,9 +13,15 @@ import re
 import statistics
 import subprocess
 import sys
+from fractions import Fraction
 
 ANSWERS = ["Good", "Fair", "Poor"]
 MINIMUM = 10
+CONFLICT = "not met together with the other totals"
+LEGEND = """\
+Margins are for 95% confidence, and a share's is in percentage points.
+A result is withheld if fewer than {:,} answered, or if printing it would
+reveal such a result by subtraction."""
 
 
 def make_survey(rng, size, shape):
@@ -44,21 +54,26 @@ def run(totals, rows, plan):
     arguments = "responses.csv --totals totals.csv --plan plan.json --weights weights.csv".split()
     report = subprocess.check_output([os.environ["PROGRAM"], *arguments], text=True)
     with open("weights.csv") as file:
-        return report, [float(row["weight"]) for row in csv.DictReader(file)]
+        saved = list(csv.DictReader(file))
+    assert [int(line["row"]) for line in saved] == list(range(2, len(rows) + 2))
+    return report, [Fraction(line["weight"]) for line in saved]
 
 
-def table(report, after):
-    """The rows below the line `after` and the column headings, up to the next blank line."""
-    lines = report.split(after + "\n")[1].split("\n\n")[0].splitlines()[1:]
-    return [re.split(r"  +", line) for line in lines]
+class Rounded:
+    """Stands for a printed number that was worked out in floating point."""
 
+    def __init__(self, exact, places, form="{}"):
+        self.texts = {form.format(f"{exact + error:,.{places}f}") for error in (0, -1e-7, 1e-7)}
 
-def check_number(printed, exact, places):
-    assert abs(float(re.sub("[,%±]", "", printed)) - exact) <= 0.5001 / 10**places, (printed, exact)
+    def __eq__(self, printed):
+        return printed in self.texts
+
+    def __repr__(self):
+        return " or ".join(sorted(self.texts))
 
 
 def effective_size(weights):
-    return sum(weights) ** 2 / sum(weight * weight for weight in weights)
+    return math.fsum(weights) ** 2 / math.fsum(float(weight) ** 2 for weight in weights)
 
 
 def wilson_margin(share, size):
@@ -68,69 +83,175 @@ def wilson_margin(share, size):
     return max(abs(end - share) for end in ends)
 
 
-def audit_totals(report, totals, rows, weights, merges):
-    placed = {name: [] for name in totals}
-    for cells in table(report, "Totals\n======"):
-        variable = cells[0] or variable
-        members = cells[1].split(" + ")
-        placed[variable] += members
-        homes = [name for name in members if merges.get(variable, {}).get(name) not in members]
-        assert len(homes) == 1, members
-        inside = [weight for row, weight in zip(rows, weights) if row[variable] in members]
-        weighted = sum(inside) * sum(totals[variable].values()) / len(rows)
-        is_missed = abs(weighted - sum(totals[variable][name] for name in members)) > 0.5
-        assert (f'\n{variable} "{cells[1]}"' in report) == is_missed, cells
-        if len(inside) < MINIMUM:
-            assert cells[4] == "withheld", cells
-        else:
-            check_number(cells[2], len(inside), 0)
-            check_number(cells[4], weighted, 0)
-    assert all(sorted(placed[name]) == sorted(totals[name]) for name in totals)
+def merge(names, cells, paths, thin_below):
+    """Returns the categories in each group of one variable. `cells` has each respondent's."""
+    groups = {name: {name} for name in names}
+    while True:
+        moves = {
+            home: next(other for other in groups if paths[home] in groups[other])
+            for home, members in groups.items()
+            if paths.get(home, home) not in members
+            and sum(cell in members for cell in cells) < thin_below
+        }
+        if not moves:
+            return [[name for name in names if name in members] for members in groups.values()]
+        # The program moves the first that's ready, but the order shouldn't matter.
+        ready = [home for home in moves if home not in moves.values()]
+        home = ready[-1] if ready else next(iter(moves))
+        groups[moves[home]] |= groups.pop(home)
 
 
-def audit_results(report, rows, weights):
-    answered = [(row, weight) for row, weight in zip(rows, weights) if row["rating"]]
-    withheld, printed = {}, set()
-    for label, *cells in table(report, "\nrating"):
-        if label:
-            variable, _, group = label.partition(": ")
-            members = group.split(" + ")
-            inside = [pair for pair in answered if not group or pair[0][variable] in members]
-            if cells == ["withheld"]:
-                withheld[variable] = withheld.get(variable, 0) + len(inside)
-                continue
-            assert len(inside) >= MINIMUM, label
-            printed.add(variable)
-            size = effective_size([weight for _, weight in inside])
-            check_number(cells[0], len(inside), 0)
-            check_number(cells[1], size, 1)
-        answer, estimate, margin = cells[-3:]
-        chosen = sum(weight for row, weight in inside if row["rating"] == answer)
-        share = chosen / sum(weight for _, weight in inside)
-        check_number(estimate, 100 * share, 1)
-        check_number(margin, 100 * wilson_margin(share, size), 1)
-    assert "All students" in printed
-    assert not any(0 < withheld.get(variable, 0) < MINIMUM for variable in printed), withheld
+def heading(title):
+    return [[title], ["=" * len(title)]]
 
 
-def audit(seed, size, shape, cap):
+class Audit:
+    """The report that a survey should have, given its weights. A line is a list of its cells."""
+
+    def __init__(self, totals, rows, plan, weights):
+        self.totals, self.rows, self.plan, self.weights = totals, rows, plan, weights
+        self.students = sum(next(iter(totals.values())).values())
+        self.minimum = plan["min_respondents"]
+        self.cap = Fraction(str(plan["cap"]))
+        self.floor = Fraction(str(plan.get("floor", 0.01)))
+        self.groups = {}
+        for variable, names in totals.items():
+            cells = [row[variable] for row in rows]
+            paths = plan["merges"].get(variable, {})
+            self.groups[variable] = merge(names, cells, paths, plan["thin_below"])
+
+    def people_in(self, variable, members):
+        return [pair for pair in zip(self.rows, self.weights) if pair[0][variable] in members]
+
+    def enrolled_in(self, variable, members):
+        return sum(self.totals[variable][name] for name in members)
+
+    def obstacle(self, variable, members):
+        """Why no weights could match this group's total, or None if some could."""
+        count = len(self.people_in(variable, members))
+        needed = Fraction(self.enrolled_in(variable, members) * len(self.rows), self.students)
+        if needed > count * self.cap:
+            return "too few respondents to reach it under the cap" if count else "nobody responded"
+        if needed < count * self.floor:
+            return "too many respondents to reach it above the floor"
+        return None
+
+    def summary_lines(self):
+        weights, size = self.weights, effective_size(self.weights)
+        return heading("Weighting") + [
+            ["Students enrolled", f"{self.students:,}"],
+            ["Respondents", f"{len(weights):,}"],
+            ["Effective sample size", Rounded(size, 1)],
+            ["Design effect", Rounded(len(weights) / size, 2)],
+            ["Smallest weight", f"{math.floor(min(weights) * 1000) / 1000:.3f}"],
+            ["Largest weight", f"{math.floor(max(weights) * 1000) / 1000:.3f}"],
+            [f"Weights at the cap of {float(self.cap):g}", f"{weights.count(self.cap):,}"],
+            [f"Weights at the floor of {float(self.floor):g}", f"{weights.count(self.floor):,}"],
+        ]
+
+    def totals_lines(self):
+        lines, misses = [["Variable", "Category", "Respondents", "Enrolled", "Weighted"]], []
+        for variable, groups in self.groups.items():
+            for members in groups:
+                name, enrolled = " + ".join(members), self.enrolled_in(variable, members)
+                inside = [weight for _, weight in self.people_in(variable, members)]
+                scale = Fraction(self.students, len(self.rows))
+                weighted = math.floor(sum(inside) * scale + Fraction(1, 2))
+                line = [variable if members == groups[0] else "", name]
+                if len(inside) < self.minimum:
+                    line += [f"under {self.minimum}", f"{enrolled:,}", "withheld"]
+                    gap = ""
+                else:
+                    line += [f"{len(inside):,}", f"{enrolled:,}", f"{weighted:,}"]
+                    off = abs(weighted - enrolled)
+                    side = "short" if weighted < enrolled else "over"
+                    gap = f" is {off:,} {'student' if off == 1 else 'students'} {side}"
+                remarks = []
+                if len(members) > 1:
+                    remarks.append("merged")
+                if len(inside) < self.plan["thin_below"]:
+                    remarks.append("thin, with no path left")
+                if weighted != enrolled:
+                    remarks.append("unmatched")
+                    reason = self.obstacle(variable, members) or CONFLICT
+                    misses.append([f'{variable} "{name}"{gap}: {reason}'])
+                lines.append(line + ["; ".join(remarks)] if remarks else line)
+        return heading("Totals") + lines + heading("Unmatched totals") + (misses or [["None."]])
+
+    def withheld(self, counts):
+        """The positions of the groups to withhold, given how many answered in each."""
+        small = [at for at, count in enumerate(counts) if count < self.minimum]
+        others = [at for at in range(len(counts)) if at not in small]
+        if others and 0 < sum(counts[at] for at in small) < self.minimum:
+            return small + [min(others, key=lambda at: counts[at])]
+        return small
+
+    def question_lines(self, question):
+        def replies_of(people):
+            column = question["column"]
+            return [(row[column], weight) for row, weight in people if row[column]]
+
+        yield [question.get("title", question["column"])]
+        yield ["Group", "Answered", "Effective", "Answer", "Estimate", "Margin"]
+        everyone = replies_of(zip(self.rows, self.weights))
+        yield from result_lines("All students", question, everyone, len(everyone) < self.minimum)
+        for variable in question["by"]:
+            groups = self.groups[variable]
+            replies = [replies_of(self.people_in(variable, members)) for members in groups]
+            withheld = self.withheld([len(given) for given in replies])
+            for at, members in enumerate(groups):
+                label = f"{variable}: {' + '.join(members)}"
+                yield from result_lines(label, question, replies[at], at in withheld)
+
+    def lines(self):
+        lines = self.summary_lines() + self.totals_lines()
+        if self.plan["questions"]:
+            lines += heading("Results")
+            lines += [[line] for line in LEGEND.format(self.minimum).splitlines()]
+        for question in self.plan["questions"]:
+            lines += self.question_lines(question)
+        return lines
+
+
+def result_lines(label, question, replies, is_withheld):
+    if is_withheld:
+        yield [label, "withheld"]
+        return
+    weights = [weight for _, weight in replies]
+    size = effective_size(weights)
+    lead = [label, f"{len(replies):,}", Rounded(size, 1)]
+    for answer in question["answers"]:
+        chosen = math.fsum(weight for given, weight in replies if given == answer)
+        share = chosen / math.fsum(weights)
+        margin = wilson_margin(share, size)
+        yield lead + [answer, Rounded(100 * share, 1, "{}%"), Rounded(100 * margin, 1, "±{}")]
+        lead = [""]
+
+
+def audit(totals, rows, plan):
+    report, weights = run(totals, rows, plan)
+    expected = Audit(totals, rows, plan, weights)
+    assert expected.floor <= min(weights) and max(weights) <= expected.cap
+    assert abs(sum(weights) / len(rows) - 1) < 1e-8
+    printed = [re.split(r"  +", line) for line in report.splitlines() if line]
+    for line, wanted in itertools.zip_longest(printed, expected.lines()):
+        assert line == wanted, f"printed {line}, but expected {wanted}"
+    return report
+
+
+def audit_seed(seed, size, shape, cap):
     totals, rows = make_survey(random.Random(seed), size, shape)
     merges = {"year": {f"year{at}": f"year{at - 1}" for at in range(1, shape["year"])}}
     question = {"column": "rating", "answers": ANSWERS, "by": list(shape)}
     plan = dict(cap=cap, min_respondents=MINIMUM, thin_below=15, merges=merges, questions=[question])
-    report, weights = run(totals, rows, plan)
-    assert len(weights) == size and max(weights) <= cap and abs(sum(weights) / size - 1) < 1e-8
-    check_number(re.search(r"Effective sample size +(\S+)", report)[1], effective_size(weights), 1)
-    audit_totals(report, totals, rows, weights, merges)
-    audit_results(report, rows, weights)
-    return "\nNone.\n" in report
+    return "\nNone.\n" in audit(totals, rows, plan)
 
 
 def main():
     for seed in range(100):
         print("seed", seed, file=sys.stderr)
-        audit(seed, 20 + 3 * seed, {"year": 5, "college": 6, "load": 2}, [1.2, 2, 5][seed % 3])
-    assert audit(0, 100_000, {"year": 6, "college": 30, "load": 2}, 5), "these can be matched"
+        audit_seed(seed, 20 + 3 * seed, {"year": 5, "college": 6, "load": 2}, [1.2, 2, 5][seed % 3])
+    assert audit_seed(0, 100_000, {"year": 6, "college": 30, "load": 2}, 5), "these can be matched"
 
 
 main()
