@@ -15,29 +15,28 @@ import subprocess
 import sys
 from fractions import Fraction
 
-ANSWERS = ["Good", "Fair", "Poor"]
-MINIMUM = 10
+import made_up
+
 CONFLICT = "not met together with the other totals"
 LEGEND = """\
 Margins are for 95% confidence, and a share's is in percentage points.
 A result is withheld if fewer than {:,} answered, or if printing it would
 reveal such a result by subtraction."""
 
-
-def make_survey(rng, size, shape):
-    """Later categories respond less often than their enrollment would suggest."""
-    totals, columns = {}, {}
-    for variable, count in shape.items():
-        names = [f"{variable}{at}" for at in range(count)]
-        enrolled = [1] * count
-        for at in rng.choices(range(count), k=size * 5):
-            enrolled[at] += 1
-        enrolled[0] += max(shape.values()) - count
-        totals[variable] = dict(zip(names, enrolled))
-        rates = [1 - 0.8 * at / count for at in range(count)]
-        columns[variable] = rng.choices(names, rates, k=size)
-    columns["rating"] = rng.choices(ANSWERS + [""], [5, 3, 1, 1], k=size)
-    return totals, [dict(zip(columns, cells)) for cells in zip(*columns.values())]
+# Each of these has to turn up in the reports, or the made-up surveys have become too tame.
+OUTCOMES = [
+    r"cap of \S+ +[1-9]",
+    r"floor of \S+ +[1-9]",
+    r"\+ \w+ \+",
+    "merged; thin",
+    "None[.]",
+    "nobody responded",
+    "under the cap",
+    "above the floor",
+    CONFLICT,
+    "All students +withheld",
+    r"withheld\n\w+: .*±",
+]
 
 
 def run(totals, rows, plan):
@@ -239,19 +238,25 @@ def audit(totals, rows, plan):
     return report
 
 
-def audit_seed(seed, size, shape, cap):
-    totals, rows = make_survey(random.Random(seed), size, shape)
-    merges = {"year": {f"year{at}": f"year{at - 1}" for at in range(1, shape["year"])}}
-    question = {"column": "rating", "answers": ANSWERS, "by": list(shape)}
-    plan = dict(cap=cap, min_respondents=MINIMUM, thin_below=15, merges=merges, questions=[question])
-    return "\nNone.\n" in audit(totals, rows, plan)
-
-
-def main():
+def audit_campus_surveys():
     for seed in range(100):
-        print("seed", seed, file=sys.stderr)
-        audit_seed(seed, 20 + 3 * seed, {"year": 5, "college": 6, "load": 2}, [1.2, 2, 5][seed % 3])
-    assert audit_seed(0, 100_000, {"year": 6, "college": 30, "load": 2}, 5), "these can be matched"
+        print("campus survey", seed, file=sys.stderr)
+        shape, cap = {"year": 5, "college": 6, "load": 2}, [1.2, 2, 5][seed % 3]
+        audit(*made_up.campus_survey(random.Random(seed), 20 + 3 * seed, shape, cap))
+    shape = {"year": 6, "college": 30, "load": 2}
+    report = audit(*made_up.campus_survey(random.Random(0), 100_000, shape, 5))
+    assert "\nNone.\n" in report, "these can be matched"
 
 
-main()
+def audit_varied_surveys():
+    reports = []
+    for seed in range(400):
+        print("varied survey", seed, file=sys.stderr)
+        reports.append(audit(*made_up.varied_survey(random.Random(seed))))
+    for outcome in OUTCOMES:
+        count = sum(bool(re.search(outcome, report)) for report in reports)
+        assert count >= 10, f"only {count} surveys try {outcome}"
+
+
+audit_campus_surveys()
+audit_varied_surveys()

@@ -1,0 +1,105 @@
+"""Makes up surveys for audit.py. A survey is its totals, its rows of responses and its plan."""
+
+ANSWERS = ["Good", "Fair", "Poor", "Yes, often", "No"]
+
+
+def shuffled(rng, items):
+    return rng.sample(list(items), len(items))
+
+
+def make_totals(rng, students, shape, closed_rate):
+    """Variables share their categories' names, so that a mix-up between them isn't refused."""
+    totals = {}
+    for variable, count in shape.items():
+        names = shuffled(rng, [f"c{at}" for at in range(count)])
+        offered = names[:1] + [name for name in names[1:] if rng.random() >= closed_rate]
+        totals[variable] = dict.fromkeys(names, 0)
+        for name in offered + rng.choices(offered, k=students - len(offered)):
+            totals[variable][name] += 1
+    return totals
+
+
+def make_paths(rng, names):
+    """A chain, a circle, or paths that go anywhere, which can join each other."""
+    order = shuffled(rng, names)
+    layout = rng.choice(["chain", "circle", "anywhere", "anywhere"])
+    if layout == "chain":
+        targets = order[1:]
+    elif layout == "circle":
+        targets = order[1:] + order[:1]
+    else:
+        targets = rng.choices(order, k=len(order))
+    return {name: target for name, target in zip(order, targets) if name != target}
+
+
+def make_question(rng, column, variables):
+    question = {
+        "column": column,
+        "answers": rng.sample(ANSWERS, rng.randint(1, 4)),
+        "by": rng.sample(variables, rng.randint(0, len(variables))),
+    }
+    if rng.random() < 0.5:
+        question["title"] = f"What about {column}?"
+    return question
+
+
+def make_answers(rng, question, size, skip_rate):
+    odds = [rng.random() ** 2 for _ in question["answers"]]
+    given = rng.choices(question["answers"], odds, k=size)
+    return ["" if rng.random() < skip_rate else answer for answer in given]
+
+
+def to_rows(rng, columns):
+    order = shuffled(rng, columns)
+    return [dict(zip(order, cells)) for cells in zip(*(columns[name] for name in order))]
+
+
+def varied_survey(rng):
+    """A small survey, in which every part of the plan varies."""
+    variables = rng.sample(["year", "college", "load", "campus"], rng.randint(1, 4))
+    minimum = rng.choice([1, 2, 5, 10, 10, 25])
+    size = minimum + rng.choice([0, rng.randrange(40), rng.randrange(320), rng.randrange(320)])
+    totals = make_totals(rng, size * 5 + 10, {name: rng.randint(1, 6) for name in variables}, 0.05)
+    scale = rng.choice([1, 1, 30, 50_000])
+    for enrolled in totals.values():
+        enrolled.update({name: count * scale for name, count in enrolled.items()})
+
+    merged = [name for name in shuffled(rng, variables) if rng.random() < 0.8]
+    plan = {
+        "cap": rng.choice([1, 1.2, 1.2345, 2, 5, 5, 100]),
+        "min_respondents": minimum,
+        "thin_below": rng.choice([1, 5, 15, 15, 40]),
+        "merges": {name: make_paths(rng, totals[name]) for name in merged},
+        "questions": [make_question(rng, f"q{at}", variables) for at in range(rng.randint(0, 4))],
+    }
+    if rng.random() < 0.6:
+        plan["floor"] = rng.choice([0.001, 0.3, 0.5, 0.8765, 1])
+    if rng.random() < 0.2:
+        plan["max_rounds"] = rng.choice([1, 3])
+
+    columns = {}
+    for variable, enrolled in totals.items():
+        odds = [count * rng.choice([0.05, 0.3, 1, 1]) for count in enrolled.values()]
+        columns[variable] = rng.choices(list(enrolled), odds, k=size)
+    if rng.random() < 0.15:
+        # Sorted columns nearly duplicate each other, so their totals conflict.
+        columns = {variable: sorted(cells) for variable, cells in columns.items()}
+    for question in plan["questions"]:
+        skip_rate = rng.choice([0, 0.1, 0.1, 0.5, 0.9])
+        columns[question["column"]] = make_answers(rng, question, size, skip_rate)
+    return totals, to_rows(rng, columns), plan
+
+
+def campus_survey(rng, size, shape, cap):
+    """The usual kind: later categories respond less often, and years merge along a chain."""
+    totals = make_totals(rng, size * 5, shape, 0)
+    columns = {}
+    for variable, enrolled in totals.items():
+        odds = [1 - 0.8 * at / len(enrolled) for at in range(len(enrolled))]
+        columns[variable] = rng.choices(list(enrolled), odds, k=size)
+    question = {"column": "rating", "answers": ANSWERS[:3], "by": list(shape)}
+    columns["rating"] = make_answers(rng, question, size, 0.1)
+    years = list(totals["year"])
+    merges = {"year": dict(zip(years[1:], years))}
+    plan = dict(cap=cap, min_respondents=10, thin_below=15, merges=merges, questions=[question])
+    return totals, to_rows(rng, columns), plan
