@@ -125,6 +125,10 @@ class Audit:
     def enrolled_in(self, variable, members):
         return sum(self.totals[variable][name] for name in members)
 
+    def weighted_in(self, variable, members):
+        total = sum(weight for _, weight in self.people_in(variable, members))
+        return math.floor(total * Fraction(self.students, len(self.rows)) + Fraction(1, 2))
+
     def obstacle(self, variable, members):
         """Why no weights could match this group's total, or None if some could."""
         count = len(self.people_in(variable, members))
@@ -134,6 +138,44 @@ class Audit:
         if needed < count * self.floor:
             return "too many respondents to reach it above the floor"
         return None
+
+    def textbook_weights(self):
+        """Rakes with no limits, and returns None if that doesn't soon settle."""
+        targets = []
+        for variable, groups in self.groups.items():
+            for members in groups:
+                people = [at for at, row in enumerate(self.rows) if row[variable] in members]
+                total = self.enrolled_in(variable, members) * len(self.rows) / self.students
+                if people:
+                    targets.append((people, total))
+        weights = [1.0] * len(self.rows)
+        for _ in range(50):
+            change = 0
+            for people, total in targets:
+                factor = total / math.fsum(weights[at] for at in people)
+                change = max(change, abs(factor - 1))
+                for at in people:
+                    weights[at] *= factor
+            if change < 1e-11:
+                return weights
+        return None
+
+    def check_weights(self):
+        weights = self.weights
+        assert self.floor <= min(weights) and max(weights) <= self.cap
+        assert abs(sum(weights) / len(weights) - 1) < 1e-8
+        is_in_reach = [
+            not any(self.obstacle(variable, members) for members in groups)
+            for variable, groups in self.groups.items()
+        ]
+        if is_in_reach[0]:
+            first = next(iter(self.groups))
+            for members in self.groups[first]:
+                assert self.weighted_in(first, members) == self.enrolled_in(first, members), members
+        if all(is_in_reach) and "max_rounds" not in self.plan:
+            model = self.textbook_weights()
+            if model and self.floor < min(model) and max(model) < self.cap:
+                assert all(abs(float(a) - b) < 1e-7 for a, b in zip(weights, model))
 
     def summary_lines(self):
         weights, size = self.weights, effective_size(self.weights)
@@ -153,9 +195,8 @@ class Audit:
         for variable, groups in self.groups.items():
             for members in groups:
                 name, enrolled = " + ".join(members), self.enrolled_in(variable, members)
-                inside = [weight for _, weight in self.people_in(variable, members)]
-                scale = Fraction(self.students, len(self.rows))
-                weighted = math.floor(sum(inside) * scale + Fraction(1, 2))
+                inside = self.people_in(variable, members)
+                weighted = self.weighted_in(variable, members)
                 line = [variable if members == groups[0] else "", name]
                 if len(inside) < self.minimum:
                     line += [f"under {self.minimum}", f"{enrolled:,}", "withheld"]
@@ -230,8 +271,7 @@ def result_lines(label, question, replies, is_withheld):
 def audit(totals, rows, plan):
     report, weights = run(totals, rows, plan)
     expected = Audit(totals, rows, plan, weights)
-    assert expected.floor <= min(weights) and max(weights) <= expected.cap
-    assert abs(sum(weights) / len(rows) - 1) < 1e-8
+    expected.check_weights()
     printed = [re.split(r"  +", line) for line in report.splitlines() if line]
     for line, wanted in itertools.zip_longest(printed, expected.lines()):
         assert line == wanted, f"printed {line}, but expected {wanted}"
