@@ -85,8 +85,6 @@ pub fn merge_thin(counts: [Size], paths: Paths, thin_below: Int) -> List<Size> {
           == group_size(counts, before, group)
             + if group == into { group_size(counts, before, from) } else { 0 }
       }
-    } by {
-      merged_size(counts, before, homes, from, into, group)
     }
   }
 

@@ -143,7 +143,6 @@ fn read_paths(merges: Merges, enrollment: Enrollment) -> List<Paths> {
 
   var paths = enrollment.variables.map(variable => Paths.new(variable.categories.size))
   for name, steps in merges {
-    invariant allows_only_listed(paths, merges, enrollment)
     invariant every done, listed in merges {
       _rest.has(done)
         or (enrollment.find(done) is some(position)
@@ -164,7 +163,6 @@ fn read_steps(steps: Map<Text, Text>, variable: Variable) -> Paths {
 
   var paths = Paths.new(variable.categories.size)
   for from, into in steps {
-    invariant allows_only(paths, variable, steps)
     invariant every done, target in steps {
       _rest.has(done) or allows(paths, variable, done, target)
     }

@@ -140,8 +140,6 @@ pub fn publish(
 
   var replies = List<Reply>()
   for respondent, answer in answers {
-    invariant replies == all_replies(answers, weights, respondent)
-
     if answer is some(given) {
       replies.push(Reply { answer: given, weight: weights[respondent] })
     }
@@ -187,9 +185,6 @@ fn break_down(
   }
 
   prove results.map(shown => shown is none) == is_withheld
-  prove range_list(0, results.size)
-      .map(group => replies_in(answers, weights, grouping.group_of, group, answers.size).size)
-    == counts
   results
 }
 

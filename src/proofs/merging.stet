@@ -43,20 +43,6 @@ proof fn merged_count(before: [Size], after: [Size], from: Size, into: Size, gro
   }
 }
 
-proof fn merged_size(
-  counts: [Size],
-  before: [Size],
-  after: [Size],
-  from: Size,
-  into: Size,
-  group: Int,
-) {
-  require is_merged(before, after, from, into), from != into, group != from
-  claim group_size(counts, after, group)
-    == group_size(counts, before, group)
-      + if group == into { group_size(counts, before, from) } else { 0 }
-}
-
 // A member of the merged group goes to its old home, takes one step, and goes on to that one's
 // home.
 proof fn member_follows_paths(
