@@ -2,6 +2,7 @@
 
 ## Open questions about the spec
 - **What is a result "based on"?** We count everyone in the group who answered the question, and not just those who gave one answer. So "0.4% of 500 said No" is printed.
+- **Does "never printed" cover what a reader could work out?** We guard against subtracting a breakdown's groups from its overall result. We don't guard against comparing nearly identical groups from two breakdowns or reports, or against working out a small group's head count and weighted total from the others.
 - **What is the cap measured in?** We take it as a multiple of the average weight, so a cap of 4 means that nobody counts for more than four average respondents.
 - **Should small weights be limited too?** The spec only caps large ones. But totals that conflict can drive a weight to nothing, and that respondent would count toward the minimum while adding nothing to the result. So there's also a floor, of 0.01 unless the plan sets another.
 - **What about a respondent with a blank or unknown year, college or load?** We refuse the file and name the line, since the respondent could neither be placed in a category nor fairly dropped.
@@ -14,6 +15,8 @@
 4. A result based on fewer than the minimum number of actual respondents is never printed.
 5. Every total is either matched or reported as unmatched.
 6. Margins reflect the weighting: uneven weights make them wider.
+7. Subtracting a breakdown's printed groups from the overall result never leaves a result from fewer than the minimum.
+8. A category is merged into another only when it's thin.
 
 ## Other rules that a user would notice
 - Names and answers have to match exactly, including case. Spaces around a cell are ignored, and a row that's entirely blank isn't a respondent.

@@ -66,7 +66,7 @@ pub fn weigh(enrollment: Enrollment, plan: Plan, respondents: [Respondent]) -> S
   }
 
   // Each result comes from its own question's answers and the final weights, and is withheld if
-  // too few gave those answers, or if subtraction would reveal a result from too few.
+  // too few answered, or if subtraction would reveal a result from too few.
   claim if succeeds {
     result.results.size == plan.questions.size and every at, published in result.results {
       results.meets_minimum(
