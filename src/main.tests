@@ -86,6 +86,20 @@ test "lists the totals that the cap puts out of reach" with scenarios {
   })
 }
 
+test "counts every weight that the cap holds down" with scenarios {
+  with_tool(() => {
+    write_file("totals.csv", totals + "\nload,Full,400\nload,Part,600")
+    write_file(
+      "plan.json",
+      `{"cap": 2, "min_respondents": 3, "thin_below": 3, "merges": {"year": {"Fifth": "Senior"}}}`,
+    )
+    full_time = "First,Full\n".repeat(9) + "Senior,Full\n".repeat(6)
+    part_time = "First,Part\n" + "Senior,Part\n".repeat(2)
+    write_file("responses.csv", "year,load\n" + full_time + part_time)
+    expect run_command(arguments).stdout.contains("Weights at the cap of 2           3\n")
+  })
+}
+
 test "a thin category with no path is kept apart, and its figures are withheld" with scenarios {
   with_tool(() => {
     write_file("plan.json", settings.replace(`"Fifth": "Senior"`, ""))
