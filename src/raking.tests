@@ -86,8 +86,34 @@ test "when no limit is reached, it agrees with textbook raking" (seed: u32) {
     }
   }
 
+  // Rounding to nine places accounts for 5e-10 of this.
   for at, weight in rake(groupings, 120, loose) {
-    expect (to_float(weight) - model[at]).abs() < 1e-8
+    expect (to_float(weight) - model[at]).abs() < 5.1e-10
+  }
+}
+
+// The report counts the weights that equal a limit, so being close isn't enough.
+test "a group that a limit keeps from its total has every weight exactly at that limit" (
+  seed: u32,
+) {
+  limits = Limits { floor: 0.5, cap: 2 }
+  (part_time_enrolled, limit) = each((5000, limits.cap), (1, limits.floor))
+
+  // Every year has part-timers, but they're at most a fifth of its respondents.
+  var rng = random.new(seed), enrolled = List<Int>(), years = List<Size>(), loads = List<Size>()
+  for year in 0..rng.between(2, 6) {
+    full_time = rng.between(40, 200)
+    part_time = rng.between(1, full_time / 4)
+    enrolled.push((full_time + part_time) * rng.between(90, 110))
+    years.grow_by(full_time + part_time, year)
+    loads.grow_by(full_time, 0)
+    loads.grow_by(part_time, 1)
+  }
+
+  by_year = grouping(enrolled, years)
+  by_load = grouping([10_000 - part_time_enrolled, part_time_enrolled], loads)
+  for at, weight in rake(each([by_year, by_load], [by_load, by_year]), loads.size, limits) {
+    expect (weight == limit) == (loads[at] == 1)
   }
 }
 
