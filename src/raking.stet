@@ -15,8 +15,10 @@ pub const default_max_rounds = 10_000
 pub data Limits { floor: Weight, cap: Weight, max_rounds: Int = default_max_rounds }
   where 0 < floor <= 1 <= cap
 
-// Raking stops early once every group is this close to its target, as a fraction of it.
-const tolerance = 1e-10
+// Raking stops early after a round that moves no weight by more than this fraction of itself.
+// That's far below a weight's last place, so one that the totals hold at a limit comes out exactly
+// there.
+const tolerance = 1e-12
 
 // Totals that conflict push a raw value further every round. It's held within this factor of the
 // limits, so that it can't overflow.
@@ -48,8 +50,12 @@ pub fn rake(groupings: [Grouping], respondents: Size, limits: Limits) -> List<We
   // The first variable is rescaled last, so it's the one that is matched if the totals conflict.
   targets = groupings.reversed().flat_map(grouping => targets_of(grouping, cell_of, bounds))
   for _ in 0..limits.max_rounds {
-    for target in targets { rescale(edit cells, target, bounds) }
-    if targets.all(target => is_met(cells, target, bounds)) { break }
+    var largest_move = 0.0
+    for target in targets {
+      largest_move = max(largest_move, rescale(edit cells, target, bounds))
+    }
+
+    if largest_move <= tolerance { break }
   }
 
   cell_of.map(cell => to_weight(bounds.hold(cells[cell].raw), limits))
@@ -103,17 +109,17 @@ fn targets_of(grouping: Grouping, cell_of: [Size], bounds: Bounds) -> List<Targe
   })
 }
 
-fn rescale(edit cells: [Cell], target: Target, bounds: Bounds) {
+// Returns the most that a weight moved, as a fraction of itself.
+fn rescale(edit cells: [Cell], target: Target, bounds: Bounds) -> F64 {
   factor = factor_to_reach(target.cells.map(at => cells[at]), target.total, bounds)
+  var largest_move = 0.0
   for at in target.cells {
+    before = bounds.hold(cells[at].raw)
     cells[at].raw = (cells[at].raw * factor).clamp(bounds.low / raw_range, bounds.high * raw_range)
+    largest_move = max(largest_move, (bounds.hold(cells[at].raw) / before - 1.0).abs())
   }
-}
 
-fn is_met(cells: [Cell], target: Target, bounds: Bounds) -> Bool {
-  var total = 0.0
-  for at in target.cells { total += cells[at].size * bounds.hold(cells[at].raw) }
-  (total - target.total).abs() <= tolerance * target.total
+  largest_move
 }
 
 // Returns the factor for the raw values that makes the bounded weights add up to `total`.
