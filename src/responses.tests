@@ -22,6 +22,23 @@ test "columns are found by name, and equal rows are different respondents" {
   expect respondents.map(respondent => respondent.row) == [2, 3, 5]
 }
 
+test "columns that aren't used may share a name" {
+  expect read("year,Other,load,Other\nFirst,a,Part,b\n") == read("year,load\nFirst,Part\n")
+}
+
+test "a blank row is ignored, however many cells it has" {
+  blank = each(" ", ",,,")
+  expect read("year,load\nFirst,Part\n{blank}\n") == read("year,load\nFirst,Part\n")
+}
+
+test "a blank row above the header is ignored" {
+  expect read(",\nyear,load\nFirst,Part\n") == read("year,load\n,\nFirst,Part\n")
+}
+
+test "spaces around a quoted cell are ignored" {
+  expect read("year,load\nFirst, \"Part\" \n") == read("year,load\nFirst,Part\n")
+}
+
 test "a respondent who has no category is refused, and not dropped" {
   expect refusal("year,load\nFirst,Full\n,Full") == "line 3: year is blank"
   expect refusal("year,load\nFirst,full") == "line 2: load \"full\" isn't in the enrollment totals"
