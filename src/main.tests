@@ -125,6 +125,21 @@ test "a group that too few answered in is withheld, with one that would reveal i
   })
 }
 
+// One senior is full-time, and comparing Senior with Part shows that they said No. Whether to guard
+// against that is an open question in NOTES.md. Until then, readers mustn't be told that we do.
+test "the legend promises only the subtraction that's guarded against" with scenarios {
+  with_tool(() => {
+    write_file("totals.csv", totals + "\nload,Full,500\nload,Part,500")
+    write_file("plan.json", settings.replace(`["year"]`, `["year", "load"]`))
+    others = "First,Full,Yes\n".repeat(4) + "Senior,Part,Yes\n".repeat(5)
+    write_file("responses.csv", "year,load,again\nSenior,Full,No\n" + others)
+    report = run_command(arguments).stdout
+    expect report.contains("year: Senior + Fifth         6        6.0  Yes        83.3%")
+    expect report.contains("load: Part                   5        5.0  Yes       100.0%")
+    expect report.contains("such a result when its breakdown is subtracted from All students.\n")
+  })
+}
+
 test "a survey below the minimum prints nothing" with scenarios {
   with_tool(() => {
     write_file("responses.csv", each("year,again\n", "year,again\nFirst,No\nSenior,No\n"))
