@@ -31,7 +31,7 @@ Results
 =======
 Margins are for 95% confidence, and a share's is in percentage points.
 A result is withheld if fewer than 15 answered, or if printing it would
-reveal such a result by subtraction.
+reveal such a result when its breakdown is subtracted from All students.
 
 Do you feel that you belong here?
 Group                               Answered  Effective  Answer  Estimate  Margin

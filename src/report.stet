@@ -102,7 +102,7 @@ fn legend(minimum: Int) -> Text {
   heading("Results") + """
     Margins are for 95% confidence, and a share's is in percentage points.
     A result is withheld if fewer than {minimum.with_commas()} answered, or if printing it would
-    reveal such a result by subtraction.
+    reveal such a result when its breakdown is subtracted from All students.
 
     """
 }

@@ -21,7 +21,7 @@ CONFLICT = "not met together with the other totals"
 LEGEND = """\
 Margins are for 95% confidence, and a share's is in percentage points.
 A result is withheld if fewer than {:,} answered, or if printing it would
-reveal such a result by subtraction."""
+reveal such a result when its breakdown is subtracted from All students."""
 
 # Each of these has to turn up in the reports, or the made-up surveys have become too tame.
 OUTCOMES = [
