@@ -12,6 +12,16 @@ pub type Figures {
   basis: ProofOnly<List<Reply>>,  // The replies that it was worked out from.
 }
   claim @respondents == @basis.size
+  claim every reply in @basis { reply.answer < @estimates.size }
+  claim identical(@effective_size, estimates.effective_size(@basis.map(reply => reply.weight)))
+  claim identical(
+    @estimates,
+    estimates.shares(
+      @basis.map(reply => reply.answer),
+      @basis.map(reply => reply.weight),
+      @estimates.size,
+    ),
+  )
 
 // A result is none if it's withheld. `breakdowns` has an entry for each variable in the question's
 // `by`, with a result for each of its groups.
@@ -235,19 +245,10 @@ fn choose_withheld(counts: [Int], minimum: Minimum) -> List<Bool> {
 }
 
 fn measure(question: Question, replies: [Reply]) -> Figures {
+  require every reply in replies { reply.answer < question.answers.size }
+
   claim result.basis == replies
-  claim identical(
-    result.effective_size,
-    estimates.effective_size(replies.map(reply => reply.weight)),
-  )
-  claim identical(
-    result.estimates,
-    estimates.shares(
-      replies.map(reply => reply.answer),
-      replies.map(reply => reply.weight),
-      question.answers.size,
-    ),
-  )
+  claim result.estimates.size == question.answers.size
 
   weights = replies.map(reply => reply.weight)
   Figures {
