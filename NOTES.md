@@ -2,11 +2,13 @@
 
 ## Open questions about the spec
 - **What is a result "based on"?** We count everyone in the group who answered the question, and not just those who gave one answer. So "0.4% of 500 said No" is printed.
-- **Does "never printed" cover what a reader could work out?** We guard against subtracting a breakdown's groups from its overall result. We don't guard against comparing nearly identical groups from two breakdowns or reports, or against working out a small group's head count and weighted total from the others.
+- **Does "never printed" cover what a reader could work out?** We guard against subtracting a breakdown's groups from its overall result, but not against comparing nearly identical groups from two breakdowns or reports. That can give away one student's answer: if 0.0% of 20 in the year Graduate said Yes, and 4.8% of 21 in the Graduate School did, then its one undergraduate said Yes. We could withhold one of two groups that differ by fewer than the minimum, though sums of groups could still be compared, or allow just one breakdown for each question.
+- **Is a small group's head count a "result"?** We withhold it, but don't stop it from being worked out. Nursing in example/ has 240 - 227 = 13, and if only a small group is at the cap, "Weights at the cap" is its head count. Hiding it would mean rounding or withholding other groups' counts too.
 - **What is the cap measured in?** We take it as a multiple of the average weight, so a cap of 4 means that nobody counts for more than four average respondents.
 - **Should small weights be limited too?** The spec only caps large ones. But totals that conflict can drive a weight to nothing, and that respondent would count toward the minimum while adding nothing to the result. So there's also a floor, of 0.01 unless the plan sets another.
 - **What about a respondent with a blank or unknown year, college or load?** We refuse the file and name the line, since the respondent could neither be placed in a category nor fairly dropped.
 - **What if the variables' totals add up to different enrollments?** We refuse them, and don't guess which is right.
+- **What if there are more respondents than students?** We accept it, though it may mean that the totals are percentages or the responses were pasted twice. We could refuse it.
 
 ## Rules that must always hold
 1. Categories are merged only along the paths that the office has allowed.
@@ -19,13 +21,15 @@
 8. A category is merged into another only when it's thin.
 
 ## Other rules that a user would notice
-- Names and answers have to match exactly, including case. Spaces around a cell are ignored, and a row that's entirely blank isn't a respondent.
+- Names and answers have to match exactly, including case. Spaces around a cell are ignored, and so is a row that's entirely blank. Any other row needs as many cells as the header, and a column that's used can't share its name.
 - An answer that the plan doesn't list is refused, as is a respondent in a category where nobody is enrolled. Only a file's first mistake is reported.
 - A category may have more respondents than enrolled students, since students report their own category.
 - Enrollment can be at most 100,000,000.
 - A thin category waits for the thin ones whose paths lead into it, since they may fill it. In a circle of thin categories, the first in the totals moves first.
 - A thin category with no path is weighted by itself, and is marked as thin.
 - If a group can't reach its total, because of the cap, the floor or having no respondents, the variable's other groups make up the difference in proportion to their enrollment. They're then reported as unmatched too.
+- The report doesn't say whether raking ran out of rounds. A total that more rounds would match is reported as "not met together with the other totals".
+- Where totals conflict badly, the weights may never settle, and then depend on `max_rounds`.
 - Breakdowns use the merged groups.
 - A group with fewer respondents than the minimum has its head count and weighted total withheld. It's still named if it's unmatched.
 - The report rounds the smallest and largest weights down, so that neither is shown above the cap.
