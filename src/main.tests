@@ -125,9 +125,8 @@ test "a group that too few answered in is withheld, with one that would reveal i
   })
 }
 
-// One senior is full-time, and comparing Senior with Part shows that they said No. Whether to guard
-// against that is an open question in NOTES.md. Until then, readers mustn't be told that we do.
-test "the legend promises only the subtraction that's guarded against" with scenarios {
+// One senior is full-time, and comparing Senior with Part would show that they said No.
+test "the legend promises the comparisons that are guarded against" with scenarios {
   with_tool(() => {
     write_file("totals.csv", totals + "\nload,Full,500\nload,Part,500")
     write_file("plan.json", settings.replace(`["year"]`, `["year", "load"]`))
@@ -135,9 +134,207 @@ test "the legend promises only the subtraction that's guarded against" with scen
     write_file("responses.csv", "year,load,again\nSenior,Full,No\n" + others)
     report = run_command(arguments).stdout
     expect report.contains("year: Senior + Fifth         6        6.0  Yes        83.3%")
-    expect report.contains("load: Part                   5        5.0  Yes       100.0%")
-    expect report.contains("such a result when its breakdown is subtracted from All students.\n")
+    expect report.ends_with("\nload: Full            withheld\nload: Part            withheld\n")
+    expect report.contains("""
+      reveal such a result when its breakdown is compared with All students
+      or with one other breakdown of the question.
+      """)
   })
+}
+
+// Rows that give a year and a college, and then Yes or No.
+fn replies(categories: Str, yes: Size, no: Size) -> Text {
+  "{categories},Yes\n".repeat(yes) + "{categories},No\n".repeat(no)
+}
+
+// A survey by year and college, as its rows of totals and its file of responses.
+data Campus { totals: Text, responses: Text }
+
+// The graduate students are those in Law, and one in Arts.
+fn law_campus() -> Campus {
+  Campus {
+    totals: "year,First,2000\nyear,Graduate,700\n"
+      + "college,Arts,1300\ncollege,Business,800\ncollege,Law,600\n",
+    responses: "year,college,belong\n"
+      + replies("First,Arts", 9, 3)
+      + replies("First,Business", 5, 3)
+      + replies("Graduate,Law", 6, 0)
+      + replies("Graduate,Arts", 0, 1),
+  }
+}
+
+// The graduate students are those in Law and Medicine, and one in Arts.
+fn law_and_medicine_campus() -> Campus {
+  Campus {
+    totals: "year,First,3300\nyear,Graduate,1800\ncollege,Arts,2100\ncollege,Music,600\n"
+      + "college,Nursing,700\ncollege,Law,800\ncollege,Medicine,900\n",
+    responses: "year,college,belong\n"
+      + replies("First,Arts", 13, 7)
+      + replies("First,Music", 4, 2)
+      + replies("First,Nursing", 3, 4)
+      + replies("Graduate,Law", 6, 2)
+      + replies("Graduate,Medicine", 5, 4)
+      + replies("Graduate,Arts", 0, 1),
+  }
+}
+
+// Writes the campus's files, and a plan with a minimum of 5 and these other settings.
+fn Campus.write(self, other_settings: Str) {
+  write_file("totals.csv", "variable,category,enrolled\n{@totals}")
+  write_file("responses.csv", @responses)
+  write_file("plan.json", "\{\"min_respondents\": 5, \"thin_below\": 5, {other_settings}}")
+}
+
+fn question(column: Str, by: Str, title: Str = "") -> Text {
+  titled = if title.is_empty() { "" } else { "\"title\": \"{title}\", " }
+  "\{\"column\": \"{column}\", {titled}\"answers\": [\"Yes\", \"No\"], \"by\": [{by}]}"
+}
+
+// Expects these tables to be all that follows the legend.
+fn expect_results(campus: Campus, questions: [Text], tables: Str) {
+  with_tool(() => {
+    campus.write("\"cap\": 4, \"questions\": [{questions.join(", ")}]")
+    outcome = run_command(arguments)
+    expect outcome.exit_code == 0 and outcome.stdout.ends_with(".\n\n{tables}")
+  })
+}
+
+test "two groups that differ by one student aren't both printed" with scenarios {
+  expect_results(law_campus(), [question("belong", `"year", "college"`)], """
+    belong
+    Group              Answered  Effective  Answer  Estimate  Margin
+    All students             27       27.0  Yes        74.1%   ±18.8
+                                            No         25.9%   ±18.8
+    year: First              20       20.0  Yes        70.0%   ±21.9
+                                            No         30.0%   ±21.9
+    year: Graduate            7        7.0  Yes        85.7%   ±37.0
+                                            No         14.3%   ±37.0
+    college: Arts            13       13.0  Yes        69.2%   ±26.9
+                                            No         30.8%   ±26.9
+    college: Business  withheld
+    college: Law       withheld
+
+    """)
+}
+
+test "groups that add up to nearly another aren't all printed" with scenarios {
+  expect_results(law_and_medicine_campus(), [question("belong", `"year", "college"`)], """
+    belong
+    Group              Answered  Effective  Answer  Estimate  Margin
+    All students             51       51.0  Yes        60.8%   ±13.7
+                                            No         39.2%   ±13.7
+    year: First              33       33.0  Yes        60.6%   ±16.9
+                                            No         39.4%   ±16.9
+    year: Graduate           18       18.0  Yes        61.1%   ±22.5
+                                            No         38.9%   ±22.5
+    college: Arts            21       21.0  Yes        61.9%   ±21.0
+                                            No         38.1%   ±21.0
+    college: Music     withheld
+    college: Nursing          7        7.0  Yes        42.9%   ±32.1
+                                            No         57.1%   ±32.1
+    college: Law       withheld
+    college: Medicine         9        9.0  Yes        55.6%   ±28.9
+                                            No         44.4%   ±28.9
+
+    """)
+}
+
+test "a column that's listed twice is one question, settled in the plan's order" with scenarios {
+  questions = [
+    question("belong", `"college"`, "By college"),
+    question("belong", `"year"`, "By year"),
+  ]
+  expect_results(law_and_medicine_campus(), questions, """
+    By college
+    Group              Answered  Effective  Answer  Estimate  Margin
+    All students             51       51.0  Yes        60.8%   ±13.7
+                                            No         39.2%   ±13.7
+    college: Arts            21       21.0  Yes        61.9%   ±21.0
+                                            No         38.1%   ±21.0
+    college: Music            6        6.0  Yes        66.7%   ±36.7
+                                            No         33.3%   ±36.7
+    college: Nursing          7        7.0  Yes        42.9%   ±32.1
+                                            No         57.1%   ±32.1
+    college: Law              8        8.0  Yes        75.0%   ±34.1
+                                            No         25.0%   ±34.1
+    college: Medicine         9        9.0  Yes        55.6%   ±28.9
+                                            No         44.4%   ±28.9
+
+    By year
+    Group           Answered  Effective  Answer  Estimate  Margin
+    All students          51       51.0  Yes        60.8%   ±13.7
+                                         No         39.2%   ±13.7
+    year: First     withheld
+    year: Graduate  withheld
+
+    """)
+}
+
+// Of the five graduate students in Arts, all answered belong, four safe and none fees.
+test "a clash counts just those who answered its question" with scenarios {
+  var responses = "year,college,belong,safe,fees\n"
+  belong = replies("First,Arts", 11, 3)
+    + replies("First,Business", 5, 3)
+    + replies("Graduate,Law", 4, 2)
+    + replies("Graduate,Arts", 3, 2)
+  for at, row in belong.lines() {
+    safe = if at == 32 { "" } else if at % 3 == 0 { "Yes" } else { "No" }
+    fees = if at >= 28 { "" } else if at % 2 == 1 { "Yes" } else { "No" }
+    responses.add("{row},{safe},{fees}\n")
+  }
+
+  campus = Campus {
+    totals: "year,First,2200\nyear,Graduate,1100\n"
+      + "college,Arts,1900\ncollege,Business,800\ncollege,Law,600\n",
+    responses,
+  }
+
+  questions = ["belong", "safe", "fees"].map(column => question(column, `"year", "college"`))
+  expect_results(campus, questions, """
+    belong
+    Group              Answered  Effective  Answer  Estimate  Margin
+    All students             33       33.0  Yes        69.7%   ±17.0
+                                            No         30.3%   ±17.0
+    year: First              22       22.0  Yes        72.7%   ±20.9
+                                            No         27.3%   ±20.9
+    year: Graduate           11       11.0  Yes        63.6%   ±28.3
+                                            No         36.4%   ±28.3
+    college: Arts            19       19.0  Yes        73.7%   ±22.5
+                                            No         26.3%   ±22.5
+    college: Business         8        8.0  Yes        62.5%   ±31.9
+                                            No         37.5%   ±31.9
+    college: Law              6        6.0  Yes        66.7%   ±36.7
+                                            No         33.3%   ±36.7
+
+    safe
+    Group              Answered  Effective  Answer  Estimate  Margin
+    All students             32       32.0  Yes        34.4%   ±17.3
+                                            No         65.6%   ±17.3
+    year: First              22       22.0  Yes        36.4%   ±20.7
+                                            No         63.6%   ±20.7
+    year: Graduate           10       10.0  Yes        30.0%   ±30.3
+                                            No         70.0%   ±30.3
+    college: Arts            18       18.0  Yes        33.3%   ±22.9
+                                            No         66.7%   ±22.9
+    college: Business  withheld
+    college: Law       withheld
+
+    fees
+    Group              Answered  Effective  Answer  Estimate  Margin
+    All students             28       28.0  Yes        50.0%   ±17.4
+                                            No         50.0%   ±17.4
+    year: First              22       22.0  Yes        50.0%   ±19.3
+                                            No         50.0%   ±19.3
+    year: Graduate            6        6.0  Yes        50.0%   ±31.2
+                                            No         50.0%   ±31.2
+    college: Arts            14       14.0  Yes        50.0%   ±23.2
+                                            No         50.0%   ±23.2
+    college: Business         8        8.0  Yes        50.0%   ±28.5
+                                            No         50.0%   ±28.5
+    college: Law              6        6.0  Yes        50.0%   ±31.2
+                                            No         50.0%   ±31.2
+
+    """)
 }
 
 test "a survey below the minimum prints nothing" with scenarios {
