@@ -3,6 +3,7 @@
 
 Every line of the report is worked out again here, from README.md and NOTES.md.
 """
+import collections
 import csv
 import itertools
 import json
@@ -100,6 +101,31 @@ def merge(names, cells, paths, thin_below):
         groups[moves[home]] |= groups.pop(home)
 
 
+def clash(first, second, minimum):
+    """Whether two breakdowns clash, by trying every choice of groups.
+
+    Each has a group for everyone who answered, which is None for all the withheld groups.
+    """
+    if len(set(first)) > len(set(second)):
+        first, second = second, first
+    overlaps, groups = collections.Counter(zip(first, second)), set(first)
+    for size in range(len(groups) + 1):
+        for chosen in itertools.combinations(groups, size):
+            # The numbers of people who can be on just one side, as far as they're too few.
+            apart = {0}
+            for other in set(second):
+                if_left = sum(overlaps[group, other] for group in chosen)
+                if_chosen = sum(overlaps[group, other] for group in groups) - if_left
+                apart = {a + b for a in apart for b in (if_left, if_chosen) if a + b < minimum}
+            if apart - {0}:
+                return True
+    return False
+
+
+def pooled(group_of, withheld):
+    return [None if group in withheld else group for group in group_of]
+
+
 def heading(title):
     return [[title], ["=" * len(title)]]
 
@@ -113,6 +139,7 @@ class Audit:
         self.minimum = plan["min_respondents"]
         self.cap = Fraction(str(plan["cap"]))
         self.floor = Fraction(str(plan.get("floor", 0.01)))
+        self.turns = set()  # What settling the breakdowns took.
         self.groups = {}
         for variable, names in totals.items():
             cells = [row[variable] for row in rows]
@@ -218,7 +245,12 @@ class Audit:
                 lines.append(line + ["; ".join(remarks)] if remarks else line)
         return heading("Totals") + lines + heading("Unmatched totals") + (misses or [["None."]])
 
-    def withheld(self, counts):
+    def group_of(self, column, variable):
+        """The position of the group of everyone who answered."""
+        position = {name: at for at, group in enumerate(self.groups[variable]) for name in group}
+        return [position[row[variable]] for row in self.rows if row[column]]
+
+    def withheld_alone(self, counts):
         """The positions of the groups to withhold, given how many answered in each."""
         small = [at for at, count in enumerate(counts) if count < self.minimum]
         others = [at for at in range(len(counts)) if at not in small]
@@ -226,7 +258,45 @@ class Audit:
             return small + [min(others, key=lambda at: counts[at])]
         return small
 
-    def question_lines(self, question):
+    def settle(self, column, variable, earlier):
+        """The positions of the groups to withhold. Adds the breakdown to the column's `earlier`."""
+        group_of = self.group_of(column, variable)
+        counts = [group_of.count(at) for at in range(len(self.groups[variable]))]
+        alone, extra = self.withheld_alone(counts), []
+
+        def clashes(groups):
+            breakdown = pooled(group_of, alone + groups)
+            return any(clash(breakdown, other, self.minimum) for other in earlier)
+
+        printed = [at for at in range(len(counts)) if at not in alone]
+        while printed and clashes(extra):
+            extra.append(min(printed, key=lambda at: (counts[at], at)))
+            printed.remove(extra[-1])
+            self.turns.add("withheld for a clash")
+        for group in extra[::-1]:
+            if not clashes([at for at in extra if at != group]):
+                extra.remove(group)
+                self.turns.add("printed again")
+        earlier.append(pooled(group_of, alone + extra))
+        return alone + extra
+
+    def check_no_clash(self, printed):
+        """Goes by what the report withholds, and not by what `settle` would."""
+        is_withheld = (line[1] == "withheld" for line in printed if line[1:] and ": " in line[0])
+        by_column = collections.defaultdict(list)
+        for question in self.plan["questions"]:
+            for variable in question["by"]:
+                withheld = [at for at in range(len(self.groups[variable])) if next(is_withheld)]
+                group_of = self.group_of(question["column"], variable)
+                by_column[question["column"]].append(pooled(group_of, withheld))
+        for column, breakdowns in by_column.items():
+            for first, second in itertools.combinations(breakdowns, 2):
+                if len(first) < self.minimum:
+                    assert set(first + second) <= {None}, f"too few answered {column}"
+                else:
+                    assert not clash(first, second, self.minimum), f"breakdowns of {column} clash"
+
+    def question_lines(self, question, earlier):
         def replies_of(people):
             column = question["column"]
             return [(row[column], weight) for row, weight in people if row[column]]
@@ -238,7 +308,7 @@ class Audit:
         for variable in question["by"]:
             groups = self.groups[variable]
             replies = [replies_of(self.people_in(variable, members)) for members in groups]
-            withheld = self.withheld([len(given) for given in replies])
+            withheld = self.settle(question["column"], variable, earlier)
             for at, members in enumerate(groups):
                 label = f"{variable}: {' + '.join(members)}"
                 yield from result_lines(label, question, replies[at], at in withheld)
@@ -248,8 +318,9 @@ class Audit:
         if self.plan["questions"]:
             lines += heading("Results")
             lines += [[line] for line in LEGEND.format(self.minimum).splitlines()]
+        earlier = collections.defaultdict(list)
         for question in self.plan["questions"]:
-            lines += self.question_lines(question)
+            lines += self.question_lines(question, earlier[question["column"]])
         return lines
 
 
@@ -273,9 +344,10 @@ def audit(totals, rows, plan):
     expected = Audit(totals, rows, plan, weights)
     expected.check_weights()
     printed = [re.split(r"  +", line) for line in report.splitlines() if line]
+    expected.check_no_clash(printed)
     for line, wanted in itertools.zip_longest(printed, expected.lines()):
         assert line == wanted, f"printed {line}, but expected {wanted}"
-    return report
+    return report, expected.turns
 
 
 def audit_campus_surveys():
@@ -284,7 +356,7 @@ def audit_campus_surveys():
         shape, cap = {"year": 5, "college": 6, "load": 2}, [1.2, 2, 5][seed % 3]
         audit(*made_up.campus_survey(random.Random(seed), 20 + 3 * seed, shape, cap))
     shape = {"year": 6, "college": 30, "load": 2}
-    report = audit(*made_up.campus_survey(random.Random(0), 100_000, shape, 5))
+    report, _ = audit(*made_up.campus_survey(random.Random(0), 100_000, shape, 5))
     assert "\nNone.\n" in report, "these can be matched"
 
 
@@ -292,11 +364,20 @@ def audit_varied_surveys():
     reports = []
     for seed in range(400):
         print("varied survey", seed, file=sys.stderr)
-        reports.append(audit(*made_up.varied_survey(random.Random(seed))))
+        reports.append(audit(*made_up.varied_survey(random.Random(seed)))[0])
     for outcome in OUTCOMES:
         count = sum(bool(re.search(outcome, report)) for report in reports)
         assert count >= 10, f"only {count} surveys try {outcome}"
 
 
+def audit_nested_surveys():
+    counts = collections.Counter()
+    for seed in range(300):
+        print("nested survey", seed, file=sys.stderr)
+        counts.update(audit(*made_up.nested_survey(random.Random(seed)))[1])
+    assert counts["withheld for a clash"] >= 100 and counts["printed again"] >= 50, counts
+
+
+audit_nested_surveys()
 audit_campus_surveys()
 audit_varied_surveys()

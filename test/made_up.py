@@ -103,3 +103,37 @@ def campus_survey(rng, size, shape, cap):
     merges = {"year": dict(zip(years[1:], years))}
     plan = dict(cap=cap, min_respondents=10, thin_below=15, merges=merges, questions=[question])
     return totals, to_rows(rng, columns), plan
+
+
+def nested_survey(rng):
+    """Variables that mostly follow the students' departments, so their breakdowns often clash."""
+    minimum = rng.choice([2, 3, 5, 10])
+    sizes = [minimum * rng.choice([1, 1, 2, 3]) for _ in range(rng.randint(2, 12))]
+    departments = [at for at, size in enumerate(sizes) for _ in range(size)]
+    variables = ["year", "college", "load", "campus"][: rng.randint(2, 4)]
+    shape = {name: rng.randint(2, 7) for name in variables}
+    totals = make_totals(rng, len(departments) * 5, shape, 0)
+    columns = {}
+    for variable, enrolled in totals.items():
+        usual = rng.choices(list(enrolled), k=len(sizes))
+        columns[variable] = [usual[department] for department in departments]
+        for stray in rng.sample(range(len(departments)), rng.randint(0, minimum + 1)):
+            columns[variable][stray] = rng.choice(list(enrolled))
+
+    # A column may be listed twice, and so may a variable.
+    questions = []
+    for column in ["q0", "q1"]:
+        question = make_question(rng, column, variables)
+        columns[column] = make_answers(rng, question, len(departments), rng.choice([0, 0, 0.2]))
+        for _ in range(rng.randint(1, 3)):
+            by = rng.choices(variables, k=rng.randint(1, 3))
+            questions.append({**question, "answers": shuffled(rng, question["answers"]), "by": by})
+    plan = {
+        "cap": 5,
+        "max_rounds": 20,
+        "min_respondents": minimum,
+        "thin_below": rng.choice([1, minimum]),
+        "merges": {name: make_paths(rng, totals[name]) for name in variables},
+        "questions": shuffled(rng, questions),
+    }
+    return totals, to_rows(rng, columns), plan
