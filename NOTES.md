@@ -2,7 +2,6 @@
 
 ## Open questions about the spec
 - **What is a result "based on"?** We count everyone in the group who answered the question, and not just those who gave one answer. So "0.4% of 500 said No" is printed.
-- **Does "never printed" cover what a reader could work out?** We guard against subtracting a breakdown's groups from its overall result, but not against comparing nearly identical groups from two breakdowns or reports. That can give away one student's answer: if 0.0% of 20 in the year Graduate said Yes, and 4.8% of 21 in the Graduate School did, then its one undergraduate said Yes. We could withhold one of two groups that differ by fewer than the minimum, though sums of groups could still be compared, or allow just one breakdown for each question.
 - **Is a small group's head count a "result"?** We withhold it, but don't stop it from being worked out. Nursing in example/ has 240 - 227 = 13, and if only a small group is at the cap, "Weights at the cap" is its head count. Hiding it would mean rounding or withholding other groups' counts too.
 - **What is the cap measured in?** We take it as a multiple of the average weight, so a cap of 4 means that nobody counts for more than four average respondents.
 - **Should small weights be limited too?** The spec only caps large ones. But totals that conflict can drive a weight to nothing, and that respondent would count toward the minimum while adding nothing to the result. So there's also a floor, of 0.01 unless the plan sets another.
@@ -19,6 +18,8 @@
 6. Margins reflect the weighting: uneven weights make them wider.
 7. Subtracting a breakdown's printed groups from the overall result never leaves a result from fewer than the minimum.
 8. A category is merged into another only when it's thin.
+9. No two breakdowns of a question, as printed, clash (README.md says what that means).
+10. A result with enough answers is withheld only for rule 7, or because printing it would make a clash. A later breakdown never changes an earlier one.
 
 ## Other rules that a user would notice
 - Names and answers have to match exactly, including case. Spaces around a cell are ignored, and so is a row that's entirely blank. Any other row needs as many cells as the header, and a column that's used can't share its name.
@@ -31,6 +32,7 @@
 - The report doesn't say whether raking ran out of rounds. A total that more rounds would match is reported as "not met together with the other totals".
 - Where totals conflict badly, the weights may never settle, and then depend on `max_rounds`.
 - Breakdowns use the merged groups.
+- If fewer than the minimum answered a question at all, everything in it is withheld, so there's nothing to compare.
 - A group with fewer respondents than the minimum has its head count and weighted total withheld. It's still named if it's unmatched.
 - The report rounds the smallest and largest weights down, so that neither is shown above the cap.
 - `--weights` replaces its file all at once, and refuses to replace an input.

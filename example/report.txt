@@ -31,7 +31,8 @@ Results
 =======
 Margins are for 95% confidence, and a share's is in percentage points.
 A result is withheld if fewer than 15 answered, or if printing it would
-reveal such a result when its breakdown is subtracted from All students.
+reveal such a result when its breakdown is compared with All students
+or with one other breakdown of the question.
 
 Do you feel that you belong here?
 Group                               Answered  Effective  Answer  Estimate  Margin

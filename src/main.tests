@@ -57,7 +57,8 @@ const whole_report = """
   =======
   Margins are for 95% confidence, and a share's is in percentage points.
   A result is withheld if fewer than 3 answered, or if printing it would
-  reveal such a result when its breakdown is subtracted from All students.
+  reveal such a result when its breakdown is compared with All students
+  or with one other breakdown of the question.
 
   Enroll again?
   Group                 Answered  Effective  Answer  Estimate  Margin

@@ -102,7 +102,8 @@ fn legend(minimum: Int) -> Text {
   heading("Results") + """
     Margins are for 95% confidence, and a share's is in percentage points.
     A result is withheld if fewer than {minimum.with_commas()} answered, or if printing it would
-    reveal such a result when its breakdown is subtracted from All students.
+    reveal such a result when its breakdown is compared with All students
+    or with one other breakdown of the question.
 
     """
 }

@@ -1,4 +1,5 @@
 // Decides which results may be published, and works out only those.
+import ./clashes { Breakdown }
 import ./estimates { Estimate }
 import ./groups { Grouping }
 import ./plan { Minimum, Question }
@@ -132,12 +133,24 @@ pub spec fn meets_minimum(
     }
 }
 
-// `answers` has each respondent's answer to the question, or none if they skipped it.
+// The question's breakdowns, as far as they've been settled.
+pub fn as_printed(question: Question, breakdowns: [List<Figures?>]) -> List<Breakdown> {
+  require breakdowns.size <= question.by.size
+
+  List.filled_by(breakdowns.size, at => Breakdown {
+    variable: question.by[at],
+    is_withheld: breakdowns[at].map(shown => shown is none),
+  })
+}
+
+// `answers` has each respondent's answer to the question, or none if they skipped it. `earlier` has
+// the breakdowns that the plan has already made of the same column.
 pub fn publish(
   question: Question,
   answers: [Size?],
   weights: [Weight],
   groupings: [Grouping],
+  earlier: [Breakdown],
   minimum: Minimum,
 ) -> Results {
   require answers.size == weights.size
@@ -155,11 +168,15 @@ pub fn publish(
     }
   }
 
+  var breakdowns = List<List<Figures?>>()
+  for variable in question.by {
+    settled = earlier + as_printed(question, breakdowns)
+    breakdowns.push(break_down(question, answers, weights, groupings, variable, settled, minimum))
+  }
+
   Results {
     overall: if replies.size < minimum { none } else { measure(question, replies) },
-    breakdowns: question.by.map(
-      at => break_down(question, answers, weights, groupings[at], minimum)
-    ),
+    breakdowns,
   }
 }
 
@@ -167,13 +184,17 @@ fn break_down(
   question: Question,
   answers: [Size?],
   weights: [Weight],
-  grouping: Grouping,
+  groupings: [Grouping],
+  variable: Size,
+  earlier: [Breakdown],
   minimum: Minimum,
 ) -> List<Figures?> {
-  require answers.size == weights.size, answers.size == grouping.group_of.size
+  require variable < groupings.size
+  require answers.size == weights.size, answers.size == groupings[variable].group_of.size
 
-  claim breakdown_meets_minimum(result, answers, weights, grouping, minimum)
+  claim breakdown_meets_minimum(result, answers, weights, groupings[variable], minimum)
 
+  grouping = groupings[variable]
   var replies = List.filled(grouping.groups.size, List<Reply>())
   for respondent, answer in answers {
     invariant every group, given in replies {
@@ -188,7 +209,8 @@ fn break_down(
   }
 
   counts = replies.map(given => Int(given.size))
-  is_withheld = choose_withheld(counts, minimum)
+  alone = Breakdown { variable, is_withheld: choose_withheld(counts, minimum) }
+  is_withheld = clashes.settle(alone, counts, earlier, answers, groupings, minimum)
   var results = List<Figures?>()
   for group, given in replies {
     results.push(if is_withheld[group] { none } else { measure(question, given) })

@@ -1,6 +1,7 @@
 // Puts the steps together: merge, rake, check the totals and answer the questions.
 part proofs/survey
 
+import ./clashes { Breakdown }
 import ./enrollment { Enrollment, Headcount }
 import ./groups { Grouping }
 import ./plan { Plan }
@@ -94,10 +95,14 @@ pub fn weigh(enrollment: Enrollment, plan: Plan, respondents: [Respondent]) -> S
     totals.compare(grouping, weights, students, plan.limits, plan.min_respondents)
   })
 
-  var published = List<Results>()
+  // A column that the plan lists twice is one question, whose breakdowns mustn't clash.
+  var published = List<Results>(), settled = Map<Text, List<Breakdown>>()
   for at, question in plan.questions {
     answers = respondents.map(respondent => respondent.answers[at])
-    published.push(results.publish(question, answers, weights, groupings, plan.min_respondents))
+    edit earlier = settled.get_or_insert(question.column, [])
+    shown = results.publish(question, answers, weights, groupings, earlier, plan.min_respondents)
+    earlier.append(results.as_printed(question, shown.breakdowns))
+    published.push(shown)
   }
 
   Survey { students, groupings, weights, totals: compared, results: published }

@@ -14,6 +14,7 @@ import re
 import statistics
 import subprocess
 import sys
+import time
 from fractions import Fraction
 
 import made_up
@@ -22,7 +23,8 @@ CONFLICT = "not met together with the other totals"
 LEGEND = """\
 Margins are for 95% confidence, and a share's is in percentage points.
 A result is withheld if fewer than {:,} answered, or if printing it would
-reveal such a result when its breakdown is subtracted from All students."""
+reveal such a result when its breakdown is compared with All students
+or with one other breakdown of the question."""
 
 # Each of these has to turn up in the reports, or the made-up surveys have become too tame.
 OUTCOMES = [
@@ -378,6 +380,27 @@ def audit_nested_surveys():
     assert counts["withheld for a clash"] >= 100 and counts["printed again"] >= 50, counts
 
 
+def audit_sixty_categories():
+    """There are too many choices to try here, so it's known beforehand what has to be withheld.
+
+    The 58 smaller colleges are safe, if only just. The two largest differ from a year by one
+    student, so every college is withheld in turn, and then the smaller ones are printed again.
+    """
+    question = {"column": "q", "answers": ["Yes", "No"], "by": ["year", "college"]}
+    plan = dict(cap=4, min_respondents=58, thin_below=1, questions=[question])
+    ring = [(at, (at + step) % 58) for at in range(58) for step in (0, 1)] * 29
+    grid = list(itertools.product(range(58), repeat=2))
+    for smaller in (ring, grid):
+        cells = smaller + [(58, 58), (59, 59)] * 100 + [(58, 59)]
+        rows = [dict(year=f"c{year}", college=f"c{college}", q="No") for year, college in cells]
+        totals = {name: collections.Counter(row[name] for row in rows) for name in question["by"]}
+        started = time.monotonic()
+        report, _ = run(totals, rows, plan)
+        assert time.monotonic() - started < 5
+        assert re.findall(r"(\w+: \w+) +withheld", report) == ["college: c58", "college: c59"]
+
+
+audit_sixty_categories()
 audit_nested_surveys()
 audit_campus_surveys()
 audit_varied_surveys()
