@@ -1,5 +1,6 @@
 // Finds whether a graph has a small cut: a way to put its nodes on two sides, so that the links
 // that cross between them add up to at least 1, but to less than a limit.
+part proofs/cuts
 
 pub type LinkSize = Int where it >= 1
 
@@ -12,9 +13,33 @@ pub data Graph { nodes: Size, links: List<Link> }
     link.from < nodes and link.to < nodes and link.from != link.to
   }
 
+// `side` is true for the nodes on one side of the cut.
+pub spec data Cut { side: List<Bool> }
+
+pub spec fn Cut.has(self, node: Int) -> Bool { 0 <= node < @side.size and @side[node] }
+
+// What the links that cross a cut add up to.
+pub spec fn crossing(links: [Link], cut: Cut) -> Int {
+  links.sum(link => if cut.has(link.from) != cut.has(link.to) { Int(link.size) } else { 0 })
+}
+
+pub spec fn is_small(links: [Link], cut: Cut, limit: Int) -> Bool {
+  0 < crossing(links, cut) < limit
+}
+
+// The cut that puts each node on the side where its home is.
+pub spec fn following(homes: [Size], cut: Cut) -> Cut {
+  Cut { side: homes.map(home => cut.has(home)) }
+}
+
 // Moves each node's links to its home, so that no cut can part the nodes that share one.
 pub fn Graph.merged(self, homes: [Size]) -> Graph {
   require homes.size == @nodes
+
+  claim result.nodes == @nodes
+  claim every cut: Cut {
+    crossing(result.links, cut) == crossing(@links, following(homes, cut))
+  }
 
   moved = @links.map(link => Link { from: homes[link.from], to: homes[link.to], size: link.size })
   Graph { nodes: @nodes, links: moved.filter(link => link.from != link.to) }
@@ -23,19 +48,34 @@ pub fn Graph.merged(self, homes: [Size]) -> Graph {
 // This is Nagamochi and Ibaraki's method. It merges nodes that no small cut could part, until one
 // node's own links are a small cut, or no links are left.
 pub fn Graph.has_small_cut(self, limit: Int) -> Bool {
+  claim result == any cut: Cut { is_small(@links, cut, limit) }
+
   var rest = self
   while not rest.links.is_empty() {
+    invariant can_cut(rest.links, limit) == can_cut(@links, limit)
+
     links_at = rest.links_by_node()
-    if links_at.any(links => 0 < links.sum(link => Int(link.size)) < limit) { return true }
-    rest = rest.merged(find_homes(links_at, limit))
+    if links_at.find_where(links => 0 < links.sum(link => Int(link.size)) < limit) is some(node) {
+      proof cut_off_one(rest, node, limit)
+      return true
+    }
+
+    homes = find_homes(rest, links_at, limit)
+    merged = rest.merged(homes)
+    proof merging_keeps_small_cuts(rest, homes, merged, limit)
+    rest = merged
   }
 
   false
 }
 
 fn Graph.links_by_node(self) -> List<List<Link>> {
+  claim result.size == @nodes and every node, links in result { links == touching(@links, node) }
+
   var links_at = List.filled(@nodes, List<Link>())
-  for link in @links {
+  for done, link in @links {
+    invariant every node, links in links_at { links == touching(@links[..done], node) }
+
     links_at[link.from].push(link)
     links_at[link.to].push(link)
   }
@@ -49,15 +89,55 @@ fn Graph.links_by_node(self) -> List<List<Link>> {
 // Parting that node from the one before it takes a cut at least as large as its attachment. The
 // last node of a connected part is attached by all of its links, so some node is always merged,
 // unless its links are a small cut.
-fn find_homes(links_at: [List<Link>], limit: Int) -> List<Size> {
-  nodes = links_at.size
+fn find_homes(graph: Graph, links_at: [List<Link>], limit: Int) -> List<Size> {
+  proved require links_at.size == graph.nodes
+  proved require every node, links in links_at { links == touching(graph.links, node) }
+
+  claim result.size == graph.nodes
+  claim parts_none(graph.links, result, limit)
+
+  nodes = graph.nodes
   var homes = List.filled_by(nodes, node => Size(node)), previous: Size? = none
   var attachment = List.filled(nodes, 0), is_visited = List.filled(nodes, false)
   loop {
+    invariant homes.size == nodes and attachment.size == nodes and is_visited.size == nodes
+    invariant every node, attached in attachment {
+      attached == attached_to(graph.links, is_visited, node)
+    }
+
+    invariant parts_none(graph.links, homes, limit)
+    invariant if previous is some(before) { before < nodes }
+    invariant every cut: Cut { is_in_order(graph.links, is_visited, previous, cut) }
+
     node = most_attached(attachment, is_visited) else break
+    prove every cut: Cut {
+      is_in_order(graph.links, is_visited.with_item_at(node, true), node, cut)
+    } by {
+      visit_keeps_order(graph, is_visited, previous, node, cut)
+    }
+
+    prove every cut: Cut {
+      if previous is some(before) and cut.has(before) != cut.has(node) {
+        attachment[node] <= crossing(graph.links, cut)
+      }
+    } by {
+      parting_costs_attachment(graph, is_visited, previous, node, cut)
+    }
+
     if attachment[node] >= limit and previous is some(before) { homes[node] = homes[before] }
-    for link in links_at[node] {
+    spec attachment_before = attachment
+    for done, link in links_at[node] {
+      invariant attachment.size == nodes and every other, attached in attachment {
+        attached == attachment_before[other] + leading_to(links_at[node][..done], node, other)
+      }
+
       attachment[if link.from == node { link.to } else { link.from }] += link.size
+    }
+
+    prove every other, attached in attachment {
+      attached == attached_to(graph.links, is_visited.with_item_at(node, true), other)
+    } by {
+      visit_attaches(graph, is_visited, node, other)
     }
 
     is_visited[node] = true
@@ -71,8 +151,17 @@ fn find_homes(links_at: [List<Link>], limit: Int) -> List<Size> {
 fn most_attached(attachment: [Int], is_visited: [Bool]) -> Size? {
   require attachment.size == is_visited.size
 
+  claim if result is some(best) {
+    best < attachment.size
+      and not is_visited[best]
+      and every node, attached in attachment { is_visited[node] or attached <= attachment[best] }
+  }
+
   var best: Size? = none, most = -1
   for node, attached in attachment {
+    invariant every other in 0..node { is_visited[other] or attachment[other] <= most }
+    invariant if best is some(at) { at < node and not is_visited[at] and attachment[at] == most }
+
     if attached > most and not is_visited[node] {
       best = node
       most = attached
