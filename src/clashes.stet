@@ -3,36 +3,177 @@
 // Choose any groups from one breakdown and any from the other, counting each one's withheld groups
 // as one group. Comparing the two sides reveals the answers of the people who are on just one. The
 // breakdowns clash if those can number at least 1, but fewer than the minimum.
-import ./cuts { Graph, Link }
+part proofs/clashes
+
+import ./cuts { Cut, Graph, Link }
 import ./groups { Grouping }
 
 // A breakdown as it's printed. `is_withheld` has an entry for each of the variable's groups.
 pub data Breakdown { variable: Size, is_withheld: List<Bool> }
 
+// Which groups are chosen from each of two breakdowns.
+pub spec data Choice { first: List<Bool>, second: List<Bool> }
+
+spec fn keeps_withheld_together(is_chosen: [Bool], is_withheld: [Bool]) -> Bool {
+  is_chosen.size == is_withheld.size and every group in 0..is_chosen.size {
+    every other in 0..is_chosen.size {
+      if is_withheld[group] and is_withheld[other] { is_chosen[group] == is_chosen[other] }
+    }
+  }
+}
+
+// How many of the first `count` respondents answered, and are on just one side of a choice.
+spec fn on_one_side(
+  choice: Choice,
+  first: Grouping,
+  second: Grouping,
+  answers: [Size?],
+  count: Int,
+) -> Int {
+  if not 0 < count <= min(answers.size, min(first.group_of.size, second.group_of.size)) { return 0 }
+  is_counted = answers[count - 1] is not none
+    and is_marked(choice.first, first.group_of[count - 1])
+      != is_marked(choice.second, second.group_of[count - 1])
+  on_one_side(choice, first, second, answers, count - 1) + if is_counted { 1 } else { 0 }
+}
+
+spec fn is_marked(marks: [Bool], group: Int) -> Bool { 0 <= group < marks.size and marks[group] }
+
+// Whether two breakdowns clash, given their variables and which of their groups are withheld.
+pub spec fn clash(
+  first: Grouping,
+  first_withheld: [Bool],
+  second: Grouping,
+  second_withheld: [Bool],
+  answers: [Size?],
+  minimum: Int,
+) -> Bool {
+  any choice: Choice {
+    keeps_withheld_together(choice.first, first_withheld)
+      and keeps_withheld_together(choice.second, second_withheld)
+      and 0 < on_one_side(choice, first, second, answers, answers.size) < minimum
+  }
+}
+
+pub spec fn clashes_with_any(
+  grouping: Grouping,
+  is_withheld: [Bool],
+  earlier: [Breakdown],
+  answers: [Size?],
+  groupings: [Grouping],
+  minimum: Int,
+) -> Bool {
+  any other in earlier {
+    other.variable < groupings.size
+      and clash(
+        grouping,
+        is_withheld,
+        groupings[other.variable],
+        other.is_withheld,
+        answers,
+        minimum,
+      )
+  }
+}
+
+// Whether a breakdown that prints anything clashes with no earlier one, and it withholds just the
+// groups that it would `alone`, and others that would each make a clash if they were printed.
+pub spec fn is_settled(
+  grouping: Grouping,
+  is_withheld: [Bool],
+  alone: [Bool],
+  earlier: [Breakdown],
+  answers: [Size?],
+  groupings: [Grouping],
+  minimum: Int,
+) -> Bool {
+  is_withheld.size == alone.size
+    and (is_withheld.all(each => each)
+      or not clashes_with_any(grouping, is_withheld, earlier, answers, groupings, minimum))
+    and every group, withheld in is_withheld {
+      if alone[group] {
+        withheld
+      } else if withheld {
+        if_printed = is_withheld.with_item_at(group, false)
+        clashes_with_any(grouping, if_printed, earlier, answers, groupings, minimum)
+      }
+    }
+}
+
 // Says which groups to withhold, so that the breakdown clashes with no earlier one. `alone` has
 // those that would be withheld anyway, and `counts` has how many answered in each.
 pub fn settle(
-  alone: Breakdown,
+  grouping: Grouping,
+  alone: [Bool],
   counts: [Int],
   earlier: [Breakdown],
   answers: [Size?],
   groupings: [Grouping],
   minimum: Int,
 ) -> List<Bool> {
-  require counts.size == alone.is_withheld.size
+  require alone.size == grouping.groups.size, counts.size == alone.size
+  require every other in earlier {
+    other.variable < groupings.size
+      and other.is_withheld.size == groupings[other.variable].groups.size
+  }
 
-  overlaps =
-    earlier.map(other => overlaps_of(groupings[alone.variable], groupings[other.variable], answers))
-  var is_withheld = alone.is_withheld, extra = List<Size>()
+  claim is_settled(grouping, result, alone, earlier, answers, groupings, minimum)
+
+  overlaps = earlier.map(other => overlaps_of(grouping, groupings[other.variable], answers))
+  prove every at, other in earlier {
+    stands_for(overlaps[at], grouping, groupings[other.variable], answers)
+  }
+
+  prove every marks: List<Bool> {
+    if marks.size == alone.size {
+      cuts_any(marks, earlier, overlaps, minimum)
+        == clashes_with_any(grouping, marks, earlier, answers, groupings, minimum)
+    }
+  } by {
+    cuts_are_clashes(grouping, marks, earlier, overlaps, answers, groupings, minimum)
+  }
+
+  var is_withheld = copy alone, extra = List<Size>()
   while has_clash(is_withheld, earlier, overlaps, minimum) {
+    invariant is_withheld.size == alone.size
+    invariant every group, withheld in is_withheld {
+      withheld == (alone[group] or extra.has(group))
+    }
+
+    invariant every group in extra { group < alone.size and not alone[group] }
+
     group = smallest_printed(counts, is_withheld) else break
     is_withheld[group] = true
     extra.push(group)
   }
 
-  for group in reverse extra {
+  for at, group in reverse extra {
+    invariant is_withheld.size == alone.size
+    invariant is_withheld.all(each => each) or not cuts_any(is_withheld, earlier, overlaps, minimum)
+    invariant every other, withheld in is_withheld {
+      if alone[other] {
+        withheld
+      } else if withheld and not extra[..at].has(other) {
+        cuts_any(is_withheld.with_item_at(other, false), earlier, overlaps, minimum)
+      }
+    }
+
+    spec before = is_withheld
     is_withheld[group] = false
     if has_clash(is_withheld, earlier, overlaps, minimum) { is_withheld[group] = true }
+    prove every other in 0..alone.size {
+      if cuts_any(before.with_item_at(other, false), earlier, overlaps, minimum) {
+        cuts_any(is_withheld.with_item_at(other, false), earlier, overlaps, minimum)
+      }
+    } by {
+      printing_keeps_cuts(
+        before.with_item_at(other, false),
+        is_withheld.with_item_at(other, false),
+        earlier,
+        overlaps,
+        minimum,
+      )
+    }
   }
 
   is_withheld
@@ -50,8 +191,22 @@ fn smallest_printed(counts: [Int], is_withheld: [Bool]) -> Size? {
 fn overlaps_of(first: Grouping, second: Grouping, answers: [Size?]) -> Graph {
   require first.group_of.size == answers.size, second.group_of.size == answers.size
 
+  claim stands_for(result, first, second, answers)
+
   var shared = Map<(Size, Size), Int>()
   for respondent, answer in answers {
+    invariant every cut: Cut {
+      shared.entry_list()
+          .sum(entry => if cut.has(entry.key.0) != cut.has(entry.key.1) { entry.value } else { 0 })
+        == on_one_side(
+          choice_of(cut, first.groups.size, second.groups.size),
+          first,
+          second,
+          answers,
+          respondent,
+        )
+    }
+
     if answer is none { continue }
     shared.increment((first.group_of[respondent], first.groups.size + second.group_of[respondent]))
   }
@@ -64,17 +219,36 @@ fn overlaps_of(first: Grouping, second: Grouping, answers: [Size?]) -> Graph {
 
 // `overlaps` has this breakdown's overlaps with each of the earlier ones.
 fn has_clash(is_withheld: [Bool], earlier: [Breakdown], overlaps: [Graph], minimum: Int) -> Bool {
+  require overlaps.size == earlier.size
+
+  claim result == cuts_any(is_withheld, earlier, overlaps, minimum)
+
   for at, other in earlier {
-    homes = pool(is_withheld, 0) + pool(other.is_withheld, is_withheld.size)
-    if overlaps[at].merged(homes).has_small_cut(minimum) { return true }
+    if can_reveal(overlaps[at], is_withheld, other.is_withheld, minimum) { return true }
   }
 
   false
 }
 
+fn can_reveal(
+  overlaps: Graph,
+  first_withheld: [Bool],
+  second_withheld: [Bool],
+  minimum: Int,
+) -> Bool {
+  claim result == cuts_between(overlaps, first_withheld, second_withheld, minimum)
+
+  homes = pool(first_withheld, 0) + pool(second_withheld, first_withheld.size)
+  pooled = overlaps.merged(homes)
+  proof pooling_keeps_choices(overlaps, first_withheld, second_withheld, homes, pooled, minimum)
+  pooled.has_small_cut(minimum)
+}
+
 // Returns a home for each group's node, with one for all the withheld groups. The nodes are
 // numbered from `first_node`.
 fn pool(is_withheld: [Bool], first_node: Size) -> List<Size> {
+  claim pools(result, is_withheld, first_node)
+
   first_withheld = is_withheld.find(true)
   List.filled_by(is_withheld.size, group => {
     first_node + if is_withheld[group] and first_withheld is some(home) { home } else { group }

@@ -13,11 +13,12 @@ fn withheld_after(cells: [(Size, Size, Size)]) -> List<Size> {
   }
 
   is_withheld = settle(
-    Breakdown { variable: 1, is_withheld: counts.map(_ => false) },
+    grouping(counts.map(_ => 1), seconds),
+    counts.map(_ => false),
     counts,
     [Breakdown { variable: 0, is_withheld: earlier }],
     List<Size?>.filled(firsts.size, 0),
-    [grouping(earlier.map(_ => 1), firsts), grouping(counts.map(_ => 1), seconds)],
+    [grouping(earlier.map(_ => 1), firsts)],
     5,
   )
   List.filled_by(counts.size, group => Size(group)).filter(group => is_withheld[group])

@@ -171,7 +171,9 @@ pub fn publish(
   var breakdowns = List<List<Figures?>>()
   for variable in question.by {
     settled = earlier + as_printed(question, breakdowns)
-    breakdowns.push(break_down(question, answers, weights, groupings, variable, settled, minimum))
+    breakdowns.push(
+      break_down(question, answers, weights, groupings[variable], settled, groupings, minimum)
+    )
   }
 
   Results {
@@ -184,17 +186,15 @@ fn break_down(
   question: Question,
   answers: [Size?],
   weights: [Weight],
-  groupings: [Grouping],
-  variable: Size,
+  grouping: Grouping,
   earlier: [Breakdown],
+  groupings: [Grouping],
   minimum: Minimum,
 ) -> List<Figures?> {
-  require variable < groupings.size
-  require answers.size == weights.size, answers.size == groupings[variable].group_of.size
+  require answers.size == weights.size, answers.size == grouping.group_of.size
 
-  claim breakdown_meets_minimum(result, answers, weights, groupings[variable], minimum)
+  claim breakdown_meets_minimum(result, answers, weights, grouping, minimum)
 
-  grouping = groupings[variable]
   var replies = List.filled(grouping.groups.size, List<Reply>())
   for respondent, answer in answers {
     invariant every group, given in replies {
@@ -209,8 +209,8 @@ fn break_down(
   }
 
   counts = replies.map(given => Int(given.size))
-  alone = Breakdown { variable, is_withheld: choose_withheld(counts, minimum) }
-  is_withheld = clashes.settle(alone, counts, earlier, answers, groupings, minimum)
+  alone = choose_withheld(counts, minimum)
+  is_withheld = clashes.settle(grouping, alone, counts, earlier, answers, groupings, minimum)
   var results = List<Figures?>()
   for group, given in replies {
     results.push(if is_withheld[group] { none } else { measure(question, given) })

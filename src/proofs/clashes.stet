@@ -1,0 +1,183 @@
+part of clashes
+
+// The groups that are on one side of a cut, given how many each variable has.
+spec fn choice_of(cut: Cut, first_size: Int, second_size: Int) -> Choice {
+  Choice {
+    first: range_list(0, first_size).map(group => cut.has(group)),
+    second: range_list(0, second_size).map(group => cut.has(first_size + group)),
+  }
+}
+
+// Whether what crosses each cut is the people on just one side of its choice.
+spec fn stands_for(overlaps: Graph, first: Grouping, second: Grouping, answers: [Size?]) -> Bool {
+  every cut: Cut {
+    choice = choice_of(cut, first.groups.size, second.groups.size)
+    cuts.crossing(overlaps.links, cut) == on_one_side(choice, first, second, answers, answers.size)
+  }
+}
+
+// Whether a cut leaves one breakdown's withheld groups on the same side.
+spec fn spares(cut: Cut, is_withheld: [Bool], first_node: Int) -> Bool {
+  every group, withheld in is_withheld {
+    every other, also in is_withheld {
+      if withheld and also { cut.has(first_node + group) == cut.has(first_node + other) }
+    }
+  }
+}
+
+// A clash, in the graph's terms.
+spec fn is_revealing(cut: Cut, overlaps: Graph, first: [Bool], second: [Bool], limit: Int) -> Bool {
+  spares(cut, first, 0)
+    and spares(cut, second, first.size)
+    and cuts.is_small(overlaps.links, cut, limit)
+}
+
+spec fn cuts_between(overlaps: Graph, first: [Bool], second: [Bool], limit: Int) -> Bool {
+  any cut: Cut { is_revealing(cut, overlaps, first, second, limit) }
+}
+
+spec fn cuts_any(is_withheld: [Bool], earlier: [Breakdown], overlaps: [Graph], limit: Int) -> Bool {
+  any at in 0..min(earlier.size, overlaps.size) {
+    cuts_between(overlaps[at], is_withheld, earlier[at].is_withheld, limit)
+  }
+}
+
+// Whether a printed group is its own home, and the withheld ones share one among them.
+spec fn pools(homes: [Size], is_withheld: [Bool], first_node: Int) -> Bool {
+  homes.size == is_withheld.size and every group, home in homes {
+    if is_withheld[group] {
+      is_marked(is_withheld, home - first_node) and every other, also in is_withheld {
+        if also { homes[other] == home }
+      }
+    } else {
+      home == first_node + group
+    }
+  }
+}
+
+proof fn pooling_keeps_choices(
+  overlaps: Graph,
+  first: [Bool],
+  second: [Bool],
+  homes: [Size],
+  pooled: Graph,
+  limit: Int,
+) {
+  require homes.size == overlaps.nodes, homes.size == first.size + second.size
+  require pools(homes[..first.size], first, 0), pools(homes[first.size..], second, first.size)
+  require every cut: Cut {
+    cuts.crossing(pooled.links, cut) == cuts.crossing(overlaps.links, cuts.following(homes, cut))
+  }
+
+  claim cuts_between(overlaps, first, second, limit)
+    == any cut: Cut { cuts.is_small(pooled.links, cut, limit) }
+
+  prove every cut: Cut {
+    if is_revealing(cut, overlaps, first, second, limit) { cuts.is_small(pooled.links, cut, limit) }
+  } by {
+    prove every node, home in homes { cut.has(node) == cut.has(home) } by {
+      cases node < first.size
+    }
+
+    prove cuts.crossing(overlaps.links, cuts.following(homes, cut))
+      == cuts.crossing(overlaps.links, cut)
+  }
+
+  prove every cut: Cut {
+    if cuts.is_small(pooled.links, cut, limit) { cuts_between(overlaps, first, second, limit) }
+  } by {
+    prove is_revealing(cuts.following(homes, cut), overlaps, first, second, limit)
+  }
+}
+
+// Printing more groups leaves every choice that there was.
+proof fn printing_keeps_cuts(
+  before: [Bool],
+  after: [Bool],
+  earlier: [Breakdown],
+  overlaps: [Graph],
+  limit: Int,
+) {
+  require after.size == before.size
+  require every group, withheld in after { not withheld or before[group] }
+  claim if cuts_any(before, earlier, overlaps, limit) { cuts_any(after, earlier, overlaps, limit) }
+}
+
+proof fn cut_is_clash(
+  overlaps: Graph,
+  first: Grouping,
+  first_withheld: [Bool],
+  second: Grouping,
+  second_withheld: [Bool],
+  answers: [Size?],
+  minimum: Int,
+) {
+  require first_withheld.size == first.groups.size, second_withheld.size == second.groups.size
+  require stands_for(overlaps, first, second, answers)
+  claim cuts_between(overlaps, first_withheld, second_withheld, minimum)
+    == clash(first, first_withheld, second, second_withheld, answers, minimum)
+
+  prove every cut: Cut {
+    if is_revealing(cut, overlaps, first_withheld, second_withheld, minimum) {
+      clash(first, first_withheld, second, second_withheld, answers, minimum)
+    }
+  } by {
+    choice = choice_of(cut, first.groups.size, second.groups.size)
+    prove keeps_withheld_together(choice.first, first_withheld)
+    prove keeps_withheld_together(choice.second, second_withheld)
+    prove 0 < on_one_side(choice, first, second, answers, answers.size) < minimum
+  }
+
+  prove every choice: Choice {
+    if keeps_withheld_together(choice.first, first_withheld)
+        and keeps_withheld_together(choice.second, second_withheld)
+        and 0 < on_one_side(choice, first, second, answers, answers.size) < minimum {
+      cuts_between(overlaps, first_withheld, second_withheld, minimum)
+    }
+  } by {
+    cut = Cut { side: choice.first + choice.second }
+    prove choice_of(cut, first.groups.size, second.groups.size) == choice
+    prove is_revealing(cut, overlaps, first_withheld, second_withheld, minimum)
+  }
+}
+
+proof fn cuts_are_clashes(
+  grouping: Grouping,
+  is_withheld: [Bool],
+  earlier: [Breakdown],
+  overlaps: [Graph],
+  answers: [Size?],
+  groupings: [Grouping],
+  minimum: Int,
+) {
+  require is_withheld.size == grouping.groups.size, overlaps.size == earlier.size
+  require every at, other in earlier {
+    other.variable < groupings.size
+      and other.is_withheld.size == groupings[other.variable].groups.size
+      and stands_for(overlaps[at], grouping, groupings[other.variable], answers)
+  }
+
+  claim cuts_any(is_withheld, earlier, overlaps, minimum)
+    == clashes_with_any(grouping, is_withheld, earlier, answers, groupings, minimum)
+
+  prove every at, other in earlier {
+    cuts_between(overlaps[at], is_withheld, other.is_withheld, minimum) == clash(
+      grouping,
+      is_withheld,
+      groupings[other.variable],
+      other.is_withheld,
+      answers,
+      minimum,
+    )
+  } by {
+    cut_is_clash(
+      overlaps[at],
+      grouping,
+      is_withheld,
+      groupings[other.variable],
+      other.is_withheld,
+      answers,
+      minimum,
+    )
+  }
+}
