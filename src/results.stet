@@ -85,20 +85,24 @@ spec fn overall_meets_minimum(
 }
 
 // Whether each result comes from enough of its own group's replies, and the groups are withheld so
-// that subtracting from the overall result doesn't reveal one from too few.
+// that neither the overall result nor an earlier breakdown reveals one from too few. No other group
+// is withheld.
 spec fn breakdown_meets_minimum(
   breakdown: [Figures?],
   answers: [Size?],
   weights: [Weight],
   grouping: Grouping,
+  earlier: [Breakdown],
+  groupings: [Grouping],
   minimum: Int,
 ) -> Bool {
   counts = range_list(0, breakdown.size)
     .map(group => replies_in(answers, weights, grouping.group_of, group, answers.size).size)
   is_withheld = breakdown.map(shown => shown is none)
+  alone = withheld_alone(counts, minimum)
   breakdown.size == grouping.groups.size
     and is_safe_to_subtract(counts, is_withheld, minimum)
-    and withholds_sparingly(counts, is_withheld, minimum)
+    and clashes.is_settled(grouping, is_withheld, alone, earlier, answers, groupings, minimum)
     and every group, shown in breakdown {
       if shown is some(figures) {
         is_based_on(
@@ -117,6 +121,7 @@ pub spec fn meets_minimum(
   answers: [Size?],
   weights: [Weight],
   groupings: [Grouping],
+  earlier: [Breakdown],
   minimum: Int,
 ) -> Bool {
   overall_meets_minimum(results.overall, answers, weights, minimum)
@@ -128,14 +133,30 @@ pub spec fn meets_minimum(
           answers,
           weights,
           groupings[variable],
+          earlier + first_breakdowns(question, results.breakdowns, at),
+          groupings,
           minimum,
         )
     }
 }
 
+// The first `count` of a question's breakdowns, as they're printed.
+pub spec fn first_breakdowns(
+  question: Question,
+  breakdowns: [List<Figures?>],
+  count: Int,
+) -> [Breakdown] {
+  range_list(0, min(count, min(question.by.size, breakdowns.size))).map(at => Breakdown {
+    variable: question.by[at],
+    is_withheld: breakdowns[at].map(shown => shown is none),
+  })
+}
+
 // The question's breakdowns, as far as they've been settled.
 pub fn as_printed(question: Question, breakdowns: [List<Figures?>]) -> List<Breakdown> {
   require breakdowns.size <= question.by.size
+
+  claim result == first_breakdowns(question, breakdowns, breakdowns.size)
 
   List.filled_by(breakdowns.size, at => Breakdown {
     variable: question.by[at],
@@ -155,7 +176,7 @@ pub fn publish(
 ) -> Results {
   require answers.size == weights.size
 
-  claim meets_minimum(result, question, answers, weights, groupings, minimum)
+  claim meets_minimum(result, question, answers, weights, groupings, earlier, minimum)
   claim (result.overall is none) == (answers.count(answer => answer is not none) < minimum)
   claim if result.overall is some(figures) {
     figures.respondents == answers.count(answer => answer is not none)
@@ -163,13 +184,29 @@ pub fn publish(
 
   var replies = List<Reply>()
   for respondent, answer in answers {
+    invariant replies == all_replies(answers, weights, respondent)
+
     if answer is some(given) {
       replies.push(Reply { answer: given, weight: weights[respondent] })
     }
   }
 
   var breakdowns = List<List<Figures?>>()
-  for variable in question.by {
+  for done, variable in question.by {
+    invariant breakdowns.size == done and every at, breakdown in breakdowns {
+      before = earlier + first_breakdowns(question, breakdowns, at)
+      question.by[at] < groupings.size
+        and breakdown_meets_minimum(
+          breakdown,
+          answers,
+          weights,
+          groupings[question.by[at]],
+          before,
+          groupings,
+          minimum,
+        )
+    }
+
     settled = earlier + as_printed(question, breakdowns)
     breakdowns.push(
       break_down(question, answers, weights, groupings[variable], settled, groupings, minimum)
@@ -193,7 +230,7 @@ fn break_down(
 ) -> List<Figures?> {
   require answers.size == weights.size, answers.size == grouping.group_of.size
 
-  claim breakdown_meets_minimum(result, answers, weights, grouping, minimum)
+  claim breakdown_meets_minimum(result, answers, weights, grouping, earlier, groupings, minimum)
 
   var replies = List.filled(grouping.groups.size, List<Reply>())
   for respondent, answer in answers {
@@ -211,12 +248,20 @@ fn break_down(
   counts = replies.map(given => Int(given.size))
   alone = choose_withheld(counts, minimum)
   is_withheld = clashes.settle(grouping, alone, counts, earlier, answers, groupings, minimum)
+  prove is_safe_to_subtract(counts, is_withheld, minimum)
   var results = List<Figures?>()
   for group, given in replies {
+    invariant results.size == group and every done, shown in results {
+      (shown is none) == is_withheld[done]
+        and if shown is some(figures) { is_based_on(figures, replies[done], minimum) }
+    }
+
     results.push(if is_withheld[group] { none } else { measure(question, given) })
   }
 
   prove results.map(shown => shown is none) == is_withheld
+  prove counts == range_list(0, results.size)
+    .map(group => replies_in(answers, weights, grouping.group_of, group, answers.size).size)
   results
 }
 
@@ -228,20 +273,22 @@ spec fn is_safe_to_subtract(counts: [Int], is_withheld: [Bool], minimum: Int) ->
   is_withheld.all(each => each) or not 0 < hidden < minimum
 }
 
-// Whether a group with enough answers is withheld only if the small ones would be revealed, and
-// then it's the smallest such group, and the only one.
-spec fn withholds_sparingly(counts: [Int], is_withheld: [Bool], minimum: Int) -> Bool {
-  counts.size == is_withheld.size and every group, count in counts {
-    if is_withheld[group] and count >= minimum {
-      0 < counts.sum(each => if each < minimum { each } else { 0 }) < minimum
-        and every other, size in counts {
-          if other != group and size >= minimum { size >= count and not is_withheld[other] }
-        }
-    }
+// The groups that are withheld whatever the other breakdowns are. They're those with too few
+// answers, and if those would be revealed, the first of the smallest others.
+spec fn withheld_alone(counts: [Int], minimum: Int) -> [Bool] {
+  hidden = counts.sum(each => if each < minimum { each } else { 0 })
+  range_list(0, counts.size).map(group => {
+    counts[group] < minimum or (0 < hidden < minimum and is_smallest(counts, group, minimum))
+  })
+}
+
+spec fn is_smallest(counts: [Int], group: Int, minimum: Int) -> Bool {
+  0 <= group < counts.size and every other, count in counts {
+    count < minimum or count > counts[group] or (count == counts[group] and other >= group)
   }
 }
 
-// Says which of a breakdown's groups to withhold, given how many answered in each.
+// Says which groups a breakdown withholds by itself, given how many answered in each.
 //
 // Subtracting the printed groups from the overall result gives the result for the withheld ones
 // together. If that would be based on too few, the smallest other group is withheld with them.
@@ -254,7 +301,7 @@ fn choose_withheld(counts: [Int], minimum: Minimum) -> List<Bool> {
   }
 
   claim is_safe_to_subtract(counts, result, minimum)
-  claim withholds_sparingly(counts, result, minimum)
+  claim result == withheld_alone(counts, minimum)
 
   var is_withheld = counts.map(count => count < minimum)
   if 0 < counts.sum(count => if count < minimum { count } else { 0 }) < minimum {

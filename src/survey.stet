@@ -4,7 +4,7 @@ part proofs/survey
 import ./clashes { Breakdown }
 import ./enrollment { Enrollment, Headcount }
 import ./groups { Grouping }
-import ./plan { Plan }
+import ./plan { Plan, Question }
 import ./raking { Weight }
 import ./responses { Respondent }
 import ./results { Results }
@@ -30,6 +30,20 @@ spec fn categories_in(respondents: [Respondent], variable: Int) -> [Size] {
 // Each respondent's answer to one question, or none if they skipped it.
 spec fn answers_to(respondents: [Respondent], question: Int) -> [Size?] {
   respondents.map(respondent => respondent.answers.get(question) else none)
+}
+
+// The breakdowns that the first `count` questions make of one column, in the plan's order.
+spec fn breakdowns_of(
+  column: Str,
+  questions: [Question],
+  published: [Results],
+  count: Int,
+) -> [Breakdown] {
+  if not 0 < count <= min(questions.size, published.size) { return [] }
+  earlier = breakdowns_of(column, questions, published, count - 1)
+  question = questions[count - 1]
+  if question.column != column { return earlier }
+  earlier + results.first_breakdowns(question, published[count - 1].breakdowns, question.by.size)
 }
 
 pub fn weigh(enrollment: Enrollment, plan: Plan, respondents: [Respondent]) -> Survey {
@@ -67,7 +81,7 @@ pub fn weigh(enrollment: Enrollment, plan: Plan, respondents: [Respondent]) -> S
   }
 
   // Each result comes from its own question's answers and the final weights, and is withheld if
-  // too few answered, or if subtraction would reveal a result from too few.
+  // too few answered, or if subtraction or an earlier breakdown would reveal a result from too few.
   claim if succeeds {
     result.results.size == plan.questions.size and every at, published in result.results {
       results.meets_minimum(
@@ -76,6 +90,7 @@ pub fn weigh(enrollment: Enrollment, plan: Plan, respondents: [Respondent]) -> S
         answers_to(respondents, at),
         result.weights,
         result.groupings,
+        breakdowns_of(plan.questions[at].column, plan.questions, result.results, at),
         plan.min_respondents,
       )
     }
@@ -98,10 +113,36 @@ pub fn weigh(enrollment: Enrollment, plan: Plan, respondents: [Respondent]) -> S
   // A column that the plan lists twice is one question, whose breakdowns mustn't clash.
   var published = List<Results>(), settled = Map<Text, List<Breakdown>>()
   for at, question in plan.questions {
+    invariant published.size == at
+    invariant every column: Text {
+      (settled.get(column) else []) == breakdowns_of(column, plan.questions, published, at)
+    }
+
+    invariant every done, shown in published {
+      results.meets_minimum(
+        shown,
+        plan.questions[done],
+        answers_to(respondents, done),
+        weights,
+        groupings,
+        breakdowns_of(plan.questions[done].column, plan.questions, published, done),
+        plan.min_respondents,
+      )
+    }
+
     answers = respondents.map(respondent => respondent.answers[at])
     edit earlier = settled.get_or_insert(question.column, [])
     shown = results.publish(question, answers, weights, groupings, earlier, plan.min_respondents)
     earlier.append(results.as_printed(question, shown.breakdowns))
+    prove every column: Text {
+      every count in 0..=at {
+        breakdowns_of(column, plan.questions, published + [shown], count)
+          == breakdowns_of(column, plan.questions, published, count)
+      }
+    } by {
+      later_results_change_nothing(column, plan.questions, published, shown, count)
+    }
+
     published.push(shown)
   }
 
@@ -140,5 +181,60 @@ pub proof fn nobody_is_singled_out(
       question,
       respondents.size,
     )
+  }
+}
+
+// A breakdown's place in the plan: its question's position, and its own in that question's `by`.
+pub data Place { question: Size, breakdown: Size }
+
+// The other harm to avoid: a breakdown that prints anything gives away the answers of too few
+// people, when it's compared with any earlier one of the same column.
+pub proof fn no_two_breakdowns_clash(
+  enrollment: Enrollment,
+  plan: Plan,
+  respondents: [Respondent],
+  survey: Survey,
+  first: Place,
+  second: Place,
+) {
+  require weigh(enrollment, plan, respondents) returns weighed and identical(weighed, survey)
+  require (first.question, first.breakdown) < (second.question, second.breakdown)
+  require second.question < plan.questions.size
+  require first.breakdown < plan.questions[first.question].by.size
+  require second.breakdown < plan.questions[second.question].by.size
+  require plan.questions[first.question].column == plan.questions[second.question].column
+
+  claim if survey.results[second.question].breakdowns[second.breakdown].any(
+    shown => shown is not none
+  ) {
+    not clashes.clash(
+      survey.groupings[plan.questions[second.question].by[second.breakdown]],
+      survey.results[second.question].breakdowns[second.breakdown].map(shown => shown is none),
+      survey.groupings[plan.questions[first.question].by[first.breakdown]],
+      survey.results[first.question].breakdowns[first.breakdown].map(shown => shown is none),
+      answers_to(respondents, second.question),
+      plan.min_respondents,
+    )
+  } by {
+    question = plan.questions[second.question]
+    breakdowns = survey.results[second.question].breakdowns
+    others = breakdowns_of(question.column, plan.questions, survey.results, second.question)
+    own = results.first_breakdowns(question, breakdowns, second.breakdown)
+    is_withheld = breakdowns[second.breakdown].map(shown => shown is none)
+    prove not is_withheld.all(each => each)
+    prove not clashes.clashes_with_any(
+      survey.groupings[question.by[second.breakdown]],
+      is_withheld,
+      others + own,
+      answers_to(respondents, second.question),
+      survey.groupings,
+      plan.min_respondents,
+    )
+    if first.question < second.question {
+      has_every_breakdown(plan.questions, survey.results, first, second.question)
+      prove every at, other in others { (others + own)[at] == other }
+    } else {
+      prove (others + own)[others.size + first.breakdown] == own[first.breakdown]
+    }
   }
 }
