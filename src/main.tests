@@ -348,6 +348,30 @@ test "a survey below the minimum prints nothing" with scenarios {
   })
 }
 
+test "more respondents than students are refused, and no weights are saved" with scenarios {
+  campus = Campus {
+    ..law_campus(),
+    totals: "year,First,19\nyear,Graduate,7\ncollege,Arts,12\ncollege,Business,8\ncollege,Law,6\n",
+  }
+
+  with_tool(() => {
+    campus.write("\"cap\": 4, \"questions\": [{question("belong", "")}]")
+    expect run_command("{arguments} --weights w.csv") == CommandResult {
+      exit_code: 1,
+      stderr: "weigh: 27 respondents can't come from 26 enrolled students\n",
+    }
+
+    expect read_file("w.csv") is none
+  })
+}
+
+test "every student may respond, and a category may have more than are enrolled" with scenarios {
+  with_tool(() => {
+    Campus { ..law_campus(), totals: "year,First,17\nyear,Graduate,10\n" }.write(`"cap": 4`)
+    expect run_command(arguments).stdout.contains("First              20        17        17\n")
+  })
+}
+
 test "a mistake in a file exits with 1, and names the file" with scenarios {
   with_tool(() => {
     write_file("totals.csv", totals + "\nyear,First,1\n")
