@@ -49,8 +49,9 @@ spec fn breakdowns_of(
 pub fn weigh(enrollment: Enrollment, plan: Plan, respondents: [Respondent]) -> Survey {
   require plan.paths.size == enrollment.variables.size
 
-  // Below the minimum, even the effective sample size would be based on too few.
-  claim fails == (respondents.size < plan.min_respondents)
+  // Below the minimum, even the effective sample size would be based on too few. Above the
+  // enrollment, one of the files must be wrong.
+  claim succeeds == (plan.min_respondents <= respondents.size <= enrollment.students)
   claim if succeeds {
     result.weights.size == respondents.size
       and every weight in result.weights { plan.limits.floor <= weight <= plan.limits.cap }
