@@ -7,7 +7,6 @@
 - **Should small weights be limited too?** The spec only caps large ones. But totals that conflict can drive a weight to nothing, and that respondent would count toward the minimum while adding nothing to the result. So there's also a floor, of 0.01 unless the plan sets another.
 - **What about a respondent with a blank or unknown year, college or load?** We refuse the file and name the line, since the respondent could neither be placed in a category nor fairly dropped.
 - **What if the variables' totals add up to different enrollments?** We refuse them, and don't guess which is right.
-- **What if there are more respondents than students?** We accept it, though it may mean that the totals are percentages or the responses were pasted twice. We could refuse it.
 
 ## Rules that must always hold
 1. Categories are merged only along the paths that the office has allowed.
@@ -25,6 +24,7 @@
 - Names and answers have to match exactly, including case. Spaces around a cell are ignored, and so is a row that's entirely blank. Any other row needs as many cells as the header, and a column that's used can't share its name.
 - An answer that the plan doesn't list is refused, as is a respondent in a category where nobody is enrolled. Only a file's first mistake is reported.
 - A category may have more respondents than enrolled students, since students report their own category.
+- A survey with more respondents than students is refused for that, even if it's also below the minimum.
 - Enrollment can be at most 100,000,000.
 - A thin category waits for the thin ones whose paths lead into it, since they may fill it. In a circle of thin categories, the first in the totals moves first.
 - A thin category with no path is weighted by itself, and is marked as thin.

@@ -101,9 +101,18 @@ fn run(options: Options) {
   enrolled = load(options.totals, text => enrollment.parse(text))
   planned = load(options.plan, text => plan.parse(text, enrolled))
   respondents = load(options.responses, text => responses.parse(text, enrolled, planned.questions))
-  weighted = survey.weigh(enrolled, planned, respondents) catch survey.TooFewRespondents(_) {
-    minimum = planned.min_respondents.with_noun("respondent")
-    fail Failure.invalid_input("nothing can be published with fewer than {minimum}")
+  weighted = survey.weigh(enrolled, planned, respondents) catch wrong_size {
+    match wrong_size {
+      :too_few_respondents => {
+        minimum = planned.min_respondents.with_noun("respondent")
+        fail Failure.invalid_input("nothing can be published with fewer than {minimum}")
+      }
+      :too_many_respondents => {
+        responded = respondents.size.with_noun("respondent")
+        students = enrolled.students.with_noun("enrolled student")
+        fail Failure.invalid_input("{responded} can't come from {students}")
+      }
+    }
   }
 
   if options.weights is some(file) { save_weights(file, respondents, weighted.weights) }

@@ -20,7 +20,7 @@ pub data Survey {
   results: List<Results>,
 }
 
-pub data TooFewRespondents {}
+pub type WrongSize = too_few_respondents | too_many_respondents
 
 // Each respondent's category in one variable.
 spec fn categories_in(respondents: [Respondent], variable: Int) -> [Size] {
@@ -97,7 +97,8 @@ pub fn weigh(enrollment: Enrollment, plan: Plan, respondents: [Respondent]) -> S
     }
   }
 
-  if respondents.size < plan.min_respondents { fail TooFewRespondents {} }
+  if respondents.size > enrollment.students { fail WrongSize.too_many_respondents }
+  if respondents.size < plan.min_respondents { fail WrongSize.too_few_respondents }
 
   var groupings = List<Grouping>()
   for at, variable in enrollment.variables {
