@@ -338,6 +338,68 @@ test "a clash counts just those who answered its question" with scenarios {
     """)
 }
 
+fn unmatched_totals(campus: Campus, limits: Str) -> Text {
+  campus.write(limits)
+  (_, some(section)) = run_command(arguments).stdout
+      .cut_text("Unmatched totals\n================\n")
+    else panic("every report has that section")
+  section
+}
+
+test "it says when raking ran out of rounds, with totals still unmatched" with scenarios {
+  campus = Campus {
+    totals: "year,First,1500\nyear,Graduate,1500\ncollege,Arts,1800\ncollege,Law,1200\n",
+    responses: "year,college,belong\n"
+      + replies("First,Arts", 7, 3)
+      + replies("First,Law", 3, 2)
+      + replies("Graduate,Arts", 1, 4)
+      + replies("Graduate,Law", 4, 6),
+  }
+
+  with_tool(() => {
+    expect unmatched_totals(campus, `"cap": 4, "max_rounds": 1`) == """
+      college "Arts" is 32 students short: not met together with the other totals
+      college "Law" is 32 students over: not met together with the other totals
+      Raking stopped at its limit of 1 round, before the weights had settled.
+
+      """
+    expect unmatched_totals(campus, `"cap": 4`) == "None.\n"
+  })
+}
+
+test "totals that pull the weights back and forth use up all the rounds" with scenarios {
+  campus = Campus {
+    totals: "year,First,50\nyear,Graduate,50\ncollege,Arts,60\ncollege,Law,40\n",
+    responses: "year,college,belong\n"
+      + replies("First,Arts", 5, 0)
+      + replies("Graduate,Law", 5, 0),
+  }
+
+  with_tool(() => {
+    expect unmatched_totals(campus, `"cap": 4`).ends_with(
+      "totals\nRaking stopped at its limit of 10,000 rounds, before the weights had settled.\n"
+    )
+  })
+}
+
+test "the rounds aren't mentioned if every total is matched" with scenarios {
+  campus = Campus { ..law_campus(), totals: "year,First,17\nyear,Graduate,10\n" }
+  with_tool(() => {
+    expect unmatched_totals(campus, `"cap": 4, "max_rounds": 1`) == "None.\n"
+  })
+}
+
+test "the rounds aren't mentioned if the weights settled, even in the last" with scenarios {
+  campus = Campus { ..law_campus(), totals: "year,First,900\nyear,Graduate,1800\n" }
+  with_tool(() => {
+    expect unmatched_totals(campus, each(`"cap": 2`, `"cap": 2, "max_rounds": 2`)) == """
+      year "First" is 400 students over: not met together with the other totals
+      year "Graduate" is 400 students short: too few respondents to reach it under the cap
+
+      """
+  })
+}
+
 test "a survey below the minimum prints nothing" with scenarios {
   with_tool(() => {
     write_file("responses.csv", each("year,again\n", "year,again\nFirst,No\nSenior,No\n"))
