@@ -20,6 +20,7 @@ from fractions import Fraction
 import made_up
 
 CONFLICT = "not met together with the other totals"
+STOPPED = "Raking stopped at its limit of {:,} round{}, before the weights had settled."
 LEGEND = """\
 Margins are for 95% confidence, and a share's is in percentage points.
 A result is withheld if fewer than {:,} answered, or if printing it would
@@ -37,6 +38,9 @@ OUTCOMES = [
     "under the cap",
     "above the floor",
     CONFLICT,
+    "limit of 1 round,",
+    "limit of 10,000 rounds,",
+    r"(totals|cap|floor|responded)\n\nResults",
     "All students +withheld",
     r"withheld\n\w+: .*±",
 ]
@@ -189,6 +193,37 @@ class Audit:
                 return weights
         return None
 
+    def is_on_target(self, variable):
+        """Whether rescaling this variable again would leave the weights where they are."""
+        groups = []
+        for members in self.groups[variable]:
+            weights = [weight for _, weight in self.people_in(variable, members)]
+            least, most = float(len(weights) * self.floor), float(len(weights) * self.cap)
+            groups.append((self.enrolled_in(variable, members), least, most, float(sum(weights))))
+
+        # Each group aims for the same multiple of its enrollment, as far as the limits let it.
+        low, high = 0, len(self.rows)
+        for _ in range(100):
+            factor = (low + high) / 2
+            aims = [min(max(enrolled * factor, least), most) for enrolled, least, most, _ in groups]
+            low, high = (factor, high) if sum(aims) < len(self.rows) else (low, factor)
+        return all(abs(aim - group[3]) < 1e-6 for aim, group in zip(aims, groups))
+
+    def stopped_lines(self, printed):
+        """What follows the unmatched totals, if there are any."""
+        rounds = self.plan.get("max_rounds", 10_000)
+        line = [STOPPED.format(rounds, "" if rounds == 1 else "s")]
+        if not all(map(self.is_on_target, self.groups)):
+            has_run_out = True
+        elif rounds == 1:
+            has_run_out = set(self.weights) != {1}
+        elif len(self.groups) == 1 or "max_rounds" not in self.plan:
+            has_run_out = False
+        else:
+            # The saved weights can't show whether the last of a few rounds still moved them.
+            has_run_out = line in printed
+        return [line] if has_run_out else []
+
     def check_weights(self):
         weights = self.weights
         assert self.floor <= min(weights) and max(weights) <= self.cap
@@ -219,7 +254,7 @@ class Audit:
             [f"Weights at the floor of {float(self.floor):g}", f"{weights.count(self.floor):,}"],
         ]
 
-    def totals_lines(self):
+    def totals_lines(self, printed):
         lines, misses = [["Variable", "Category", "Respondents", "Enrolled", "Weighted"]], []
         for variable, groups in self.groups.items():
             for members in groups:
@@ -245,6 +280,8 @@ class Audit:
                     reason = self.obstacle(variable, members) or CONFLICT
                     misses.append([f'{variable} "{name}"{gap}: {reason}'])
                 lines.append(line + ["; ".join(remarks)] if remarks else line)
+        if misses:
+            misses += self.stopped_lines(printed)
         return heading("Totals") + lines + heading("Unmatched totals") + (misses or [["None."]])
 
     def group_of(self, column, variable):
@@ -315,8 +352,8 @@ class Audit:
                 label = f"{variable}: {' + '.join(members)}"
                 yield from result_lines(label, question, replies[at], at in withheld)
 
-    def lines(self):
-        lines = self.summary_lines() + self.totals_lines()
+    def lines(self, printed):
+        lines = self.summary_lines() + self.totals_lines(printed)
         if self.plan["questions"]:
             lines += heading("Results")
             lines += [[line] for line in LEGEND.format(self.minimum).splitlines()]
@@ -347,7 +384,7 @@ def audit(totals, rows, plan):
     expected.check_weights()
     printed = [re.split(r"  +", line) for line in report.splitlines() if line]
     expected.check_no_clash(printed)
-    for line, wanted in itertools.zip_longest(printed, expected.lines()):
+    for line, wanted in itertools.zip_longest(printed, expected.lines(printed)):
         assert line == wanted, f"printed {line}, but expected {wanted}"
     return report, expected.turns
 
