@@ -29,7 +29,7 @@
 - A thin category waits for the thin ones whose paths lead into it, since they may fill it. In a circle of thin categories, the first in the totals moves first.
 - A thin category with no path is weighted by itself, and is marked as thin.
 - If a group can't reach its total, because of the cap, the floor or having no respondents, the variable's other groups make up the difference in proportion to their enrollment. They're then reported as unmatched too.
-- The report doesn't say whether raking ran out of rounds. A total that more rounds would match is reported as "not met together with the other totals".
+- The weights have settled once a whole round moves none of them. So it takes one round more than finding them does, and that may be the last round that's allowed.
 - Where totals conflict badly, the weights may never settle, and then depend on `max_rounds`.
 - Breakdowns use the merged groups.
 - If fewer than the minimum answered a question at all, everything in it is withheld, so there's nothing to compare.

@@ -44,7 +44,8 @@ test "the margin covers the true share in about 95% of surveys" {
       choices.push(if rng.below(100) < (if is_senior { 40 } else { 60 }) { 0 } else { 1 })
     }
 
-    weights = raking.rake([grouping([5000, 5000], years)], 200, Limits { floor: 0.01, cap: 20 })
+    weights =
+      raking.rake([grouping([5000, 5000], years)], 200, Limits { floor: 0.01, cap: 20 }).weights
     yes = shares(choices, weights, 2)[0]
     if (yes.value - 0.5).abs() <= yes.margin { covered += 1 }
   }

@@ -32,12 +32,15 @@ data Target { cells: List<Size>, total: F64 }
 
 data Bounds { low: F64, high: F64 }
 
-// Returns each respondent's weight. The weights average 1, whether or not the totals are matched.
-pub fn rake(groupings: [Grouping], respondents: Size, limits: Limits) -> List<Weight> {
+// `has_settled` is false if the last round that the limits allow still moved a weight.
+pub data Raked { weights: List<Weight>, has_settled: Bool }
+
+// Finds each respondent's weight. The weights average 1, whether or not the totals are matched.
+pub fn rake(groupings: [Grouping], respondents: Size, limits: Limits) -> Raked {
   require every grouping in groupings { grouping.group_of.size == respondents }
 
-  claim result.size == respondents
-  claim every weight in result { limits.floor <= weight <= limits.cap }
+  claim result.weights.size == respondents
+  claim every weight in result.weights { limits.floor <= weight <= limits.cap }
 
   bounds = Bounds { low: to_float(limits.floor), high: to_float(limits.cap) }
   cell_of = assign_cells(groupings, respondents)
@@ -49,16 +52,21 @@ pub fn rake(groupings: [Grouping], respondents: Size, limits: Limits) -> List<We
 
   // The first variable is rescaled last, so it's the one that is matched if the totals conflict.
   targets = groupings.reversed().flat_map(grouping => targets_of(grouping, cell_of, bounds))
+  var has_settled = false
   for _ in 0..limits.max_rounds {
     var largest_move = 0.0
     for target in targets {
       largest_move = max(largest_move, rescale(edit cells, target, bounds))
     }
 
-    if largest_move <= tolerance { break }
+    has_settled = largest_move <= tolerance
+    if has_settled { break }
   }
 
-  cell_of.map(cell => to_weight(bounds.hold(cells[cell].raw), limits))
+  Raked {
+    weights: cell_of.map(cell => to_weight(bounds.hold(cells[cell].raw), limits)),
+    has_settled,
+  }
 }
 
 pub fn to_float(weight: Weight) -> F64 { F64(weight.units) / 1e9 }

@@ -16,41 +16,42 @@ fn share(weights: [Weight], grouping: Grouping, group: Size) -> F64 {
 }
 
 test "with one variable, a weight is the enrolled share over the sample's share" {
-  expect rake([grouping([30, 70], [0, 0, 0, 1])], 4, loose) == [0.4, 0.4, 0.4, 2.8]
+  expect rake([grouping([30, 70], [0, 0, 0, 1])], 4, loose).weights == [0.4, 0.4, 0.4, 2.8]
 }
 
 test "what the cap or an empty group leaves is shared in proportion to enrollment" {
-  expect rake([grouping([10, 30, 60], [0, 1, 1, 2])], 4, capped(2)) == [0.5, 0.75, 0.75, 2]
-  expect rake([grouping([10, 30, 60], [0, 1])], 2, loose) == [0.5, 1.5]
+  expect rake([grouping([10, 30, 60], [0, 1, 1, 2])], 4, capped(2)).weights == [0.5, 0.75, 0.75, 2]
+  expect rake([grouping([10, 30, 60], [0, 1])], 2, loose).weights == [0.5, 1.5]
 }
 
 test "the floor holds up a group that answered far too often" {
-  expect rake([grouping([1, 9999], [0, 1])], 2, loose) == [0.01, 1.99]
+  expect rake([grouping([1, 9999], [0, 1])], 2, loose).weights == [0.01, 1.99]
 }
 
 test "a cap of 1 leaves the sample unweighted" {
-  expect rake([grouping([10, 90], [0, 0, 1]), grouping([70, 30], [0, 1, 1])], 3, capped(1))
+  expect rake([grouping([10, 90], [0, 0, 1]), grouping([70, 30], [0, 1, 1])], 3, capped(1)).weights
     == [1, 1, 1]
 }
 
 test "the other weights make up for one at the cap" {
   // Uncapped, these would be 1.96, 0.84, 0.84 and 0.36.
   groupings = [grouping([70, 30], [0, 0, 1, 1]), grouping([70, 30], [0, 1, 0, 1])]
-  for at, weight in rake(groupings, 4, capped(1.7)) {
+  for at, weight in rake(groupings, 4, capped(1.7)).weights {
     expect (to_float(weight) - [1.7, 1.1, 1.1, 0.1][at]).abs() < 1e-8
   }
 }
 
 test "where totals conflict, the first variable is matched" {
-  expect rake([grouping([25, 75], [0, 1]), grouping([90, 10], [0, 1])], 2, loose) == [0.5, 1.5]
+  expect rake([grouping([25, 75], [0, 1]), grouping([90, 10], [0, 1])], 2, loose).weights
+    == [0.5, 1.5]
 }
 
 test "variables that nearly duplicate each other are matched, given enough rounds" {
   // One respondent in 2,001 tells the two variables apart, and needs a weight of 3.
   first = grouping([1001, 1000], List.filled(1001, Size(0)) + List.filled(1000, Size(1)))
   second = grouping([998, 1003], List.filled(1000, Size(0)) + List.filled(1001, Size(1)))
-  expect (to_float(rake([first, second], 2001, loose)[1000]) - 3.0).abs() < 1e-3
-  expect rake([first, second], 2001, Limits { ..loose, max_rounds: 10 })[1000] < 2
+  expect (to_float(rake([first, second], 2001, loose).weights[1000]) - 3.0).abs() < 1e-3
+  expect rake([first, second], 2001, Limits { ..loose, max_rounds: 10 }).weights[1000] < 2
 }
 
 // Three variables with three categories each, and totals that `hidden` weights would match.
@@ -87,7 +88,7 @@ test "when no limit is reached, it agrees with textbook raking" (seed: u32) {
   }
 
   // Rounding to nine places accounts for 5e-10 of this.
-  for at, weight in rake(groupings, 120, loose) {
+  for at, weight in rake(groupings, 120, loose).weights {
     expect (to_float(weight) - model[at]).abs() < 5.1e-10
   }
 }
@@ -112,7 +113,7 @@ test "a group that a limit keeps from its total has every weight exactly at that
 
   by_year = grouping(enrolled, years)
   by_load = grouping([10_000 - part_time_enrolled, part_time_enrolled], loads)
-  for at, weight in rake(each([by_year, by_load], [by_load, by_year]), loads.size, limits) {
+  for at, weight in rake(each([by_year, by_load], [by_load, by_year]), loads.size, limits).weights {
     expect (weight == limit) == (loads[at] == 1)
   }
 }
@@ -126,7 +127,7 @@ test "totals that can be matched under a tight cap are matched" (seed: u32) {
   groupings = survey_with(edit rng, hidden)
   largest = hidden.max() else panic("there are respondents")
   cap = Weight.from_ratio(largest * hidden.size, hidden.sum(), :ceiling) else panic("it's small")
-  weights = rake(groupings, hidden.size, capped(cap))
+  weights = rake(groupings, hidden.size, capped(cap)).weights
   for variable in groupings {
     for at, group in variable.groups {
       expect (share(weights, variable, at) - F64(group.enrolled) / F64(hidden.sum())).abs() < 1e-6
@@ -147,6 +148,6 @@ test "whatever the totals, the weights average 1" (seed: u32) {
   floors: List<Weight> = [0.000000001, 0.01, 0.5, 1]
   caps: List<Weight> = [1, 1.5, 4, 9_000_000_000]
   limits = Limits { floor: floors[rng.below(4)], cap: caps[rng.below(4)] }
-  total = rake(groupings, size, limits).sum(weight => weight.units)
+  total = rake(groupings, size, limits).weights.sum(weight => weight.units)
   expect (total - size * 1_000_000_000).abs() <= size
 }

@@ -15,7 +15,7 @@ pub fn render(survey: Survey, plan: Plan) -> Text {
   var sections: List<Text> = [
     summary(survey, plan.limits),
     totals_table(survey, plan),
-    unmatched(survey),
+    unmatched(survey, plan.limits),
   ]
   if not plan.questions.is_empty() { sections.push(legend(plan.min_respondents)) }
   for at, question in plan.questions {
@@ -79,7 +79,7 @@ fn totals_table(survey: Survey, plan: Plan) -> Text {
   heading("Totals") + unicode.format_table(rows, [:left, :left, :right, :right, :right])
 }
 
-fn unmatched(survey: Survey) -> Text {
+fn unmatched(survey: Survey, limits: Limits) -> Text {
   var lines = ""
   for at, grouping in survey.groupings {
     for total in survey.totals[at] {
@@ -87,6 +87,11 @@ fn unmatched(survey: Survey) -> Text {
       line = "{grouping.variable} \"{total.group}\"{format_gap(total)}: {miss.reason}"
       lines.add("{printf.replace_control_chars(line)}\n")
     }
+  }
+
+  if not lines.is_empty() and not survey.has_settled {
+    rounds = limits.max_rounds.with_noun("round")
+    lines.add("Raking stopped at its limit of {rounds}, before the weights had settled.\n")
   }
 
   heading("Unmatched totals") + if lines.is_empty() { "None.\n" } else { lines }

@@ -5,7 +5,7 @@ import ./clashes { Breakdown }
 import ./enrollment { Enrollment, Headcount }
 import ./groups { Grouping }
 import ./plan { Plan, Question }
-import ./raking { Weight }
+import ./raking { Raked, Weight }
 import ./responses { Respondent }
 import ./results { Results }
 import ./totals { Total }
@@ -16,6 +16,7 @@ pub data Survey {
   students: Headcount,
   groupings: List<Grouping>,
   weights: List<Weight>,
+  has_settled: Bool,  // Whether the weights settled before raking ran out of rounds.
   totals: List<List<Total>>,
   results: List<Results>,
 }
@@ -106,7 +107,7 @@ pub fn weigh(enrollment: Enrollment, plan: Plan, respondents: [Respondent]) -> S
     groupings.push(Grouping.new(variable, categories, plan.paths[at], plan.thin_below))
   }
 
-  weights = raking.rake(groupings, respondents.size, plan.limits)
+  Raked { weights, has_settled } = raking.rake(groupings, respondents.size, plan.limits)
   students = enrollment.students
   compared = groupings.map(grouping => {
     totals.compare(grouping, weights, students, plan.limits, plan.min_respondents)
@@ -148,7 +149,7 @@ pub fn weigh(enrollment: Enrollment, plan: Plan, respondents: [Respondent]) -> S
     published.push(shown)
   }
 
-  Survey { students, groupings, weights, totals: compared, results: published }
+  Survey { students, groupings, weights, has_settled, totals: compared, results: published }
 }
 
 // The harm to avoid, without the terms above: a result in a breakdown singles out a student,
