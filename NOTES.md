@@ -1,18 +1,13 @@
 # Notes
 
 ## Open questions about the spec
-- **What is a result "based on"?** We count everyone in the group who answered the question, and not just those who gave one answer. So "0.4% of 500 said No" is printed.
-- **Is a small group's head count a "result"?** We withhold it, but don't stop it from being worked out. Nursing in example/ has 240 - 227 = 13, and if only a small group is at the cap, "Weights at the cap" is its head count. Hiding it would mean rounding or withholding other groups' counts too.
-- **What is the cap measured in?** We take it as a multiple of the average weight, so a cap of 4 means that nobody counts for more than four average respondents.
-- **Should small weights be limited too?** The spec only caps large ones. But totals that conflict can drive a weight to nothing, and that respondent would count toward the minimum while adding nothing to the result. So there's also a floor, of 0.01 unless the plan sets another.
-- **What about a respondent with a blank or unknown year, college or load?** We refuse the file and name the line, since the respondent could neither be placed in a category nor fairly dropped.
-- **What if the variables' totals add up to different enrollments?** We refuse them, and don't guess which is right.
+- **Should totals that really conflict get the "Raking stopped" line too?** They do. Their variables pull the weights back and forth in every round, so raking uses up its rounds and we count that as not settling. The line therefore means that more rounds may help, and not that they will. We could leave it out when a round ends just where it began.
 
 ## Rules that must always hold
 1. Categories are merged only along the paths that the office has allowed.
 2. Every respondent is in exactly one category of each variable.
-3. No weight exceeds the cap.
-4. A result based on fewer than the minimum number of actual respondents is never printed.
+3. No weight exceeds the cap, which is a multiple of the average weight.
+4. A result based on fewer than the minimum number of actual respondents is never printed. A result is based on all in its group who answered the question, so "0.4% of 500 said No" is printed.
 5. Every total is either matched or reported as unmatched.
 6. Margins reflect the weighting: uneven weights make them wider.
 7. Subtracting a breakdown's printed groups from the overall result never leaves a result from fewer than the minimum.
@@ -22,17 +17,19 @@
 
 ## Other rules that a user would notice
 - Names and answers have to match exactly, including case. Spaces around a cell are ignored, and so is a row that's entirely blank. Any other row needs as many cells as the header, and a column that's used can't share its name.
+- A respondent with a blank or unknown category is refused, with their line. So are totals whose variables add up to different enrollments.
 - An answer that the plan doesn't list is refused, as is a respondent in a category where nobody is enrolled. Only a file's first mistake is reported.
 - A category may have more respondents than enrolled students, since students report their own category.
 - A survey with more respondents than students is refused for that, even if it's also below the minimum.
 - Enrollment can be at most 100,000,000.
 - A thin category waits for the thin ones whose paths lead into it, since they may fill it. In a circle of thin categories, the first in the totals moves first.
 - A thin category with no path is weighted by itself, and is marked as thin.
+- No weight is below the floor, so that nobody counts toward the minimum while adding nothing to a result.
 - If a group can't reach its total, because of the cap, the floor or having no respondents, the variable's other groups make up the difference in proportion to their enrollment. They're then reported as unmatched too.
 - The weights have settled once a whole round moves none of them. So it takes one round more than finding them does, and that may be the last round that's allowed.
 - Where totals conflict badly, the weights may never settle, and then depend on `max_rounds`.
 - Breakdowns use the merged groups.
 - If fewer than the minimum answered a question at all, everything in it is withheld, so there's nothing to compare.
-- A group with fewer respondents than the minimum has its head count and weighted total withheld. It's still named if it's unmatched.
+- A group with fewer respondents than the minimum has its head count and weighted total withheld. It's still named if it's unmatched. A head count isn't a result, so nothing stops it from being worked out, by subtraction or from "Weights at the cap".
 - The report rounds the smallest and largest weights down, so that neither is shown above the cap.
 - `--weights` replaces its file all at once, and refuses to replace an input.
