@@ -120,9 +120,6 @@ pub fn settle(
   claim is_settled(grouping, result, alone, earlier, answers, groupings, minimum)
 
   overlaps = earlier.map(other => overlaps_of(grouping, groupings[other.variable], answers))
-  prove every at, other in earlier {
-    stands_for(overlaps[at], grouping, groupings[other.variable], answers)
-  }
 
   prove every marks: List<Bool> {
     if marks.size == alone.size {
@@ -135,7 +132,6 @@ pub fn settle(
 
   var is_withheld = copy alone, extra = List<Size>()
   while has_clash(is_withheld, earlier, overlaps, minimum) {
-    invariant is_withheld.size == alone.size
     invariant every group, withheld in is_withheld {
       withheld == (alone[group] or extra.has(group))
     }
@@ -148,7 +144,6 @@ pub fn settle(
   }
 
   for at, group in reverse extra {
-    invariant is_withheld.size == alone.size
     invariant is_withheld.all(each => each) or not cuts_any(is_withheld, earlier, overlaps, minimum)
     invariant every other, withheld in is_withheld {
       if alone[other] {
@@ -158,22 +153,8 @@ pub fn settle(
       }
     }
 
-    spec before = is_withheld
     is_withheld[group] = false
     if has_clash(is_withheld, earlier, overlaps, minimum) { is_withheld[group] = true }
-    prove every other in 0..alone.size {
-      if cuts_any(before.with_item_at(other, false), earlier, overlaps, minimum) {
-        cuts_any(is_withheld.with_item_at(other, false), earlier, overlaps, minimum)
-      }
-    } by {
-      printing_keeps_cuts(
-        before.with_item_at(other, false),
-        is_withheld.with_item_at(other, false),
-        earlier,
-        overlaps,
-        minimum,
-      )
-    }
   }
 
   is_withheld

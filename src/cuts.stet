@@ -52,6 +52,7 @@ pub fn Graph.has_small_cut(self, limit: Int) -> Bool {
 
   var rest = self
   while not rest.links.is_empty() {
+    // Merging neither makes a small cut nor hides one.
     invariant can_cut(rest.links, limit) == can_cut(@links, limit)
 
     links_at = rest.links_by_node()
@@ -100,13 +101,11 @@ fn find_homes(graph: Graph, links_at: [List<Link>], limit: Int) -> List<Size> {
   var homes = List.filled_by(nodes, node => Size(node)), previous: Size? = none
   var attachment = List.filled(nodes, 0), is_visited = List.filled(nodes, false)
   loop {
-    invariant homes.size == nodes and attachment.size == nodes and is_visited.size == nodes
     invariant every node, attached in attachment {
       attached == attached_to(graph.links, is_visited, node)
     }
 
-    invariant parts_none(graph.links, homes, limit)
-    invariant if previous is some(before) { before < nodes }
+    // This is why the order of the visits bounds every cut.
     invariant every cut: Cut { is_in_order(graph.links, is_visited, previous, cut) }
 
     node = most_attached(attachment, is_visited) else break

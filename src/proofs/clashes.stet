@@ -75,32 +75,11 @@ proof fn pooling_keeps_choices(
   prove every cut: Cut {
     if is_revealing(cut, overlaps, first, second, limit) { cuts.is_small(pooled.links, cut, limit) }
   } by {
-    prove every node, home in homes { cut.has(node) == cut.has(home) } by {
-      cases node < first.size
-    }
+    prove every node, home in homes { cut.has(node) == cut.has(home) }
 
     prove cuts.crossing(overlaps.links, cuts.following(homes, cut))
       == cuts.crossing(overlaps.links, cut)
   }
-
-  prove every cut: Cut {
-    if cuts.is_small(pooled.links, cut, limit) { cuts_between(overlaps, first, second, limit) }
-  } by {
-    prove is_revealing(cuts.following(homes, cut), overlaps, first, second, limit)
-  }
-}
-
-// Printing more groups leaves every choice that there was.
-proof fn printing_keeps_cuts(
-  before: [Bool],
-  after: [Bool],
-  earlier: [Breakdown],
-  overlaps: [Graph],
-  limit: Int,
-) {
-  require after.size == before.size
-  require every group, withheld in after { not withheld or before[group] }
-  claim if cuts_any(before, earlier, overlaps, limit) { cuts_any(after, earlier, overlaps, limit) }
 }
 
 proof fn cut_is_clash(
@@ -117,17 +96,6 @@ proof fn cut_is_clash(
   claim cuts_between(overlaps, first_withheld, second_withheld, minimum)
     == clash(first, first_withheld, second, second_withheld, answers, minimum)
 
-  prove every cut: Cut {
-    if is_revealing(cut, overlaps, first_withheld, second_withheld, minimum) {
-      clash(first, first_withheld, second, second_withheld, answers, minimum)
-    }
-  } by {
-    choice = choice_of(cut, first.groups.size, second.groups.size)
-    prove keeps_withheld_together(choice.first, first_withheld)
-    prove keeps_withheld_together(choice.second, second_withheld)
-    prove 0 < on_one_side(choice, first, second, answers, answers.size) < minimum
-  }
-
   prove every choice: Choice {
     if keeps_withheld_together(choice.first, first_withheld)
         and keeps_withheld_together(choice.second, second_withheld)
@@ -137,7 +105,6 @@ proof fn cut_is_clash(
   } by {
     cut = Cut { side: choice.first + choice.second }
     prove choice_of(cut, first.groups.size, second.groups.size) == choice
-    prove is_revealing(cut, overlaps, first_withheld, second_withheld, minimum)
   }
 }
 

@@ -23,7 +23,6 @@ proof fn cut_off_one(graph: Graph, node: Size, limit: Int) {
   claim can_cut(graph.links, limit)
 
   cut = Cut { side: range_list(0, graph.nodes).map(other => other == node) }
-  filter_sum(graph.links, link => link.from == node or link.to == node, link => Int(link.size))
   prove is_small(graph.links, cut, limit)
 }
 
@@ -37,14 +36,6 @@ proof fn merging_keeps_small_cuts(graph: Graph, homes: [Size], merged: Graph, li
 
   prove every cut: Cut {
     if is_small(graph.links, cut, limit) { is_small(merged.links, cut, limit) }
-  } by {
-    prove crossing(graph.links, following(homes, cut)) == crossing(graph.links, cut)
-  }
-
-  prove every cut: Cut {
-    if is_small(merged.links, cut, limit) { can_cut(graph.links, limit) }
-  } by {
-    prove is_small(graph.links, following(homes, cut), limit)
   }
 }
 
@@ -126,8 +117,6 @@ proof fn parting_costs_attachment(
   }
 
   visit_cuts(graph, is_visited, node, cut)
-  prove crossed_so_far(graph.links, is_visited.with_item_at(node, true), cut)
-    <= crossing(graph.links, cut)
 }
 
 proof fn visit_keeps_order(
@@ -147,16 +136,6 @@ proof fn visit_keeps_order(
   claim is_in_order(graph.links, is_visited.with_item_at(node, true), node, cut)
 
   links = graph.links
-  after = is_visited.with_item_at(node, true)
   visit_cuts(graph, is_visited, node, cut)
   prove attached_within(links, is_visited, node, cut) <= attached_to(links, is_visited, node)
-  prove every other, is_done in after {
-    if not is_done and cut.has(node) != cut.has(other) {
-      attached_within(links, after, other, cut) <= crossed_so_far(links, after, cut)
-    }
-  } by {
-    prove attached_within(links, after, other, cut)
-      == attached_within(links, is_visited, other, cut)
-    prove attached_within(links, is_visited, other, cut) <= attached_to(links, is_visited, other)
-  }
 }

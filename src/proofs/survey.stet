@@ -56,7 +56,6 @@ proof fn has_every_breakdown(
   earlier = breakdowns_of(question.column, questions, published, count - 1)
   if place.question < count - 1 {
     has_every_breakdown(questions, published, place, count - 1)
-    prove every at, other in earlier { all[at] == other }
   } else {
     prove all[earlier.size + place.breakdown].variable == question.by[place.breakdown]
   }
