@@ -367,7 +367,7 @@ test "it says when raking ran out of rounds, with totals still unmatched" with s
   })
 }
 
-test "totals that pull the weights back and forth use up all the rounds" with scenarios {
+test "the rounds aren't mentioned if even the first ends where it began" with scenarios {
   campus = Campus {
     totals: "year,First,50\nyear,Graduate,50\ncollege,Arts,60\ncollege,Law,40\n",
     responses: "year,college,belong\n"
@@ -376,7 +376,41 @@ test "totals that pull the weights back and forth use up all the rounds" with sc
   }
 
   with_tool(() => {
-    expect unmatched_totals(campus, `"cap": 4`).ends_with(
+    expect unmatched_totals(campus, each(`"cap": 4`, `"cap": 4, "max_rounds": 1`))
+      .ends_with("not met together with the other totals\n")
+  })
+}
+
+test "totals that conflict get the rounds line only while the weights still change" with scenarios {
+  campus = Campus {
+    totals: "year,First-year,500\nyear,Senior,500\nload,Full-time,700\nload,Part-time,300\n",
+    responses: "year,load,belong\n"
+      + replies("First-year,Full-time", 6, 3)
+      + replies("Senior,Part-time", 2, 4),
+  }
+
+  gaps = """
+    load "Full-time" is 200 students short: not met together with the other totals
+    load "Part-time" is 200 students over: not met together with the other totals
+
+    """
+  with_tool(() => {
+    expect unmatched_totals(campus, each(`"cap": 4`, `"cap": 4, "max_rounds": 2`)) == gaps
+    expect unmatched_totals(campus, `"cap": 4, "max_rounds": 1`)
+      == gaps + "Raking stopped at its limit of 1 round, before the weights had settled.\n"
+  })
+}
+
+// The totals leave no room for the graduate student in Arts, whose weight creeps toward the floor.
+test "weights that still creep after the default number of rounds get the line" with scenarios {
+  campus = Campus {
+    ..law_campus(),
+    totals: "year,First,2000000\nyear,Graduate,600000\n"
+      + "college,Arts,1200000\ncollege,Business,800000\ncollege,Law,600000\n",
+  }
+
+  with_tool(() => {
+    expect unmatched_totals(campus, `"cap": 4, "floor": 0.000001`).ends_with(
       "totals\nRaking stopped at its limit of 10,000 rounds, before the weights had settled.\n"
     )
   })

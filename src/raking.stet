@@ -32,7 +32,7 @@ data Target { cells: List<Size>, total: F64 }
 
 data Bounds { low: F64, high: F64 }
 
-// `has_settled` is false if the last round that the limits allow still moved a weight.
+// `has_settled` is whether the last round left every weight where it found it.
 pub data Raked { weights: List<Weight>, has_settled: Bool }
 
 // Finds each respondent's weight. The weights average 1, whether or not the totals are matched.
@@ -53,14 +53,17 @@ pub fn rake(groupings: [Grouping], respondents: Size, limits: Limits) -> Raked {
   // The first variable is rescaled last, so it's the one that is matched if the totals conflict.
   targets = groupings.reversed().flat_map(grouping => targets_of(grouping, cell_of, bounds))
   var has_settled = false
-  for _ in 0..limits.max_rounds {
-    var largest_move = 0.0
-    for target in targets {
-      largest_move = max(largest_move, rescale(edit cells, target, bounds))
-    }
-
-    has_settled = largest_move <= tolerance
+  for _ in 1..limits.max_rounds {
+    has_settled = run_round(edit cells, targets, bounds) <= tolerance
     if has_settled { break }
+  }
+
+  // Totals that conflict pull the weights back and forth, so a round may end where it began. That's
+  // no reason to stop earlier, since a raw value may still be on its way back from beyond a limit.
+  if not has_settled {
+    before = cells.map(cell => bounds.hold(cell.raw))
+    has_settled =
+      run_round(edit cells, targets, bounds) <= tolerance or has_weights(cells, before, bounds)
   }
 
   Raked {
@@ -117,6 +120,26 @@ fn targets_of(grouping: Grouping, cell_of: [Size], bounds: Bounds) -> List<Targe
   })
 }
 
+// Rescales to each target in turn, and returns the largest move of any one step.
+fn run_round(edit cells: [Cell], targets: [Target], bounds: Bounds) -> F64 {
+  var largest_move = 0.0
+  for target in targets {
+    largest_move = max(largest_move, rescale(edit cells, target, bounds))
+  }
+
+  largest_move
+}
+
+fn has_weights(cells: [Cell], weights: [F64], bounds: Bounds) -> Bool {
+  for at, cell in cells {
+    if relative_move(weights[at], bounds.hold(cell.raw)) > tolerance { return false }
+  }
+
+  true
+}
+
+fn relative_move(before: F64, after: F64) -> F64 { (after / before - 1.0).abs() }
+
 // Returns the most that a weight moved, as a fraction of itself.
 fn rescale(edit cells: [Cell], target: Target, bounds: Bounds) -> F64 {
   factor = factor_to_reach(target.cells.map(at => cells[at]), target.total, bounds)
@@ -124,7 +147,7 @@ fn rescale(edit cells: [Cell], target: Target, bounds: Bounds) -> F64 {
   for at in target.cells {
     before = bounds.hold(cells[at].raw)
     cells[at].raw = (cells[at].raw * factor).clamp(bounds.low / raw_range, bounds.high * raw_range)
-    largest_move = max(largest_move, (bounds.hold(cells[at].raw) / before - 1.0).abs())
+    largest_move = max(largest_move, relative_move(before, bounds.hold(cells[at].raw)))
   }
 
   largest_move

@@ -39,7 +39,7 @@ OUTCOMES = [
     "above the floor",
     CONFLICT,
     "limit of 1 round,",
-    "limit of 10,000 rounds,",
+    "limit of 3 rounds,",
     r"(totals|cap|floor|responded)\n\nResults",
     "All students +withheld",
     r"withheld\n\w+: .*±",
@@ -193,36 +193,20 @@ class Audit:
                 return weights
         return None
 
-    def is_on_target(self, variable):
-        """Whether rescaling this variable again would leave the weights where they are."""
-        groups = []
-        for members in self.groups[variable]:
-            weights = [weight for _, weight in self.people_in(variable, members)]
-            least, most = float(len(weights) * self.floor), float(len(weights) * self.cap)
-            groups.append((self.enrolled_in(variable, members), least, most, float(sum(weights))))
-
-        # Each group aims for the same multiple of its enrollment, as far as the limits let it.
-        low, high = 0, len(self.rows)
-        for _ in range(100):
-            factor = (low + high) / 2
-            aims = [min(max(enrolled * factor, least), most) for enrolled, least, most, _ in groups]
-            low, high = (factor, high) if sum(aims) < len(self.rows) else (low, factor)
-        return all(abs(aim - group[3]) < 1e-6 for aim, group in zip(aims, groups))
-
     def stopped_lines(self, printed):
         """What follows the unmatched totals, if there are any."""
         rounds = self.plan.get("max_rounds", 10_000)
         line = [STOPPED.format(rounds, "" if rounds == 1 else "s")]
-        if not all(map(self.is_on_target, self.groups)):
-            has_run_out = True
-        elif rounds == 1:
-            has_run_out = set(self.weights) != {1}
-        elif len(self.groups) == 1 or "max_rounds" not in self.plan:
-            has_run_out = False
-        else:
-            # The saved weights can't show whether the last of a few rounds still moved them.
-            has_run_out = line in printed
-        return [line] if has_run_out else []
+        if rounds == 1:
+            return [line] if set(self.weights) != {1} else []
+
+        def weights_after(count):
+            return run(self.totals, self.rows, {**self.plan, "max_rounds": count})[1]
+
+        if weights_after(rounds - 1) != self.weights:
+            return [line]
+        # A move may be too small to show in nine places, but then it shows over more rounds.
+        return [line] if line in printed and weights_after(rounds // 2) != self.weights else []
 
     def check_weights(self):
         weights = self.weights
