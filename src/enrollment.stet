@@ -6,8 +6,14 @@ pub type Headcount = Int where 0 <= it <= 100_000_000
 
 pub data Category { name: Text, enrolled: Headcount }
 
-// A way to divide the students, such as by year.
-pub data Variable { name: Text, categories: List<Category> }
+// A way to divide the students, such as by year. A trait is one that the plan lists. It has no
+// totals, so its categories' `enrolled` is 0.
+pub data Variable {
+  name: Text,
+  categories: List<Category>,
+  is_trait: Bool = false,
+  blank: Size? = none,  // The category that a blank cell counts as.
+}
 
 // Each variable's categories add up to `students`.
 pub data Enrollment { students: Headcount, variables: List<Variable> }
@@ -18,10 +24,16 @@ pub fn Variable.find(self, category: Str) -> Size? {
   @categories.find_where(each => each.name == category)
 }
 
-pub fn Enrollment.find(self, variable: Str) -> Size? {
-  claim if result is some(at) { @variables.get(at)?.name == variable }
+// The message for a category that `find` doesn't know.
+pub fn Variable.unlisted(self, category: Str) -> Text {
+  place = if @is_trait { "among the trait's categories" } else { "in the enrollment totals" }
+  "{@name} \"{category}\" isn't {place}"
+}
 
-  @variables.find_where(each => each.name == variable)
+pub fn find(variables: [Variable], name: Str) -> Size? {
+  claim if result is some(at) { variables.get(at)?.name == name }
+
+  variables.find_where(each => each.name == name)
 }
 
 spec fn are_distinct(names: [Text]) -> Bool {

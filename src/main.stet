@@ -39,8 +39,9 @@ claim before survey.weigh(enrolled, planned, _) {
 }
 
 claim before survey.weigh(enrolled, planned, respondents) {
-  last responses.parse(_, known, asked) returned parsed
+  last responses.parse(_, known, traits, asked) returned parsed
     and identical(known, enrolled)
+    and traits == planned.traits
     and asked == planned.questions
     and parsed == respondents
 }
@@ -100,7 +101,10 @@ fn run(options: Options) {
 
   enrolled = load(options.totals, text => enrollment.parse(text))
   planned = load(options.plan, text => plan.parse(text, enrolled))
-  respondents = load(options.responses, text => responses.parse(text, enrolled, planned.questions))
+  respondents = load(options.responses, text => {
+    responses.parse(text, enrolled, planned.traits, planned.questions)
+  })
+
   weighted = survey.weigh(enrolled, planned, respondents) catch wrong_size {
     match wrong_size {
       :too_few_respondents => {

@@ -338,6 +338,49 @@ test "a clash counts just those who answered its question" with scenarios {
     """)
 }
 
+fn housing_campus() -> Campus {
+  Campus {
+    totals: "load,Full-time,600\nload,Part-time,400\n",
+    responses: "load,housing,belong\nFull-time,Commuter,\n"
+      + replies("Full-time,Campus", 8, 2)
+      + replies("Full-time,Greek house", 2, 1)
+      + replies("Full-time,Commuter", 3, 2)
+      + replies("Full-time,", 2, 1)
+      + replies("Part-time,Campus", 1, 0)
+      + replies("Part-time,Commuter", 1, 4)
+      + replies("Part-time,", 0, 1)
+      + replies("Part-time,Not given", 1, 0),
+  }
+}
+
+test "a trait is merged and printed as a variable is, but only under Results" with scenarios {
+  housing = `"cap": 4, "merges": {"housing": {"Greek house": "Campus"}}, `
+    + `"traits": [{"column": "housing", "blank": "Not given", `
+    + `"categories": ["Commuter", "Campus", "Greek house", "Not given"]}]`
+  with_tool(() => {
+    housing_campus().write(`"cap": 4`)
+    without_trait = run_command(arguments).stdout
+    housing_campus().write("{housing}, \"questions\": [{question("belong", `"housing"`)}]")
+    report = run_command(arguments).stdout
+    expect report.starts_with("{without_trait}\nResults\n")
+    expect report.ends_with("""
+      or with one other breakdown of the question.
+
+      belong
+      Group                          Answered  Effective  Answer  Estimate  Margin
+      All students                         29       26.6  Yes        57.5%   ±18.5
+                                                          No         42.5%   ±18.5
+      housing: Commuter                    10        9.2  Yes        34.1%   ±30.8
+                                                          No         65.9%   ±30.8
+      housing: Campus + Greek house        14       13.4  Yes        79.8%   ±26.7
+                                                          No         20.2%   ±26.7
+      housing: Not given                    5        4.6  Yes        57.5%   ±37.0
+                                                          No         42.5%   ±37.0
+
+      """)
+  })
+}
+
 fn unmatched_totals(campus: Campus, limits: Str) -> Text {
   campus.write(limits)
   (_, some(section)) = run_command(arguments).stdout

@@ -1,7 +1,7 @@
 // The office's plan, which says how to weight the survey and what may be published.
 import json { Json }
 import unicode
-import ./enrollment { Enrollment, Variable }
+import ./enrollment { Category, Enrollment, Variable }
 import ./input { Problem }
 import ./merging { Paths }
 import ./raking { Limits, Weight }
@@ -16,11 +16,13 @@ type Floor = Weight where 0 < it <= 1, "must be above 0 and at most 1"
 // `by` has the positions of the variables to break the result down by.
 pub data Question { column: Text, title: Text, answers: List<Text>, by: List<Size> = [] }
 
-// `paths` has an entry for each variable, in the enrollment's order.
+// Variables are numbered in the enrollment's order, followed by the traits. `paths` has an entry
+// for each.
 pub data Plan {
   limits: Limits,
   min_respondents: Minimum,
   thin_below: Minimum,
+  traits: List<Variable>,
   paths: List<Paths>,
   questions: List<Question>,
 }
@@ -32,9 +34,12 @@ data PlanFile is Json {
   max_rounds: Minimum = raking.default_max_rounds,
   min_respondents: Minimum,
   thin_below: Minimum,
+  traits: List<TraitEntry> = [],
   merges: Merges = Map(),
   questions: List<QuestionEntry> = [],
 }
+
+data TraitEntry is Json { column: Name, categories: List<Name>, blank: Text? }
 
 // For each variable, the category that each of its categories may be merged into.
 type Merges = Map<Text, Map<Text, Text>>
@@ -46,8 +51,8 @@ type Name = Text
   where not it.is_empty() and unicode.trim(it) == it, "can't be blank or have spaces around it"
 
 // Whether every step of every variable's paths is one that the office wrote under that variable.
-spec fn allows_only_listed(paths: [Paths], merges: Merges, enrollment: Enrollment) -> Bool {
-  paths.size == enrollment.variables.size and every at, variable in enrollment.variables {
+spec fn allows_only_listed(paths: [Paths], merges: Merges, variables: [Variable]) -> Bool {
+  paths.size == variables.size and every at, variable in variables {
     if merges.get(variable.name) is some(steps) {
       allows_only(paths[at], variable, steps)
     } else {
@@ -65,11 +70,11 @@ spec fn allows_only(paths: Paths, variable: Variable, steps: Map<Text, Text>) ->
 }
 
 // Whether every merge that the office wrote is a step of its variable's paths.
-spec fn allows_all_listed(paths: [Paths], merges: Merges, enrollment: Enrollment) -> Bool {
+spec fn allows_all_listed(paths: [Paths], merges: Merges, variables: [Variable]) -> Bool {
   every name, steps in merges {
-    enrollment.find(name) is some(at)
+    enrollment.find(variables, name) is some(at)
       and at < paths.size
-      and allows_all(paths[at], enrollment.variables[at], steps)
+      and allows_all(paths[at], variables[at], steps)
   }
 }
 
@@ -84,44 +89,87 @@ spec fn allows(paths: Paths, variable: Variable, from: Text, into: Text) -> Bool
     and paths.next[source] == target
 }
 
+// Whether a trait has the entry's column, its categories in their order, and its `blank`.
+spec fn describes(entry: TraitEntry, variable: Variable) -> Bool {
+  variable.name == entry.column
+    and variable.categories.size == entry.categories.size
+    and (every at, category in variable.categories { category.name == entry.categories[at] })
+    and if variable.blank is some(at) {
+      at < variable.categories.size and entry.blank == variable.categories[at].name
+    } else {
+      entry.blank is none
+    }
+}
+
 // Whether a question has the entry's column and answers, and the variables that it names.
-spec fn asks(question: Question, entry: QuestionEntry, enrollment: Enrollment) -> Bool {
+spec fn asks(question: Question, entry: QuestionEntry, variables: [Variable]) -> Bool {
   question.column == entry.column
     and question.answers.size == entry.answers.size
     and (every at, answer in question.answers { answer == entry.answers[at] })
     and question.by.size == entry.by.size
-    and every at, position in question.by {
-      enrollment.variables.get(position)?.name == entry.by[at]
-    }
+    and every at, position in question.by { variables.get(position)?.name == entry.by[at] }
 }
 
 pub fn parse(text: Str, enrollment: Enrollment) -> Plan {
-  // The plan has just the settings, merges and questions that the office wrote.
+  // The plan has just the settings, traits, merges and questions that the office wrote.
   claim if succeeds {
     file = json.decode_strict<PlanFile>(text)
+    variables = enrollment.variables + result.traits
     result.limits.cap == file.cap
       and result.limits.floor == file.floor
       and result.min_respondents == file.min_respondents
       and result.thin_below == file.thin_below
-      and allows_only_listed(result.paths, file.merges, enrollment)
-      and allows_all_listed(result.paths, file.merges, enrollment)
+      and result.traits.size == file.traits.size
+      and (every at, variable in result.traits { describes(file.traits[at], variable) })
+      and allows_only_listed(result.paths, file.merges, variables)
+      and allows_all_listed(result.paths, file.merges, variables)
       and result.questions.size == file.questions.size
-      and every at, question in result.questions { asks(question, file.questions[at], enrollment) }
+      and every at, question in result.questions { asks(question, file.questions[at], variables) }
   }
 
   // This is strict, so that a misspelled setting isn't ignored.
   file = json.decode_strict<PlanFile>(text) catch e { fail Problem { message: "{e}" } }
+  traits = file.traits.map(read_trait)
+  variables = enrollment.variables + traits
+  for variable in traits {
+    if variables.count(other => other.name == variable.name) > 1 {
+      fail Problem {
+        message: "the trait {variable.name} shares its name with a variable or another trait",
+      }
+    }
+  }
+
   Plan {
     limits: Limits { floor: file.floor, cap: file.cap, max_rounds: file.max_rounds },
     min_respondents: file.min_respondents,
     thin_below: file.thin_below,
-    paths: read_paths(file.merges, enrollment),
-    questions: file.questions.map(entry => read_question(entry, enrollment)),
+    traits,
+    paths: read_paths(file.merges, variables),
+    questions: file.questions.map(entry => read_question(entry, variables)),
   }
 }
 
-fn read_question(entry: QuestionEntry, enrollment: Enrollment) -> Question {
-  claim if succeeds { asks(result, entry, enrollment) }
+fn read_trait(entry: TraitEntry) -> Variable {
+  claim if succeeds { describes(entry, result) }
+
+  names = entry.categories.map(name => Text(name))
+  if names.is_empty() { fail Problem { message: "{entry.column} has no categories" } }
+  if Set.of(names).size < names.size {
+    fail Problem { message: "{entry.column} lists a category twice" }
+  }
+
+  categories = names.map(name => Category { name, enrolled: 0 })
+  var variable = Variable { name: entry.column, categories, is_trait: true }
+  if entry.blank is some(name) {
+    variable.blank = variable.find(name)
+      else fail Problem { message: "the blank for {variable.unlisted(name)}" }
+  }
+
+  variable
+}
+
+fn read_question(entry: QuestionEntry, variables: [Variable]) -> Question {
+  claim if succeeds { asks(result, entry, variables) }
 
   answers = entry.answers.map(answer => Text(answer))
   if answers.is_empty() { fail Problem { message: "{entry.column} has no answers" } }
@@ -133,24 +181,24 @@ fn read_question(entry: QuestionEntry, enrollment: Enrollment) -> Question {
     column: entry.column,
     title: entry.title else entry.column,
     answers,
-    by: entry.by.map(name => find_variable(enrollment, name)),
+    by: entry.by.map(name => find_variable(variables, name)),
   }
 }
 
-fn read_paths(merges: Merges, enrollment: Enrollment) -> List<Paths> {
-  claim if succeeds { allows_only_listed(result, merges, enrollment) }
-  claim if succeeds { allows_all_listed(result, merges, enrollment) }
+fn read_paths(merges: Merges, variables: [Variable]) -> List<Paths> {
+  claim if succeeds { allows_only_listed(result, merges, variables) }
+  claim if succeeds { allows_all_listed(result, merges, variables) }
 
-  var paths = enrollment.variables.map(variable => Paths.new(variable.categories.size))
+  var paths = variables.map(variable => Paths.new(variable.categories.size))
   for name, steps in merges {
     invariant every done, listed in merges {
       _rest.has(done)
-        or (enrollment.find(done) is some(position)
-          and allows_all(paths[position], enrollment.variables[position], listed))
+        or (enrollment.find(variables, done) is some(position)
+          and allows_all(paths[position], variables[position], listed))
     }
 
-    at = find_variable(enrollment, name)
-    paths[at] = read_steps(steps, enrollment.variables[at])
+    at = find_variable(variables, name)
+    paths[at] = read_steps(steps, variables[at])
   }
 
   paths
@@ -177,12 +225,12 @@ fn read_steps(steps: Map<Text, Text>, variable: Variable) -> Paths {
   paths
 }
 
-fn find_variable(enrollment: Enrollment, name: Str) -> Size {
-  enrollment.find(name)
-    else fail Problem { message: "\"{name}\" isn't a variable in the enrollment totals" }
+fn find_variable(variables: [Variable], name: Str) -> Size {
+  enrollment.find(variables, name) else fail Problem {
+    message: "\"{name}\" isn't a variable in the enrollment totals, or a trait",
+  }
 }
 
 fn find_category(variable: Variable, name: Str) -> Size {
-  variable.find(name)
-    else fail Problem { message: "{variable.name} \"{name}\" isn't in the enrollment totals" }
+  variable.find(name) else fail Problem { message: variable.unlisted(name) }
 }

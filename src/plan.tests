@@ -24,7 +24,7 @@ test "only the merges that are listed are allowed, in their own direction" {
 
 test "a merge has to name two categories of one variable" {
   expect refusal(required + `, "merges": {"age": {}}`)
-    == `"age" isn't a variable in the enrollment totals`
+    == `"age" isn't a variable in the enrollment totals, or a trait`
   expect refusal(required + `, "merges": {"year": {"Fifth": "Part"}}`)
     == `year "Part" isn't in the enrollment totals`
   expect refusal(required + `, "merges": {"year": {"Fifth": "Fifth"}}`)
@@ -59,13 +59,42 @@ test "a question needs distinct answers that a cell could match" {
     == `"questions[0].answers[0]": can't be blank or have spaces around it`
 }
 
-test "a result can be broken down only by the weighting variables" {
+test "a result can be broken down only by variables and traits" {
   question = `"column": "q", "answers": ["Yes"], "by": `
   expect read(asking(question + `["load", "year"]`)).questions[0].by == [1, 0]
-  expect refusal(asking(question + `["age"]`)) == `"age" isn't a variable in the enrollment totals`
+  expect refusal(asking(question + `["age"]`))
+    == `"age" isn't a variable in the enrollment totals, or a trait`
 }
 
 test "the plan can set the number of rounds" {
   expect read(required + `, "max_rounds": 50`).limits.max_rounds == 50
   expect refusal(required + `, "max_rounds": 0`) == `"max_rounds": must be at least 1`
+}
+
+const housing = `{"column": "housing", "categories": ["Campus", "Other"], "blank": "Other"}`
+
+fn with_traits(traits: Str) -> Text { "{required}, \"traits\": [{traits}]" }
+
+test "a trait is numbered after the variables, and has its own merges" {
+  plan = read(with_traits(housing) + `, "merges": {"housing": {"Other": "Campus"}}`)
+  expect plan.traits[0].blank == 1 and plan.paths[2].next == [none, some(0)]
+  expect refusal(with_traits(housing) + `, "merges": {"housing": {"Other": "Full"}}`)
+    == `housing "Full" isn't among the trait's categories`
+}
+
+test "a trait needs a name of its own" {
+  expect refusal(with_traits("{housing}, {housing}"))
+    == "the trait housing shares its name with a variable or another trait"
+  expect refusal(with_traits(housing.replace("housing", "load")))
+    == "the trait load shares its name with a variable or another trait"
+}
+
+test "a trait needs distinct categories that a cell could match, with its blank among them" {
+  expect refusal(with_traits(`{"column": "age", "categories": []}`)) == "age has no categories"
+  expect refusal(with_traits(housing.replace("Campus", "Other")))
+    == "housing lists a category twice"
+  expect refusal(with_traits(housing.replace("Campus", each("", " Campus"))))
+    == `"traits[0].categories[0]": can't be blank or have spaces around it`
+  expect refusal(with_traits(housing.replace(`, "Other"]`, "]")))
+    == `the blank for housing "Other" isn't among the trait's categories`
 }

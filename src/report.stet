@@ -58,8 +58,9 @@ fn format_limit(limit: Weight) -> Text { limit.text().without_trailing_zeros() }
 
 fn totals_table(survey: Survey, plan: Plan) -> Text {
   var rows: List<List<Text>> = [["Variable", "Category", "Respondents", "Enrolled", "Weighted"]]
-  for at, grouping in survey.groupings {
-    for position, total in survey.totals[at] {
+  for at, compared in survey.totals {
+    grouping = survey.groupings[at]
+    for position, total in compared {
       group = grouping.groups[position]
       var remarks = List<Text>()
       if group.members.size > 1 { remarks.push("merged") }
@@ -81,8 +82,9 @@ fn totals_table(survey: Survey, plan: Plan) -> Text {
 
 fn unmatched(survey: Survey, limits: Limits) -> Text {
   var lines = ""
-  for at, grouping in survey.groupings {
-    for total in survey.totals[at] {
+  for at, compared in survey.totals {
+    grouping = survey.groupings[at]
+    for total in compared {
       miss = total.miss else continue
       line = "{grouping.variable} \"{total.group}\"{format_gap(total)}: {miss.reason}"
       lines.add("{printf.replace_control_chars(line)}\n")

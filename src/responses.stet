@@ -3,15 +3,21 @@ import ./enrollment { Enrollment, Variable }
 import ./input { Row }
 import ./plan { Question }
 
-// `categories` has a position among each variable's categories, in the enrollment's order.
+// `categories` has a position among each variable's categories, and then among each trait's.
 // `answers` has one among each question's answers, or none if the question was skipped.
 pub data Respondent { row: Size, categories: List<Size>, answers: List<Size?> }
 
-pub fn parse(text: Str, enrollment: Enrollment, questions: [Question]) -> List<Respondent> {
+pub fn parse(
+  text: Str,
+  enrollment: Enrollment,
+  traits: [Variable],
+  questions: [Question],
+) -> List<Respondent> {
   var respondents = List<Respondent>()
-  variable_columns = enrollment.variables.map(variable => variable.name)
+  variables = enrollment.variables + traits
+  variable_columns = variables.map(variable => variable.name)
   input.each_row(text, variable_columns + questions.map(question => question.column), row => {
-    respondents.push(read_respondent(row, enrollment.variables, questions))
+    respondents.push(read_respondent(row, variables, questions))
   })
 
   respondents
@@ -23,7 +29,11 @@ fn read_respondent(row: Row, variables: [Variable], questions: [Question]) -> Re
 
   claim if succeeds {
     result.categories.size == variables.size and every at, position in result.categories {
-      variables[at].categories.get(position)?.name == row.cells[at]
+      if row.cells[at].is_empty() {
+        variables[at].blank == position
+      } else {
+        variables[at].categories.get(position)?.name == row.cells[at]
+      }
     }
   }
 
@@ -48,10 +58,12 @@ fn read_respondent(row: Row, variables: [Variable], questions: [Question]) -> Re
 }
 
 fn read_category(row: Row, cell: Str, variable: Variable) -> Size {
-  if cell.is_empty() { fail row.problem("{variable.name} is blank") }
-  category = variable.find(cell)
-    else fail row.problem("{variable.name} \"{cell}\" isn't in the enrollment totals")
-  if variable.categories[category].enrolled == 0 {
+  if cell.is_empty() {
+    return variable.blank else fail row.problem("{variable.name} is blank")
+  }
+
+  category = variable.find(cell) else fail row.problem(variable.unlisted(cell))
+  if not variable.is_trait and variable.categories[category].enrolled == 0 {
     fail row.problem("nobody is enrolled in {variable.name} \"{cell}\"")
   }
 

@@ -1,3 +1,5 @@
+import ./enrollment { Category }
+
 const totals = """
   variable,category,enrolled
   year,First,40
@@ -7,12 +9,12 @@ const totals = """
   load,Part,10
   """
 
-fn read(text: Str, questions: [Question] = []) -> List<Respondent> {
-  parse(text, enrollment.parse(totals), questions)
+fn read(text: Str, questions: [Question] = [], traits: [Variable] = []) -> List<Respondent> {
+  parse(text, enrollment.parse(totals), traits, questions)
 }
 
-fn refusal(text: Str, questions: [Question] = []) -> Text {
-  _ = read(text, questions) catch e { return e.message }
+fn refusal(text: Str, questions: [Question] = [], traits: [Variable] = []) -> Text {
+  _ = read(text, questions, traits) catch e { return e.message }
   "accepted"
 }
 
@@ -54,4 +56,25 @@ test "an answer is one of those listed, or blank" {
   expect refusal("q,year,load\nMaybe,First,Full", questions)
     == `line 2: q "Maybe" isn't among the plan's answers`
   expect refusal("year,load\nFirst,Full", questions) == `there's no column "q"`
+}
+
+fn housing(blank: Size?) -> Variable {
+  categories = ["Campus", "Other"].map(name => Category { name, enrolled: 0 })
+  Variable { name: "housing", categories, is_trait: true, blank }
+}
+
+test "a trait's cell is one of its categories, or a blank that the plan allows" {
+  expect refusal("year,load,housing\nFirst,Full, ", traits: [housing(none)])
+    == "line 2: housing is blank"
+  expect refusal("year,load,housing\nFirst,Full,Tent", traits: [housing(1)])
+    == `line 2: housing "Tent" isn't among the trait's categories`
+  expect refusal("year,load\nFirst,Full", traits: [housing(1)]) == `there's no column "housing"`
+}
+
+test "a blank that counts as a trait's category still skips the question in that column" {
+  questions = [Question { column: "housing", title: "housing", answers: ["Other", "Campus"] }]
+  expect read("year,load,housing\nFirst,Full,Campus\nFirst,Full,", questions, [housing(1)]) == [
+    Respondent { row: 2, categories: [0, 0, 0], answers: [some(1)] },
+    Respondent { row: 3, categories: [0, 0, 1], answers: [none] },
+  ]
 }

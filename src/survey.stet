@@ -10,8 +10,8 @@ import ./responses { Respondent }
 import ./results { Results }
 import ./totals { Total }
 
-// `groupings` and `totals` have an entry for each variable, `weights` for each respondent, and
-// `results` for each question.
+// `totals` has an entry for each of the enrollment's variables, and `groupings` for those and then
+// for each trait. `weights` has one for each respondent, and `results` for each question.
 pub data Survey {
   students: Headcount,
   groupings: List<Grouping>,
@@ -48,7 +48,7 @@ spec fn breakdowns_of(
 }
 
 pub fn weigh(enrollment: Enrollment, plan: Plan, respondents: [Respondent]) -> Survey {
-  require plan.paths.size == enrollment.variables.size
+  require plan.paths.size == enrollment.variables.size + plan.traits.size
 
   // Below the minimum, even the effective sample size would be based on too few. Above the
   // enrollment, one of the files must be wrong.
@@ -58,11 +58,13 @@ pub fn weigh(enrollment: Enrollment, plan: Plan, respondents: [Respondent]) -> S
       and every weight in result.weights { plan.limits.floor <= weight <= plan.limits.cap }
   }
 
-  // Each variable is merged by its own paths, and has every category and respondent once.
+  // Each variable and trait is merged by its own paths, and has every category and respondent once.
   claim if succeeds {
-    result.groupings.size == enrollment.variables.size and every at, grouping in result.groupings {
+    variables = enrollment.variables + plan.traits
+    result.groupings.size == variables.size and every at, variable in variables {
+      grouping = result.groupings[at]
       categories = categories_in(respondents, at)
-      groups.divides(grouping, enrollment.variables[at])
+      groups.divides(grouping, variable)
         and groups.places_each_once(grouping, categories)
         and groups.keeps_to_paths(grouping, plan.paths[at])
         and groups.merges_when_thin(grouping, categories, plan.paths[at], plan.thin_below)
@@ -72,7 +74,7 @@ pub fn weigh(enrollment: Enrollment, plan: Plan, respondents: [Respondent]) -> S
   // Every total is either matched by the final weights or marked as unmatched.
   claim if succeeds {
     result.students == enrollment.students
-      and result.totals.size == result.groupings.size
+      and result.totals.size == enrollment.variables.size
       and every at, compared in result.totals {
         grouping = result.groupings[at]
         totals.marks_every_miss(compared, grouping, result.weights, result.students)
@@ -102,14 +104,15 @@ pub fn weigh(enrollment: Enrollment, plan: Plan, respondents: [Respondent]) -> S
   if respondents.size < plan.min_respondents { fail WrongSize.too_few_respondents }
 
   var groupings = List<Grouping>()
-  for at, variable in enrollment.variables {
+  for at, variable in enrollment.variables + plan.traits {
     categories = respondents.map(respondent => respondent.categories[at])
     groupings.push(Grouping.new(variable, categories, plan.paths[at], plan.thin_below))
   }
 
-  Raked { weights, has_settled } = raking.rake(groupings, respondents.size, plan.limits)
+  with_totals = groupings[..enrollment.variables.size]
+  Raked { weights, has_settled } = raking.rake(with_totals, respondents.size, plan.limits)
   students = enrollment.students
-  compared = groupings.map(grouping => {
+  compared = with_totals.map(grouping => {
     totals.compare(grouping, weights, students, plan.limits, plan.min_respondents)
   })
 
