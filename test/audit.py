@@ -146,14 +146,20 @@ class Audit:
         self.cap = Fraction(str(plan["cap"]))
         self.floor = Fraction(str(plan.get("floor", 0.01)))
         self.turns = set()  # What settling the breakdowns took.
-        self.groups = {}
+        self.groups, self.category_of = {}, {}
         for variable, names in totals.items():
-            cells = [row[variable] for row in rows]
-            paths = plan["merges"].get(variable, {})
-            self.groups[variable] = merge(names, cells, paths, plan["thin_below"])
+            self.add_variable(variable, names)
+        for trait in plan.get("traits", []):
+            self.add_variable(**trait)
+
+    def add_variable(self, column, categories, blank=None):
+        cells = self.category_of[column] = [row[column] or blank for row in self.rows]
+        paths = self.plan["merges"].get(column, {})
+        self.groups[column] = merge(categories, cells, paths, self.plan["thin_below"])
 
     def people_in(self, variable, members):
-        return [pair for pair in zip(self.rows, self.weights) if pair[0][variable] in members]
+        people = zip(self.rows, self.weights, self.category_of[variable])
+        return [(row, weight) for row, weight, category in people if category in members]
 
     def enrolled_in(self, variable, members):
         return sum(self.totals[variable][name] for name in members)
@@ -175,8 +181,8 @@ class Audit:
     def textbook_weights(self):
         """Rakes with no limits, and returns None if that doesn't soon settle."""
         targets = []
-        for variable, groups in self.groups.items():
-            for members in groups:
+        for variable in self.totals:
+            for members in self.groups[variable]:
                 people = [at for at, row in enumerate(self.rows) if row[variable] in members]
                 total = self.enrolled_in(variable, members) * len(self.rows) / self.students
                 if people:
@@ -213,8 +219,8 @@ class Audit:
         assert self.floor <= min(weights) and max(weights) <= self.cap
         assert abs(sum(weights) / len(weights) - 1) < 1e-8
         is_in_reach = [
-            not any(self.obstacle(variable, members) for members in groups)
-            for variable, groups in self.groups.items()
+            not any(self.obstacle(variable, members) for members in self.groups[variable])
+            for variable in self.totals
         ]
         if is_in_reach[0]:
             first = next(iter(self.groups))
@@ -240,7 +246,8 @@ class Audit:
 
     def totals_lines(self, printed):
         lines, misses = [["Variable", "Category", "Respondents", "Enrolled", "Weighted"]], []
-        for variable, groups in self.groups.items():
+        for variable in self.totals:
+            groups = self.groups[variable]
             for members in groups:
                 name, enrolled = " + ".join(members), self.enrolled_in(variable, members)
                 inside = self.people_in(variable, members)
@@ -271,7 +278,8 @@ class Audit:
     def group_of(self, column, variable):
         """The position of the group of everyone who answered."""
         position = {name: at for at, group in enumerate(self.groups[variable]) for name in group}
-        return [position[row[variable]] for row in self.rows if row[column]]
+        people = zip(self.rows, self.category_of[variable])
+        return [position[category] for row, category in people if row[column]]
 
     def withheld_alone(self, counts):
         """The positions of the groups to withhold, given how many answered in each."""
@@ -373,6 +381,14 @@ def audit(totals, rows, plan):
     return report, expected.turns
 
 
+def check_only_adds(totals, rows, plan, longer_plan):
+    """The longer plan has to give the same weights, and a report that begins with the same words."""
+    report, weights = run(totals, rows, plan)
+    longer_report, later_weights = run(totals, rows, longer_plan)
+    words, more_words = report.split(), longer_report.split()
+    assert later_weights == weights and more_words[: len(words)] == words
+
+
 def audit_campus_surveys():
     for seed in range(100):
         print("campus survey", seed, file=sys.stderr)
@@ -401,6 +417,17 @@ def audit_nested_surveys():
     assert counts["withheld for a clash"] >= 100 and counts["printed again"] >= 50, counts
 
 
+def audit_surveys_with_traits():
+    for seed in range(200):
+        print("survey with traits", seed, file=sys.stderr)
+        rng = random.Random(seed)
+        make = made_up.nested_survey if seed % 2 else made_up.varied_survey
+        totals, rows, plan = made_up.with_traits(rng, *make(rng))
+        audit(totals, rows, plan)
+        merges = {name: paths for name, paths in plan["merges"].items() if name in totals}
+        check_only_adds(totals, rows, dict(plan, traits=[], merges=merges, questions=[]), plan)
+
+
 def audit_sixty_categories():
     """There are too many choices to try here, so it's known beforehand what has to be withheld.
 
@@ -423,5 +450,6 @@ def audit_sixty_categories():
 
 audit_sixty_categories()
 audit_nested_surveys()
+audit_surveys_with_traits()
 audit_campus_surveys()
 audit_varied_surveys()

@@ -137,3 +137,21 @@ def nested_survey(rng):
         "questions": shuffled(rng, questions),
     }
     return totals, to_rows(rng, columns), plan
+
+
+def with_traits(rng, totals, rows, plan):
+    """Turns some of a survey's variables into traits, which may have blanks or be asked about."""
+    variables = list(totals)
+    plan["traits"] = []
+    for column in rng.sample(variables, rng.randrange(len(variables))):
+        trait = {"column": column, "categories": list(totals.pop(column))}
+        plan["traits"].append(trait)
+        if rng.random() < 0.5:
+            trait["blank"] = rng.choice(trait["categories"])
+            for row in rows:
+                if row[column] == trait["blank"] and rng.random() < 0.5:
+                    row[column] = ""
+        if rng.random() < 0.3:
+            question = make_question(rng, column, variables)
+            plan["questions"].append({**question, "answers": shuffled(rng, trait["categories"])})
+    return totals, rows, plan
