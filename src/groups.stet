@@ -7,11 +7,16 @@ import ./merging { Paths }
 // A category, `home`, together with any that were merged into it.
 pub data Group { name: Text, home: Size, members: List<Size>, enrolled: Int, respondents: Size }
 
-// `group_of` has each respondent's position among the groups.
+// The positions of the two variables that a crossed breakdown pairs up.
+pub data Parts { first: Size, second: Size }
+
+// `group_of` has each respondent's position among the groups. If it has `parts`, its groups are the
+// cells of a crossed breakdown.
 pub type Grouping {
   pub readonly variable: Text,
   pub readonly groups: List<Group>,
   pub readonly group_of: List<Size>,
+  pub readonly parts: Parts? = none,
 }
   claim every group in @group_of { group < @groups.size }
   claim every at, group in @groups { group.respondents == @group_of.count(each => each == at) }
@@ -80,20 +85,12 @@ pub fn Grouping.new(
   require paths.next.size == variable.categories.size
   require every category in categories { category < variable.categories.size }
 
-  claim divides(result, variable)
+  claim divides(result, variable) and result.parts is none
   claim places_each_once(result, categories)
   claim keeps_to_paths(result, paths)
   claim merges_when_thin(result, categories, paths, thin_below)
 
-  var counts = List.filled(variable.categories.size, Size(0))
-  for respondent, category in categories {
-    invariant every at, count in counts {
-      count == categories[..respondent].count(each => each == at)
-    }
-
-    counts[category] += 1
-  }
-
+  counts = count_each(categories, variable.categories.size)
   homes = merging.merge_thin(counts, paths, thin_below)
 
   var groups = List<Group>(), position = List.filled(homes.size, Size(0))
@@ -128,6 +125,24 @@ pub fn Grouping.new(
   Grouping { variable: variable.name, groups, group_of }
 }
 
+// Returns how many respondents each category has, given each respondent's category.
+fn count_each(categories: [Size], category_count: Size) -> List<Size> {
+  claim result.size == category_count
+  claim every category in categories { category < category_count }
+  claim every at, count in result { count == categories.count(each => each == at) }
+
+  var counts = List.filled(category_count, Size(0))
+  for respondent, category in categories {
+    invariant every at, count in counts {
+      count == categories[..respondent].count(each => each == at)
+    }
+
+    counts[category] += 1
+  }
+
+  counts
+}
+
 spec fn has_its_members(group: Group, homes: [Size]) -> Bool {
   (every member in group.members { member < homes.size and homes[member] == group.home })
     and every category, home in homes {
@@ -150,4 +165,44 @@ fn gather(variable: Variable, counts: [Size], homes: [Size], home: Size) -> Grou
     enrolled: members.sum(member => Int(variable.categories[member].enrolled)),
     respondents: members.sum(member => counts[member]),
   }
+}
+
+// Whether there's a cell for every pair of the parts' groups, ordered by the first part and then
+// the second, and each respondent is in the cell of their own two groups.
+pub spec fn pairs_up(cells: Grouping, parts: Parts, groupings: [Grouping]) -> Bool {
+  if parts.first >= groupings.size or parts.second >= groupings.size { return false }
+  first = groupings[parts.first]
+  second = groupings[parts.second]
+  cells.groups.size == first.groups.size * second.groups.size
+    and cells.group_of.size == first.group_of.size
+    and cells.group_of.size == second.group_of.size
+    and every respondent, cell in cells.group_of {
+      cell == first.group_of[respondent] * second.groups.size + second.group_of[respondent]
+    }
+}
+
+// Each cell is a category of its own, which is never merged and has no enrollment total.
+pub fn Grouping.crossed(parts: Parts, groupings: [Grouping]) -> Grouping {
+  require parts.first < groupings.size, parts.second < groupings.size
+  require groupings[parts.first].group_of.size == groupings[parts.second].group_of.size
+
+  claim result.parts == parts and pairs_up(result, parts, groupings)
+
+  first = groupings[parts.first]
+  second = groupings[parts.second]
+  columns = second.groups.size
+  group_of = List.filled_by(first.group_of.size, respondent => {
+    Size(first.group_of[respondent] * columns + second.group_of[respondent])
+  })
+
+  counts = count_each(group_of, first.groups.size * columns)
+  cells = List.filled_by(counts.size, cell => Group {
+    name: "{first.groups[cell / columns].name} × {second.groups[cell % columns].name}",
+    home: cell,
+    members: [cell],
+    enrolled: 0,
+    respondents: counts[cell],
+  })
+
+  Grouping { variable: "{first.variable} × {second.variable}", groups: cells, group_of, parts }
 }

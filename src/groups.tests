@@ -37,3 +37,14 @@ test "no student or respondent is lost or counted twice" (
     expect group.respondents == grouping.group_of.count(each => each == at)
   }
 }
+
+test "the cells are every pair of merged groups, even the empty ones" {
+  var paths = Paths.new(3)
+  paths.allow(2, 1)
+  merged = Grouping.new(years(), [2, 0, 1, 0, 1], paths, 2)
+  at_entry = Grouping.new(Variable { ..years(), name: "entry" }, [1, 0, 0, 0, 1], Paths.new(3), 2)
+  cells = Grouping.crossed(Parts { first: 1, second: 0 }, [at_entry, merged])
+  expect cells.variable == "year × entry" and cells.group_of == [4, 0, 3, 0, 4]
+  expect cells.groups.map(cell => cell.respondents) == [2, 0, 0, 1, 2, 0]
+  expect cells.groups[3].name == "Senior + Fifth × First"
+}
