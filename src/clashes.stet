@@ -3,6 +3,9 @@
 // Choose any groups from one breakdown and any from the other, counting each one's withheld groups
 // as one group. Comparing the two sides reveals the answers of the people who are on just one. The
 // breakdowns clash if those can number at least 1, but fewer than the minimum.
+//
+// Subtracting a crossed breakdown's printed cells from its two parts leaves those parts for just
+// the people in its withheld cells. It leaks if what's left of them clashes.
 part proofs/clashes
 
 import ./cuts { Cut, Graph, Link }
@@ -76,8 +79,51 @@ pub spec fn clashes_with_any(
   }
 }
 
-// Whether a breakdown that prints anything clashes with no earlier one, and it withholds just the
-// groups that it would `alone`, and others that would each make a clash if they were printed.
+// The answers, as if all but those in the withheld groups had skipped the question.
+pub spec fn only_withheld(answers: [Size?], grouping: Grouping, is_withheld: [Bool]) -> [Size?] {
+  range_list(0, min(answers.size, grouping.group_of.size))
+    .map(at => if is_marked(is_withheld, grouping.group_of[at]) { answers[at] } else { none })
+}
+
+// Whether a breakdown is crossed, and leaks with its parts as they were last printed.
+pub spec fn leaks(
+  grouping: Grouping,
+  is_withheld: [Bool],
+  earlier: [Breakdown],
+  answers: [Size?],
+  groupings: [Grouping],
+  minimum: Int,
+) -> Bool {
+  parts = grouping.parts else return false
+  first = earlier.find_last_where(other => other.variable == parts.first) else return false
+  second = earlier.find_last_where(other => other.variable == parts.second) else return false
+  parts.first < groupings.size
+    and parts.second < groupings.size
+    and clash(
+      groupings[parts.first],
+      earlier[first].is_withheld,
+      groupings[parts.second],
+      earlier[second].is_withheld,
+      only_withheld(answers, grouping, is_withheld),
+      minimum,
+    )
+}
+
+spec fn leaks_or_clashes(
+  grouping: Grouping,
+  is_withheld: [Bool],
+  earlier: [Breakdown],
+  answers: [Size?],
+  groupings: [Grouping],
+  minimum: Int,
+) -> Bool {
+  leaks(grouping, is_withheld, earlier, answers, groupings, minimum)
+    or clashes_with_any(grouping, is_withheld, earlier, answers, groupings, minimum)
+}
+
+// Whether a breakdown that prints anything neither leaks nor clashes with an earlier one, and it
+// withholds just the groups that it would `alone`, and others that would each make a leak or a
+// clash if they were printed.
 pub spec fn is_settled(
   grouping: Grouping,
   is_withheld: [Bool],
@@ -89,19 +135,19 @@ pub spec fn is_settled(
 ) -> Bool {
   is_withheld.size == alone.size
     and (is_withheld.all(each => each)
-      or not clashes_with_any(grouping, is_withheld, earlier, answers, groupings, minimum))
+      or not leaks_or_clashes(grouping, is_withheld, earlier, answers, groupings, minimum))
     and every group, withheld in is_withheld {
       if alone[group] {
         withheld
       } else if withheld {
         if_printed = is_withheld.with_item_at(group, false)
-        clashes_with_any(grouping, if_printed, earlier, answers, groupings, minimum)
+        leaks_or_clashes(grouping, if_printed, earlier, answers, groupings, minimum)
       }
     }
 }
 
-// Says which groups to withhold, so that the breakdown clashes with no earlier one. `alone` has
-// those that would be withheld anyway, and `counts` has how many answered in each.
+// Says which groups to withhold, so that the breakdown neither leaks nor clashes with an earlier
+// one. `alone` has those that would be withheld anyway, and `counts` has how many answered in each.
 pub fn settle(
   grouping: Grouping,
   alone: [Bool],
@@ -119,6 +165,7 @@ pub fn settle(
 
   claim is_settled(grouping, result, alone, earlier, answers, groupings, minimum)
 
+  parts = printed_parts(grouping, earlier)
   overlaps = earlier.map(other => overlaps_of(grouping, groupings[other.variable], answers))
 
   prove every marks: List<Bool> {
@@ -131,7 +178,8 @@ pub fn settle(
   }
 
   var is_withheld = copy alone, extra = List<Size>()
-  while has_clash(is_withheld, earlier, overlaps, minimum) {
+  while has_leak(is_withheld, parts, counts, minimum)
+      or has_clash(is_withheld, earlier, overlaps, minimum) {
     invariant every group, withheld in is_withheld {
       withheld == (alone[group] or extra.has(group))
     }
@@ -154,7 +202,10 @@ pub fn settle(
     }
 
     is_withheld[group] = false
-    if has_clash(is_withheld, earlier, overlaps, minimum) { is_withheld[group] = true }
+    if has_leak(is_withheld, parts, counts, minimum)
+        or has_clash(is_withheld, earlier, overlaps, minimum) {
+      is_withheld[group] = true
+    }
   }
 
   is_withheld
@@ -209,6 +260,42 @@ fn has_clash(is_withheld: [Bool], earlier: [Breakdown], overlaps: [Graph], minim
   }
 
   false
+}
+
+// Which groups are withheld in each part of a crossed breakdown.
+data PrintedParts { first: List<Bool>, second: List<Bool> }
+
+// Returns none unless the breakdown is crossed.
+fn printed_parts(grouping: Grouping, earlier: [Breakdown]) -> PrintedParts? {
+  parts = try grouping.parts
+  PrintedParts {
+    first: withheld_in(earlier, parts.first),
+    second: withheld_in(earlier, parts.second),
+  }
+}
+
+fn withheld_in(earlier: [Breakdown], variable: Size) -> List<Bool> {
+  at = earlier.find_last_where(other => other.variable == variable)
+    else panic("the plan lists both parts before a crossed breakdown")
+  earlier[at].is_withheld
+}
+
+fn has_leak(is_withheld: [Bool], parts: PrintedParts?, counts: [Int], minimum: Int) -> Bool {
+  printed = parts else return false
+  overlaps = withheld_overlaps(is_withheld, counts, printed.first.size, printed.second.size)
+  can_reveal(overlaps, printed.first, printed.second, minimum)
+}
+
+// The overlaps of a crossed breakdown's two parts, among the people in its withheld cells.
+fn withheld_overlaps(is_withheld: [Bool], counts: [Int], rows: Size, columns: Size) -> Graph {
+  var links = List<Link>()
+  for cell, count in counts {
+    if is_withheld[cell] and count > 0 {
+      links.push(Link { from: cell / columns, to: rows + cell % columns, size: count })
+    }
+  }
+
+  Graph { nodes: rows + columns, links }
 }
 
 fn can_reveal(

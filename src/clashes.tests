@@ -1,3 +1,4 @@
+import ./groups { Parts }
 import ./samples { grouping }
 
 // Settles a breakdown after one that prints every group, with a minimum of 5, and returns the
@@ -42,4 +43,52 @@ test "on a tie, the first group is withheld" {
 
 test "the last group to be withheld is the first to be printed again" {
   expect withheld_after([(0, 0, 7), (0, 1, 6), (0, 2, 20), (1, 2, 1), (1, 3, 8)]) == [1, 3]
+}
+
+// Settles a crossed breakdown with a minimum of 5, given how many answered in each cell. Its second
+// part prints every group. Returns its rows, with an x for each withheld cell.
+fn withheld_cells(rows: [List<Int>], withheld_rows: [Size] = []) -> Text {
+  columns = rows[0].size
+  counts = rows.flat_map(row => row)
+  var firsts = List<Size>(), seconds = List<Size>()
+  for cell, count in counts {
+    firsts.grow_by(count, cell / columns)
+    seconds.grow_by(count, cell % columns)
+  }
+
+  groupings = [grouping(rows.map(_ => 1), firsts), grouping(List.filled(columns, 1), seconds)]
+  earlier = [
+    Breakdown {
+      variable: 0,
+      is_withheld: List.filled_by(rows.size, row => withheld_rows.has(row)),
+    },
+    Breakdown { variable: 1, is_withheld: List.filled(columns, false) },
+  ]
+  is_withheld = settle(
+    Grouping.crossed(Parts { first: 0, second: 1 }, groupings),
+    counts.map(count => count < 5),
+    counts,
+    earlier,
+    List<Size?>.filled(firsts.size, 0),
+    groupings,
+    5,
+  )
+  is_withheld.chunks(columns)
+    .map(row => row.map(each => if each { "x" } else { "." }).join(""))
+    .join(" ")
+}
+
+test "an empty cell gives nothing away" { expect withheld_cells([[0, 7], [8, 9]]) == "x. .." }
+
+test "a small cell can leak though every row and column hides enough people" {
+  expect withheld_cells([[3, 4, 1, 9], [4, 3, 7, 8], [6, 9, 3, 4], [7, 6, 4, 3]])
+    == "xxx. xx.. x.xx ..xx"
+  expect withheld_cells([[3, 4, 0, 9], [4, 3, 7, 8], [6, 9, 3, 4], [7, 6, 4, 3]])
+    == "xxx. xx.. ..xx ..xx"
+}
+
+test "a part's withheld groups count as one in a leak" {
+  rows: List<List<Int>> = [[3, 9], [3, 9], [20, 20]]
+  expect withheld_cells(rows) == "xx xx .."
+  expect withheld_cells(rows, withheld_rows: [0, 1]) == "x. x. .."
 }

@@ -85,8 +85,8 @@ spec fn overall_meets_minimum(
 }
 
 // Whether each result comes from enough of its own group's replies, and the groups are withheld so
-// that neither the overall result nor an earlier breakdown reveals one from too few. No other group
-// is withheld.
+// that neither the overall result, an earlier breakdown nor a leak reveals one from too few. No
+// other group is withheld.
 spec fn breakdown_meets_minimum(
   breakdown: [Figures?],
   answers: [Size?],
@@ -99,7 +99,12 @@ spec fn breakdown_meets_minimum(
   counts = range_list(0, breakdown.size)
     .map(group => replies_in(answers, weights, grouping.group_of, group, answers.size).size)
   is_withheld = breakdown.map(shown => shown is none)
-  alone = withheld_alone(counts, minimum)
+  alone = if grouping.parts is none {
+    withheld_alone(counts, minimum)
+  } else {
+    counts.map(count => count < minimum)
+  }
+
   breakdown.size == grouping.groups.size
     and is_safe_to_subtract(counts, is_withheld, minimum)
     and clashes.is_settled(grouping, is_withheld, alone, earlier, answers, groupings, minimum)
@@ -246,7 +251,15 @@ fn break_down(
   }
 
   counts = replies.map(given => Int(given.size))
-  alone = choose_withheld(counts, minimum)
+
+  // Cells need no smallest other one. If subtracting them from the overall result revealed too few,
+  // they'd clash with their parts.
+  alone = if grouping.parts is none {
+    choose_withheld(counts, minimum)
+  } else {
+    counts.map(count => count < minimum)
+  }
+
   is_withheld = clashes.settle(grouping, alone, counts, earlier, answers, groupings, minimum)
   prove is_safe_to_subtract(counts, is_withheld, minimum)
   var results = List<Figures?>()
