@@ -2,6 +2,7 @@
 import json { Json }
 import unicode
 import ./enrollment { Category, Enrollment, Variable }
+import ./groups { Parts }
 import ./input { Problem }
 import ./merging { Paths }
 import ./raking { Limits, Weight }
@@ -13,17 +14,19 @@ type Cap = Weight where it >= 1, "must be at least 1"
 type Floor = Weight where 0 < it <= 1, "must be above 0 and at most 1"
 
 // Only the listed answers are accepted, so that nobody's own words can end up in the report.
-// `by` has the positions of the variables to break the result down by.
+// `by` has positions among the enrollment's variables, followed by the plan's traits and then its
+// crossings.
 pub data Question { column: Text, title: Text, answers: List<Text>, by: List<Size> = [] }
 
-// Variables are numbered in the enrollment's order, followed by the traits. `paths` has an entry
-// for each.
+// `paths` has an entry for each of the enrollment's variables, and then for each trait. `crossings`
+// has one for each crossed breakdown.
 pub data Plan {
   limits: Limits,
   min_respondents: Minimum,
   thin_below: Minimum,
   traits: List<Variable>,
   paths: List<Paths>,
+  crossings: List<Parts>,
   questions: List<Question>,
 }
 
@@ -44,7 +47,17 @@ data TraitEntry is Json { column: Name, categories: List<Name>, blank: Text? }
 // For each variable, the category that each of its categories may be merged into.
 type Merges = Map<Text, Map<Text, Text>>
 
-data QuestionEntry is Json { column: Name, title: Name?, answers: List<Name>, by: List<Text> = [] }
+data QuestionEntry is Json {
+  column: Name,
+  title: Name?,
+  answers: List<Name>,
+  by: List<ByEntry> = [],
+}
+
+// A list may hold anything here, so that `read_parts` can say what's wrong with it.
+type ByEntry = plain(Text) | crossed(List<json.Tree>)
+
+ByEntry is Json { tag = :untagged }
 
 // A cell loses the spaces around it, so a name that had them would never match.
 type Name = Text
@@ -101,13 +114,39 @@ spec fn describes(entry: TraitEntry, variable: Variable) -> Bool {
     }
 }
 
-// Whether a question has the entry's column and answers, and the variables that it names.
-spec fn asks(question: Question, entry: QuestionEntry, variables: [Variable]) -> Bool {
+// Whether a question has the entry's column and answers, and the breakdowns that it names.
+spec fn asks(
+  question: Question,
+  entry: QuestionEntry,
+  variables: [Variable],
+  crossings: [Parts],
+) -> Bool {
   question.column == entry.column
     and question.answers.size == entry.answers.size
     and (every at, answer in question.answers { answer == entry.answers[at] })
     and question.by.size == entry.by.size
-    and every at, position in question.by { variables.get(position)?.name == entry.by[at] }
+    and every at, position in question.by {
+      refers_to(entry.by[at], position, variables, crossings)
+    }
+}
+
+spec fn refers_to(
+  entry: ByEntry,
+  position: Int,
+  variables: [Variable],
+  crossings: [Parts],
+) -> Bool {
+  match entry {
+    :plain(name) => variables.get(position)?.name == name
+    :crossed(names) => crossings.get(position - variables.size) is some(parts)
+      and names_parts(names, parts, variables)
+  }
+}
+
+spec fn names_parts(names: [json.Tree], parts: Parts, variables: [Variable]) -> Bool {
+  names is [:text(first), :text(second)]
+    and variables.get(parts.first)?.name == first
+    and variables.get(parts.second)?.name == second
 }
 
 pub fn parse(text: Str, enrollment: Enrollment) -> Plan {
@@ -124,7 +163,9 @@ pub fn parse(text: Str, enrollment: Enrollment) -> Plan {
       and allows_only_listed(result.paths, file.merges, variables)
       and allows_all_listed(result.paths, file.merges, variables)
       and result.questions.size == file.questions.size
-      and every at, question in result.questions { asks(question, file.questions[at], variables) }
+      and every at, question in result.questions {
+        asks(question, file.questions[at], variables, result.crossings)
+      }
   }
 
   // This is strict, so that a misspelled setting isn't ignored.
@@ -139,13 +180,20 @@ pub fn parse(text: Str, enrollment: Enrollment) -> Plan {
     }
   }
 
+  paths = read_paths(file.merges, variables)
+  var questions = List<Question>(), crossings = List<Parts>()
+  for entry in file.questions {
+    questions.push(read_question(entry, variables, edit crossings))
+  }
+
   Plan {
     limits: Limits { floor: file.floor, cap: file.cap, max_rounds: file.max_rounds },
     min_respondents: file.min_respondents,
     thin_below: file.thin_below,
     traits,
-    paths: read_paths(file.merges, variables),
-    questions: file.questions.map(entry => read_question(entry, variables)),
+    paths,
+    crossings,
+    questions,
   }
 }
 
@@ -168,8 +216,13 @@ fn read_trait(entry: TraitEntry) -> Variable {
   variable
 }
 
-fn read_question(entry: QuestionEntry, variables: [Variable]) -> Question {
-  claim if succeeds { asks(result, entry, variables) }
+// Adds the question's crossed breakdowns to `crossings`.
+fn read_question(
+  entry: QuestionEntry,
+  variables: [Variable],
+  edit crossings: List<Parts>,
+) -> Question {
+  claim if succeeds { asks(result, entry, variables, crossings) }
 
   answers = entry.answers.map(answer => Text(answer))
   if answers.is_empty() { fail Problem { message: "{entry.column} has no answers" } }
@@ -177,12 +230,37 @@ fn read_question(entry: QuestionEntry, variables: [Variable]) -> Question {
     fail Problem { message: "{entry.column} lists an answer twice" }
   }
 
-  Question {
-    column: entry.column,
-    title: entry.title else entry.column,
-    answers,
-    by: entry.by.map(name => find_variable(variables, name)),
+  var positions = List<Size>()
+  for at, breakdown in entry.by {
+    match breakdown {
+      :plain(name) => positions.push(find_variable(variables, name))
+      :crossed(names) => {
+        positions.push(variables.size + crossings.size)
+        crossings.push(read_parts(names, entry.by[..at], entry.column, variables))
+      }
+    }
   }
+
+  Question { column: entry.column, title: entry.title else entry.column, answers, by: positions }
+}
+
+fn read_parts(names: [json.Tree], earlier: [ByEntry], column: Str, variables: [Variable]) -> Parts {
+  claim if succeeds { names_parts(names, result, variables) }
+
+  subject = "a crossed breakdown of {column}"
+  [:text(first), :text(second)] = names
+    else fail Problem { message: "{subject} needs the names of two variables or traits" }
+  if first == second {
+    fail Problem { message: "{subject} lists \"{first}\" twice" }
+  }
+
+  for name in [first, second] {
+    if not earlier.has(:plain(name)) {
+      fail Problem { message: "{subject} needs \"{name}\" on its own, earlier in the same list" }
+    }
+  }
+
+  Parts { first: find_variable(variables, first), second: find_variable(variables, second) }
 }
 
 fn read_paths(merges: Merges, variables: [Variable]) -> List<Paths> {

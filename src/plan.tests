@@ -98,3 +98,40 @@ test "a trait needs distinct categories that a cell could match, with its blank 
   expect refusal(with_traits(housing.replace(`, "Other"]`, "]")))
     == `the blank for housing "Other" isn't among the trait's categories`
 }
+
+fn broken_down_by(entries: Str) -> Text {
+  asking(`"column": "q", "answers": ["Yes"], "by": [` + entries + "]") + ", \"traits\": [{housing}]"
+}
+
+test "a crossed breakdown is numbered after the traits, and keeps its parts' order" {
+  plan = read(broken_down_by(`"load", "housing", ["housing", "load"], "year", ["load", "year"]`))
+  expect plan.questions[0].by == [1, 2, 3, 0, 4]
+  expect plan.crossings == [Parts { first: 2, second: 1 }, Parts { first: 1, second: 0 }]
+}
+
+test "a crossed breakdown is two different names" {
+  list = each(
+    `[]`,
+    `["year"]`,
+    `["year", "load", "housing"]`,
+    `["year", 1]`,
+    `["year", null]`,
+    `[["year", "load"], "housing"]`,
+  )
+  expect refusal(broken_down_by(`"year", "load", "housing", ` + list))
+    == "a crossed breakdown of q needs the names of two variables or traits"
+  expect refusal(broken_down_by(`"year", ["year", "year"]`))
+    == `a crossed breakdown of q lists "year" twice`
+}
+
+test "both parts come earlier in the same list, on their own" {
+  entries = each(
+    `"year", ["year", "load"], "load"`,
+    `"year", ["load", "year"]`,
+    `"load"]}, {"column": "q", "answers": ["Yes"], "by": ["year", ["year", "load"]`,
+  )
+  expect refusal(broken_down_by(entries))
+    == `a crossed breakdown of q needs "load" on its own, earlier in the same list`
+  expect refusal(broken_down_by(`"year", ["year", "age"]`))
+    == `a crossed breakdown of q needs "age" on its own, earlier in the same list`
+}

@@ -17,7 +17,7 @@ pub fn render(survey: Survey, plan: Plan) -> Text {
     totals_table(survey, plan),
     unmatched(survey, plan.limits),
   ]
-  if not plan.questions.is_empty() { sections.push(legend(plan.min_respondents)) }
+  if not plan.questions.is_empty() { sections.push(legend(plan)) }
   for at, question in plan.questions {
     sections.push(results_table(question, survey.results[at], survey.groupings))
   }
@@ -105,14 +105,20 @@ fn format_gap(total: Total) -> Text {
   " is {gap.abs().with_noun("student")} {if gap < 0 { "short" } else { "over" }}"
 }
 
-fn legend(minimum: Int) -> Text {
-  heading("Results") + """
+fn legend(plan: Plan) -> Text {
+  minimum = plan.min_respondents
+  var lines = heading("Results") + """
     Margins are for 95% confidence, and a share's is in percentage points.
     A result is withheld if fewer than {minimum.with_commas()} answered, or if printing it would
     reveal such a result when its breakdown is compared with All students
     or with one other breakdown of the question.
 
     """
+  if not plan.crossings.is_empty() {
+    lines.add("A crossed breakdown is also compared with both of its parts at once.\n")
+  }
+
+  lines
 }
 
 fn results_table(question: Question, results: Results, groupings: [Grouping]) -> Text {

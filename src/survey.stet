@@ -10,8 +10,8 @@ import ./responses { Respondent }
 import ./results { Results }
 import ./totals { Total }
 
-// `totals` has an entry for each of the enrollment's variables, and `groupings` for those and then
-// for each trait. `weights` has one for each respondent, and `results` for each question.
+// `totals` has an entry for each of the enrollment's variables, and `groupings` for those, the
+// traits and the crossings. `weights` has one for each respondent, and `results` for each question.
 pub data Survey {
   students: Headcount,
   groupings: List<Grouping>,
@@ -61,13 +61,23 @@ pub fn weigh(enrollment: Enrollment, plan: Plan, respondents: [Respondent]) -> S
   // Each variable and trait is merged by its own paths, and has every category and respondent once.
   claim if succeeds {
     variables = enrollment.variables + plan.traits
-    result.groupings.size == variables.size and every at, variable in variables {
-      grouping = result.groupings[at]
-      categories = categories_in(respondents, at)
-      groups.divides(grouping, variable)
-        and groups.places_each_once(grouping, categories)
-        and groups.keeps_to_paths(grouping, plan.paths[at])
-        and groups.merges_when_thin(grouping, categories, plan.paths[at], plan.thin_below)
+    result.groupings.size == variables.size + plan.crossings.size
+      and every at, variable in variables {
+        grouping = result.groupings[at]
+        categories = categories_in(respondents, at)
+        grouping.parts is none
+          and groups.divides(grouping, variable)
+          and groups.places_each_once(grouping, categories)
+          and groups.keeps_to_paths(grouping, plan.paths[at])
+          and groups.merges_when_thin(grouping, categories, plan.paths[at], plan.thin_below)
+      }
+  }
+
+  // A crossing's cells are the pairs of its parts' merged groups.
+  claim if succeeds {
+    every at, parts in plan.crossings {
+      cells = result.groupings[plan.paths.size + at]
+      cells.parts == parts and groups.pairs_up(cells, parts, result.groupings)
     }
   }
 
@@ -85,7 +95,7 @@ pub fn weigh(enrollment: Enrollment, plan: Plan, respondents: [Respondent]) -> S
   }
 
   // Each result comes from its own question's answers and the final weights, and is withheld if
-  // too few answered, or if subtraction or an earlier breakdown would reveal a result from too few.
+  // too few answered, or if subtraction, a clash or a leak would reveal a result from too few.
   claim if succeeds {
     result.results.size == plan.questions.size and every at, published in result.results {
       results.meets_minimum(
@@ -108,6 +118,8 @@ pub fn weigh(enrollment: Enrollment, plan: Plan, respondents: [Respondent]) -> S
     categories = respondents.map(respondent => respondent.categories[at])
     groupings.push(Grouping.new(variable, categories, plan.paths[at], plan.thin_below))
   }
+
+  for parts in plan.crossings { groupings.push(Grouping.crossed(parts, groupings)) }
 
   with_totals = groupings[..enrollment.variables.size]
   Raked { weights, has_settled } = raking.rake(with_totals, respondents.size, plan.limits)
