@@ -26,6 +26,7 @@ Margins are for 95% confidence, and a share's is in percentage points.
 A result is withheld if fewer than {:,} answered, or if printing it would
 reveal such a result when its breakdown is compared with All students
 or with one other breakdown of the question."""
+CROSSED_LEGEND = "A crossed breakdown is also compared with both of its parts at once."
 
 # Each of these has to turn up in the reports, or the made-up surveys have become too tame.
 OUTCOMES = [
@@ -130,6 +131,16 @@ def clash(first, second, minimum):
 
 def pooled(group_of, withheld):
     return [None if group in withheld else group for group in group_of]
+
+
+def leaks(cells, first, second, minimum):
+    """Whether a crossed breakdown leaks, given it and its parts in the form that `clash` takes."""
+    hidden = [at for at, cell in enumerate(cells) if cell is None]
+    return clash([first[at] for at in hidden], [second[at] for at in hidden], minimum)
+
+
+def is_crossed(by):
+    return isinstance(by, list)
 
 
 def heading(title):
@@ -275,10 +286,19 @@ class Audit:
             misses += self.stopped_lines(printed)
         return heading("Totals") + lines + heading("Unmatched totals") + (misses or [["None."]])
 
-    def group_of(self, column, variable):
+    def labels(self, by):
+        parts = by if is_crossed(by) else [by]
+        names = [[" + ".join(members) for members in self.groups[part]] for part in parts]
+        return [f"{' × '.join(parts)}: {' × '.join(cell)}" for cell in itertools.product(*names)]
+
+    def group_of(self, column, by):
         """The position of the group of everyone who answered."""
-        position = {name: at for at, group in enumerate(self.groups[variable]) for name in group}
-        people = zip(self.rows, self.category_of[variable])
+        if is_crossed(by):
+            cells = list(itertools.product(*(range(len(self.groups[part])) for part in by)))
+            first, second = (self.group_of(column, part) for part in by)
+            return [cells.index(cell) for cell in zip(first, second)]
+        position = {name: at for at, group in enumerate(self.groups[by]) for name in group}
+        people = zip(self.rows, self.category_of[by])
         return [position[category] for row, category in people if row[column]]
 
     def withheld_alone(self, counts):
@@ -289,66 +309,82 @@ class Audit:
             return small + [min(others, key=lambda at: counts[at])]
         return small
 
-    def settle(self, column, variable, earlier):
-        """The positions of the groups to withhold. Adds the breakdown to the column's `earlier`."""
-        group_of = self.group_of(column, variable)
-        counts = [group_of.count(at) for at in range(len(self.groups[variable]))]
-        alone, extra = self.withheld_alone(counts), []
+    def settle(self, column, by, earlier, listed):
+        """The positions of the groups to withhold.
 
-        def clashes(groups):
+        Adds the breakdown to the column's `earlier`. `listed` has the question's plain ones.
+        """
+        group_of = self.group_of(column, by)
+        counts = [group_of.count(at) for at in range(len(self.labels(by)))]
+        small = [at for at, count in enumerate(counts) if count < self.minimum]
+        alone, extra = small if is_crossed(by) else self.withheld_alone(counts), []
+
+        def reveals(groups):
             breakdown = pooled(group_of, alone + groups)
-            return any(clash(breakdown, other, self.minimum) for other in earlier)
+            if any(clash(breakdown, other, self.minimum) for other in earlier):
+                return "clash"
+            if is_crossed(by) and leaks(breakdown, listed[by[0]], listed[by[1]], self.minimum):
+                return "leak"
+            return None
 
         printed = [at for at in range(len(counts)) if at not in alone]
-        while printed and clashes(extra):
+        while printed and (reason := reveals(extra)):
             extra.append(min(printed, key=lambda at: (counts[at], at)))
             printed.remove(extra[-1])
-            self.turns.add("withheld for a clash")
+            self.turns.add(f"withheld for a {reason}")
         for group in extra[::-1]:
-            if not clashes([at for at in extra if at != group]):
+            if not reveals([at for at in extra if at != group]):
                 extra.remove(group)
                 self.turns.add("printed again")
         earlier.append(pooled(group_of, alone + extra))
+        if not is_crossed(by):
+            listed[by] = earlier[-1]
         return alone + extra
 
-    def check_no_clash(self, printed):
+    def check_nothing_is_revealed(self, printed):
         """Goes by what the report withholds, and not by what `settle` would."""
         is_withheld = (line[1] == "withheld" for line in printed if line[1:] and ": " in line[0])
         by_column = collections.defaultdict(list)
         for question in self.plan["questions"]:
-            for variable in question["by"]:
-                withheld = [at for at in range(len(self.groups[variable])) if next(is_withheld)]
-                group_of = self.group_of(question["column"], variable)
-                by_column[question["column"]].append(pooled(group_of, withheld))
+            earlier = by_column[question["column"]]
+            for by in question["by"]:
+                withheld = [at for at in range(len(self.labels(by))) if next(is_withheld)]
+                breakdown = pooled(self.group_of(question["column"], by), withheld)
+                if len(breakdown) >= self.minimum:
+                    assert not 0 < breakdown.count(None) < self.minimum, f"{by} can be subtracted"
+                    if is_crossed(by):
+                        parts = [[shown for name, shown in earlier if name == part] for part in by]
+                        for first, second in itertools.product(*parts):
+                            assert not leaks(breakdown, first, second, self.minimum), f"{by} leaks"
+                earlier.append((by, breakdown))
         for column, breakdowns in by_column.items():
-            for first, second in itertools.combinations(breakdowns, 2):
+            for (_, first), (_, second) in itertools.combinations(breakdowns, 2):
                 if len(first) < self.minimum:
                     assert set(first + second) <= {None}, f"too few answered {column}"
                 else:
                     assert not clash(first, second, self.minimum), f"breakdowns of {column} clash"
 
     def question_lines(self, question, earlier):
-        def replies_of(people):
-            column = question["column"]
-            return [(row[column], weight) for row, weight in people if row[column]]
-
+        column, listed = question["column"], {}
         yield [question.get("title", question["column"])]
         yield ["Group", "Answered", "Effective", "Answer", "Estimate", "Margin"]
-        everyone = replies_of(zip(self.rows, self.weights))
+        people = zip(self.rows, self.weights)
+        everyone = [(row[column], weight) for row, weight in people if row[column]]
         yield from result_lines("All students", question, everyone, len(everyone) < self.minimum)
-        for variable in question["by"]:
-            groups = self.groups[variable]
-            replies = [replies_of(self.people_in(variable, members)) for members in groups]
-            withheld = self.settle(question["column"], variable, earlier)
-            for at, members in enumerate(groups):
-                label = f"{variable}: {' + '.join(members)}"
-                yield from result_lines(label, question, replies[at], at in withheld)
+        for by in question["by"]:
+            group_of = self.group_of(column, by)
+            withheld = self.settle(column, by, earlier, listed)
+            for at, label in enumerate(self.labels(by)):
+                replies = [reply for reply, group in zip(everyone, group_of) if group == at]
+                yield from result_lines(label, question, replies, at in withheld)
 
     def lines(self, printed):
         lines = self.summary_lines() + self.totals_lines(printed)
         if self.plan["questions"]:
             lines += heading("Results")
             lines += [[line] for line in LEGEND.format(self.minimum).splitlines()]
+        if any(is_crossed(by) for question in self.plan["questions"] for by in question["by"]):
+            lines.append([CROSSED_LEGEND])
         earlier = collections.defaultdict(list)
         for question in self.plan["questions"]:
             lines += self.question_lines(question, earlier[question["column"]])
@@ -375,17 +411,18 @@ def audit(totals, rows, plan):
     expected = Audit(totals, rows, plan, weights)
     expected.check_weights()
     printed = [re.split(r"  +", line) for line in report.splitlines() if line]
-    expected.check_no_clash(printed)
+    expected.check_nothing_is_revealed(printed)
     for line, wanted in itertools.zip_longest(printed, expected.lines(printed)):
         assert line == wanted, f"printed {line}, but expected {wanted}"
     return report, expected.turns
 
 
 def check_only_adds(totals, rows, plan, longer_plan):
-    """The longer plan has to give the same weights, and a report that begins with the same words."""
+    """The longer plan gives the same weights, and a report that begins with the same words."""
     report, weights = run(totals, rows, plan)
     longer_report, later_weights = run(totals, rows, longer_plan)
-    words, more_words = report.split(), longer_report.split()
+    words = report.replace(CROSSED_LEGEND, "").split()
+    more_words = longer_report.replace(CROSSED_LEGEND, "").split()
     assert later_weights == weights and more_words[: len(words)] == words
 
 
@@ -428,6 +465,19 @@ def audit_surveys_with_traits():
         check_only_adds(totals, rows, dict(plan, traits=[], merges=merges, questions=[]), plan)
 
 
+def audit_crossed_surveys():
+    counts = collections.Counter()
+    for seed in range(400):
+        print("crossed survey", seed, file=sys.stderr)
+        rng = random.Random(seed)
+        totals, rows, plan = made_up.with_traits(rng, *made_up.crossed_survey(rng))
+        counts.update(audit(totals, rows, plan)[1])
+        *others, last = plan["questions"]
+        shorter = dict(last, by=last["by"][: rng.randint(2, 3)])
+        check_only_adds(totals, rows, dict(plan, questions=others + [shorter]), plan)
+    assert counts["withheld for a leak"] >= 50 and counts["printed again"] >= 50, counts
+
+
 def audit_sixty_categories():
     """There are too many choices to try here, so it's known beforehand what has to be withheld.
 
@@ -451,5 +501,6 @@ def audit_sixty_categories():
 audit_sixty_categories()
 audit_nested_surveys()
 audit_surveys_with_traits()
+audit_crossed_surveys()
 audit_campus_surveys()
 audit_varied_surveys()

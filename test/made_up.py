@@ -155,3 +155,46 @@ def with_traits(rng, totals, rows, plan):
             question = make_question(rng, column, variables)
             plan["questions"].append({**question, "answers": shuffled(rng, trait["categories"])})
     return totals, rows, plan
+
+
+def crossed_survey(rng):
+    """Many cells are near the minimum, and the small ones often come in blocks, which can leak."""
+    minimum = rng.choice([1, 3, 5, 5, 10])
+    shape = {name: rng.choice([2, 3, 4, 4, 4, 5]) for name in ["year", "college"]}
+    shape["load"] = rng.randint(1, 2)
+    totals = make_totals(rng, 1000, shape, 0)
+    has_blocks, rows = rng.random() < 0.7, []
+    for row, year in enumerate(totals["year"]):
+        for column, college in enumerate(totals["college"]):
+            if rng.random() < 0.15:
+                size = rng.randrange(minimum)
+            elif has_blocks and row % 2 == column % 2:
+                size = minimum - 1
+            else:
+                size = rng.randint(minimum, 3 * minimum)
+            odds = [rng.random() ** 3 for _ in totals["load"]]
+            loads = rng.choices(list(totals["load"]), odds, k=size)
+            rows += [dict(year=year, college=college, load=load) for load in loads]
+    if len(rows) < minimum:
+        return crossed_survey(rng)
+
+    questions = []
+    for column in ["q0", "q1"]:
+        question = make_question(rng, column, [])
+        answers = make_answers(rng, question, len(rows), rng.choice([0, 0, 0.1, 0.9]))
+        for row, answer in zip(rows, answers):
+            row[column] = answer
+        pairs = [["year", "college"], ["load", rng.choice(["year", "college"])]]
+        for pair in pairs[: rng.randint(1, 2)]:
+            before, after = (rng.sample(list(shape), rng.randint(0, 1)) for _ in range(2))
+            by = shuffled(rng, before + pair) + [shuffled(rng, pair)] + after
+            questions.append({**question, "by": by})
+    plan = {
+        "cap": 5,
+        "max_rounds": 1,
+        "min_respondents": minimum,
+        "thin_below": rng.choice([1, 1, 4 * minimum]),
+        "merges": {name: make_paths(rng, totals[name]) for name in shape},
+        "questions": shuffled(rng, questions),
+    }
+    return totals, rows, plan
