@@ -498,7 +498,28 @@ def audit_sixty_categories():
         assert re.findall(r"(\w+: \w+) +withheld", report) == ["college: c58", "college: c59"]
 
 
+def audit_three_hundred_cells():
+    """One student has a cell alone, in the college whose other cells are the largest.
+
+    So nearly every cell is withheld in turn, and all but a rectangle around that one printed again.
+    """
+    cells = list(itertools.product(range(59), range(5))) * 65
+    cells += [(59, year) for year in range(4)] * 206 + [(59, 4)]
+    answers = {f"q{at}": "No" for at in range(10)}
+    rows = [dict(answers, college=f"c{college}", year=f"c{year}") for college, year in cells]
+    assert len(rows) == 20_000
+    parts = ["college", "year"]
+    totals = {name: collections.Counter(row[name] for row in rows) for name in parts}
+    questions = [dict(column=name, answers=["Yes", "No"], by=parts + [parts]) for name in answers]
+    started = time.monotonic()
+    report, _ = run(totals, rows, dict(cap=4, min_respondents=5, thin_below=1, questions=questions))
+    assert time.monotonic() - started < 5
+    withheld = re.findall(r"(\w+ × \w+) +withheld", report)
+    assert withheld == ["c0 × c0", "c0 × c4", "c59 × c0", "c59 × c4"] * 10
+
+
 audit_sixty_categories()
+audit_three_hundred_cells()
 audit_nested_surveys()
 audit_surveys_with_traits()
 audit_crossed_surveys()
