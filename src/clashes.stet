@@ -6,7 +6,7 @@
 //
 // Subtracting a crossed breakdown's printed cells from its two parts leaves those parts for just
 // the people in its withheld cells. It leaks if what's left of them clashes.
-part proofs/clashes
+part proofs/clashes, proofs/leaks
 
 import ./cuts { Cut, Graph, Link }
 import ./groups { Grouping }
@@ -146,6 +146,15 @@ pub spec fn is_settled(
     }
 }
 
+// Whether `counts` has how many answered in each group.
+pub spec fn counts_answers(counts: [Int], grouping: Grouping, answers: [Size?]) -> Bool {
+  counts.size == grouping.groups.size
+    and answers.size == grouping.group_of.size
+    and every group, count in counts {
+      count == groups.answered_in(answers, grouping.group_of, group, answers.size)
+    }
+}
+
 // Says which groups to withhold, so that the breakdown neither leaks nor clashes with an earlier
 // one. `alone` has those that would be withheld anyway, and `counts` has how many answered in each.
 pub fn settle(
@@ -163,6 +172,10 @@ pub fn settle(
       and other.is_withheld.size == groupings[other.variable].groups.size
   }
 
+  proved require counts_answers(counts, grouping, answers),
+    groups.fits_its_parts(grouping, groupings)
+  proved require every group, count in counts { alone[group] or count >= minimum }
+
   claim is_settled(grouping, result, alone, earlier, answers, groupings, minimum)
 
   parts = printed_parts(grouping, earlier)
@@ -175,6 +188,17 @@ pub fn settle(
     }
   } by {
     cuts_are_clashes(grouping, marks, earlier, overlaps, answers, groupings, minimum)
+  }
+
+  prove every marks: List<Bool> {
+    cuts_cells(marks, parts, counts, minimum)
+      == leaks(grouping, marks, earlier, answers, groupings, minimum)
+  } by {
+    if grouping.parts is some(named) and parts is some(printed) {
+      first = groupings[named.first]
+      second = groupings[named.second]
+      cut_is_leak(grouping, marks, counts, first, second, printed, answers, minimum)
+    }
   }
 
   var is_withheld = copy alone, extra = List<Size>()
@@ -192,13 +216,28 @@ pub fn settle(
   }
 
   for at, group in reverse extra {
-    invariant is_withheld.all(each => each) or not cuts_any(is_withheld, earlier, overlaps, minimum)
+    invariant is_withheld.all(each => each)
+      or not (cuts_cells(is_withheld, parts, counts, minimum)
+        or cuts_any(is_withheld, earlier, overlaps, minimum))
     invariant every other, withheld in is_withheld {
       if alone[other] {
         withheld
       } else if withheld and not extra[..at].has(other) {
-        cuts_any(is_withheld.with_item_at(other, false), earlier, overlaps, minimum)
+        if_printed = is_withheld.with_item_at(other, false)
+        cuts_cells(if_printed, parts, counts, minimum)
+          or cuts_any(if_printed, earlier, overlaps, minimum)
       }
+    }
+
+    prove every other in 0..counts.size {
+      if cuts_cells(is_withheld.with_item_at(other, false), parts, counts, minimum) {
+        both_printed = is_withheld.with_item_at(group, false).with_item_at(other, false)
+        cuts_cells(both_printed, parts, counts, minimum)
+      }
+    } by {
+      printing_keeps_leak(is_withheld.with_item_at(other, false), group, parts, counts, minimum)
+      prove is_withheld.with_item_at(group, false).with_item_at(other, false)
+        == is_withheld.with_item_at(other, false).with_item_at(group, false)
     }
 
     is_withheld[group] = false
@@ -281,6 +320,10 @@ fn withheld_in(earlier: [Breakdown], variable: Size) -> List<Bool> {
 }
 
 fn has_leak(is_withheld: [Bool], parts: PrintedParts?, counts: [Int], minimum: Int) -> Bool {
+  proved require every count in counts { count >= 0 }
+
+  claim result == cuts_cells(is_withheld, parts, counts, minimum)
+
   printed = parts else return false
   overlaps = withheld_overlaps(is_withheld, counts, printed.first.size, printed.second.size)
   can_reveal(overlaps, printed.first, printed.second, minimum)
@@ -288,8 +331,18 @@ fn has_leak(is_withheld: [Bool], parts: PrintedParts?, counts: [Int], minimum: I
 
 // The overlaps of a crossed breakdown's two parts, among the people in its withheld cells.
 fn withheld_overlaps(is_withheld: [Bool], counts: [Int], rows: Size, columns: Size) -> Graph {
+  proved require every count in counts { count >= 0 }
+
+  claim every cut: Cut {
+    cuts.crossing(result.links, cut) == split_total(cut, is_withheld, counts, rows, columns)
+  }
+
   var links = List<Link>()
   for cell, count in counts {
+    invariant every cut: Cut {
+      cuts.crossing(links, cut) == split_total(cut, is_withheld, counts[..cell], rows, columns)
+    }
+
     if is_withheld[cell] and count > 0 {
       links.push(Link { from: cell / columns, to: rows + cell % columns, size: count })
     }

@@ -64,6 +64,15 @@ pub spec fn merges_when_thin(
   }
 }
 
+// How many of the first `count` respondents are in this group and answered.
+pub spec fn answered_in(answers: [Size?], group_of: [Size], group: Int, count: Int) -> Int {
+  claim result >= 0
+
+  if not 0 < count <= min(answers.size, group_of.size) { return 0 }
+  is_counted = group_of[count - 1] == group and answers[count - 1] is not none
+  answered_in(answers, group_of, group, count - 1) + if is_counted { 1 } else { 0 }
+}
+
 spec fn is_only_in(groups: [Group], category: Int, position: Int) -> Bool {
   every at, group in groups {
     (any member in group.members { member == category }) == (at == position)
@@ -169,16 +178,25 @@ fn gather(variable: Variable, counts: [Size], homes: [Size], home: Size) -> Grou
 
 // Whether there's a cell for every pair of the parts' groups, ordered by the first part and then
 // the second, and each respondent is in the cell of their own two groups.
-pub spec fn pairs_up(cells: Grouping, parts: Parts, groupings: [Grouping]) -> Bool {
-  if parts.first >= groupings.size or parts.second >= groupings.size { return false }
-  first = groupings[parts.first]
-  second = groupings[parts.second]
-  cells.groups.size == first.groups.size * second.groups.size
+pub spec fn pairs_up(cells: Grouping, first: Grouping, second: Grouping) -> Bool {
+  columns = second.groups.size
+  cells.groups.size == first.groups.size * columns
     and cells.group_of.size == first.group_of.size
     and cells.group_of.size == second.group_of.size
     and every respondent, cell in cells.group_of {
-      cell == first.group_of[respondent] * second.groups.size + second.group_of[respondent]
+      columns > 0
+        and cell / columns == first.group_of[respondent]
+        and cell % columns == second.group_of[respondent]
     }
+}
+
+// Whether a grouping pairs up the parts that it names, if it has any.
+pub spec fn fits_its_parts(grouping: Grouping, groupings: [Grouping]) -> Bool {
+  if grouping.parts is some(parts) {
+    parts.first < groupings.size
+      and parts.second < groupings.size
+      and pairs_up(grouping, groupings[parts.first], groupings[parts.second])
+  }
 }
 
 // Each cell is a category of its own, which is never merged and has no enrollment total.
@@ -186,7 +204,7 @@ pub fn Grouping.crossed(parts: Parts, groupings: [Grouping]) -> Grouping {
   require parts.first < groupings.size, parts.second < groupings.size
   require groupings[parts.first].group_of.size == groupings[parts.second].group_of.size
 
-  claim result.parts == parts and pairs_up(result, parts, groupings)
+  claim result.parts == parts and fits_its_parts(result, groupings)
 
   first = groupings[parts.first]
   second = groupings[parts.second]

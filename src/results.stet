@@ -47,7 +47,7 @@ spec fn replies_in(
   count: Int,
 ) -> [Reply] {
   claim if weights.size == answers.size {
-    result.size == answered_in(answers, group_of, group, count)
+    result.size == groups.answered_in(answers, group_of, group, count)
   }
 
   if not 0 < count <= min(answers.size, min(weights.size, group_of.size)) { return [] }
@@ -55,13 +55,6 @@ spec fn replies_in(
   if group_of[count - 1] != group { return earlier }
   answer = answers[count - 1] else return earlier
   earlier + [Reply { answer, weight: weights[count - 1] }]
-}
-
-// How many of the first `count` respondents are in this group and answered.
-pub spec fn answered_in(answers: [Size?], group_of: [Size], group: Int, count: Int) -> Int {
-  if not 0 < count <= min(answers.size, group_of.size) { return 0 }
-  is_counted = group_of[count - 1] == group and answers[count - 1] is not none
-  answered_in(answers, group_of, group, count - 1) + if is_counted { 1 } else { 0 }
 }
 
 // Whether a result was worked out from just these replies, and there are enough of them.
@@ -180,6 +173,7 @@ pub fn publish(
   minimum: Minimum,
 ) -> Results {
   require answers.size == weights.size
+  proved require every grouping in groupings { groups.fits_its_parts(grouping, groupings) }
 
   claim meets_minimum(result, question, answers, weights, groupings, earlier, minimum)
   claim (result.overall is none) == (answers.count(answer => answer is not none) < minimum)
@@ -234,6 +228,7 @@ fn break_down(
   minimum: Minimum,
 ) -> List<Figures?> {
   require answers.size == weights.size, answers.size == grouping.group_of.size
+  proved require groups.fits_its_parts(grouping, groupings)
 
   claim breakdown_meets_minimum(result, answers, weights, grouping, earlier, groupings, minimum)
 
@@ -261,7 +256,20 @@ fn break_down(
   }
 
   is_withheld = clashes.settle(grouping, alone, counts, earlier, answers, groupings, minimum)
-  prove is_safe_to_subtract(counts, is_withheld, minimum)
+  prove if grouping.parts is none { is_safe_to_subtract(counts, is_withheld, minimum) }
+  prove if grouping.parts is not none { is_safe_to_subtract(counts, is_withheld, minimum) } by {
+    other = earlier[0]
+    clashes.too_few_withheld_clash(
+      grouping,
+      is_withheld,
+      counts,
+      groupings[other.variable],
+      other.is_withheld,
+      answers,
+      minimum,
+    )
+  }
+
   var results = List<Figures?>()
   for group, given in replies {
     invariant results.size == group and every done, shown in results {

@@ -77,7 +77,9 @@ pub fn weigh(enrollment: Enrollment, plan: Plan, respondents: [Respondent]) -> S
   claim if succeeds {
     every at, parts in plan.crossings {
       cells = result.groupings[plan.paths.size + at]
-      cells.parts == parts and groups.pairs_up(cells, parts, result.groupings)
+      cells.parts == parts
+        and max(parts.first, parts.second) < plan.paths.size
+        and groups.fits_its_parts(cells, result.groupings)
     }
   }
 
@@ -119,7 +121,8 @@ pub fn weigh(enrollment: Enrollment, plan: Plan, respondents: [Respondent]) -> S
     groupings.push(Grouping.new(variable, categories, plan.paths[at], plan.thin_below))
   }
 
-  for parts in plan.crossings { groupings.push(Grouping.crossed(parts, groupings)) }
+  crossed = plan.crossings.map(parts => Grouping.crossed(parts, groupings))
+  groupings.append(crossed)
 
   with_totals = groupings[..enrollment.variables.size]
   Raked { weights, has_settled } = raking.rake(with_totals, respondents.size, plan.limits)
@@ -167,6 +170,33 @@ pub fn weigh(enrollment: Enrollment, plan: Plan, respondents: [Respondent]) -> S
   Survey { students, groupings, weights, has_settled, totals: compared, results: published }
 }
 
+// Whether a respondent has one of the categories in a variable's group.
+spec fn has_category(
+  respondent: Respondent,
+  groupings: [Grouping],
+  variable: Int,
+  group: Int,
+) -> Bool {
+  grouping = groupings.get(variable) else return false
+  grouping.groups.get(group) is some(found)
+    and found.members.has(respondent.categories.get(variable) else 0)
+}
+
+// Whether a group's label describes a respondent. A cell's names a group of each part.
+spec fn fits_label(
+  respondent: Respondent,
+  groupings: [Grouping],
+  variable: Int,
+  group: Int,
+) -> Bool {
+  grouping = groupings.get(variable) else return false
+  parts = grouping.parts else return has_category(respondent, groupings, variable, group)
+  columns = groupings.get(parts.second)?.groups.size else 0
+  columns > 0
+    and has_category(respondent, groupings, parts.first, group / columns)
+    and has_category(respondent, groupings, parts.second, group % columns)
+}
+
 // The harm to avoid, without the terms above: a result in a breakdown singles out a student,
 // because too few people in the categories that it's labeled with answered that question.
 pub proof fn nobody_is_singled_out(
@@ -183,21 +213,22 @@ pub proof fn nobody_is_singled_out(
 
   claim if survey.results[question].breakdowns[breakdown].get(group) is some(some(figures)) {
     variable = plan.questions[question].by[breakdown]
-    members = survey.groupings[variable].groups[group].members
     answered = respondents.count(
-      respondent => members.has(respondent.categories.get(variable) else 0)
+      respondent => fits_label(respondent, survey.groupings, variable, group)
         and respondent.answers.get(question) is some(some(_))
     )
     figures.respondents == answered and answered >= plan.min_respondents
   } by {
     variable = plan.questions[question].by[breakdown]
+    if variable < plan.paths.size {
+      group_has_categories(respondents, survey.groupings, variable, group)
+    } else {
+      parts = plan.crossings[variable - plan.paths.size]
+      cell_fits_label(respondents, survey.groupings, variable, parts, group)
+    }
+
     counts_the_same_people(
-      respondents,
-      survey.groupings[variable],
-      variable,
-      group,
-      question,
-      respondents.size,
+      respondents, survey.groupings, variable, group, question, respondents.size,
     )
   }
 }
@@ -254,5 +285,56 @@ pub proof fn no_two_breakdowns_clash(
     } else {
       prove (others + own)[others.size + first.breakdown] == own[first.breakdown]
     }
+  }
+}
+
+// A third harm: subtracting a crossed breakdown's printed cells from its parts gives away the
+// answers of too few people. `crossed` is its position in the question's `by`, and `first` and
+// `second` are where its parts last came before it.
+pub proof fn no_crossed_breakdown_leaks(
+  enrollment: Enrollment,
+  plan: Plan,
+  respondents: [Respondent],
+  survey: Survey,
+  question: Size,
+  crossed: Size,
+  first: Size,
+  second: Size,
+) {
+  require weigh(enrollment, plan, respondents) returns weighed and identical(weighed, survey)
+  require question < plan.questions.size, crossed < plan.questions[question].by.size
+
+  spec listed = plan.questions[question].by
+  spec breakdowns = survey.results[question].breakdowns
+  spec cells = survey.groupings[listed[crossed]]
+  claim if cells.parts is some(parts)
+      and listed[..crossed].find_last_where(each => each == parts.first) == first
+      and listed[..crossed].find_last_where(each => each == parts.second) == second
+      and breakdowns[crossed].any(shown => shown is not none) {
+    is_withheld = breakdowns[crossed].map(shown => shown is none)
+    not clashes.clash(
+      survey.groupings[parts.first],
+      breakdowns[first].map(shown => shown is none),
+      survey.groupings[parts.second],
+      breakdowns[second].map(shown => shown is none),
+      clashes.only_withheld(answers_to(respondents, question), cells, is_withheld),
+      plan.min_respondents,
+    )
+  } by {
+    asked = plan.questions[question]
+    others = breakdowns_of(asked.column, plan.questions, survey.results, question)
+    own = results.first_breakdowns(asked, breakdowns, crossed)
+    marks = breakdowns[crossed].map(shown => shown is none)
+    prove not marks.all(each => each)
+    prove not clashes.leaks(
+      cells,
+      marks,
+      others + own,
+      answers_to(respondents, question),
+      survey.groupings,
+      plan.min_respondents,
+    )
+    last_is_own(others, own, listed[first], first)
+    last_is_own(others, own, listed[second], second)
   }
 }

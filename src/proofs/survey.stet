@@ -1,25 +1,84 @@
 part of survey
 
+// Whether the respondents in a group are just those whom its label describes.
+spec fn has_just_labeled(
+  respondents: [Respondent],
+  groupings: [Grouping],
+  variable: Int,
+  group: Int,
+) -> Bool {
+  grouping = groupings.get(variable) else return false
+  grouping.group_of.size == respondents.size and every at, respondent in respondents {
+    (grouping.group_of[at] == group) == fits_label(respondent, groupings, variable, group)
+  }
+}
+
+proof fn group_has_categories(
+  respondents: [Respondent],
+  groupings: [Grouping],
+  variable: Size,
+  group: Int,
+) {
+  require variable < groupings.size
+  require groups.places_each_once(groupings[variable], categories_in(respondents, variable))
+  claim every at, respondent in respondents {
+    (groupings[variable].group_of[at] == group)
+      == has_category(respondent, groupings, variable, group)
+  }
+}
+
+proof fn cell_fits_label(
+  respondents: [Respondent],
+  groupings: [Grouping],
+  variable: Size,
+  parts: groups.Parts,
+  cell: Size,
+) {
+  require variable < groupings.size, cell < groupings[variable].groups.size
+  require groupings[variable].parts == parts, groups.fits_its_parts(groupings[variable], groupings)
+  require groups.places_each_once(groupings[parts.first], categories_in(respondents, parts.first))
+  require groups.places_each_once(groupings[parts.second], categories_in(respondents, parts.second))
+  claim has_just_labeled(respondents, groupings, variable, cell)
+
+  columns = groupings[parts.second].groups.size
+  group_has_categories(respondents, groupings, parts.first, cell / columns)
+  group_has_categories(respondents, groupings, parts.second, cell % columns)
+}
+
+proof fn last_is_own(others: [Breakdown], own: [Breakdown], variable: Size, last: Size) {
+  require last < own.size, own[last].variable == variable
+  require every at in last + 1..own.size { own[at].variable != variable }
+  claim (others + own).find_last_where(other => other.variable == variable) is some(found)
+    and (others + own)[found] == own[last]
+
+  prove (others + own)[others.size + last] == own[last]
+}
+
 // Finding a group's respondents by their position or by their category gives the same people.
 proof fn counts_the_same_people(
   respondents: [Respondent],
-  grouping: Grouping,
+  groupings: [Grouping],
   variable: Size,
   group: Size,
   question: Size,
   count: Int,
 ) {
-  require 0 <= count <= respondents.size, group < grouping.groups.size
-  require groups.places_each_once(grouping, categories_in(respondents, variable))
+  require 0 <= count <= respondents.size, variable < groupings.size
+  require has_just_labeled(respondents, groupings, variable, group)
   decreases count
-  claim results.answered_in(answers_to(respondents, question), grouping.group_of, group, count)
+  claim groups.answered_in(
+    answers_to(respondents, question),
+    groupings[variable].group_of,
+    group,
+    count,
+  )
     == respondents[..count].count(
-      respondent => grouping.groups[group].members.has(respondent.categories.get(variable) else 0)
+      respondent => fits_label(respondent, groupings, variable, group)
         and respondent.answers.get(question) is some(some(_))
     )
 
   if count > 0 {
-    counts_the_same_people(respondents, grouping, variable, group, question, count - 1)
+    counts_the_same_people(respondents, groupings, variable, group, question, count - 1)
   }
 }
 
