@@ -73,6 +73,12 @@ pub fn weigh(enrollment: Enrollment, plan: Plan, respondents: [Respondent]) -> S
       }
   }
 
+  // Raking is given the enrollment's variables, and no trait or crossing.
+  claim before raking.rake(raked, _, _) {
+    raked.size == enrollment.variables.size
+      and every at, grouping in raked { groups.divides(grouping, enrollment.variables[at]) }
+  }
+
   // A crossing's cells are the pairs of its parts' merged groups.
   claim if succeeds {
     every at, parts in plan.crossings {
