@@ -141,14 +141,7 @@ fn count_each(categories: [Size], category_count: Size) -> List<Size> {
   claim every at, count in result { count == categories.count(each => each == at) }
 
   var counts = List.filled(category_count, Size(0))
-  for respondent, category in categories {
-    invariant every at, count in counts {
-      count == categories[..respondent].count(each => each == at)
-    }
-
-    counts[category] += 1
-  }
-
+  for category in categories { counts[category] += 1 }
   counts
 }
 

@@ -226,9 +226,7 @@ pub proof fn nobody_is_singled_out(
     figures.respondents == answered and answered >= plan.min_respondents
   } by {
     variable = plan.questions[question].by[breakdown]
-    if variable < plan.paths.size {
-      group_has_categories(respondents, survey.groupings, variable, group)
-    } else {
+    if variable >= plan.paths.size {
       parts = plan.crossings[variable - plan.paths.size]
       cell_fits_label(respondents, survey.groupings, variable, parts, group)
     }
@@ -331,7 +329,6 @@ pub proof fn no_crossed_breakdown_leaks(
     others = breakdowns_of(asked.column, plan.questions, survey.results, question)
     own = results.first_breakdowns(asked, breakdowns, crossed)
     marks = breakdowns[crossed].map(shown => shown is none)
-    prove not marks.all(each => each)
     prove not clashes.leaks(
       cells,
       marks,

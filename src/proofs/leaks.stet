@@ -54,8 +54,6 @@ proof fn printing_keeps_leak(
       rows = printed.first.size
       columns = printed.second.size
       prove not (is_withheld[cell] and splits(cut, cell, rows, columns))
-      prove split_total(cut, fewer, counts, rows, columns)
-        == split_total(cut, is_withheld, counts, rows, columns)
     }
   }
 }
@@ -137,8 +135,6 @@ proof fn split_are_on_one_side(
   marked_are_on_one_side(
     marks, answers, cells.group_of, choice, first, second, counted, answers.size,
   )
-  prove split_total(cut, is_withheld, counts, rows, columns)
-    == marked_total(marks, answers, cells.group_of, answers.size)
 }
 
 proof fn cut_is_leak(
@@ -181,7 +177,6 @@ proof fn cut_is_leak(
     cut = Cut { side: choice.first + choice.second }
     prove choice_of(cut, first.groups.size, second.groups.size) == choice
     split_are_on_one_side(cut, cells, is_withheld, counts, first, second, answers)
-    prove is_leaking(cut, is_withheld, parts, counts, minimum)
   }
 }
 
@@ -208,6 +203,4 @@ pub proof fn too_few_withheld_clash(
   marked_are_on_one_side(
     is_withheld, answers, grouping.group_of, choice, grouping, other, answers, answers.size,
   )
-  prove marked_total(is_withheld, answers, grouping.group_of, answers.size)
-    == range_list(0, counts.size).sum(at => if is_withheld[at] { counts[at] } else { 0 })
 }

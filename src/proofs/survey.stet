@@ -13,20 +13,6 @@ spec fn has_just_labeled(
   }
 }
 
-proof fn group_has_categories(
-  respondents: [Respondent],
-  groupings: [Grouping],
-  variable: Size,
-  group: Int,
-) {
-  require variable < groupings.size
-  require groups.places_each_once(groupings[variable], categories_in(respondents, variable))
-  claim every at, respondent in respondents {
-    (groupings[variable].group_of[at] == group)
-      == has_category(respondent, groupings, variable, group)
-  }
-}
-
 proof fn cell_fits_label(
   respondents: [Respondent],
   groupings: [Grouping],
@@ -39,10 +25,6 @@ proof fn cell_fits_label(
   require groups.places_each_once(groupings[parts.first], categories_in(respondents, parts.first))
   require groups.places_each_once(groupings[parts.second], categories_in(respondents, parts.second))
   claim has_just_labeled(respondents, groupings, variable, cell)
-
-  columns = groupings[parts.second].groups.size
-  group_has_categories(respondents, groupings, parts.first, cell / columns)
-  group_has_categories(respondents, groupings, parts.second, cell % columns)
 }
 
 proof fn last_is_own(others: [Breakdown], own: [Breakdown], variable: Size, last: Size) {
@@ -50,8 +32,6 @@ proof fn last_is_own(others: [Breakdown], own: [Breakdown], variable: Size, last
   require every at in last + 1..own.size { own[at].variable != variable }
   claim (others + own).find_last_where(other => other.variable == variable) is some(found)
     and (others + own)[found] == own[last]
-
-  prove (others + own)[others.size + last] == own[last]
 }
 
 // Finding a group's respondents by their position or by their category gives the same people.
