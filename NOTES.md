@@ -1,7 +1,8 @@
 # Notes
 
 ## Open questions about the spec
-None.
+- Should a subtotal with enough answers be withheld when it would give a student away? The ticket mentions only too few answers. But "Junior" and "Senior + Fifth-year", less a subtotal of juniors and seniors, is the answer of a lone fifth-year. For now rules 7 and 9 and the legend's promise win, and the subtotal is withheld. Where a column is listed twice, a breakdown in the later table gives way to a subtotal in the earlier one.
+- Should three subtotals be compared at once? One of juniors, seniors and fifth-years, less one of juniors and one of seniors, leaves the fifth-years. For now that's a combination of three breakdowns, which isn't guarded against, and rule 10 has them printed.
 
 ## Rules that must always hold
 1. Categories are merged only along the paths that the office has allowed.
@@ -16,7 +17,10 @@ None.
 10. A result with enough answers is withheld only for rule 7, or because printing it would make a clash or a leak.
 11. No crossed breakdown, as printed, leaks (README.md says what that means).
 12. Every rule about merging and withholding holds for traits, and every rule about withholding for cells.
-13. Adding a trait, or a breakdown after the others, changes no weight and no result that was there before.
+13. Adding a trait, or a breakdown after the others, changes no weight and no result that was there before. A question's subtotals come after all of its `by`, so one may give way to a new entry there.
+14. Every rule about withholding holds for a subtotal, as a breakdown into two groups: those in its categories, and everyone else.
+15. A subtotal's figures come from just the respondents in its categories who answered, each counted once, at their usual weight.
+16. A subtotal changes no weight, no merge and no result above it.
 
 ## Other rules that a user would notice
 - Names and answers have to match exactly, including case. Spaces around a cell are ignored, and so is a row that's entirely blank. Any other row needs as many cells as the header, and a column that's used can't share its name.
@@ -32,7 +36,8 @@ None.
 - If a group can't reach its total, because of the cap, the floor or having no respondents, the variable's other groups make up the difference in proportion to their enrollment. They're then reported as unmatched too.
 - The weights have settled once a round leaves each where it found it, to one part in a trillion. So it takes one round more than finding them does, and that may be the last round that's allowed.
 - Raking stops early only after a round in which no step moves a weight. So totals that conflict use up all the rounds, and where they conflict badly, the weights may depend on `max_rounds`.
-- Breakdowns use the merged groups.
+- Breakdowns use the merged groups, except for subtotals.
+- A subtotal needs a name, which can't be blank or have spaces around it. Two may share one.
 - If fewer than the minimum answered a question at all, everything in it is withheld, so there's nothing to compare.
 - A group with fewer respondents than the minimum has its head count and weighted total withheld. It's still named if it's unmatched. A head count isn't a result, so nothing stops it from being worked out, by subtraction or from "Weights at the cap".
 - The report rounds the smallest and largest weights down, so that neither is shown above the cap.
