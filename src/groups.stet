@@ -10,6 +10,9 @@ pub data Group { name: Text, home: Size, members: List<Size>, enrolled: Int, res
 // The positions of the two variables that a crossed breakdown pairs up.
 pub data Parts { first: Size, second: Size }
 
+// Some of one variable's categories, which are reported together. Both are given by position.
+pub data Subtotal { name: Text, variable: Size, categories: List<Size> }
+
 // `group_of` has each respondent's position among the groups. If it has `parts`, its groups are the
 // cells of a crossed breakdown.
 pub type Grouping {
@@ -17,6 +20,7 @@ pub type Grouping {
   pub readonly groups: List<Group>,
   pub readonly group_of: List<Size>,
   pub readonly parts: Parts? = none,
+  pub readonly is_subtotal: Bool = false,
 }
   claim every group in @group_of { group < @groups.size }
   claim every at, group in @groups { group.respondents == @group_of.count(each => each == at) }
@@ -192,7 +196,6 @@ pub spec fn fits_its_parts(grouping: Grouping, groupings: [Grouping]) -> Bool {
   }
 }
 
-// Each cell is a category of its own, which is never merged and has no enrollment total.
 pub fn Grouping.crossed(parts: Parts, groupings: [Grouping]) -> Grouping {
   require parts.first < groupings.size, parts.second < groupings.size
   require groupings[parts.first].group_of.size == groupings[parts.second].group_of.size
@@ -207,13 +210,40 @@ pub fn Grouping.crossed(parts: Parts, groupings: [Grouping]) -> Grouping {
   })
 
   counts = count_each(group_of, first.groups.size * columns)
-  cells = List.filled_by(counts.size, cell => Group {
-    name: "{first.groups[cell / columns].name} × {second.groups[cell % columns].name}",
-    home: cell,
-    members: [cell],
-    enrolled: 0,
-    respondents: counts[cell],
+  cells = List.filled_by(counts.size, cell => {
+    name = "{first.groups[cell / columns].name} × {second.groups[cell % columns].name}"
+    derived_group(name, cell, counts)
   })
 
   Grouping { variable: "{first.variable} × {second.variable}", groups: cells, group_of, parts }
+}
+
+// A subtotal is a breakdown into two groups: its own categories, and all the others. The second
+// gets no line in the report, but subtracting from the overall result gives its figures, so it has
+// to be kept from revealing anyone just as a printed group does.
+//
+// `categories` has each respondent's own category, before any merge.
+pub fn Grouping.of_subtotal(
+  subtotal: Subtotal,
+  variable: Variable,
+  categories: [Size],
+) -> Grouping {
+  group_of = categories.map(category => Size(if subtotal.categories.has(category) { 0 } else { 1 }))
+  counts = count_each(group_of, 2)
+  Grouping {
+    variable: "{variable.name} subtotal",
+    groups: [derived_group(subtotal.name, 0, counts), derived_group("Everyone else", 1, counts)],
+    group_of,
+    is_subtotal: true,
+  }
+}
+
+// A group that's a category of its own, which is never merged and has no enrollment total.
+fn derived_group(name: Str, position: Size, counts: [Size]) -> Group {
+  Group { name, home: position, members: [position], enrolled: 0, respondents: counts[position] }
+}
+
+// The groups that get a line in the report.
+pub fn Grouping.listed(self) -> [Group] {
+  if @is_subtotal { @groups[..1] } else { @groups }
 }

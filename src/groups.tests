@@ -48,3 +48,11 @@ test "the cells are every pair of merged groups, even the empty ones" {
   expect cells.groups.map(cell => cell.respondents) == [2, 0, 0, 1, 2, 0]
   expect cells.groups[3].name == "Senior + Fifth × First"
 }
+
+test "a subtotal parts its categories from the others, and lists only its own group" {
+  subtotal = Subtotal { name: "Upper years", variable: 0, categories: [2, 1] }
+  grouping = Grouping.of_subtotal(subtotal, years(), [2, 0, 1, 0, 1])
+  expect grouping.variable == "year subtotal" and grouping.group_of == [0, 1, 0, 1, 0]
+  expect grouping.groups.map(group => group.respondents) == [3, 2]
+  expect grouping.listed().map(group => group.name) == ["Upper years"]
+}
