@@ -218,6 +218,17 @@ pub fn Grouping.crossed(parts: Parts, groupings: [Grouping]) -> Grouping {
   Grouping { variable: "{first.variable} × {second.variable}", groups: cells, group_of, parts }
 }
 
+// Whether the first of two groups has just the respondents in the subtotal's categories.
+pub spec fn sets_apart(grouping: Grouping, subtotal: Subtotal, categories: [Size]) -> Bool {
+  grouping.is_subtotal
+    and grouping.parts is none
+    and grouping.groups.size == 2
+    and grouping.group_of.size == categories.size
+    and every respondent, category in categories {
+      (grouping.group_of[respondent] == 0) == subtotal.categories.has(category)
+    }
+}
+
 // A subtotal is a breakdown into two groups: its own categories, and all the others. The second
 // gets no line in the report, but subtracting from the overall result gives its figures, so it has
 // to be kept from revealing anyone just as a printed group does.
@@ -228,6 +239,8 @@ pub fn Grouping.of_subtotal(
   variable: Variable,
   categories: [Size],
 ) -> Grouping {
+  claim sets_apart(result, subtotal, categories)
+
   group_of = categories.map(category => Size(if subtotal.categories.has(category) { 0 } else { 1 }))
   counts = count_each(group_of, 2)
   Grouping {

@@ -2,7 +2,7 @@
 import json { Json }
 import unicode
 import ./enrollment { Category, Enrollment, Variable }
-import ./groups { Parts }
+import ./groups { Parts, Subtotal }
 import ./input { Problem }
 import ./merging { Paths }
 import ./raking { Limits, Weight }
@@ -15,18 +15,20 @@ type Floor = Weight where 0 < it <= 1, "must be above 0 and at most 1"
 
 // Only the listed answers are accepted, so that nobody's own words can end up in the report.
 // `by` has positions among the enrollment's variables, followed by the plan's traits and then its
-// crossings.
+// derived breakdowns. It ends with the question's subtotals.
 pub data Question { column: Text, title: Text, answers: List<Text>, by: List<Size> = [] }
 
-// `paths` has an entry for each of the enrollment's variables, and then for each trait. `crossings`
-// has one for each crossed breakdown.
+// A breakdown that a question makes out of variables or traits.
+pub type Derived = crossed(Parts) | subtotal(Subtotal)
+
+// `paths` has an entry for each of the enrollment's variables, and then for each trait.
 pub data Plan {
   limits: Limits,
   min_respondents: Minimum,
   thin_below: Minimum,
   traits: List<Variable>,
   paths: List<Paths>,
-  crossings: List<Parts>,
+  derived: List<Derived>,
   questions: List<Question>,
 }
 
@@ -52,7 +54,11 @@ data QuestionEntry is Json {
   title: Name?,
   answers: List<Name>,
   by: List<ByEntry> = [],
+  subtotals: List<SubtotalEntry> = [],
 }
+
+// `of` and `categories` are checked later, so that a refusal can give the subtotal's name.
+data SubtotalEntry is Json { name: Name, of: Text, categories: List<Text> = [] }
 
 // A list may hold anything here, so that `read_parts` can say what's wrong with it.
 type ByEntry = plain(Text) | crossed(List<json.Tree>)
@@ -114,19 +120,23 @@ spec fn describes(entry: TraitEntry, variable: Variable) -> Bool {
     }
 }
 
-// Whether a question has the entry's column and answers, and the breakdowns that it names.
+// Whether a question has the entry's column and answers, its breakdowns and then its subtotals.
 spec fn asks(
   question: Question,
   entry: QuestionEntry,
   variables: [Variable],
-  crossings: [Parts],
+  derived: [Derived],
 ) -> Bool {
   question.column == entry.column
     and question.answers.size == entry.answers.size
     and (every at, answer in question.answers { answer == entry.answers[at] })
-    and question.by.size == entry.by.size
-    and every at, position in question.by {
-      refers_to(entry.by[at], position, variables, crossings)
+    and question.by.size == entry.by.size + entry.subtotals.size
+    and (every at, breakdown in entry.by {
+      refers_to(breakdown, question.by[at], variables, derived)
+    })
+    and every at, listed in entry.subtotals {
+      derived.get(question.by[entry.by.size + at] - variables.size) is some(:subtotal(subtotal))
+        and names_subtotal(listed, subtotal, variables)
     }
 }
 
@@ -134,11 +144,11 @@ spec fn refers_to(
   entry: ByEntry,
   position: Int,
   variables: [Variable],
-  crossings: [Parts],
+  derived: [Derived],
 ) -> Bool {
   match entry {
     :plain(name) => variables.get(position)?.name == name
-    :crossed(names) => crossings.get(position - variables.size) is some(parts)
+    :crossed(names) => derived.get(position - variables.size) is some(:crossed(parts))
       and names_parts(names, parts, variables)
   }
 }
@@ -147,6 +157,16 @@ spec fn names_parts(names: [json.Tree], parts: Parts, variables: [Variable]) -> 
   names is [:text(first), :text(second)]
     and variables.get(parts.first)?.name == first
     and variables.get(parts.second)?.name == second
+}
+
+spec fn names_subtotal(entry: SubtotalEntry, subtotal: Subtotal, variables: [Variable]) -> Bool {
+  variable = variables.get(subtotal.variable) else return false
+  subtotal.name == entry.name
+    and variable.name == entry.of
+    and subtotal.categories.size == entry.categories.size
+    and every at, category in subtotal.categories {
+      variable.categories.get(category)?.name == entry.categories[at]
+    }
 }
 
 pub fn parse(text: Str, enrollment: Enrollment) -> Plan {
@@ -164,7 +184,7 @@ pub fn parse(text: Str, enrollment: Enrollment) -> Plan {
       and allows_all_listed(result.paths, file.merges, variables)
       and result.questions.size == file.questions.size
       and every at, question in result.questions {
-        asks(question, file.questions[at], variables, result.crossings)
+        asks(question, file.questions[at], variables, result.derived)
       }
   }
 
@@ -181,9 +201,9 @@ pub fn parse(text: Str, enrollment: Enrollment) -> Plan {
   }
 
   paths = read_paths(file.merges, variables)
-  var questions = List<Question>(), crossings = List<Parts>()
+  var questions = List<Question>(), derived = List<Derived>()
   for entry in file.questions {
-    questions.push(read_question(entry, variables, edit crossings))
+    questions.push(read_question(entry, variables, edit derived))
   }
 
   Plan {
@@ -192,7 +212,7 @@ pub fn parse(text: Str, enrollment: Enrollment) -> Plan {
     thin_below: file.thin_below,
     traits,
     paths,
-    crossings,
+    derived,
     questions,
   }
 }
@@ -216,13 +236,13 @@ fn read_trait(entry: TraitEntry) -> Variable {
   variable
 }
 
-// Adds the question's crossed breakdowns to `crossings`.
+// Adds the question's crossed breakdowns and subtotals to `derived`.
 fn read_question(
   entry: QuestionEntry,
   variables: [Variable],
-  edit crossings: List<Parts>,
+  edit derived: List<Derived>,
 ) -> Question {
-  claim if succeeds { asks(result, entry, variables, crossings) }
+  claim if succeeds { asks(result, entry, variables, derived) }
 
   answers = entry.answers.map(answer => Text(answer))
   if answers.is_empty() { fail Problem { message: "{entry.column} has no answers" } }
@@ -235,10 +255,19 @@ fn read_question(
     match breakdown {
       :plain(name) => positions.push(find_variable(variables, name))
       :crossed(names) => {
-        positions.push(variables.size + crossings.size)
-        crossings.push(read_parts(names, entry.by[..at], entry.column, variables))
+        positions.push(variables.size + derived.size)
+        derived.push(:crossed(read_parts(names, entry.by[..at], entry.column, variables)))
       }
     }
+  }
+
+  for listed in entry.subtotals {
+    subtotal = read_subtotal(listed, variables) catch e {
+      fail Problem { message: "the subtotal \"{listed.name}\" of {entry.column}: {e.message}" }
+    }
+
+    positions.push(variables.size + derived.size)
+    derived.push(:subtotal(subtotal))
   }
 
   Question { column: entry.column, title: entry.title else entry.column, answers, by: positions }
@@ -261,6 +290,19 @@ fn read_parts(names: [json.Tree], earlier: [ByEntry], column: Str, variables: [V
   }
 
   Parts { first: find_variable(variables, first), second: find_variable(variables, second) }
+}
+
+fn read_subtotal(entry: SubtotalEntry, variables: [Variable]) -> Subtotal {
+  claim if succeeds { names_subtotal(entry, result, variables) }
+
+  variable = find_variable(variables, entry.of)
+  categories = entry.categories.map(name => find_category(variables[variable], name))
+  if categories.is_empty() { fail Problem { message: "it has no categories" } }
+  if Set.of(categories).size < categories.size {
+    fail Problem { message: "it lists a category twice" }
+  }
+
+  Subtotal { name: entry.name, variable, categories }
 }
 
 fn read_paths(merges: Merges, variables: [Variable]) -> List<Paths> {

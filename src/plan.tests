@@ -106,7 +106,8 @@ fn broken_down_by(entries: Str) -> Text {
 test "a crossed breakdown is numbered after the traits, and keeps its parts' order" {
   plan = read(broken_down_by(`"load", "housing", ["housing", "load"], "year", ["load", "year"]`))
   expect plan.questions[0].by == [1, 2, 3, 0, 4]
-  expect plan.crossings == [Parts { first: 2, second: 1 }, Parts { first: 1, second: 0 }]
+  expect plan.derived
+    == [:crossed(Parts { first: 2, second: 1 }), :crossed(Parts { first: 1, second: 0 })]
 }
 
 test "a crossed breakdown is two different names" {
@@ -134,4 +135,37 @@ test "both parts come earlier in the same list, on their own" {
     == `a crossed breakdown of q needs "load" on its own, earlier in the same list`
   expect refusal(broken_down_by(`"year", ["year", "age"]`))
     == `a crossed breakdown of q needs "age" on its own, earlier in the same list`
+}
+
+fn with_subtotal(fields: Str) -> Text {
+  asking(`"column": "q", "answers": ["Yes"], "subtotals": [{` + fields + `}], "by": ["load"]`)
+    + ", \"traits\": [{housing}]"
+}
+
+test "a subtotal comes after the breakdowns, which needn't include its variable or trait" {
+  plan = read(with_subtotal(`"name": "Away", "of": "housing", "categories": ["Other"]`))
+  expect plan.questions[0].by == [1, 3]
+  expect plan.derived == [:subtotal(Subtotal { name: "Away", variable: 2, categories: [1] })]
+}
+
+test "a subtotal needs distinct categories of one variable or trait, or it's refused by name" {
+  (fields, reason) = each(
+    (
+      `"age", "categories": ["First"]`,
+      `"age" isn't a variable in the enrollment totals, or a trait`,
+    ),
+    (`"year"`, "it has no categories"),
+    (`"year", "categories": []`, "it has no categories"),
+    (`"year", "categories": ["Fifth", "Senior", "Fifth"]`, "it lists a category twice"),
+    (`"year", "categories": ["Senior", "Part"]`, `year "Part" isn't in the enrollment totals`),
+    (`"housing", "categories": [""]`, `housing "" isn't among the trait's categories`),
+  )
+  expect refusal(with_subtotal(`"name": "Some", "of": ` + fields))
+    == "the subtotal \"Some\" of q: {reason}"
+}
+
+test "a subtotal's name can't be blank or have spaces around it" {
+  name = each(`""`, `"Some "`)
+  expect refusal(with_subtotal(`"of": "year", "categories": ["First"], "name": ` + name))
+    == `"questions[0].subtotals[0].name": can't be blank or have spaces around it`
 }

@@ -114,7 +114,7 @@ fn legend(plan: Plan) -> Text {
     or with one other breakdown of the question.
 
     """
-  if not plan.crossings.is_empty() {
+  if plan.derived.any(breakdown => breakdown is :crossed(_)) {
     lines.add("A crossed breakdown is also compared with both of its parts at once.\n")
   }
 
@@ -126,7 +126,7 @@ fn results_table(question: Question, results: Results, groupings: [Grouping]) ->
   rows.append(result_rows("All students", results.overall, question))
   for at, variable in question.by {
     grouping = groupings[variable]
-    for position, group in grouping.groups {
+    for position, group in grouping.listed() {
       label = "{grouping.variable}: {group.name}"
       rows.append(result_rows(label, results.breakdowns[at][position], question))
     }

@@ -11,7 +11,8 @@ import ./results { Results }
 import ./totals { Total }
 
 // `totals` has an entry for each of the enrollment's variables, and `groupings` for those, the
-// traits and the crossings. `weights` has one for each respondent, and `results` for each question.
+// traits and the derived breakdowns. `weights` has one for each respondent, and `results` for each
+// question.
 pub data Survey {
   students: Headcount,
   groupings: List<Grouping>,
@@ -61,7 +62,7 @@ pub fn weigh(enrollment: Enrollment, plan: Plan, respondents: [Respondent]) -> S
   // Each variable and trait is merged by its own paths, and has every category and respondent once.
   claim if succeeds {
     variables = enrollment.variables + plan.traits
-    result.groupings.size == variables.size + plan.crossings.size
+    result.groupings.size == variables.size + plan.derived.size
       and every at, variable in variables {
         grouping = result.groupings[at]
         categories = categories_in(respondents, at)
@@ -73,19 +74,24 @@ pub fn weigh(enrollment: Enrollment, plan: Plan, respondents: [Respondent]) -> S
       }
   }
 
-  // Raking is given the enrollment's variables, and no trait or crossing.
+  // Raking is given the enrollment's variables, and no trait or derived breakdown.
   claim before raking.rake(raked, _, _) {
     raked.size == enrollment.variables.size
       and every at, grouping in raked { groups.divides(grouping, enrollment.variables[at]) }
   }
 
-  // A crossing's cells are the pairs of its parts' merged groups.
+  // A crossing's cells are the pairs of its parts' merged groups. A subtotal goes by each
+  // respondent's own category.
   claim if succeeds {
-    every at, parts in plan.crossings {
-      cells = result.groupings[plan.paths.size + at]
-      cells.parts == parts
-        and max(parts.first, parts.second) < plan.paths.size
-        and groups.fits_its_parts(cells, result.groupings)
+    every at, breakdown in plan.derived {
+      grouping = result.groupings[plan.paths.size + at]
+      match breakdown {
+        :crossed(parts) => grouping.parts == parts
+          and max(parts.first, parts.second) < plan.paths.size
+          and groups.fits_its_parts(grouping, result.groupings)
+        :subtotal(subtotal) =>
+          groups.sets_apart(grouping, subtotal, categories_in(respondents, subtotal.variable))
+      }
     }
   }
 
@@ -121,14 +127,22 @@ pub fn weigh(enrollment: Enrollment, plan: Plan, respondents: [Respondent]) -> S
   if respondents.size > enrollment.students { fail WrongSize.too_many_respondents }
   if respondents.size < plan.min_respondents { fail WrongSize.too_few_respondents }
 
+  variables = enrollment.variables + plan.traits
   var groupings = List<Grouping>()
-  for at, variable in enrollment.variables + plan.traits {
+  for at, variable in variables {
     categories = respondents.map(respondent => respondent.categories[at])
     groupings.push(Grouping.new(variable, categories, plan.paths[at], plan.thin_below))
   }
 
-  crossed = plan.crossings.map(parts => Grouping.crossed(parts, groupings))
-  groupings.append(crossed)
+  derived = plan.derived.map(breakdown => match breakdown {
+    :crossed(parts) => Grouping.crossed(parts, groupings)
+    :subtotal(subtotal) => {
+      categories = respondents.map(respondent => respondent.categories[subtotal.variable])
+      Grouping.of_subtotal(subtotal, variables[subtotal.variable], categories)
+    }
+  })
+
+  groupings.append(derived)
 
   with_totals = groupings[..enrollment.variables.size]
   Raked { weights, has_settled } = raking.rake(with_totals, respondents.size, plan.limits)
@@ -226,8 +240,7 @@ pub proof fn nobody_is_singled_out(
     figures.respondents == answered and answered >= plan.min_respondents
   } by {
     variable = plan.questions[question].by[breakdown]
-    if variable >= plan.paths.size {
-      parts = plan.crossings[variable - plan.paths.size]
+    if plan.derived.get(variable - plan.paths.size) is some(:crossed(parts)) {
       cell_fits_label(respondents, survey.groupings, variable, parts, group)
     }
 
