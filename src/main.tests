@@ -885,6 +885,61 @@ test "a subtotal of withheld groups is printed only if enough answered in all" w
     """)
 }
 
+// Expects these results to be withheld, and no others.
+fn expect_withheld(campus: Campus, questions: [Text], labels: [Text], more_settings: [Text] = []) {
+  others = more_settings.map(setting => ", {setting}").join("")
+  with_tool(() => {
+    campus.write("\"cap\": 4, \"questions\": [{questions.join(", ")}]{others}")
+    outcome = run_command(arguments)
+    withheld = outcome.stdout.lines().filter_map(line => line.strip_suffix("withheld"))
+    expect outcome.exit_code == 0 and withheld.map(label => Text(label.trim())) == labels
+  })
+}
+
+test "a subtotal may leave out nobody or the minimum, but not fewer" with scenarios {
+  years = `"First-year", "Junior", "Senior"`
+  subtotals = [
+    subtotal("On time", "year", years),
+    subtotal("Every year", "year", years + `, "Fifth-year"`),
+  ]
+  fifth_years = each(1..=3)
+  labels: List<Text> = if fifth_years < 3 { ["year subtotal: On time"] } else { [] }
+  asked = with_subtotals(question("belong", ""), subtotals)
+  expect_withheld(fifth_year_campus(fifth_years), [asked], labels)
+}
+
+test "a subtotal that would split too few from a merged group is withheld" with scenarios {
+  asked = with_subtotals(question("belong", `"year"`), [upper_years()])
+  fifth_years = each(1..=3)
+  labels: List<Text> = if fifth_years < 3 { ["year subtotal: Upper years"] } else { [] }
+  expect_withheld(fifth_year_campus(fifth_years), [asked], labels, [fifth_into_senior])
+}
+
+test "a subtotal can't print a group that was withheld to hide a small one" with scenarios {
+  asked = with_subtotals(question("belong", `"year"`), [subtotal("Seniors", "year", `"Senior"`)])
+  labels: List<Text> = ["year: Senior", "year: Fifth-year", "year subtotal: Seniors"]
+  expect_withheld(fifth_year_campus(1), [asked], labels)
+}
+
+test "of two subtotals that differ by one student, the later is withheld" with scenarios {
+  with_fifth = subtotal("Third year on", "year", `"Junior", "Senior", "Fifth-year"`)
+  asked = with_subtotals(question("belong", ""), [upper_years(), with_fifth, upper_years()])
+  expect_withheld(fifth_year_campus(1), [asked], ["year subtotal: Third year on"])
+}
+
+test "in two tables of a column, a subtotal or a breakdown gives way to the one above"
+    with scenarios {
+  professional = subtotal("Professional", "college", `"Law", "Medicine"`)
+  subtotaled = with_subtotals(question("belong", ""), [professional])
+  by_year = question("belong", `"year"`)
+  campus = law_and_medicine_campus()
+  if each(true, false) {
+    expect_withheld(campus, [by_year, subtotaled], ["college subtotal: Professional"])
+  } else {
+    expect_withheld(campus, [subtotaled, by_year], ["year: First", "year: Graduate"])
+  }
+}
+
 test "a mistaken subtotal is refused by name, and no weights are saved" with scenarios {
   (variable, categories) = each(
     ("year", `"Junior", "Seniors"`),
