@@ -341,6 +341,25 @@ class Audit:
             listed[by] = earlier[-1]
         return alone + extra
 
+    def in_subtotal(self, column, subtotal):
+        """For everyone who answered, whether their own category is one of the subtotal's."""
+        people = zip(self.rows, self.category_of[subtotal["of"]])
+        return [category in subtotal["categories"] for row, category in people if row[column]]
+
+    def settle_subtotal(self, is_inside, earlier):
+        """Whether to withhold a subtotal. One that's printed is added to the column's `earlier`."""
+        if is_inside.count(True) < self.minimum:
+            turn = "subtotal of too few"
+        elif 0 < is_inside.count(False) < self.minimum:
+            turn = "subtotal of all but a few"
+        elif any(clash(is_inside, other, self.minimum) for other in earlier):
+            turn = "subtotal that clashes"
+        else:
+            turn = "subtotal printed"
+            earlier.append(is_inside)
+        self.turns.add(turn)
+        return turn != "subtotal printed"
+
     def check_nothing_is_revealed(self, printed):
         """Goes by what the report withholds, and not by what `settle` would."""
         is_withheld = (line[1] == "withheld" for line in printed if line[1:] and ": " in line[0])
@@ -357,6 +376,11 @@ class Audit:
                         for first, second in itertools.product(*parts):
                             assert not leaks(breakdown, first, second, self.minimum), f"{by} leaks"
                 earlier.append((by, breakdown))
+            for subtotal in question.get("subtotals", []):
+                if not next(is_withheld):
+                    is_inside = self.in_subtotal(question["column"], subtotal)
+                    assert min(collections.Counter(is_inside).values()) >= self.minimum, subtotal
+                    earlier.append((subtotal, is_inside))
         for column, breakdowns in by_column.items():
             for (_, first), (_, second) in itertools.combinations(breakdowns, 2):
                 if len(first) < self.minimum:
@@ -377,6 +401,12 @@ class Audit:
             for at, label in enumerate(self.labels(by)):
                 replies = [reply for reply, group in zip(everyone, group_of) if group == at]
                 yield from result_lines(label, question, replies, at in withheld)
+        for subtotal in question.get("subtotals", []):
+            label = f"{subtotal['of']} subtotal: {subtotal['name']}"
+            is_inside = self.in_subtotal(column, subtotal)
+            replies = list(itertools.compress(everyone, is_inside))
+            is_withheld = self.settle_subtotal(is_inside, earlier)
+            yield from result_lines(label, question, replies, is_withheld)
 
     def lines(self, printed):
         lines = self.summary_lines() + self.totals_lines(printed)
@@ -518,10 +548,11 @@ def audit_three_hundred_cells():
     assert withheld == ["c0 × c0", "c0 × c4", "c59 × c0", "c59 × c4"] * 10
 
 
-audit_sixty_categories()
-audit_three_hundred_cells()
-audit_nested_surveys()
-audit_surveys_with_traits()
-audit_crossed_surveys()
-audit_campus_surveys()
-audit_varied_surveys()
+if __name__ == "__main__":
+    audit_sixty_categories()
+    audit_three_hundred_cells()
+    audit_nested_surveys()
+    audit_surveys_with_traits()
+    audit_crossed_surveys()
+    audit_campus_surveys()
+    audit_varied_surveys()
