@@ -14,13 +14,13 @@ pub data Parts { first: Size, second: Size }
 pub data Subtotal { name: Text, variable: Size, categories: List<Size> }
 
 // `group_of` has each respondent's position among the groups. If it has `parts`, its groups are the
-// cells of a crossed breakdown.
+// cells of a crossed breakdown. If it has a `subtotal`, they're that and everyone else.
 pub type Grouping {
   pub readonly variable: Text,
   pub readonly groups: List<Group>,
   pub readonly group_of: List<Size>,
   pub readonly parts: Parts? = none,
-  pub readonly is_subtotal: Bool = false,
+  pub readonly subtotal: Subtotal? = none,
 }
   claim every group in @group_of { group < @groups.size }
   claim every at, group in @groups { group.respondents == @group_of.count(each => each == at) }
@@ -98,7 +98,7 @@ pub fn Grouping.new(
   require paths.next.size == variable.categories.size
   require every category in categories { category < variable.categories.size }
 
-  claim divides(result, variable) and result.parts is none
+  claim divides(result, variable) and result.parts is none and result.subtotal is none
   claim places_each_once(result, categories)
   claim keeps_to_paths(result, paths)
   claim merges_when_thin(result, categories, paths, thin_below)
@@ -200,7 +200,7 @@ pub fn Grouping.crossed(parts: Parts, groupings: [Grouping]) -> Grouping {
   require parts.first < groupings.size, parts.second < groupings.size
   require groupings[parts.first].group_of.size == groupings[parts.second].group_of.size
 
-  claim result.parts == parts and fits_its_parts(result, groupings)
+  claim result.parts == parts and result.subtotal is none and fits_its_parts(result, groupings)
 
   first = groupings[parts.first]
   second = groupings[parts.second]
@@ -220,7 +220,7 @@ pub fn Grouping.crossed(parts: Parts, groupings: [Grouping]) -> Grouping {
 
 // Whether the first of two groups has just the respondents in the subtotal's categories.
 pub spec fn sets_apart(grouping: Grouping, subtotal: Subtotal, categories: [Size]) -> Bool {
-  grouping.is_subtotal
+  grouping.subtotal == subtotal
     and grouping.parts is none
     and grouping.groups.size == 2
     and grouping.group_of.size == categories.size
@@ -247,7 +247,7 @@ pub fn Grouping.of_subtotal(
     variable: "{variable.name} subtotal",
     groups: [derived_group(subtotal.name, 0, counts), derived_group("Everyone else", 1, counts)],
     group_of,
-    is_subtotal: true,
+    subtotal,
   }
 }
 
@@ -258,5 +258,5 @@ fn derived_group(name: Str, position: Size, counts: [Size]) -> Group {
 
 // The groups that get a line in the report.
 pub fn Grouping.listed(self) -> [Group] {
-  if @is_subtotal { @groups[..1] } else { @groups }
+  if @subtotal is none { @groups } else { @groups[..1] }
 }

@@ -67,6 +67,7 @@ pub fn weigh(enrollment: Enrollment, plan: Plan, respondents: [Respondent]) -> S
         grouping = result.groupings[at]
         categories = categories_in(respondents, at)
         grouping.parts is none
+          and grouping.subtotal is none
           and groups.divides(grouping, variable)
           and groups.places_each_once(grouping, categories)
           and groups.keeps_to_paths(grouping, plan.paths[at])
@@ -87,6 +88,7 @@ pub fn weigh(enrollment: Enrollment, plan: Plan, respondents: [Respondent]) -> S
       grouping = result.groupings[plan.paths.size + at]
       match breakdown {
         :crossed(parts) => grouping.parts == parts
+          and grouping.subtotal is none
           and max(parts.first, parts.second) < plan.paths.size
           and groups.fits_its_parts(grouping, result.groupings)
         :subtotal(subtotal) =>
@@ -202,7 +204,12 @@ spec fn has_category(
     and found.members.has(respondent.categories.get(variable) else 0)
 }
 
-// Whether a group's label describes a respondent. A cell's names a group of each part.
+spec fn is_in(respondent: Respondent, subtotal: groups.Subtotal) -> Bool {
+  subtotal.categories.has(respondent.categories.get(subtotal.variable) else 0)
+}
+
+// Whether a group's label describes a respondent. A cell's names a group of each part, and a
+// subtotal's second group is everyone else.
 spec fn fits_label(
   respondent: Respondent,
   groupings: [Grouping],
@@ -210,6 +217,7 @@ spec fn fits_label(
   group: Int,
 ) -> Bool {
   grouping = groupings.get(variable) else return false
+  if grouping.subtotal is some(subtotal) { return is_in(respondent, subtotal) == (group == 0) }
   parts = grouping.parts else return has_category(respondent, groupings, variable, group)
   columns = groupings.get(parts.second)?.groups.size else 0
   columns > 0
@@ -247,6 +255,39 @@ pub proof fn nobody_is_singled_out(
     counts_the_same_people(
       respondents, survey.groupings, variable, group, question, respondents.size,
     )
+  }
+}
+
+// The same harm from a subtotal: too few who answered are in it, or subtracting it from the overall
+// result leaves too few. `breakdown` is its position in the question's `by`.
+pub proof fn no_subtotal_singles_anyone_out(
+  enrollment: Enrollment,
+  plan: Plan,
+  respondents: [Respondent],
+  survey: Survey,
+  question: Size,
+  breakdown: Size,
+) {
+  require weigh(enrollment, plan, respondents) returns weighed and identical(weighed, survey)
+  require question < plan.questions.size, breakdown < plan.questions[question].by.size
+
+  spec position = plan.questions[question].by[breakdown]
+  claim if plan.derived.get(position - plan.paths.size) is some(:subtotal(subtotal))
+      and survey.results[question].breakdowns[breakdown].first() is some(some(figures)) {
+    inside = respondents.count(
+      respondent => is_in(respondent, subtotal)
+        and respondent.answers.get(question) is some(some(_))
+    )
+    outside = respondents.count(
+      respondent => not is_in(respondent, subtotal)
+        and respondent.answers.get(question) is some(some(_))
+    )
+    figures.respondents == inside
+      and inside >= plan.min_respondents
+      and not 0 < outside < plan.min_respondents
+  } by {
+    counts_the_same_people(respondents, survey.groupings, position, 0, question, respondents.size)
+    counts_the_same_people(respondents, survey.groupings, position, 1, question, respondents.size)
   }
 }
 

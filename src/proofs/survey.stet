@@ -22,6 +22,7 @@ proof fn cell_fits_label(
 ) {
   require variable < groupings.size, cell < groupings[variable].groups.size
   require groupings[variable].parts == parts, groups.fits_its_parts(groupings[variable], groupings)
+  require groupings[variable].subtotal is none
   require groups.places_each_once(groupings[parts.first], categories_in(respondents, parts.first))
   require groups.places_each_once(groupings[parts.second], categories_in(respondents, parts.second))
   claim has_just_labeled(respondents, groupings, variable, cell)
