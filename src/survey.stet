@@ -2,8 +2,9 @@
 part proofs/survey
 
 import ./clashes { Breakdown }
-import ./enrollment { Enrollment, Headcount }
+import ./enrollment { Enrollment, Headcount, Variable }
 import ./groups { Grouping }
+import ./merging { Paths }
 import ./plan { Plan, Question }
 import ./raking { Raked, Weight }
 import ./responses { Respondent }
@@ -48,6 +49,21 @@ spec fn breakdowns_of(
   earlier + results.first_breakdowns(question, published[count - 1].breakdowns, question.by.size)
 }
 
+spec fn is_merged_from(
+  grouping: Grouping,
+  variable: Variable,
+  categories: [Size],
+  paths: Paths,
+  thin_below: Int,
+) -> Bool {
+  grouping.parts is none
+    and grouping.subtotal is none
+    and groups.divides(grouping, variable)
+    and groups.places_each_once(grouping, categories)
+    and groups.keeps_to_paths(grouping, paths)
+    and groups.merges_when_thin(grouping, categories, paths, thin_below)
+}
+
 pub fn weigh(enrollment: Enrollment, plan: Plan, respondents: [Respondent]) -> Survey {
   require plan.paths.size == enrollment.variables.size + plan.traits.size
 
@@ -64,14 +80,8 @@ pub fn weigh(enrollment: Enrollment, plan: Plan, respondents: [Respondent]) -> S
     variables = enrollment.variables + plan.traits
     result.groupings.size == variables.size + plan.derived.size
       and every at, variable in variables {
-        grouping = result.groupings[at]
         categories = categories_in(respondents, at)
-        grouping.parts is none
-          and grouping.subtotal is none
-          and groups.divides(grouping, variable)
-          and groups.places_each_once(grouping, categories)
-          and groups.keeps_to_paths(grouping, plan.paths[at])
-          and groups.merges_when_thin(grouping, categories, plan.paths[at], plan.thin_below)
+        is_merged_from(result.groupings[at], variable, categories, plan.paths[at], plan.thin_below)
       }
   }
 
@@ -132,6 +142,11 @@ pub fn weigh(enrollment: Enrollment, plan: Plan, respondents: [Respondent]) -> S
   variables = enrollment.variables + plan.traits
   var groupings = List<Grouping>()
   for at, variable in variables {
+    invariant groupings.size == at and every done, grouping in groupings {
+      own = categories_in(respondents, done)
+      is_merged_from(grouping, variables[done], own, plan.paths[done], plan.thin_below)
+    }
+
     categories = respondents.map(respondent => respondent.categories[at])
     groupings.push(Grouping.new(variable, categories, plan.paths[at], plan.thin_below))
   }
@@ -144,7 +159,9 @@ pub fn weigh(enrollment: Enrollment, plan: Plan, respondents: [Respondent]) -> S
     }
   })
 
+  spec plain = groupings
   groupings.append(derived)
+  prove every at, grouping in plain { groupings[at] == grouping }
 
   with_totals = groupings[..enrollment.variables.size]
   Raked { weights, has_settled } = raking.rake(with_totals, respondents.size, plan.limits)
@@ -327,19 +344,8 @@ pub proof fn no_two_breakdowns_clash(
     breakdowns = survey.results[second.question].breakdowns
     others = breakdowns_of(question.column, plan.questions, survey.results, second.question)
     own = results.first_breakdowns(question, breakdowns, second.breakdown)
-    is_withheld = breakdowns[second.breakdown].map(shown => shown is none)
-    prove not is_withheld.all(each => each)
-    prove not clashes.clashes_with_any(
-      survey.groupings[question.by[second.breakdown]],
-      is_withheld,
-      others + own,
-      answers_to(respondents, second.question),
-      survey.groupings,
-      plan.min_respondents,
-    )
     if first.question < second.question {
       has_every_breakdown(plan.questions, survey.results, first, second.question)
-      prove every at, other in others { (others + own)[at] == other }
     } else {
       prove (others + own)[others.size + first.breakdown] == own[first.breakdown]
     }
