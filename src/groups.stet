@@ -242,10 +242,11 @@ pub fn Grouping.of_subtotal(
   claim sets_apart(result, subtotal, categories)
 
   group_of = categories.map(category => Size(if subtotal.categories.has(category) { 0 } else { 1 }))
-  counts = count_each(group_of, 2)
+  names: List<Text> = [subtotal.name, "Everyone else"]
+  counts = count_each(group_of, names.size)
   Grouping {
     variable: "{variable.name} subtotal",
-    groups: [derived_group(subtotal.name, 0, counts), derived_group("Everyone else", 1, counts)],
+    groups: List.filled_by(counts.size, at => derived_group(names[at], at, counts)),
     group_of,
     subtotal,
   }
