@@ -139,12 +139,27 @@ def leaks(cells, first, second, minimum):
     return clash([first[at] for at in hidden], [second[at] for at in hidden], minimum)
 
 
+def pieces(subtotals):
+    """Each person's piece, given whether each is in each subtotal."""
+    return list(zip(*subtotals))
+
+
 def is_crossed(by):
     return isinstance(by, list)
 
 
 def heading(title):
     return [[title], ["=" * len(title)]]
+
+
+class Above:
+    """What has been printed of one column: its breakdowns, and each variable's subtotals."""
+
+    def __init__(self):
+        self.breakdowns, self.subtotals = [], {}
+
+    def pieces(self, but=None):
+        return [pieces(subtotals) for of, subtotals in self.subtotals.items() if of != but]
 
 
 class Audit:
@@ -321,8 +336,10 @@ class Audit:
 
         def reveals(groups):
             breakdown = pooled(group_of, alone + groups)
-            if any(clash(breakdown, other, self.minimum) for other in earlier):
+            if any(clash(breakdown, other, self.minimum) for other in earlier.breakdowns):
                 return "clash"
+            if any(clash(breakdown, other, self.minimum) for other in earlier.pieces()):
+                return "clash with pieces"
             if is_crossed(by) and leaks(breakdown, listed[by[0]], listed[by[1]], self.minimum):
                 return "leak"
             return None
@@ -336,9 +353,9 @@ class Audit:
             if not reveals([at for at in extra if at != group]):
                 extra.remove(group)
                 self.turns.add("printed again")
-        earlier.append(pooled(group_of, alone + extra))
+        earlier.breakdowns.append(pooled(group_of, alone + extra))
         if not is_crossed(by):
-            listed[by] = earlier[-1]
+            listed[by] = earlier.breakdowns[-1]
         return alone + extra
 
     def in_subtotal(self, column, subtotal):
@@ -346,24 +363,30 @@ class Audit:
         people = zip(self.rows, self.category_of[subtotal["of"]])
         return [category in subtotal["categories"] for row, category in people if row[column]]
 
-    def settle_subtotal(self, is_inside, earlier):
+    def settle_subtotal(self, of, is_inside, earlier):
         """Whether to withhold a subtotal. One that's printed is added to the column's `earlier`."""
+        if_printed = earlier.subtotals.get(of, []) + [is_inside]
+        piece_of = pieces(if_printed)
         if is_inside.count(True) < self.minimum:
             turn = "subtotal of too few"
         elif 0 < is_inside.count(False) < self.minimum:
             turn = "subtotal of all but a few"
-        elif any(clash(is_inside, other, self.minimum) for other in earlier):
+        elif min(collections.Counter(piece_of).values()) < self.minimum:
+            turn = "subtotal that cuts a small piece"
+        elif any(clash(piece_of, other, self.minimum) for other in earlier.breakdowns):
             turn = "subtotal that clashes"
+        elif any(clash(piece_of, other, self.minimum) for other in earlier.pieces(but=of)):
+            turn = "subtotal that clashes with pieces"
         else:
             turn = "subtotal printed"
-            earlier.append(is_inside)
+            earlier.subtotals[of] = if_printed
         self.turns.add(turn)
         return turn != "subtotal printed"
 
     def check_nothing_is_revealed(self, printed):
         """Goes by what the report withholds, and not by what `settle` would."""
         is_withheld = (line[1] == "withheld" for line in printed if line[1:] and ": " in line[0])
-        by_column = collections.defaultdict(list)
+        by_column, subtotals = collections.defaultdict(list), collections.defaultdict(list)
         for question in self.plan["questions"]:
             earlier = by_column[question["column"]]
             for by in question["by"]:
@@ -381,6 +404,11 @@ class Audit:
                     is_inside = self.in_subtotal(question["column"], subtotal)
                     assert min(collections.Counter(is_inside).values()) >= self.minimum, subtotal
                     earlier.append((subtotal, is_inside))
+                    subtotals[question["column"], subtotal["of"]].append(is_inside)
+        for (column, of), shown in subtotals.items():
+            sizes = collections.Counter(pieces(shown)).values()
+            assert min(sizes) >= self.minimum, f"the subtotals of {of} cut a piece of {min(sizes)}"
+            by_column[column].append((of, pieces(shown)))
         for column, breakdowns in by_column.items():
             for (_, first), (_, second) in itertools.combinations(breakdowns, 2):
                 if len(first) < self.minimum:
@@ -405,7 +433,7 @@ class Audit:
             label = f"{subtotal['of']} subtotal: {subtotal['name']}"
             is_inside = self.in_subtotal(column, subtotal)
             replies = list(itertools.compress(everyone, is_inside))
-            is_withheld = self.settle_subtotal(is_inside, earlier)
+            is_withheld = self.settle_subtotal(subtotal["of"], is_inside, earlier)
             yield from result_lines(label, question, replies, is_withheld)
 
     def lines(self, printed):
@@ -415,7 +443,7 @@ class Audit:
             lines += [[line] for line in LEGEND.format(self.minimum).splitlines()]
         if any(is_crossed(by) for question in self.plan["questions"] for by in question["by"]):
             lines.append([CROSSED_LEGEND])
-        earlier = collections.defaultdict(list)
+        earlier = collections.defaultdict(Above)
         for question in self.plan["questions"]:
             lines += self.question_lines(question, earlier[question["column"]])
         return lines

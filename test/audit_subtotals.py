@@ -8,15 +8,18 @@ import made_up
 from audit import audit, check_only_adds
 
 counts = collections.Counter()
-for seed in range(300):
+for seed in range(600):
     print("survey with subtotals", seed, file=sys.stderr)
     rng = random.Random(seed)
     make = [made_up.varied_survey, made_up.nested_survey, made_up.crossed_survey][seed % 3]
-    totals, rows, plan = made_up.with_subtotals(rng, *made_up.with_traits(rng, *make(rng)))
+    most = 3 if seed < 300 else 10
+    totals, rows, plan = made_up.with_subtotals(rng, *made_up.with_traits(rng, *make(rng)), most)
     counts.update(audit(totals, rows, plan)[1])
     if plan["questions"]:
         *above, last = plan["questions"][: rng.randint(1, len(plan["questions"]))]
         shorter = dict(last, subtotals=last["subtotals"][: rng.randint(0, 1)])
         check_only_adds(totals, rows, dict(plan, questions=above + [shorter]), plan)
-for turn in ["of too few", "of all but a few", "that clashes", "printed"]:
+reasons = ["of too few", "of all but a few", "that cuts a small piece", "that clashes"]
+for turn in reasons + ["that clashes with pieces", "printed"]:
     assert counts[f"subtotal {turn}"] >= 20, counts
+assert counts["withheld for a clash with pieces"] >= 20, counts

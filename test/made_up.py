@@ -157,12 +157,12 @@ def with_traits(rng, totals, rows, plan):
     return totals, rows, plan
 
 
-def with_subtotals(rng, totals, rows, plan):
+def with_subtotals(rng, totals, rows, plan, most=3):
     """Gives the questions subtotals, of any categories of any variable or trait."""
     names = {**totals, **{trait["column"]: trait["categories"] for trait in plan["traits"]}}
     for question in plan["questions"]:
         question["subtotals"] = []
-        for at, of in enumerate(rng.choices(list(names), k=rng.randint(0, 3))):
+        for at, of in enumerate(rng.choices(list(names), k=rng.randint(0, most))):
             categories = rng.sample(list(names[of]), rng.randint(1, len(names[of])))
             question["subtotals"].append({"name": f"s{at}", "of": of, "categories": categories})
     return totals, rows, plan
