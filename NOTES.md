@@ -1,8 +1,7 @@
 # Notes
 
 ## Open questions about the spec
-- Should a subtotal with enough answers be withheld when it would give a student away? The ticket mentions only too few answers. But "Junior" and "Senior + Fifth-year", less a subtotal of juniors and seniors, is the answer of a lone fifth-year. For now rules 7 and 9 and the legend's promise win, and the subtotal is withheld. Where a column is listed twice, a breakdown in the later table gives way to a subtotal in the earlier one.
-- Should three subtotals be compared at once? One of juniors, seniors and fifth-years, less one of juniors and one of seniors, leaves the fifth-years. For now that's a combination of three breakdowns, which isn't guarded against, and rule 10 has them printed.
+None.
 
 ## Rules that must always hold
 1. Categories are merged only along the paths that the office has allowed.
@@ -13,12 +12,12 @@
 6. Margins reflect the weighting: uneven weights make them wider.
 7. Subtracting a breakdown's printed groups from the overall result never leaves a result from fewer than the minimum.
 8. A category is merged into another only when it's thin.
-9. No two breakdowns of a question, as printed, clash (README.md says what that means).
-10. A result with enough answers is withheld only for rule 7, or because printing it would make a clash or a leak.
+9. No two breakdowns of a question, as printed, clash (README.md says what that means). The pieces that a variable's or trait's printed subtotals cut count as one breakdown.
+10. A result with enough answers is withheld only for rule 7, or because printing it would make a clash, a leak or a piece that breaks rule 14.
 11. No crossed breakdown, as printed, leaks (README.md says what that means).
 12. Every rule about merging and withholding holds for traits, and every rule about withholding for cells.
 13. Adding a trait, or a breakdown after the others, changes no weight and no result that was there before. A question's subtotals come after all of its `by`, so one may give way to a new entry there.
-14. Every rule about withholding holds for a subtotal, as a breakdown into two groups: those in its categories, and everyone else.
+14. No piece holds at least 1 answer but fewer than the minimum.
 15. A subtotal's figures come from just the respondents in its categories who answered, each counted once, at their usual weight.
 16. A subtotal changes no weight, no merge and no result above it.
 

@@ -6,13 +6,20 @@
 //
 // Subtracting a crossed breakdown's printed cells from its two parts leaves those parts for just
 // the people in its withheld cells. It leaks if what's left of them clashes.
+//
+// The printed subtotals of one variable count as one breakdown, whose groups are their pieces.
 part proofs/clashes, proofs/leaks
 
 import ./cuts { Cut, Graph, Link }
-import ./groups { Grouping }
+import ./groups { Grouping, Subtotal }
+import ./pieces
 
 // A breakdown as it's printed. `is_withheld` has an entry for each of the variable's groups.
 pub data Breakdown { variable: Size, is_withheld: List<Bool> }
+
+// A breakdown as it's compared with others. `group_of` has each respondent's group or piece.
+pub data Division { group_of: List<Size>, is_withheld: List<Bool> }
+  where every group in group_of { group < is_withheld.size }
 
 // Which groups are chosen from each of two breakdowns.
 pub spec data Choice { first: List<Bool>, second: List<Bool> }
@@ -28,25 +35,25 @@ spec fn keeps_withheld_together(is_chosen: [Bool], is_withheld: [Bool]) -> Bool 
 // How many of the first `count` respondents answered, and are on just one side of a choice.
 spec fn on_one_side(
   choice: Choice,
-  first: Grouping,
-  second: Grouping,
+  first: [Size],
+  second: [Size],
   answers: [Size?],
   count: Int,
 ) -> Int {
-  if not 0 < count <= min(answers.size, min(first.group_of.size, second.group_of.size)) { return 0 }
+  if not 0 < count <= min(answers.size, min(first.size, second.size)) { return 0 }
   is_counted = answers[count - 1] is not none
-    and is_marked(choice.first, first.group_of[count - 1])
-      != is_marked(choice.second, second.group_of[count - 1])
+    and is_marked(choice.first, first[count - 1]) != is_marked(choice.second, second[count - 1])
   on_one_side(choice, first, second, answers, count - 1) + if is_counted { 1 } else { 0 }
 }
 
 spec fn is_marked(marks: [Bool], group: Int) -> Bool { 0 <= group < marks.size and marks[group] }
 
-// Whether two breakdowns clash, given their variables and which of their groups are withheld.
+// Whether two breakdowns clash, given each respondent's group in them and which groups are
+// withheld.
 pub spec fn clash(
-  first: Grouping,
+  first: [Size],
   first_withheld: [Bool],
-  second: Grouping,
+  second: [Size],
   second_withheld: [Bool],
   answers: [Size?],
   minimum: Int,
@@ -58,25 +65,63 @@ pub spec fn clash(
   }
 }
 
+pub spec fn printed_subtotals(earlier: [Breakdown], groupings: [Grouping]) -> [Subtotal] {
+  earlier
+    .filter(other => other.is_withheld.first() == false)
+    .filter_map(other => groupings.get(other.variable)?.subtotal)
+}
+
+// The pieces that some subtotals cut a variable into. None is withheld.
+pub spec fn pieces_of(subtotals: [Subtotal], variable: Int, grouping: Grouping) -> Division {
+  Division {
+    group_of: grouping.category_of.map(category => pieces.piece_of(subtotals, variable, category)),
+    is_withheld: range_list(0, grouping.category_count).map(_ => false),
+  }
+}
+
+// A subtotal stands for the pieces that all the printed `subtotals` cut its variable into.
+pub spec fn as_compared(
+  breakdown: Breakdown,
+  subtotals: [Subtotal],
+  groupings: [Grouping],
+) -> Division? {
+  grouping = try groupings.get(breakdown.variable)
+  if grouping.subtotal is some(subtotal) {
+    return pieces_of(subtotals, subtotal.variable, try groupings.get(subtotal.variable))
+  }
+
+  if breakdown.is_withheld.size != grouping.groups.size { return none }
+  Division { group_of: grouping.group_of, is_withheld: breakdown.is_withheld }
+}
+
 pub spec fn clashes_with_any(
-  grouping: Grouping,
+  group_of: [Size],
   is_withheld: [Bool],
   earlier: [Breakdown],
   answers: [Size?],
   groupings: [Grouping],
   minimum: Int,
 ) -> Bool {
-  any other in earlier {
-    other.variable < groupings.size
-      and clash(
-        grouping,
-        is_withheld,
-        groupings[other.variable],
-        other.is_withheld,
-        answers,
-        minimum,
-      )
+  any breakdown in earlier {
+    as_compared(breakdown, printed_subtotals(earlier, groupings), groupings) is some(other)
+      and clash(group_of, is_withheld, other.group_of, other.is_withheld, answers, minimum)
   }
+}
+
+// Whether, with a subtotal printed, a piece would hold too few answers or the pieces would clash.
+pub spec fn cuts_too_fine(
+  subtotal: Subtotal,
+  earlier: [Breakdown],
+  answers: [Size?],
+  groupings: [Grouping],
+  minimum: Int,
+) -> Bool {
+  grouping = groupings.get(subtotal.variable) else return true
+  cut = pieces_of(printed_subtotals(earlier, groupings) + [subtotal], subtotal.variable, grouping)
+  clashes_with_any(cut.group_of, cut.is_withheld, earlier, answers, groupings, minimum)
+    or any piece in 0..grouping.category_count {
+      0 < groups.answered_in(answers, cut.group_of, piece, answers.size) < minimum
+    }
 }
 
 // The answers, as if all but those in the withheld groups had skipped the question.
@@ -100,9 +145,9 @@ pub spec fn leaks(
   parts.first < groupings.size
     and parts.second < groupings.size
     and clash(
-      groupings[parts.first],
+      groupings[parts.first].group_of,
       earlier[first].is_withheld,
-      groupings[parts.second],
+      groupings[parts.second].group_of,
       earlier[second].is_withheld,
       only_withheld(answers, grouping, is_withheld),
       minimum,
@@ -118,7 +163,7 @@ spec fn leaks_or_clashes(
   minimum: Int,
 ) -> Bool {
   leaks(grouping, is_withheld, earlier, answers, groupings, minimum)
-    or clashes_with_any(grouping, is_withheld, earlier, answers, groupings, minimum)
+    or clashes_with_any(grouping.group_of, is_withheld, earlier, answers, groupings, minimum)
 }
 
 // Whether a breakdown that prints anything neither leaks nor clashes with an earlier one, and it
@@ -179,15 +224,17 @@ pub fn settle(
   claim is_settled(grouping, result, alone, earlier, answers, groupings, minimum)
 
   parts = printed_parts(grouping, earlier)
-  overlaps = earlier.map(other => overlaps_of(grouping, groupings[other.variable], answers))
+  own = Division { group_of: grouping.group_of, is_withheld: alone }
+  others = divisions_of(earlier, groupings)
+  overlaps = others.map(other => overlaps_of(own, other, answers))
 
   prove every marks: List<Bool> {
     if marks.size == alone.size {
-      cuts_any(marks, earlier, overlaps, minimum)
-        == clashes_with_any(grouping, marks, earlier, answers, groupings, minimum)
+      cuts_any(marks, others, overlaps, minimum)
+        == clashes_with_any(grouping.group_of, marks, earlier, answers, groupings, minimum)
     }
   } by {
-    cuts_are_clashes(grouping, marks, earlier, overlaps, answers, groupings, minimum)
+    cuts_are_clashes(own, marks, others, overlaps, earlier, answers, groupings, minimum)
   }
 
   prove every marks: List<Bool> {
@@ -203,7 +250,7 @@ pub fn settle(
 
   var is_withheld = copy alone, extra = List<Size>()
   while has_leak(is_withheld, parts, counts, minimum)
-      or has_clash(is_withheld, earlier, overlaps, minimum) {
+      or has_clash(is_withheld, others, overlaps, minimum) {
     invariant every group, withheld in is_withheld {
       withheld == (alone[group] or extra.has(group))
     }
@@ -218,14 +265,14 @@ pub fn settle(
   for at, group in reverse extra {
     invariant is_withheld.all(each => each)
       or not (cuts_cells(is_withheld, parts, counts, minimum)
-        or cuts_any(is_withheld, earlier, overlaps, minimum))
+        or cuts_any(is_withheld, others, overlaps, minimum))
     invariant every other, withheld in is_withheld {
       if alone[other] {
         withheld
       } else if withheld and not extra[..at].has(other) {
         if_printed = is_withheld.with_item_at(other, false)
         cuts_cells(if_printed, parts, counts, minimum)
-          or cuts_any(if_printed, earlier, overlaps, minimum)
+          or cuts_any(if_printed, others, overlaps, minimum)
       }
     }
 
@@ -242,7 +289,7 @@ pub fn settle(
 
     is_withheld[group] = false
     if has_leak(is_withheld, parts, counts, minimum)
-        or has_clash(is_withheld, earlier, overlaps, minimum) {
+        or has_clash(is_withheld, others, overlaps, minimum) {
       is_withheld[group] = true
     }
   }
@@ -256,10 +303,90 @@ fn smallest_printed(counts: [Int], is_withheld: [Bool]) -> Size? {
   positions.filter(group => not is_withheld[group]).min_by(group => counts[group])
 }
 
-// Has a node for each group of the first variable, and then for each of the second. A link is the
+// Whether a subtotal has to be withheld for the pieces that it would cut, with the earlier ones.
+pub fn would_cut_too_fine(
+  subtotal: Subtotal,
+  earlier: [Breakdown],
+  answers: [Size?],
+  groupings: [Grouping],
+  minimum: Int,
+) -> Bool {
+  claim result == cuts_too_fine(subtotal, earlier, answers, groupings, minimum)
+
+  own = cut_into_pieces(subtotals_in(earlier, groupings) + [subtotal], subtotal.variable, groupings)
+  var counts = List.filled(own.is_withheld.size, 0)
+  for respondent, answer in answers {
+    invariant every piece, count in counts {
+      count == groups.answered_in(answers, own.group_of, piece, respondent)
+    }
+
+    counts[own.group_of[respondent]] += if answer is none { 0 } else { 1 }
+  }
+
+  if counts.any(count => 0 < count < minimum) { return true }
+
+  others = divisions_of(earlier, groupings)
+  overlaps = others.map(other => overlaps_of(own, other, answers))
+  proof cuts_are_clashes(
+    own, own.is_withheld, others, overlaps, earlier, answers, groupings, minimum,
+  )
+  has_clash(own.is_withheld, others, overlaps, minimum)
+}
+
+fn subtotals_in(earlier: [Breakdown], groupings: [Grouping]) -> List<Subtotal> {
+  claim result == printed_subtotals(earlier, groupings)
+
+  earlier
+    .filter(other => other.is_withheld.first() == false)
+    .filter_map(other => groupings[other.variable].subtotal)
+}
+
+fn cut_into_pieces(subtotals: [Subtotal], variable: Size, groupings: [Grouping]) -> Division {
+  require variable < groupings.size
+
+  claim result == pieces_of(subtotals, variable, groupings[variable])
+
+  Division {
+    group_of: pieces.cut(subtotals, variable, groupings[variable]),
+    is_withheld: List.filled(groupings[variable].category_count, false),
+  }
+}
+
+// Returns what a later breakdown is compared with, which has each variable's pieces just once.
+fn divisions_of(earlier: [Breakdown], groupings: [Grouping]) -> List<Division> {
+  require every other in earlier {
+    other.variable < groupings.size
+      and other.is_withheld.size == groupings[other.variable].groups.size
+  }
+
+  claim are_compared_as(result, earlier, printed_subtotals(earlier, groupings), groupings)
+
+  subtotals = subtotals_in(earlier, groupings)
+  var divisions = List<Division>(), cut_variables = List<Size>()
+  for at, other in earlier {
+    invariant are_compared_as(divisions, earlier[..at], subtotals, groupings)
+    invariant every variable in cut_variables {
+      variable < groupings.size
+        and divisions.has(pieces_of(subtotals, variable, groupings[variable]))
+    }
+
+    grouping = groupings[other.variable]
+    if grouping.subtotal is some(subtotal) {
+      if cut_variables.has(subtotal.variable) { continue }
+      cut_variables.push(subtotal.variable)
+      divisions.push(cut_into_pieces(subtotals, subtotal.variable, groupings))
+    } else {
+      divisions.push(Division { group_of: grouping.group_of, is_withheld: other.is_withheld })
+    }
+  }
+
+  divisions
+}
+
+// Has a node for each group of the first breakdown, and then for each of the second. A link is the
 // people who answered and are in both of its groups. So a choice of groups is a cut, and the people
 // on just one side are the links that cross it.
-fn overlaps_of(first: Grouping, second: Grouping, answers: [Size?]) -> Graph {
+fn overlaps_of(first: Division, second: Division, answers: [Size?]) -> Graph {
   require first.group_of.size == answers.size, second.group_of.size == answers.size
 
   claim stands_for(result, first, second, answers)
@@ -270,31 +397,33 @@ fn overlaps_of(first: Grouping, second: Grouping, answers: [Size?]) -> Graph {
       shared.entry_list()
           .sum(entry => if cut.has(entry.key.0) != cut.has(entry.key.1) { entry.value } else { 0 })
         == on_one_side(
-          choice_of(cut, first.groups.size, second.groups.size),
-          first,
-          second,
+          choice_of(cut, first.is_withheld.size, second.is_withheld.size),
+          first.group_of,
+          second.group_of,
           answers,
           respondent,
         )
     }
 
     if answer is none { continue }
-    shared.increment((first.group_of[respondent], first.groups.size + second.group_of[respondent]))
+    shared.increment(
+      (first.group_of[respondent], first.is_withheld.size + second.group_of[respondent])
+    )
   }
 
   Graph {
-    nodes: first.groups.size + second.groups.size,
+    nodes: first.is_withheld.size + second.is_withheld.size,
     links: shared.map((ends, size) => Link { from: ends.0, to: ends.1, size }),
   }
 }
 
-// `overlaps` has this breakdown's overlaps with each of the earlier ones.
-fn has_clash(is_withheld: [Bool], earlier: [Breakdown], overlaps: [Graph], minimum: Int) -> Bool {
-  require overlaps.size == earlier.size
+// `overlaps` has this breakdown's overlaps with each of the others.
+fn has_clash(is_withheld: [Bool], others: [Division], overlaps: [Graph], minimum: Int) -> Bool {
+  require overlaps.size == others.size
 
-  claim result == cuts_any(is_withheld, earlier, overlaps, minimum)
+  claim result == cuts_any(is_withheld, others, overlaps, minimum)
 
-  for at, other in earlier {
+  for at, other in others {
     if can_reveal(overlaps[at], is_withheld, other.is_withheld, minimum) { return true }
   }
 

@@ -14,14 +14,18 @@ pub data Parts { first: Size, second: Size }
 pub data Subtotal { name: Text, variable: Size, categories: List<Size> }
 
 // `group_of` has each respondent's position among the groups. If it has `parts`, its groups are the
-// cells of a crossed breakdown. If it has a `subtotal`, they're that and everyone else.
+// cells of a crossed breakdown. If it has a `subtotal`, they're that and everyone else. If it has
+// neither, `category_of` has each respondent's own category, before any merge.
 pub type Grouping {
   pub readonly variable: Text,
   pub readonly groups: List<Group>,
   pub readonly group_of: List<Size>,
   pub readonly parts: Parts? = none,
   pub readonly subtotal: Subtotal? = none,
+  pub readonly category_count: Size = 0,
+  pub readonly category_of: List<Size> = [],
 }
+  claim every category in @category_of { category < @category_count }
   claim every group in @group_of { group < @groups.size }
   claim every at, group in @groups { group.respondents == @group_of.count(each => each == at) }
 
@@ -99,7 +103,7 @@ pub fn Grouping.new(
   require every category in categories { category < variable.categories.size }
 
   claim divides(result, variable) and result.parts is none and result.subtotal is none
-  claim places_each_once(result, categories)
+  claim places_each_once(result, categories) and result.category_of == categories
   claim keeps_to_paths(result, paths)
   claim merges_when_thin(result, categories, paths, thin_below)
 
@@ -135,7 +139,13 @@ pub fn Grouping.new(
   }
 
   prove every category, home in homes { is_only_in(groups, category, position[home]) }
-  Grouping { variable: variable.name, groups, group_of }
+  Grouping {
+    variable: variable.name,
+    groups,
+    group_of,
+    category_count: counts.size,
+    category_of: categories,
+  }
 }
 
 // Returns how many respondents each category has, given each respondent's category.

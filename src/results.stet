@@ -78,8 +78,8 @@ spec fn overall_meets_minimum(
 }
 
 // Whether each result comes from enough of its own group's replies, and the groups are withheld so
-// that neither the overall result, an earlier breakdown nor a leak reveals one from too few. No
-// other group is withheld.
+// that neither the overall result, an earlier breakdown, a leak nor a piece reveals one from too
+// few. No other group is withheld.
 spec fn breakdown_meets_minimum(
   breakdown: [Figures?],
   answers: [Size?],
@@ -98,9 +98,16 @@ spec fn breakdown_meets_minimum(
     counts.map(count => count < minimum)
   }
 
+  is_settled = if grouping.subtotal is some(subtotal) {
+    is_too_fine = clashes.cuts_too_fine(subtotal, earlier, answers, groupings, minimum)
+    is_withheld == alone.map(withheld => withheld or is_too_fine)
+  } else {
+    clashes.is_settled(grouping, is_withheld, alone, earlier, answers, groupings, minimum)
+  }
+
   breakdown.size == grouping.groups.size
     and is_safe_to_subtract(counts, is_withheld, minimum)
-    and clashes.is_settled(grouping, is_withheld, alone, earlier, answers, groupings, minimum)
+    and is_settled
     and every group, shown in breakdown {
       if shown is some(figures) {
         is_based_on(
@@ -255,7 +262,13 @@ fn break_down(
     counts.map(count => count < minimum)
   }
 
-  is_withheld = clashes.settle(grouping, alone, counts, earlier, answers, groupings, minimum)
+  is_withheld = if grouping.subtotal is some(subtotal) {
+    is_too_fine = clashes.would_cut_too_fine(subtotal, earlier, answers, groupings, minimum)
+    alone.map(withheld => withheld or is_too_fine)
+  } else {
+    clashes.settle(grouping, alone, counts, earlier, answers, groupings, minimum)
+  }
+
   prove if grouping.parts is none { is_safe_to_subtract(counts, is_withheld, minimum) }
   prove if grouping.parts is not none { is_safe_to_subtract(counts, is_withheld, minimum) } by {
     other = earlier[0]

@@ -58,6 +58,7 @@ spec fn is_merged_from(
 ) -> Bool {
   grouping.parts is none
     and grouping.subtotal is none
+    and grouping.category_of == categories
     and groups.divides(grouping, variable)
     and groups.places_each_once(grouping, categories)
     and groups.keeps_to_paths(grouping, paths)
@@ -332,9 +333,9 @@ pub proof fn no_two_breakdowns_clash(
     shown => shown is not none
   ) {
     not clashes.clash(
-      survey.groupings[plan.questions[second.question].by[second.breakdown]],
+      survey.groupings[plan.questions[second.question].by[second.breakdown]].group_of,
       survey.results[second.question].breakdowns[second.breakdown].map(shown => shown is none),
-      survey.groupings[plan.questions[first.question].by[first.breakdown]],
+      survey.groupings[plan.questions[first.question].by[first.breakdown]].group_of,
       survey.results[first.question].breakdowns[first.breakdown].map(shown => shown is none),
       answers_to(respondents, second.question),
       plan.min_respondents,
@@ -377,9 +378,9 @@ pub proof fn no_crossed_breakdown_leaks(
       and breakdowns[crossed].any(shown => shown is not none) {
     is_withheld = breakdowns[crossed].map(shown => shown is none)
     not clashes.clash(
-      survey.groupings[parts.first],
+      survey.groupings[parts.first].group_of,
       breakdowns[first].map(shown => shown is none),
-      survey.groupings[parts.second],
+      survey.groupings[parts.second].group_of,
       breakdowns[second].map(shown => shown is none),
       clashes.only_withheld(answers_to(respondents, question), cells, is_withheld),
       plan.min_respondents,

@@ -19,6 +19,15 @@ for seed in range(600):
         *above, last = plan["questions"][: rng.randint(1, len(plan["questions"]))]
         shorter = dict(last, subtotals=last["subtotals"][: rng.randint(0, 1)])
         check_only_adds(totals, rows, dict(plan, questions=above + [shorter]), plan)
+
+# With no breakdown to clash with first, the pieces of two variables often clash.
+for seed in range(200):
+    print("survey with only subtotals", seed, file=sys.stderr)
+    rng = random.Random(seed)
+    totals, rows, plan = made_up.with_traits(rng, *made_up.nested_survey(rng))
+    plan["questions"] = [dict(question, by=[]) for question in plan["questions"]]
+    counts.update(audit(*made_up.with_subtotals(rng, totals, rows, plan, most=10))[1])
+
 reasons = ["of too few", "of all but a few", "that cuts a small piece", "that clashes"]
 for turn in reasons + ["that clashes with pieces", "printed"]:
     assert counts[f"subtotal {turn}"] >= 20, counts

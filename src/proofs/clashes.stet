@@ -9,10 +9,11 @@ spec fn choice_of(cut: Cut, first_size: Int, second_size: Int) -> Choice {
 }
 
 // Whether what crosses each cut is the people on just one side of its choice.
-spec fn stands_for(overlaps: Graph, first: Grouping, second: Grouping, answers: [Size?]) -> Bool {
+spec fn stands_for(overlaps: Graph, first: Division, second: Division, answers: [Size?]) -> Bool {
   every cut: Cut {
-    choice = choice_of(cut, first.groups.size, second.groups.size)
-    cuts.crossing(overlaps.links, cut) == on_one_side(choice, first, second, answers, answers.size)
+    choice = choice_of(cut, first.is_withheld.size, second.is_withheld.size)
+    cuts.crossing(overlaps.links, cut)
+      == on_one_side(choice, first.group_of, second.group_of, answers, answers.size)
   }
 }
 
@@ -36,10 +37,25 @@ spec fn cuts_between(overlaps: Graph, first: [Bool], second: [Bool], limit: Int)
   any cut: Cut { is_revealing(cut, overlaps, first, second, limit) }
 }
 
-spec fn cuts_any(is_withheld: [Bool], earlier: [Breakdown], overlaps: [Graph], limit: Int) -> Bool {
-  any at in 0..min(earlier.size, overlaps.size) {
-    cuts_between(overlaps[at], is_withheld, earlier[at].is_withheld, limit)
+spec fn cuts_any(is_withheld: [Bool], others: [Division], overlaps: [Graph], limit: Int) -> Bool {
+  any at in 0..min(others.size, overlaps.size) {
+    cuts_between(overlaps[at], is_withheld, others[at].is_withheld, limit)
   }
+}
+
+// Whether the divisions are just the breakdowns, as they're compared.
+spec fn are_compared_as(
+  divisions: [Division],
+  breakdowns: [Breakdown],
+  subtotals: [Subtotal],
+  groupings: [Grouping],
+) -> Bool {
+  (every breakdown in breakdowns {
+    any division in divisions { as_compared(breakdown, subtotals, groupings) == division }
+  })
+    and every division in divisions {
+      any breakdown in breakdowns { as_compared(breakdown, subtotals, groupings) == division }
+    }
 }
 
 // Whether a printed group is its own home, and the withheld ones share one among them.
@@ -84,67 +100,54 @@ proof fn pooling_keeps_choices(
 
 proof fn cut_is_clash(
   overlaps: Graph,
-  first: Grouping,
+  first: Division,
   first_withheld: [Bool],
-  second: Grouping,
+  second: Division,
   second_withheld: [Bool],
   answers: [Size?],
   minimum: Int,
 ) {
-  require first_withheld.size == first.groups.size, second_withheld.size == second.groups.size
+  require first_withheld.size == first.is_withheld.size,
+    second_withheld.size == second.is_withheld.size
   require stands_for(overlaps, first, second, answers)
   claim cuts_between(overlaps, first_withheld, second_withheld, minimum)
-    == clash(first, first_withheld, second, second_withheld, answers, minimum)
+    == clash(first.group_of, first_withheld, second.group_of, second_withheld, answers, minimum)
 
   prove every choice: Choice {
     if keeps_withheld_together(choice.first, first_withheld)
         and keeps_withheld_together(choice.second, second_withheld)
-        and 0 < on_one_side(choice, first, second, answers, answers.size) < minimum {
+        and 0
+          < on_one_side(choice, first.group_of, second.group_of, answers, answers.size)
+          < minimum {
       cuts_between(overlaps, first_withheld, second_withheld, minimum)
     }
   } by {
     cut = Cut { side: choice.first + choice.second }
-    prove choice_of(cut, first.groups.size, second.groups.size) == choice
+    prove choice_of(cut, first.is_withheld.size, second.is_withheld.size) == choice
   }
 }
 
 proof fn cuts_are_clashes(
-  grouping: Grouping,
+  own: Division,
   is_withheld: [Bool],
-  earlier: [Breakdown],
+  others: [Division],
   overlaps: [Graph],
+  earlier: [Breakdown],
   answers: [Size?],
   groupings: [Grouping],
   minimum: Int,
 ) {
-  require is_withheld.size == grouping.groups.size, overlaps.size == earlier.size
-  require every at, other in earlier {
-    other.variable < groupings.size
-      and other.is_withheld.size == groupings[other.variable].groups.size
-      and stands_for(overlaps[at], grouping, groupings[other.variable], answers)
-  }
+  require is_withheld.size == own.is_withheld.size, overlaps.size == others.size
+  require are_compared_as(others, earlier, printed_subtotals(earlier, groupings), groupings)
+  require every at, other in others { stands_for(overlaps[at], own, other, answers) }
 
-  claim cuts_any(is_withheld, earlier, overlaps, minimum)
-    == clashes_with_any(grouping, is_withheld, earlier, answers, groupings, minimum)
+  claim cuts_any(is_withheld, others, overlaps, minimum)
+    == clashes_with_any(own.group_of, is_withheld, earlier, answers, groupings, minimum)
 
-  prove every at, other in earlier {
-    cuts_between(overlaps[at], is_withheld, other.is_withheld, minimum) == clash(
-      grouping,
-      is_withheld,
-      groupings[other.variable],
-      other.is_withheld,
-      answers,
-      minimum,
-    )
+  prove every at, other in others {
+    cuts_between(overlaps[at], is_withheld, other.is_withheld, minimum)
+      == clash(own.group_of, is_withheld, other.group_of, other.is_withheld, answers, minimum)
   } by {
-    cut_is_clash(
-      overlaps[at],
-      grouping,
-      is_withheld,
-      groupings[other.variable],
-      other.is_withheld,
-      answers,
-      minimum,
-    )
+    cut_is_clash(overlaps[at], own, is_withheld, other, other.is_withheld, answers, minimum)
   }
 }

@@ -89,7 +89,7 @@ proof fn marked_are_on_one_side(
 
   decreases count
   claim marked_total(marks, answers, group_of, count)
-    == on_one_side(choice, first, second, counted, count)
+    == on_one_side(choice, first.group_of, second.group_of, counted, count)
 
   if count > 0 {
     marked_are_on_one_side(marks, answers, group_of, choice, first, second, counted, count - 1)
@@ -120,8 +120,8 @@ proof fn split_are_on_one_side(
   require groups.pairs_up(cells, first, second), counts_answers(counts, cells, answers)
   claim split_total(cut, is_withheld, counts, first.groups.size, second.groups.size) == on_one_side(
     choice_of(cut, first.groups.size, second.groups.size),
-    first,
-    second,
+    first.group_of,
+    second.group_of,
     only_withheld(answers, cells, is_withheld),
     answers.size,
   )
@@ -150,9 +150,9 @@ proof fn cut_is_leak(
   require groups.pairs_up(cells, first, second), counts_answers(counts, cells, answers)
   require parts.first.size == first.groups.size, parts.second.size == second.groups.size
   claim cuts_cells(is_withheld, parts, counts, minimum) == clash(
-    first,
+    first.group_of,
     parts.first,
-    second,
+    second.group_of,
     parts.second,
     only_withheld(answers, cells, is_withheld),
     minimum,
@@ -161,7 +161,7 @@ proof fn cut_is_leak(
   counted = only_withheld(answers, cells, is_withheld)
   prove every cut: Cut {
     if is_leaking(cut, is_withheld, parts, counts, minimum) {
-      clash(first, parts.first, second, parts.second, counted, minimum)
+      clash(first.group_of, parts.first, second.group_of, parts.second, counted, minimum)
     }
   } by {
     split_are_on_one_side(cut, cells, is_withheld, counts, first, second, answers)
@@ -170,7 +170,9 @@ proof fn cut_is_leak(
   prove every choice: Choice {
     if keeps_withheld_together(choice.first, parts.first)
         and keeps_withheld_together(choice.second, parts.second)
-        and 0 < on_one_side(choice, first, second, counted, answers.size) < minimum {
+        and 0
+          < on_one_side(choice, first.group_of, second.group_of, counted, answers.size)
+          < minimum {
       cuts_cells(is_withheld, parts, counts, minimum)
     }
   } by {
@@ -196,7 +198,7 @@ pub proof fn too_few_withheld_clash(
   claim if 0
       < range_list(0, counts.size).sum(at => if is_withheld[at] { counts[at] } else { 0 })
       < minimum {
-    clash(grouping, is_withheld, other, other_withheld, answers, minimum)
+    clash(grouping.group_of, is_withheld, other.group_of, other_withheld, answers, minimum)
   }
 
   choice = Choice { first: is_withheld, second: other_withheld.map(_ => false) }
