@@ -1,4 +1,5 @@
 // These tests run the real main on a simulated machine.
+import random
 import server/scenarios { CommandResult, check_all_or_nothing, read_file, run_command, write_file }
 
 const totals = """
@@ -1340,6 +1341,45 @@ test "saves each respondent's weight beside their row" with scenarios {
     write_file("responses.csv", "year,again\nSenior,No\n,\nFirst,\nFifth,Yes\n")
     expect run_command("{arguments} --weights w.csv").exit_code == 0
     expect read_file("w.csv") == "row,weight\n2,0.900000000\n4,1.200000000\n5,0.900000000\n"
+  })
+}
+
+// Returns the report, and then each row beside its saved weight, in sorted order.
+fn report_and_weights(header: Str, rows: [Text]) -> (Text, List<Text>) {
+  write_file("responses.csv", "{header}\n{rows.join("\n")}\n")
+  outcome = run_command("{arguments} --weights w.csv")
+  saved = read_file("w.csv") else panic("the weights were saved")
+  weights = saved.lines()[1..].filter_map(line => line.cut(',').1)
+  (outcome.stdout, List.filled_by(rows.size, at => "{rows[at]},{weights[at]}").sorted())
+}
+
+test "sorting the responses changes nothing, even where totals conflict" with scenarios {
+  campus = Campus {
+    totals: "level,Undergraduate,8000\nlevel,Graduate,2000\n"
+      + "load,Full-time,8500\nload,Part-time,1500\n"
+      + "college,Arts,4000\ncollege,Law,1500\ncollege,Music,2000\ncollege,Nursing,2500\n",
+    responses: "level,load,college,q\n"
+      + replies("Undergraduate,Full-time,Law", 1, 0)
+      + replies("Undergraduate,Full-time,Music", 10, 0)
+      + replies("Undergraduate,Full-time,Nursing", 10, 0)
+      + replies("Undergraduate,Part-time,Law", 0, 1)
+      + replies("Undergraduate,Part-time,Nursing", 0, 50)
+      + replies("Graduate,Full-time,Arts", 10, 0)
+      + replies("Graduate,Full-time,Law", 10, 0)
+      + replies("Graduate,Full-time,Music", 5, 0)
+      + replies("Graduate,Part-time,Music", 0, 1)
+      + replies("Graduate,Part-time,Nursing", 0, 10),
+  }
+
+  lines = campus.responses.lines().map(line => Text(line))
+  with_tool(() => {
+    campus.write("\"cap\": 4, \"floor\": 0.2, \"questions\": [{question("q", "")}]")
+    as_listed = report_and_weights(lines[0], lines[1..])
+    var rows = lines[1..].reversed(), rng = random.new(1)
+    for _ in 0..4 {
+      expect report_and_weights(lines[0], rows) == as_listed
+      rng.shuffle(edit rows)
+    }
   })
 }
 
