@@ -21,6 +21,13 @@ pub fn effective_size(weights: [Weight]) -> F64 {
   total * total / squares
 }
 
+// Even the last bit matters, since it can decide how a figure is rounded.
+pub proof fn effective_size_ignores_order(listed: [Weight], shuffled: [Weight]) {
+  require listed.size > 0, shuffled.size > 0, is_permutation(listed, shuffled)
+
+  claim identical(effective_size(listed), effective_size(shuffled))
+}
+
 // Returns the weighted share of each choice. `choices` has the one that each respondent made.
 pub fn shares(choices: [Size], weights: [Weight], choice_count: Size) -> List<Estimate> {
   require choices.size == weights.size, weights.size > 0

@@ -151,3 +151,27 @@ test "whatever the totals, the weights average 1" (seed: u32) {
   total = rake(groupings, size, limits).weights.sum(weight => weight.units)
   expect (total - size * 1_000_000_000).abs() <= size
 }
+
+// Totals that conflict, under a high floor, can turn the last bit of a sum into another compromise.
+test "whatever the totals, the order of the respondents changes nobody's weight" (seed: u32) {
+  var rng = random.new(seed), rows = List<List<Size>>(), totals = List<List<Int>>()
+  for _ in 0..6 { totals.push(List.filled_by(4, _ => 1 + rng.below(10))) }
+  for _ in 0..rng.between(25, 50) {
+    row = totals.map(_ => Size(rng.below(4)))
+    rows.grow_by(1 + rng.below(4).pow(2), row)
+  }
+
+  floors: List<Weight> = [0.01, 0.2, 0.3, 0.4]
+  limits = Limits { floor: floors[rng.below(4)], cap: 4, max_rounds: 3000 }
+  var order = List.filled_by(rows.size, at => at)
+  rng.shuffle(edit order)
+  listed = rake_rows(rows, totals, limits)
+  shuffled = rake_rows(order.map(at => rows[at]), totals, limits)
+  expect shuffled == Raked { ..listed, weights: order.map(at => listed.weights[at]) }
+}
+
+// A row has a respondent's category in each variable.
+fn rake_rows(rows: [List<Size>], totals: [List<Int>], limits: Limits) -> Raked {
+  groupings = List.filled_by(totals.size, at => grouping(totals[at], rows.map(row => row[at])))
+  rake(groupings, rows.size, limits)
+}

@@ -464,8 +464,16 @@ def result_lines(label, question, replies, is_withheld):
         lead = [""]
 
 
+def check_order_is_ignored(totals, rows, plan, report, weights):
+    order = made_up.shuffled(random.Random(len(rows)), range(len(rows)))
+    other_report, other_weights = run(totals, [rows[at] for at in order], plan)
+    assert other_weights == [weights[at] for at in order], "shuffling changed the weights"
+    assert other_report == report, "shuffling changed the report"
+
+
 def audit(totals, rows, plan):
     report, weights = run(totals, rows, plan)
+    check_order_is_ignored(totals, rows, plan, report, weights)
     expected = Audit(totals, rows, plan, weights)
     expected.check_weights()
     printed = [re.split(r"  +", line) for line in report.splitlines() if line]
