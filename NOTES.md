@@ -20,6 +20,7 @@ None.
 14. No piece holds at least 1 answer but fewer than the minimum.
 15. A subtotal's figures come from just the respondents in its categories who answered, each counted once, at their usual weight.
 16. A subtotal changes no weight, no merge and no result above it.
+17. The order of the responses changes neither the report nor anyone's weight.
 
 ## Other rules that a user would notice
 - Names and answers have to match exactly, including case. Spaces around a cell are ignored, and so is a row that's entirely blank. Any other row needs as many cells as the header, and a column that's used can't share its name.

@@ -4,6 +4,9 @@ import ./raking { Weight }
 // The normal distribution's cutoff for 95% confidence.
 const z = 1.959963984540054
 
+// The square of the units in a weight of 1.
+const one_squared = 1_000_000_000_000_000_000
+
 // A value and its margin of error, at 95% confidence.
 pub data Estimate { value: F64, margin: F64 }
 
@@ -11,13 +14,11 @@ pub data Estimate { value: F64, margin: F64 }
 pub fn effective_size(weights: [Weight]) -> F64 {
   require weights.size > 0
 
-  var total = 0.0, squares = 0.0
-  for weight in weights {
-    value = raking.to_float(weight)
-    total += value
-    squares += value * value
-  }
-
+  // The sums are exact, so they don't depend on the order of the weights.
+  units = weights.sum(weight => weight.units)
+  square_units = weights.sum(weight => i128(weight.units) * weight.units)
+  total = raking.to_float(Weight.units(units))
+  squares = F64(square_units / one_squared) + F64(square_units % one_squared) / F64(one_squared)
   total * total / squares
 }
 

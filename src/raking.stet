@@ -3,6 +3,9 @@
 // A weight is its raw value held between the floor and the cap. The raw value is kept from round to
 // round, so a weight that the totals push far past the cap stays at the cap while the others
 // adjust.
+//
+// Where totals conflict, the last bit of a sum can decide which compromise is reached. So cells are
+// always added up in the order of their groups, and never in that of the responses.
 import ./groups { Grouping }
 
 // A multiple of the average weight. It's a decimal, so that it compares exactly with the cap.
@@ -85,18 +88,13 @@ fn to_weight(value: F64, limits: Limits) -> Weight {
 
 fn Bounds.hold(self, raw: F64) -> F64 { raw.clamp(@low, @high) }
 
-// Numbers the cells in the order in which they first appear, and returns each respondent's.
+// Numbers the cells in the order of their groups, and returns each respondent's.
 fn assign_cells(groupings: [Grouping], respondents: Size) -> List<Size> {
   claim result.size == respondents
 
-  var numbers = Map<List<Size>, Size>(), cell_of = List<Size>()
-  for respondent in 0..respondents {
-    key = groupings.map(grouping => grouping.group_of[respondent])
-    unused = numbers.size
-    cell_of.push(numbers.get_or_insert(key, unused))
-  }
-
-  cell_of
+  keys = List.filled_by(respondents, at => groupings.map(grouping => grouping.group_of[at]))
+  in_order = Set.of(keys).keys().sorted()
+  keys.map(key => Size(in_order.partition_point(other => other < key)))
 }
 
 // A group may have too few respondents to reach its total under the cap, or none. Then it aims as
@@ -110,7 +108,7 @@ fn targets_of(grouping: Grouping, cell_of: [Size], bounds: Bounds) -> List<Targe
     if group.respondents == 0 { continue }
     size = F64(group.respondents)
     aims.push(Cell { size, raw: F64(group.enrolled) / size })
-    cell_lists.push(members[at].keys())
+    cell_lists.push(members[at].keys().sorted())
   }
 
   factor = factor_to_reach(aims, F64(cell_of.size), bounds)
