@@ -1,6 +1,7 @@
 """Makes up surveys for audit.py. A survey is its totals, its rows of responses and its plan."""
 
 ANSWERS = ["Good", "Fair", "Poor", "Yes, often", "No"]
+UNIVERSITY = 20_000  # The respondents at a large one.
 
 
 def shuffled(rng, items):
@@ -209,3 +210,37 @@ def crossed_survey(rng):
         "questions": shuffled(rng, questions),
     }
     return totals, rows, plan
+
+
+def university_survey(rng, traits, by, questions):
+    """`traits` has, for each, its number of categories and the position of every respondent's."""
+    years = [f"y{at}" for at in range(5)]
+    columns = {"year": rng.choices(years, k=UNIVERSITY)}
+    plan = dict(cap=4, min_respondents=10, thin_below=10, traits=[], questions=[])
+    for column, (count, positions) in traits.items():
+        columns[column] = [f"c{at}" for at in positions]
+        plan["traits"].append(dict(column=column, categories=[f"c{at}" for at in range(count)]))
+    for at in range(questions):
+        columns[f"q{at}"] = rng.choices(["Yes", "No", ""], [6, 3, 1], k=UNIVERSITY)
+        plan["questions"].append(dict(column=f"q{at}", answers=["Yes", "No"], by=by))
+    return {"year": dict.fromkeys(years, 10_000)}, to_rows(rng, columns), plan
+
+
+def majors_survey(rng, majors, ethnicities, questions):
+    """Each question crosses the majors with the years, and then with the ethnicities."""
+    shape = {"major": majors, "ethnicity": ethnicities}
+    traits = {name: (size, rng.choices(range(size), k=UNIVERSITY)) for name, size in shape.items()}
+    by = ["major", "year", "ethnicity", ["major", "year"], ["major", "ethnicity"]]
+    return university_survey(rng, traits, by, questions)
+
+
+def schools_survey(rng, districts, schools_in_each, questions):
+    """Later schools are smaller, and 1% of respondents give a random district."""
+    count = districts * schools_in_each
+    schools = rng.choices(range(count), [1 / (at + 5) for at in range(count)], k=UNIVERSITY)
+    given = [
+        rng.randrange(districts) if rng.random() < 0.01 else school // schools_in_each
+        for school in schools
+    ]
+    traits = {"district": (districts, given), "school": (count, schools)}
+    return university_survey(rng, traits, list(traits), questions)
