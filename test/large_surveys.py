@@ -28,3 +28,9 @@ report = run_within(20, made_up.majors_survey(random.Random(0), 150, 8, question
 assert withheld_in(report) == (6382, 2744351357)
 report = run_within(20, made_up.schools_survey(random.Random(0), 200, 5, questions=40))
 assert withheld_in(report) == (26982, 2858830532)
+
+# Universities of other shapes get the same half a second for each question.
+for seed in range(4):
+    rng = random.Random(seed)
+    run_within(5, made_up.majors_survey(rng, rng.randint(100, 300), rng.randint(4, 10), 10))
+    run_within(5, made_up.schools_survey(rng, rng.randint(100, 400), rng.randint(2, 8), 10))
