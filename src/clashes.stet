@@ -248,59 +248,67 @@ pub fn settle(
     }
   }
 
-  var is_withheld = copy alone, extra = List<Size>()
-  while has_leak(is_withheld, parts, counts, minimum)
-      or has_clash(is_withheld, others, overlaps, minimum) {
-    invariant every group, withheld in is_withheld {
-      withheld == (alone[group] or extra.has(group))
-    }
-
-    invariant every group in extra { group < alone.size and not alone[group] }
-
-    group = smallest_printed(counts, is_withheld) else break
-    is_withheld[group] = true
-    extra.push(group)
-  }
-
-  for at, group in reverse extra {
-    invariant is_withheld.all(each => each)
-      or not (cuts_cells(is_withheld, parts, counts, minimum)
-        or cuts_any(is_withheld, others, overlaps, minimum))
-    invariant every other, withheld in is_withheld {
-      if alone[other] {
-        withheld
-      } else if withheld and not extra[..at].has(other) {
-        if_printed = is_withheld.with_item_at(other, false)
-        cuts_cells(if_printed, parts, counts, minimum)
-          or cuts_any(if_printed, others, overlaps, minimum)
-      }
-    }
-
-    prove every other in 0..counts.size {
-      if cuts_cells(is_withheld.with_item_at(other, false), parts, counts, minimum) {
-        both_printed = is_withheld.with_item_at(group, false).with_item_at(other, false)
-        cuts_cells(both_printed, parts, counts, minimum)
-      }
-    } by {
-      printing_keeps_leak(is_withheld.with_item_at(other, false), group, parts, counts, minimum)
-      prove is_withheld.with_item_at(group, false).with_item_at(other, false)
-        == is_withheld.with_item_at(other, false).with_item_at(group, false)
-    }
-
-    is_withheld[group] = false
-    if has_leak(is_withheld, parts, counts, minimum)
-        or has_clash(is_withheld, others, overlaps, minimum) {
-      is_withheld[group] = true
-    }
-  }
+  // README.md withholds the smallest groups until the breakdown is safe, and then tries them again,
+  // last first. Trying all from the largest gives the same, since the others all prove safe.
+  by_size = List
+    .filled_by(alone.size, group => Size(group))
+    .filter(group => not alone[group])
+    .sorted_by(group => counts[group])
+  var is_withheld = List.filled(alone.size, true)
+  print_safe_groups(edit is_withheld, by_size.reversed(), Risks {
+    parts,
+    counts,
+    others,
+    overlaps,
+    minimum,
+  })
 
   is_withheld
 }
 
-// On a tie, this is the first. It's none if every group is withheld.
-fn smallest_printed(counts: [Int], is_withheld: [Bool]) -> Size? {
-  positions = List.filled_by(counts.size, group => Size(group))
-  positions.filter(group => not is_withheld[group]).min_by(group => counts[group])
+// What a breakdown could leak or clash with. `overlaps` has an entry for each of the `others`.
+data Risks {
+  parts: PrintedParts?,
+  counts: List<Int>,
+  others: List<Division>,
+  overlaps: List<Graph>,
+  minimum: Int,
+} where overlaps.size == others.size and every count in counts { count >= 0 }
+
+// Prints each candidate in turn, unless that would make a leak or a clash. Printing more never ends
+// either, so if they're all safe together, there's no need to try them one at a time.
+fn print_safe_groups(edit is_withheld: List<Bool>, candidates: [Size], risks: Risks) {
+  proved require is_withheld.size == risks.counts.size
+  proved require every group in candidates {
+    group < risks.counts.size and risks.counts[group] >= risks.minimum
+  }
+
+  claim prints_only(candidates, old is_withheld, is_withheld)
+  claim is_withheld == old is_withheld or not is_unsafe(is_withheld, risks)
+  claim every group in candidates {
+    if is_withheld[group] { is_unsafe(is_withheld.with_item_at(group, false), risks) }
+  }
+
+  var tried = copy is_withheld
+  for group in candidates { tried[group] = false }
+  if not has_leak(tried, risks.parts, risks.counts, risks.minimum)
+      and not has_clash(tried, risks.others, risks.overlaps, risks.minimum) {
+    is_withheld = tried
+  } else if candidates.size > 1 {
+    half = candidates.size / 2
+    print_safe_groups(edit is_withheld, candidates[..half], risks)
+    spec midway = is_withheld
+    print_safe_groups(edit is_withheld, candidates[half..], risks)
+    prove every group in candidates[..half] {
+      if is_withheld[group] { is_unsafe(is_withheld.with_item_at(group, false), risks) }
+    } by {
+      printing_keeps_risks(
+        midway.with_item_at(group, false),
+        is_withheld.with_item_at(group, false),
+        risks,
+      )
+    }
+  }
 }
 
 // Whether a subtotal has to be withheld for the pieces that it would cut, with the earlier ones.

@@ -151,3 +151,25 @@ proof fn cuts_are_clashes(
     cut_is_clash(overlaps[at], own, is_withheld, other, other.is_withheld, answers, minimum)
   }
 }
+
+spec fn is_unsafe(is_withheld: [Bool], risks: Risks) -> Bool {
+  cuts_cells(is_withheld, risks.parts, risks.counts, risks.minimum)
+    or cuts_any(is_withheld, risks.others, risks.overlaps, risks.minimum)
+}
+
+// Whether the only change is that some of the candidates are printed.
+spec fn prints_only(candidates: [Size], before: [Bool], after: [Bool]) -> Bool {
+  after.size == before.size and every group, withheld in after {
+    withheld == before[group] or (not withheld and candidates.has(group))
+  }
+}
+
+proof fn printing_keeps_risks(is_withheld: [Bool], fewer: [Bool], risks: Risks) {
+  require prints_more(is_withheld, fewer, risks.counts, risks.minimum)
+  claim if is_unsafe(is_withheld, risks) { is_unsafe(fewer, risks) }
+
+  printing_keeps_leak(is_withheld, fewer, risks.parts, risks.counts, risks.minimum)
+  prove every cut: Cut {
+    if spares(cut, is_withheld, 0) { spares(cut, fewer, 0) }
+  }
+}

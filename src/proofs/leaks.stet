@@ -29,22 +29,25 @@ spec fn cuts_cells(is_withheld: [Bool], parts: PrintedParts?, counts: [Int], lim
   parts is some(printed) and any cut: Cut { is_leaking(cut, is_withheld, printed, counts, limit) }
 }
 
-// Printing a cell with enough answers never ends a leak, since no small cut could have split it.
-// That's why one pass back over the extra cells is enough.
+// Whether the only change is that some groups with enough answers are printed.
+spec fn prints_more(is_withheld: [Bool], fewer: [Bool], counts: [Int], limit: Int) -> Bool {
+  is_withheld.size == counts.size and fewer.size == counts.size and every group, count in counts {
+    fewer[group] == is_withheld[group] or (not fewer[group] and count >= limit)
+  }
+}
+
+// Printing cells with enough answers never ends a leak, since no small cut could have split them.
 proof fn printing_keeps_leak(
   is_withheld: [Bool],
-  cell: Size,
+  fewer: [Bool],
   parts: PrintedParts?,
   counts: [Int],
   limit: Int,
 ) {
-  require cell < counts.size, is_withheld.size == counts.size, counts[cell] >= limit
+  require prints_more(is_withheld, fewer, counts, limit)
   require every count in counts { count >= 0 }
-  claim if cuts_cells(is_withheld, parts, counts, limit) {
-    cuts_cells(is_withheld.with_item_at(cell, false), parts, counts, limit)
-  }
+  claim if cuts_cells(is_withheld, parts, counts, limit) { cuts_cells(fewer, parts, counts, limit) }
 
-  fewer = is_withheld.with_item_at(cell, false)
   if parts is some(printed) {
     prove every cut: Cut {
       if is_leaking(cut, is_withheld, printed, counts, limit) {
@@ -53,7 +56,9 @@ proof fn printing_keeps_leak(
     } by {
       rows = printed.first.size
       columns = printed.second.size
-      prove not (is_withheld[cell] and splits(cut, cell, rows, columns))
+      prove every cell, count in counts {
+        if is_withheld[cell] and splits(cut, cell, rows, columns) { count < limit }
+      }
     }
   }
 }
