@@ -2,6 +2,8 @@
 // that cross between them add up to at least 1, but to less than a limit.
 part proofs/cuts
 
+import ./frontier { Frontier }
+
 pub type LinkSize = Int where it >= 1
 
 // Links have no direction, and two nodes may have several.
@@ -99,16 +101,22 @@ fn find_homes(graph: Graph, links_at: [List<Link>], limit: Int) -> List<Size> {
 
   nodes = graph.nodes
   var homes = List.filled_by(nodes, node => Size(node)), previous: Size? = none
-  var attachment = List.filled(nodes, 0), is_visited = List.filled(nodes, false)
+  var waiting = Frontier(nodes)
+  for node, links in links_at {
+    if not links.is_empty() { waiting.attach(node, 0) }
+  }
+
   loop {
-    invariant every node, attached in attachment {
-      attached == attached_to(graph.links, is_visited, node)
+    invariant waiting.attachment.size == nodes and every node, attached in waiting.attachment {
+      attached == attached_to(graph.links, waiting.is_visited, node)
     }
 
     // This is why the order of the visits bounds every cut.
-    invariant every cut: Cut { is_in_order(graph.links, is_visited, previous, cut) }
+    invariant every cut: Cut { is_in_order(graph.links, waiting.is_visited, previous, cut) }
 
-    node = most_attached(attachment, is_visited) else break
+    spec is_visited = waiting.is_visited
+    spec attachment = waiting.attachment
+    node = waiting.visit_next() else break
     prove every cut: Cut {
       is_in_order(graph.links, is_visited.with_item_at(node, true), node, cut)
     } by {
@@ -123,49 +131,26 @@ fn find_homes(graph: Graph, links_at: [List<Link>], limit: Int) -> List<Size> {
       parting_costs_attachment(graph, is_visited, previous, node, cut)
     }
 
-    if attachment[node] >= limit and previous is some(before) { homes[node] = homes[before] }
-    spec attachment_before = attachment
-    for done, link in links_at[node] {
-      invariant attachment.size == nodes and every other, attached in attachment {
-        attached == attachment_before[other] + leading_to(links_at[node][..done], node, other)
-      }
-
-      attachment[if link.from == node { link.to } else { link.from }] += link.size
+    if waiting.attachment[node] >= limit and previous is some(before) {
+      homes[node] = homes[before]
     }
 
-    prove every other, attached in attachment {
+    for done, link in links_at[node] {
+      invariant waiting.attachment.size == nodes and every other, attached in waiting.attachment {
+        attached == attachment[other] + leading_to(links_at[node][..done], node, other)
+      }
+
+      waiting.attach(if link.from == node { link.to } else { link.from }, link.size)
+    }
+
+    prove every other, attached in waiting.attachment {
       attached == attached_to(graph.links, is_visited.with_item_at(node, true), other)
     } by {
       visit_attaches(graph, is_visited, node, other)
     }
 
-    is_visited[node] = true
     previous = node
   }
 
   homes
-}
-
-// Returns none once every node has been visited.
-fn most_attached(attachment: [Int], is_visited: [Bool]) -> Size? {
-  require attachment.size == is_visited.size
-
-  claim if result is some(best) {
-    best < attachment.size
-      and not is_visited[best]
-      and every node, attached in attachment { is_visited[node] or attached <= attachment[best] }
-  }
-
-  var best: Size? = none, most = -1
-  for node, attached in attachment {
-    invariant every other in 0..node { is_visited[other] or attachment[other] <= most }
-    invariant if best is some(at) { at < node and not is_visited[at] and attachment[at] == most }
-
-    if attached > most and not is_visited[node] {
-      best = node
-      most = attached
-    }
-  }
-
-  best
 }
