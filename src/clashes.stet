@@ -226,7 +226,7 @@ pub fn settle(
   parts = printed_parts(grouping, earlier)
   own = Division { group_of: grouping.group_of, is_withheld: alone }
   others = divisions_of(earlier, groupings)
-  overlaps = others.map(other => overlaps_of(own, other, answers))
+  overlaps = others.map(other => overlaps_of(own, other, answers, minimum))
 
   prove every marks: List<Bool> {
     if marks.size == alone.size {
@@ -334,7 +334,7 @@ pub fn would_cut_too_fine(
   if counts.any(count => 0 < count < minimum) { return true }
 
   others = divisions_of(earlier, groupings)
-  overlaps = others.map(other => overlaps_of(own, other, answers))
+  overlaps = others.map(other => overlaps_of(own, other, answers, minimum))
   proof cuts_are_clashes(
     own, own.is_withheld, others, overlaps, earlier, answers, groupings, minimum,
   )
@@ -393,11 +393,11 @@ fn divisions_of(earlier: [Breakdown], groupings: [Grouping]) -> List<Division> {
 
 // Has a node for each group of the first breakdown, and then for each of the second. A link is the
 // people who answered and are in both of its groups. So a choice of groups is a cut, and the people
-// on just one side are the links that cross it.
-fn overlaps_of(first: Division, second: Division, answers: [Size?]) -> Graph {
+// on just one side are the links that cross it. That graph is then simplified.
+fn overlaps_of(first: Division, second: Division, answers: [Size?], minimum: Int) -> Graph {
   require first.group_of.size == answers.size, second.group_of.size == answers.size
 
-  claim stands_for(result, first, second, answers)
+  claim stands_for(result, first, second, answers, minimum)
 
   var shared = Map<(Size, Size), Int>()
   for respondent, answer in answers {
@@ -419,10 +419,12 @@ fn overlaps_of(first: Division, second: Division, answers: [Size?]) -> Graph {
     )
   }
 
-  Graph {
+  overlaps = Graph {
     nodes: first.is_withheld.size + second.is_withheld.size,
     links: shared.map((ends, size) => Link { from: ends.0, to: ends.1, size }),
   }
+
+  overlaps.simplified(minimum)
 }
 
 // `overlaps` has this breakdown's overlaps with each of the others.

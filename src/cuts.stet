@@ -72,6 +72,44 @@ pub fn Graph.has_small_cut(self, limit: Int) -> Bool {
   false
 }
 
+// Returns a graph with the same small cuts, which is quicker to search again and again. In place of
+// the links among nodes that no small cut could part, each of them has just one, to their home.
+pub fn Graph.simplified(self, limit: LinkSize) -> Graph {
+  claim result.nodes == @nodes
+  claim every cut: Cut {
+    is_small(result.links, cut, limit) == is_small(@links, cut, limit)
+  }
+
+  var rest = self, homes = List.filled_by(@nodes, node => Size(node))
+  loop {
+    invariant rest.nodes == @nodes and homes.size == @nodes and parts_none(@links, homes, limit)
+    invariant every cut: Cut {
+      crossing(rest.links, cut) == crossing(@links, following(homes, cut))
+    }
+
+    moves = find_homes(rest, rest.links_by_node(), limit)
+    merged = rest.merged(moves)
+    if merged.links.size == rest.links.size { break }
+    homes = homes.map(home => moves[home])
+    rest = merged
+  }
+
+  var ties = List<Link>()
+  for node, home in homes {
+    invariant every cut: Cut {
+      if keeps_home(homes[..node], cut) {
+        crossing(ties, cut) == 0
+      } else {
+        crossing(ties, cut) >= limit
+      }
+    }
+
+    if home != node { ties.push(Link { from: node, to: home, size: limit }) }
+  }
+
+  Graph { nodes: @nodes, links: rest.links + ties }
+}
+
 fn Graph.links_by_node(self) -> List<List<Link>> {
   claim result.size == @nodes and every node, links in result { links == touching(@links, node) }
 

@@ -20,7 +20,7 @@ test "a cut can't part nodes that are merged" {
   expect chain.has_small_cut(5) and not chain.merged([0, 1, 2, 0]).has_small_cut(5)
 }
 
-test "it agrees with trying every cut" (seed: u32) {
+fn drawn_graph(seed: u32) -> Graph {
   var rng = random.new(seed), links = List<Link>()
   nodes = 2 + rng.below(8)
   for _ in 0..rng.below(25) {
@@ -29,12 +29,30 @@ test "it agrees with trying every cut" (seed: u32) {
     links.push(Link { from, to, size: 1 + rng.below(3).pow(2) })
   }
 
-  // Each bit of `sides` puts one node on a side.
-  cuts = List.filled_by(1 << nodes, sides => links.sum(link => {
+  Graph { nodes, links }
+}
+
+// Each bit of `sides` puts one node on a side.
+fn Graph.every_cut(self) -> List<Int> {
+  List.filled_by(1 << @nodes, sides => @links.sum(link => {
     if ((sides >> link.from) & 1) == ((sides >> link.to) & 1) { 0 } else { Int(link.size) }
   }))
+}
 
+test "it agrees with trying every cut" (seed: u32) {
+  drawn = drawn_graph(seed)
+  cuts = drawn.every_cut()
   for limit in 1..20 {
-    expect Graph { nodes, links }.has_small_cut(limit) == cuts.any(cut => 0 < cut < limit)
+    expect drawn.has_small_cut(limit) == cuts.any(cut => 0 < cut < limit)
+  }
+}
+
+test "simplifying changes no cut that's below the limit, and makes none" (seed: u32) {
+  drawn = drawn_graph(seed)
+  cuts = drawn.every_cut()
+  for limit in 1..20 {
+    simpler = drawn.simplified(limit)
+    expect simpler.links.size <= drawn.links.size
+    expect simpler.every_cut().map(cut => min(cut, limit)) == cuts.map(cut => min(cut, limit))
   }
 }

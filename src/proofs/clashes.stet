@@ -8,12 +8,18 @@ spec fn choice_of(cut: Cut, first_size: Int, second_size: Int) -> Choice {
   }
 }
 
-// Whether what crosses each cut is the people on just one side of its choice.
-spec fn stands_for(overlaps: Graph, first: Division, second: Division, answers: [Size?]) -> Bool {
+// Whether the small cuts are the choices that have too few people on just one side.
+spec fn stands_for(
+  overlaps: Graph,
+  first: Division,
+  second: Division,
+  answers: [Size?],
+  minimum: Int,
+) -> Bool {
   every cut: Cut {
     choice = choice_of(cut, first.is_withheld.size, second.is_withheld.size)
-    cuts.crossing(overlaps.links, cut)
-      == on_one_side(choice, first.group_of, second.group_of, answers, answers.size)
+    cuts.is_small(overlaps.links, cut, minimum)
+      == (0 < on_one_side(choice, first.group_of, second.group_of, answers, answers.size) < minimum)
   }
 }
 
@@ -109,7 +115,7 @@ proof fn cut_is_clash(
 ) {
   require first_withheld.size == first.is_withheld.size,
     second_withheld.size == second.is_withheld.size
-  require stands_for(overlaps, first, second, answers)
+  require stands_for(overlaps, first, second, answers, minimum)
   claim cuts_between(overlaps, first_withheld, second_withheld, minimum)
     == clash(first.group_of, first_withheld, second.group_of, second_withheld, answers, minimum)
 
@@ -139,7 +145,7 @@ proof fn cuts_are_clashes(
 ) {
   require is_withheld.size == own.is_withheld.size, overlaps.size == others.size
   require are_compared_as(others, earlier, printed_subtotals(earlier, groupings), groupings)
-  require every at, other in others { stands_for(overlaps[at], own, other, answers) }
+  require every at, other in others { stands_for(overlaps[at], own, other, answers, minimum) }
 
   claim cuts_any(is_withheld, others, overlaps, minimum)
     == clashes_with_any(own.group_of, is_withheld, earlier, answers, groupings, minimum)

@@ -8,12 +8,14 @@ spec fn touching(links: [Link], node: Int) -> [Link] {
   links.filter(link => link.from == node or link.to == node)
 }
 
+spec fn keeps_home(homes: [Size], cut: Cut) -> Bool {
+  every node, home in homes { cut.has(node) == cut.has(home) }
+}
+
 // Whether no cut below the limit parts a node from its home.
 spec fn parts_none(links: [Link], homes: [Size], limit: Int) -> Bool {
   every cut: Cut {
-    if crossing(links, cut) < limit {
-      every node, home in homes { cut.has(node) == cut.has(home) }
-    }
+    if crossing(links, cut) < limit { keeps_home(homes, cut) }
   }
 }
 
