@@ -1188,6 +1188,42 @@ test "a mistaken subtotal is refused by name, and no weights are saved" with sce
   })
 }
 
+// The shares are 28.75% and 71.25%.
+test "an estimate that's exactly halfway rounds up" with scenarios {
+  campus = Campus {
+    totals: "load,Full-time,1000\n",
+    responses: "load,q\n" + replies("Full-time", 23, 57),
+  }
+
+  expect_results(campus, [question("q", "")], """
+    q
+    Group         Answered  Effective  Answer  Estimate  Margin
+    All students        80       80.0  Yes        28.8%   ±10.7
+                                       No         71.3%   ±10.7
+
+    """)
+}
+
+// The weights are 0.5 and 1.5, and the shares 51.25% and 48.75%.
+test "an estimate that uneven weights put exactly halfway rounds up" with scenarios {
+  campus = Campus {
+    totals: "load,Full-time,250\nload,Part-time,750\n",
+    responses: "load,q\n" + replies("Full-time", 5, 15) + replies("Part-time", 12, 8),
+  }
+
+  expect_results(campus, [question("q", `"load"`)], """
+    q
+    Group            Answered  Effective  Answer  Estimate  Margin
+    All students           40       32.0  Yes        51.3%   ±16.5
+                                          No         48.8%   ±16.5
+    load: Full-time        20       20.0  Yes        25.0%   ±21.9
+                                          No         75.0%   ±21.9
+    load: Part-time        20       20.0  Yes        60.0%   ±21.3
+                                          No         40.0%   ±21.3
+
+    """)
+}
+
 fn unmatched_totals(campus: Campus, limits: Str) -> Text {
   campus.write(limits)
   (_, some(section)) = run_command(arguments).stdout
