@@ -456,11 +456,14 @@ def result_lines(label, question, replies, is_withheld):
     weights = [weight for _, weight in replies]
     size = effective_size(weights)
     lead = [label, f"{len(replies):,}", Rounded(size, 1)]
+    chosen = collections.Counter()
+    for (answer, weight), count in collections.Counter(replies).items():
+        chosen[answer] += weight * count
     for answer in question["answers"]:
-        chosen = math.fsum(weight for given, weight in replies if given == answer)
-        share = chosen / math.fsum(weights)
-        margin = wilson_margin(share, size)
-        yield lead + [answer, Rounded(100 * share, 1, "{}%"), Rounded(100 * margin, 1, "±{}")]
+        share = chosen[answer] / sum(chosen.values())
+        tenths = math.floor(1000 * share + Fraction(1, 2))
+        margin = wilson_margin(float(share), size)
+        yield lead + [answer, f"{tenths // 10}.{tenths % 10}%", Rounded(100 * margin, 1, "±{}")]
         lead = [""]
 
 
@@ -544,6 +547,19 @@ def audit_crossed_surveys():
     assert counts["withheld for a leak"] >= 50 and counts["printed again"] >= 50, counts
 
 
+def audit_halves():
+    """The weights are round, and add up to 80 or 400, so many estimates are exactly halfway."""
+    question = {"column": "q", "answers": made_up.ANSWERS, "by": ["load"]}
+    plan = dict(cap=4, min_respondents=5, thin_below=5, merges={}, questions=[question])
+    for seed in range(40):
+        print("survey with halves", seed, file=sys.stderr)
+        rng = random.Random(seed)
+        full_time = rng.choice([250, 500, 625])
+        totals = {"load": {"Full": full_time, "Part": 1000 - full_time}}
+        loads = list(totals["load"]) * rng.choice([40, 200])
+        audit(totals, [dict(load=load, q=rng.choice(made_up.ANSWERS)) for load in loads], plan)
+
+
 def audit_sixty_categories():
     """There are too many choices to try here, so it's known beforehand what has to be withheld.
 
@@ -585,6 +601,7 @@ def audit_three_hundred_cells():
 
 
 if __name__ == "__main__":
+    audit_halves()
     audit_sixty_categories()
     audit_three_hundred_cells()
     audit_nested_surveys()
