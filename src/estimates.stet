@@ -7,8 +7,24 @@ const z = 1.959963984540054
 // The square of the units in a weight of 1.
 const one_squared = 1_000_000_000_000_000_000
 
-// A value and its margin of error, at 95% confidence.
-pub data Estimate { value: F64, margin: F64 }
+pub type Percent = Decimal(1)
+
+const hundred_percent: Percent = 100
+
+// A share as it's printed, and its margin of error at 95% confidence, as a fraction.
+pub data Estimate { percent: Percent, margin: F64 }
+
+// Whether a percentage is the nearest to `part` of `whole`, and the higher one on a tie.
+spec fn is_nearest(percent: Percent, part: Int, whole: Int) -> Bool {
+  (2 * percent.units - 1) * whole <= 2000 * part < (2 * percent.units + 1) * whole
+}
+
+// The weights of those among the first `count` respondents who made a choice, in units.
+spec fn units_for(choice: Int, choices: [Size], weights: [Weight], count: Int) -> Int {
+  if not 0 < count <= min(choices.size, weights.size) { return 0 }
+  last = if choices[count - 1] == choice { weights[count - 1].units } else { 0 }
+  units_for(choice, choices, weights, count - 1) + last
+}
 
 // Kish's effective sample size: how many equally weighted respondents would be as precise as these.
 pub fn effective_size(weights: [Weight]) -> F64 {
@@ -33,13 +49,25 @@ pub proof fn effective_size_ignores_order(listed: [Weight], shuffled: [Weight]) 
 pub fn shares(choices: [Size], weights: [Weight], choice_count: Size) -> List<Estimate> {
   require choices.size == weights.size, weights.size > 0
 
+  claim result.size == choice_count and every choice, estimate in result {
+    whole = weights.sum(weight => weight.units)
+    if whole > 0 {
+      is_nearest(estimate.percent, units_for(choice, choices, weights, weights.size), whole)
+    }
+  }
+
   var sums = List.filled(choice_count, 0)
-  for at, choice in choices { sums[choice] += weights[at].units }
-  total = F64(sums.sum())
+  for at, choice in choices {
+    invariant every other, sum in sums { sum == units_for(other, choices, weights, at) }
+
+    sums[choice] += weights[at].units
+  }
+
+  total = weights.sum(weight => weight.units)
   effective = effective_size(weights)
-  sums.map(sum => {
-    share = F64(sum) / total
-    Estimate { value: share, margin: share_margin(share, effective) }
+  sums.map(sum => Estimate {
+    percent: hundred_percent.mul_div(sum, total, :half_up) else panic("every weight is above 0"),
+    margin: share_margin(F64(sum) / F64(total), effective),
   })
 }
 

@@ -10,7 +10,7 @@ test "equal weights lose nothing, and uneven ones do" {
 }
 
 test "a share is weighted, and a choice that nobody made has none" {
-  expect shares([0, 1, 1], [3, 0.5, 0.5], 3).map(share => share.value) == [0.75, 0.25, 0.0]
+  expect shares([0, 1, 1], [3, 0.5, 0.5], 3).map(share => share.percent) == [75, 25, 0]
 }
 
 // From Newcombe, "Two-sided confidence intervals for the single proportion" (1998).
@@ -28,7 +28,7 @@ test "uneven weights give a wider margin than the same share would have unweight
 ) {
   even = shares([0, 0, 1, 1], [1, 1, 1, 1], 2)[0]
   uneven = shares([0, 0, 1, 1], [first, second, first, second], 2)[0]
-  expect uneven.value == even.value and uneven.margin >= even.margin - 1e-12
+  expect uneven.percent == even.percent and uneven.margin >= even.margin - 1e-12
   if (first - second).abs() >= 0.01 { expect uneven.margin > even.margin }
 }
 
@@ -47,7 +47,7 @@ test "the margin covers the true share in about 95% of surveys" {
     weights =
       raking.rake([grouping([5000, 5000], years)], 200, Limits { floor: 0.01, cap: 20 }).weights
     yes = shares(choices, weights, 2)[0]
-    if (yes.value - 0.5).abs() <= yes.margin { covered += 1 }
+    if (F64(yes.percent.units) / 1000.0 - 0.5).abs() <= yes.margin { covered += 1 }
   }
 
   expect 935 <= covered <= 980

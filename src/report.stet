@@ -147,7 +147,7 @@ fn result_rows(group: Str, result: Figures?, question: Question) -> List<List<Te
   for at, estimate in figures.estimates {
     cells: List<Text> = [
       question.answers[at],
-      "{format_points(estimate.value)}%",
+      "{estimate.percent}%",
       "±{format_points(estimate.margin)}",
     ]
     rows.push(replace(edit lead, ["", "", ""]) + cells)

@@ -8,7 +8,7 @@ test "the minimum counts people who answered, and not weights or those who skipp
   figures =
     publish(yes_or_no(), answers, [0.3, 0.1, 1], [], [], 2).overall else panic("two answered")
   expect figures.respondents == 2 and (figures.effective_size - 1.6).abs() < 1e-9
-  expect figures.estimates.map(estimate => estimate.value) == [0.75, 0.25]
+  expect figures.estimates.map(estimate => estimate.percent) == [75, 25]
 }
 
 test "a group's result uses only its own members who answered" {
@@ -16,8 +16,8 @@ test "a group's result uses only its own members who answered" {
   years = grouping([50, 50], [0, 1, 0, 1, 1])
   [some(first), some(second)] = break_down(yes_or_no(), answers, [3, 1, 1, 1, 1], years, [], [], 2)
     else panic("two answered in each group")
-  expect first.respondents == 2 and first.estimates[0].value == 0.75
-  expect second.respondents == 2 and second.estimates[0].value == 0.0
+  expect first.respondents == 2 and first.estimates[0].percent == 75
+  expect second.respondents == 2 and second.estimates[0].percent == 0
 }
 
 test "the smallest other group is withheld if a subtraction would reveal too few" {
