@@ -222,6 +222,10 @@ pub fn settle(
   proved require every group, count in counts { alone[group] or count >= minimum }
 
   claim is_settled(grouping, result, alone, earlier, answers, groupings, minimum)
+  claim every breakdown in earlier {
+    as_compared(breakdown, printed_subtotals(earlier, groupings), groupings) is some(other)
+      and other.group_of.size == answers.size
+  }
 
   parts = printed_parts(grouping, earlier)
   own = Division { group_of: grouping.group_of, is_withheld: alone }

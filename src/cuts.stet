@@ -83,6 +83,7 @@ pub fn Graph.simplified(self, limit: LinkSize) -> Graph {
   var rest = self, homes = List.filled_by(@nodes, node => Size(node))
   loop {
     invariant rest.nodes == @nodes and homes.size == @nodes and parts_none(@links, homes, limit)
+    invariant every home in homes { home < @nodes }
     invariant every cut: Cut {
       crossing(rest.links, cut) == crossing(@links, following(homes, cut))
     }
@@ -90,23 +91,19 @@ pub fn Graph.simplified(self, limit: LinkSize) -> Graph {
     moves = find_homes(rest, rest.links_by_node(), limit)
     merged = rest.merged(moves)
     if merged.links.size == rest.links.size { break }
+    proof moves_add_up(self, homes, rest, moves, limit)
     homes = homes.map(home => moves[home])
     rest = merged
   }
 
   var ties = List<Link>()
   for node, home in homes {
-    invariant every cut: Cut {
-      if keeps_home(homes[..node], cut) {
-        crossing(ties, cut) == 0
-      } else {
-        crossing(ties, cut) >= limit
-      }
-    }
+    invariant holds_home(ties, homes[..node], limit)
 
     if home != node { ties.push(Link { from: node, to: home, size: limit }) }
   }
 
+  proof ties_keep_small_cuts(self, homes, rest.links, ties, limit)
   Graph { nodes: @nodes, links: rest.links + ties }
 }
 
@@ -134,7 +131,7 @@ fn find_homes(graph: Graph, links_at: [List<Link>], limit: Int) -> List<Size> {
   proved require links_at.size == graph.nodes
   proved require every node, links in links_at { links == touching(graph.links, node) }
 
-  claim result.size == graph.nodes
+  claim result.size == graph.nodes and every home in result { home < graph.nodes }
   claim parts_none(graph.links, result, limit)
 
   nodes = graph.nodes

@@ -50,10 +50,8 @@ pub fn shares(choices: [Size], weights: [Weight], choice_count: Size) -> List<Es
   require choices.size == weights.size, weights.size > 0
 
   claim result.size == choice_count and every choice, estimate in result {
-    whole = weights.sum(weight => weight.units)
-    if whole > 0 {
-      is_nearest(estimate.percent, units_for(choice, choices, weights, weights.size), whole)
-    }
+    part = units_for(choice, choices, weights, weights.size)
+    is_nearest(estimate.percent, part, weights.sum(weight => weight.units))
   }
 
   var sums = List.filled(choice_count, 0)
@@ -66,9 +64,17 @@ pub fn shares(choices: [Size], weights: [Weight], choice_count: Size) -> List<Es
   total = weights.sum(weight => weight.units)
   effective = effective_size(weights)
   sums.map(sum => Estimate {
-    percent: hundred_percent.mul_div(sum, total, :half_up) else panic("every weight is above 0"),
+    percent: to_percent(sum, total),
     margin: share_margin(F64(sum) / F64(total), effective),
   })
+}
+
+fn to_percent(part: Int, whole: Int) -> Percent {
+  require part >= 0, whole > 0
+
+  claim is_nearest(result, part, whole)
+
+  hundred_percent.mul_div(part, whole, :half_up) else panic("a part is at most the whole")
 }
 
 // The longer side of Wilson's interval. In a large sample that's close to the familiar

@@ -25,6 +25,8 @@ pub type Grouping {
   pub readonly category_count: Size = 0,
   pub readonly category_of: List<Size> = [],
 }
+  claim @parts is none or @subtotal is none
+  claim @category_count <= Size.max_items()
   claim every category in @category_of { category < @category_count }
   claim every group in @group_of { group < @groups.size }
   claim every at, group in @groups { group.respondents == @group_of.count(each => each == at) }

@@ -3,15 +3,42 @@
 import ./groups { Grouping, Subtotal }
 
 // For each subtotal, whether it's of this variable and has this category.
-pub spec fn memberships(subtotals: [Subtotal], variable: Int, category: Int) -> [Bool] {
+spec fn memberships(subtotals: [Subtotal], variable: Int, category: Size) -> [Bool] {
   subtotals.map(subtotal => subtotal.variable == variable and subtotal.categories.has(category))
 }
 
 // A piece is numbered as its first category is, so some numbers have nobody.
 pub spec fn piece_of(subtotals: [Subtotal], variable: Int, category: Size) -> Size {
+  claim result <= category
+  claim memberships(subtotals, variable, result) == memberships(subtotals, variable, category)
+  claim every other in 0..result {
+    memberships(subtotals, variable, other) != memberships(subtotals, variable, category)
+  }
+
   own = memberships(subtotals, variable, category)
   range_list(0, category).find_where(other => memberships(subtotals, variable, other) == own)
     else category
+}
+
+pub proof fn numbers_tell_pieces_apart(
+  subtotals: [Subtotal],
+  variable: Int,
+  first: Size,
+  second: Size,
+) {
+  claim (piece_of(subtotals, variable, first) == piece_of(subtotals, variable, second))
+    == every subtotal in subtotals {
+      if subtotal.variable == variable {
+        subtotal.categories.has(first) == subtotal.categories.has(second)
+      }
+    }
+
+  first_piece = piece_of(subtotals, variable, first)
+  second_piece = piece_of(subtotals, variable, second)
+  if memberships(subtotals, variable, first) == memberships(subtotals, variable, second) {
+    prove first_piece <= second_piece
+    prove second_piece <= first_piece
+  }
 }
 
 // Returns each respondent's piece. `grouping` is the variable's.
@@ -22,6 +49,19 @@ pub fn cut(subtotals: [Subtotal], variable: Size, grouping: Grouping) -> List<Si
     subtotals.map(subtotal => subtotal.variable == variable and subtotal.categories.has(category))
   })
 
-  numbers = is_in.map(own => is_in.find(own) else panic("a category is like itself"))
+  prove every category, own in is_in { own == memberships(subtotals, variable, category) }
+
+  var numbers = List<Size>()
+  for category, own in is_in {
+    invariant numbers.size == category
+      and every done, number in numbers { number == piece_of(subtotals, variable, done) }
+
+    first = is_in.find(own) else panic("a category is like itself")
+    prove is_in[piece_of(subtotals, variable, category)] == own
+    prove first <= piece_of(subtotals, variable, category)
+    prove memberships(subtotals, variable, first) == memberships(subtotals, variable, category)
+    numbers.push(first)
+  }
+
   grouping.category_of.map(category => numbers[category])
 }

@@ -271,16 +271,10 @@ fn break_down(
 
   prove if grouping.parts is none { is_safe_to_subtract(counts, is_withheld, minimum) }
   prove if grouping.parts is not none { is_safe_to_subtract(counts, is_withheld, minimum) } by {
-    other = earlier[0]
-    clashes.too_few_withheld_clash(
-      grouping,
-      is_withheld,
-      counts,
-      groupings[other.variable],
-      other.is_withheld,
-      answers,
-      minimum,
-    )
+    subtotals = clashes.printed_subtotals(earlier, groupings)
+    if clashes.as_compared(earlier[0], subtotals, groupings) is some(other) {
+      clashes.too_few_withheld_clash(grouping, is_withheld, counts, other, answers, minimum)
+    }
   }
 
   var results = List<Figures?>()

@@ -41,6 +41,52 @@ proof fn merging_keeps_small_cuts(graph: Graph, homes: [Size], merged: Graph, li
   }
 }
 
+// Moving the nodes to their homes, and those on to theirs, is the same as one move.
+proof fn moves_add_up(graph: Graph, homes: [Size], rest: Graph, moves: [Size], limit: Int) {
+  require parts_none(graph.links, homes, limit), parts_none(rest.links, moves, limit)
+  require every home in homes { home < moves.size }
+  require every cut: Cut {
+    crossing(rest.links, cut) == crossing(graph.links, following(homes, cut))
+  }
+
+  require homes.size == graph.nodes
+
+  claim parts_none(graph.links, homes.map(home => moves[home]), limit)
+  claim every cut: Cut {
+    following(homes.map(home => moves[home]), cut) == following(homes, following(moves, cut))
+  }
+
+  prove every cut: Cut {
+    if keeps_home(homes, cut) { crossing(rest.links, cut) == crossing(graph.links, cut) }
+  }
+}
+
+// Whether the ties cost a cut at least the limit if it parts a node from its home, and else
+// nothing.
+spec fn holds_home(ties: [Link], homes: [Size], limit: Int) -> Bool {
+  every cut: Cut {
+    if keeps_home(homes, cut) { crossing(ties, cut) == 0 } else { crossing(ties, cut) >= limit }
+  }
+}
+
+proof fn ties_keep_small_cuts(graph: Graph, homes: [Size], rest: [Link], ties: [Link], limit: Int) {
+  require homes.size == graph.nodes, parts_none(graph.links, homes, limit)
+  require every cut: Cut {
+    crossing(rest, cut) == crossing(graph.links, following(homes, cut))
+  }
+
+  require holds_home(ties, homes, limit)
+
+  claim every cut: Cut {
+    is_small(rest + ties, cut, limit) == is_small(graph.links, cut, limit)
+  } by {
+    prove crossing(rest + ties, cut) == crossing(rest, cut) + crossing(ties, cut)
+    prove crossing(rest, cut) >= 0
+    prove if keeps_home(homes, cut) { crossing(rest, cut) == crossing(graph.links, cut) }
+    cases keeps_home(homes, cut)
+  }
+}
+
 spec fn was_visited(is_visited: [Bool], node: Int) -> Bool {
   0 <= node < is_visited.size and is_visited[node]
 }

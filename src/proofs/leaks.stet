@@ -79,22 +79,21 @@ proof fn marked_are_on_one_side(
   answers: [Size?],
   group_of: [Size],
   choice: Choice,
-  first: Grouping,
-  second: Grouping,
+  first: [Size],
+  second: [Size],
   counted: [Size?],
   count: Int,
 ) {
   require 0 <= count <= answers.size, counted.size == answers.size, group_of.size == answers.size
-  require first.group_of.size == answers.size, second.group_of.size == answers.size
+  require first.size == answers.size, second.size == answers.size
   require every at, group in group_of {
-    is_apart =
-      is_marked(choice.first, first.group_of[at]) != is_marked(choice.second, second.group_of[at])
+    is_apart = is_marked(choice.first, first[at]) != is_marked(choice.second, second[at])
     (answers[at] is not none and is_marked(marks, group)) == (counted[at] is not none and is_apart)
   }
 
   decreases count
   claim marked_total(marks, answers, group_of, count)
-    == on_one_side(choice, first.group_of, second.group_of, counted, count)
+    == on_one_side(choice, first, second, counted, count)
 
   if count > 0 {
     marked_are_on_one_side(marks, answers, group_of, choice, first, second, counted, count - 1)
@@ -138,7 +137,7 @@ proof fn split_are_on_one_side(
   counted = only_withheld(answers, cells, is_withheld)
   choice = choice_of(cut, rows, columns)
   marked_are_on_one_side(
-    marks, answers, cells.group_of, choice, first, second, counted, answers.size,
+    marks, answers, cells.group_of, choice, first.group_of, second.group_of, counted, answers.size,
   )
 }
 
@@ -193,8 +192,7 @@ pub proof fn too_few_withheld_clash(
   grouping: Grouping,
   is_withheld: [Bool],
   counts: [Int],
-  other: Grouping,
-  other_withheld: [Bool],
+  other: Division,
   answers: [Size?],
   minimum: Int,
 ) {
@@ -203,11 +201,12 @@ pub proof fn too_few_withheld_clash(
   claim if 0
       < range_list(0, counts.size).sum(at => if is_withheld[at] { counts[at] } else { 0 })
       < minimum {
-    clash(grouping.group_of, is_withheld, other.group_of, other_withheld, answers, minimum)
+    clash(grouping.group_of, is_withheld, other.group_of, other.is_withheld, answers, minimum)
   }
 
-  choice = Choice { first: is_withheld, second: other_withheld.map(_ => false) }
+  choice = Choice { first: is_withheld, second: other.is_withheld.map(_ => false) }
   marked_are_on_one_side(
-    is_withheld, answers, grouping.group_of, choice, grouping, other, answers, answers.size,
+    is_withheld, answers, grouping.group_of, choice, grouping.group_of, other.group_of, answers,
+    answers.size,
   )
 }

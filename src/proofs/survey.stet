@@ -63,6 +63,34 @@ proof fn counts_the_same_people(
   }
 }
 
+// So does finding those in a student's piece by its number or by their subtotals.
+proof fn counts_the_same_piece(
+  respondents: [Respondent],
+  piece_of: [Size],
+  subtotals: [Subtotal],
+  variable: Size,
+  student: Size,
+  question: Size,
+  count: Int,
+) {
+  require 0 <= count <= respondents.size, student < respondents.size
+  require piece_of.size == respondents.size and every at, other in respondents {
+    (piece_of[at] == piece_of[student])
+      == share_piece(other, respondents[student], subtotals, variable)
+  }
+
+  decreases count
+  claim groups.answered_in(answers_to(respondents, question), piece_of, piece_of[student], count)
+    == respondents[..count].count(
+      other => share_piece(other, respondents[student], subtotals, variable)
+        and other.answers.get(question) is some(some(_))
+    )
+
+  if count > 0 {
+    counts_the_same_piece(respondents, piece_of, subtotals, variable, student, question, count - 1)
+  }
+}
+
 proof fn later_results_change_nothing(
   column: Str,
   questions: [Question],
