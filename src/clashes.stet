@@ -252,21 +252,14 @@ pub fn settle(
     }
   }
 
-  // README.md withholds the smallest groups until the breakdown is safe, and then tries them again,
-  // last first. Trying all from the largest gives the same, since the others all prove safe.
-  by_size = List
-    .filled_by(alone.size, group => Size(group))
-    .filter(group => not alone[group])
-    .sorted_by(group => counts[group])
+  // README.md's rule is to withhold the smallest groups until the breakdown is safe, and then try
+  // them again, last first. Trying every group from the largest comes to the same, since the ones
+  // that the rule never withholds are all safe.
+  positions = List.filled_by(alone.size, group => Size(group))
+  by_size = positions.filter(group => not alone[group]).sorted_by(group => counts[group])
+  risks = Risks { parts, counts, others, overlaps, minimum }
   var is_withheld = List.filled(alone.size, true)
-  print_safe_groups(edit is_withheld, by_size.reversed(), Risks {
-    parts,
-    counts,
-    others,
-    overlaps,
-    minimum,
-  })
-
+  print_safe_groups(edit is_withheld, by_size.reversed(), risks)
   is_withheld
 }
 
@@ -337,6 +330,7 @@ pub fn would_cut_too_fine(
 
   if counts.any(count => 0 < count < minimum) { return true }
 
+  // These include the variable's own earlier pieces, which only a small piece could clash with.
   others = divisions_of(earlier, groupings)
   overlaps = others.map(other => overlaps_of(own, other, answers, minimum))
   proof cuts_are_clashes(
@@ -375,8 +369,7 @@ fn divisions_of(earlier: [Breakdown], groupings: [Grouping]) -> List<Division> {
 
   subtotals = subtotals_in(earlier, groupings)
   var divisions = List<Division>(), cut_variables = List<Size>()
-  for at, other in earlier {
-    invariant are_compared_as(divisions, earlier[..at], subtotals, groupings)
+  for other in earlier {
     invariant every variable in cut_variables {
       variable < groupings.size
         and divisions.has(pieces_of(subtotals, variable, groupings[variable]))

@@ -84,6 +84,8 @@ pub fn Graph.simplified(self, limit: LinkSize) -> Graph {
   loop {
     invariant rest.nodes == @nodes and homes.size == @nodes and parts_none(@links, homes, limit)
     invariant every home in homes { home < @nodes }
+
+    // `rest` is the graph with each node's links moved to its home.
     invariant every cut: Cut {
       crossing(rest.links, cut) == crossing(@links, following(homes, cut))
     }

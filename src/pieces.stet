@@ -32,13 +32,6 @@ pub proof fn numbers_tell_pieces_apart(
         subtotal.categories.has(first) == subtotal.categories.has(second)
       }
     }
-
-  first_piece = piece_of(subtotals, variable, first)
-  second_piece = piece_of(subtotals, variable, second)
-  if memberships(subtotals, variable, first) == memberships(subtotals, variable, second) {
-    prove first_piece <= second_piece
-    prove second_piece <= first_piece
-  }
 }
 
 // Returns each respondent's piece. `grouping` is the variable's.
@@ -51,17 +44,8 @@ pub fn cut(subtotals: [Subtotal], variable: Size, grouping: Grouping) -> List<Si
 
   prove every category, own in is_in { own == memberships(subtotals, variable, category) }
 
-  var numbers = List<Size>()
-  for category, own in is_in {
-    invariant numbers.size == category
-      and every done, number in numbers { number == piece_of(subtotals, variable, done) }
-
-    first = is_in.find(own) else panic("a category is like itself")
-    prove is_in[piece_of(subtotals, variable, category)] == own
-    prove first <= piece_of(subtotals, variable, category)
-    prove memberships(subtotals, variable, first) == memberships(subtotals, variable, category)
-    numbers.push(first)
-  }
+  numbers = is_in.map(own => is_in.find(own) else panic("a category is like itself"))
+  prove every category, number in numbers { number == piece_of(subtotals, variable, category) }
 
   grouping.category_of.map(category => numbers[category])
 }

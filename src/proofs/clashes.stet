@@ -175,7 +175,4 @@ proof fn printing_keeps_risks(is_withheld: [Bool], fewer: [Bool], risks: Risks) 
   claim if is_unsafe(is_withheld, risks) { is_unsafe(fewer, risks) }
 
   printing_keeps_leak(is_withheld, fewer, risks.parts, risks.counts, risks.minimum)
-  prove every cut: Cut {
-    if spares(cut, is_withheld, 0) { spares(cut, fewer, 0) }
-  }
 }

@@ -55,10 +55,6 @@ proof fn moves_add_up(graph: Graph, homes: [Size], rest: Graph, moves: [Size], l
   claim every cut: Cut {
     following(homes.map(home => moves[home]), cut) == following(homes, following(moves, cut))
   }
-
-  prove every cut: Cut {
-    if keeps_home(homes, cut) { crossing(rest.links, cut) == crossing(graph.links, cut) }
-  }
 }
 
 // Whether the ties cost a cut at least the limit if it parts a node from its home, and else
@@ -80,10 +76,7 @@ proof fn ties_keep_small_cuts(graph: Graph, homes: [Size], rest: [Link], ties: [
   claim every cut: Cut {
     is_small(rest + ties, cut, limit) == is_small(graph.links, cut, limit)
   } by {
-    prove crossing(rest + ties, cut) == crossing(rest, cut) + crossing(ties, cut)
-    prove crossing(rest, cut) >= 0
     prove if keeps_home(homes, cut) { crossing(rest, cut) == crossing(graph.links, cut) }
-    cases keeps_home(homes, cut)
   }
 }
 

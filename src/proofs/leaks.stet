@@ -53,12 +53,6 @@ proof fn printing_keeps_leak(
       if is_leaking(cut, is_withheld, printed, counts, limit) {
         is_leaking(cut, fewer, printed, counts, limit)
       }
-    } by {
-      rows = printed.first.size
-      columns = printed.second.size
-      prove every cell, count in counts {
-        if is_withheld[cell] and splits(cut, cell, rows, columns) { count < limit }
-      }
     }
   }
 }
