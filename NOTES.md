@@ -40,5 +40,6 @@ None.
 - A subtotal needs a name, which can't be blank or have spaces around it. Two may share one.
 - If fewer than the minimum answered a question at all, everything in it is withheld, so there's nothing to compare.
 - A group with fewer respondents than the minimum has its head count and weighted total withheld. It's still named if it's unmatched. A head count isn't a result, so nothing stops it from being worked out, by subtraction or from "Weights at the cap".
+- Only an estimate is sure to round up from an exact half. Effective sizes, margins and the design effect are rounded from floating point.
 - The report rounds the smallest and largest weights down, so that neither is shown above the cap.
 - `--weights` replaces its file all at once, and refuses to replace an input.
