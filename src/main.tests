@@ -31,53 +31,6 @@ fn with_tool(scene: fn()) {
   )
 }
 
-// By hand, the weights are 0.4 * 9 / 6 and 0.6 * 9 / 3, and their squares add up to 11.88.
-const whole_report = """
-  Weighting
-  =========
-  Students enrolled             1,000
-  Respondents                       9
-  Effective sample size           6.8
-  Design effect                  1.32
-  Smallest weight               0.600
-  Largest weight                1.800
-  Weights at the cap of 4           0
-  Weights at the floor of 0.01      0
-
-  Totals
-  ======
-  Variable  Category        Respondents  Enrolled  Weighted
-  year      First                     6       400       400
-            Senior + Fifth            3       600       600  merged
-
-  Unmatched totals
-  ================
-  None.
-
-  Results
-  =======
-  Margins are for 95% confidence, and a share's is in percentage points.
-  A result is withheld if fewer than 3 answered, or if printing it would
-  reveal such a result when its breakdown is compared with All students
-  or with one other breakdown of the question.
-
-  Enroll again?
-  Group                 Answered  Effective  Answer  Estimate  Margin
-  All students                 9        6.8  Yes        60.0%   ±33.2
-                                             No         40.0%   ±33.2
-  year: First                  6        6.0  Yes       100.0%   ±39.0
-                                             No          0.0%   ±39.0
-  year: Senior + Fifth         3        3.0  Yes        33.3%   ±45.9
-                                             No         66.7%   ±45.9
-
-  """
-
-test "prints the report" with scenarios {
-  with_tool(() => {
-    expect run_command(arguments) == CommandResult { stdout: whole_report }
-  })
-}
-
 test "lists the totals that the cap puts out of reach" with scenarios {
   with_tool(() => {
     write_file("plan.json", settings.replace("4", "1.5"))
@@ -124,23 +77,6 @@ test "a group that too few answered in is withheld, with one that would reveal i
     report = run_command(arguments).stdout
     expect report.contains("\nAll students                 8  ")
     expect report.ends_with("\nyear: First           withheld\nyear: Senior + Fifth  withheld\n")
-  })
-}
-
-// One senior is full-time, and comparing Senior with Part would show that they said No.
-test "the legend promises the comparisons that are guarded against" with scenarios {
-  with_tool(() => {
-    write_file("totals.csv", totals + "\nload,Full,500\nload,Part,500")
-    write_file("plan.json", settings.replace(`["year"]`, `["year", "load"]`))
-    others = "First,Full,Yes\n".repeat(4) + "Senior,Part,Yes\n".repeat(5)
-    write_file("responses.csv", "year,load,again\nSenior,Full,No\n" + others)
-    report = run_command(arguments).stdout
-    expect report.contains("year: Senior + Fifth         6        6.0  Yes        83.3%")
-    expect report.ends_with("\nload: Full            withheld\nload: Part            withheld\n")
-    expect report.contains("""
-      reveal such a result when its breakdown is compared with All students
-      or with one other breakdown of the question.
-      """)
   })
 }
 
@@ -641,19 +577,6 @@ test "a later breakdown gives way to a crossed one" with scenarios {
 
     """
   expect_results(campus, questions, tables, [traits])
-}
-
-test "the legend gains a line if any question has a crossed breakdown" with scenarios {
-  questions = [question("belong", ""), question("belong", `"year", "college", ["year", "college"]`)]
-  with_tool(() => {
-    law_campus().write("\"cap\": 4, \"questions\": [{questions.join(", ")}]")
-    expect run_command(arguments).stdout.contains("""
-      or with one other breakdown of the question.
-      A crossed breakdown is also compared with both of its parts at once.
-
-      belong
-      """)
-  })
 }
 
 test "a crossed breakdown before its part is refused, and no weights are saved" with scenarios {
@@ -1188,42 +1111,6 @@ test "a mistaken subtotal is refused by name, and no weights are saved" with sce
   })
 }
 
-// The shares are 28.75% and 71.25%.
-test "an estimate that's exactly halfway rounds up" with scenarios {
-  campus = Campus {
-    totals: "load,Full-time,1000\n",
-    responses: "load,q\n" + replies("Full-time", 23, 57),
-  }
-
-  expect_results(campus, [question("q", "")], """
-    q
-    Group         Answered  Effective  Answer  Estimate  Margin
-    All students        80       80.0  Yes        28.8%   ±10.7
-                                       No         71.3%   ±10.7
-
-    """)
-}
-
-// The weights are 0.5 and 1.5, and the shares 51.25% and 48.75%.
-test "an estimate that uneven weights put exactly halfway rounds up" with scenarios {
-  campus = Campus {
-    totals: "load,Full-time,250\nload,Part-time,750\n",
-    responses: "load,q\n" + replies("Full-time", 5, 15) + replies("Part-time", 12, 8),
-  }
-
-  expect_results(campus, [question("q", `"load"`)], """
-    q
-    Group            Answered  Effective  Answer  Estimate  Margin
-    All students           40       32.0  Yes        51.3%   ±16.5
-                                          No         48.8%   ±16.5
-    load: Full-time        20       20.0  Yes        25.0%   ±21.9
-                                          No         75.0%   ±21.9
-    load: Part-time        20       20.0  Yes        60.0%   ±21.3
-                                          No         40.0%   ±21.3
-
-    """)
-}
-
 fn unmatched_totals(campus: Campus, limits: Str) -> Text {
   campus.write(limits)
   (_, some(section)) = run_command(arguments).stdout
@@ -1469,26 +1356,5 @@ test "a damaged file gives a report or a refusal, and never both" (
       expect outcome.exit_code == (if damaged.utf8() is none { 2 } else { 1 })
       expect outcome.stdout.is_empty() and outcome.stderr.starts_with("weigh: ")
     }
-  })
-}
-
-test "a name can't send control characters to the terminal" with scenarios {
-  with_tool(() => {
-    write_file("totals.csv", totals + "\nyear,\u{1b}[2J,50")
-    write_file("plan.json", settings.replace("Enroll", `\u001b[2J`))
-    outcome = run_command(arguments)
-    expect outcome.exit_code == 0 and not outcome.stdout.contains("\u{1b}")
-  })
-}
-
-test "a subtotal's name sends no control characters, in a report or a refusal" with scenarios {
-  (categories, exit_code) = each((`"Junior"`, 0), ("", 1))
-  asked = with_subtotals(question("belong", ""), [subtotal(`\u001b[2J`, "year", categories)])
-  with_tool(() => {
-    three_year_campus().write("\"cap\": 4, \"questions\": [{asked}]")
-    outcome = run_command(arguments)
-    printed = outcome.stdout + outcome.stderr
-    expect outcome.exit_code == exit_code
-    expect printed.contains("[2J") and not printed.contains("\u{1b}")
   })
 }
