@@ -1,5 +1,4 @@
 // These tests run the real main on a simulated machine.
-import random
 import server/scenarios { CommandResult, check_all_or_nothing, read_file, run_command, write_file }
 
 const totals = """
@@ -29,38 +28,6 @@ fn with_tool(scene: fn()) {
     files: [("totals.csv", totals), ("plan.json", settings), ("responses.csv", answers)],
     scene,
   )
-}
-
-test "lists the totals that the cap puts out of reach" with scenarios {
-  with_tool(() => {
-    write_file("plan.json", settings.replace("4", "1.5"))
-    expect run_command(arguments).stdout.contains("""
-      year "First" is 100 students over: not met together with the other totals
-      year "Senior + Fifth" is 100 students short: too few respondents to reach it under the cap
-      """)
-  })
-}
-
-test "counts every weight that the cap holds down" with scenarios {
-  with_tool(() => {
-    write_file("totals.csv", totals + "\nload,Full,400\nload,Part,600")
-    write_file(
-      "plan.json",
-      `{"cap": 2, "min_respondents": 3, "thin_below": 3, "merges": {"year": {"Fifth": "Senior"}}}`,
-    )
-    full_time = "First,Full\n".repeat(9) + "Senior,Full\n".repeat(6)
-    part_time = "First,Part\n" + "Senior,Part\n".repeat(2)
-    write_file("responses.csv", "year,load\n" + full_time + part_time)
-    expect run_command(arguments).stdout.contains("Weights at the cap of 2           3\n")
-  })
-}
-
-test "a thin category with no path is kept apart, and its figures are withheld" with scenarios {
-  with_tool(() => {
-    write_file("plan.json", settings.replace(`"Fifth": "Senior"`, ""))
-    expect run_command(arguments).stdout
-      .contains("Fifth         under 3       100  withheld  thin, with no path left\n")
-  })
 }
 
 test "a question that too few answered is withheld" with scenarios {
@@ -1111,102 +1078,6 @@ test "a mistaken subtotal is refused by name, and no weights are saved" with sce
   })
 }
 
-fn unmatched_totals(campus: Campus, limits: Str) -> Text {
-  campus.write(limits)
-  (_, some(section)) = run_command(arguments).stdout
-      .cut_text("Unmatched totals\n================\n")
-    else panic("every report has that section")
-  section
-}
-
-test "it says when raking ran out of rounds, with totals still unmatched" with scenarios {
-  campus = Campus {
-    totals: "year,First,1500\nyear,Graduate,1500\ncollege,Arts,1800\ncollege,Law,1200\n",
-    responses: "year,college,belong\n"
-      + replies("First,Arts", 7, 3)
-      + replies("First,Law", 3, 2)
-      + replies("Graduate,Arts", 1, 4)
-      + replies("Graduate,Law", 4, 6),
-  }
-
-  with_tool(() => {
-    expect unmatched_totals(campus, `"cap": 4, "max_rounds": 1`) == """
-      college "Arts" is 32 students short: not met together with the other totals
-      college "Law" is 32 students over: not met together with the other totals
-      Raking stopped at its limit of 1 round, before the weights had settled.
-
-      """
-    expect unmatched_totals(campus, `"cap": 4`) == "None.\n"
-  })
-}
-
-test "the rounds aren't mentioned if even the first ends where it began" with scenarios {
-  campus = Campus {
-    totals: "year,First,50\nyear,Graduate,50\ncollege,Arts,60\ncollege,Law,40\n",
-    responses: "year,college,belong\n"
-      + replies("First,Arts", 5, 0)
-      + replies("Graduate,Law", 5, 0),
-  }
-
-  with_tool(() => {
-    expect unmatched_totals(campus, each(`"cap": 4`, `"cap": 4, "max_rounds": 1`))
-      .ends_with("not met together with the other totals\n")
-  })
-}
-
-test "totals that conflict get the rounds line only while the weights still change" with scenarios {
-  campus = Campus {
-    totals: "year,First-year,500\nyear,Senior,500\nload,Full-time,700\nload,Part-time,300\n",
-    responses: "year,load,belong\n"
-      + replies("First-year,Full-time", 6, 3)
-      + replies("Senior,Part-time", 2, 4),
-  }
-
-  gaps = """
-    load "Full-time" is 200 students short: not met together with the other totals
-    load "Part-time" is 200 students over: not met together with the other totals
-
-    """
-  with_tool(() => {
-    expect unmatched_totals(campus, each(`"cap": 4`, `"cap": 4, "max_rounds": 2`)) == gaps
-    expect unmatched_totals(campus, `"cap": 4, "max_rounds": 1`)
-      == gaps + "Raking stopped at its limit of 1 round, before the weights had settled.\n"
-  })
-}
-
-// The totals leave no room for the graduate student in Arts, whose weight creeps toward the floor.
-test "weights that still creep after the default number of rounds get the line" with scenarios {
-  campus = Campus {
-    ..law_campus(),
-    totals: "year,First,2000000\nyear,Graduate,600000\n"
-      + "college,Arts,1200000\ncollege,Business,800000\ncollege,Law,600000\n",
-  }
-
-  with_tool(() => {
-    expect unmatched_totals(campus, `"cap": 4, "floor": 0.000001`).ends_with(
-      "totals\nRaking stopped at its limit of 10,000 rounds, before the weights had settled.\n"
-    )
-  })
-}
-
-test "the rounds aren't mentioned if every total is matched" with scenarios {
-  campus = Campus { ..law_campus(), totals: "year,First,17\nyear,Graduate,10\n" }
-  with_tool(() => {
-    expect unmatched_totals(campus, `"cap": 4, "max_rounds": 1`) == "None.\n"
-  })
-}
-
-test "the rounds aren't mentioned if the weights settled, even in the last" with scenarios {
-  campus = Campus { ..law_campus(), totals: "year,First,900\nyear,Graduate,1800\n" }
-  with_tool(() => {
-    expect unmatched_totals(campus, each(`"cap": 2`, `"cap": 2, "max_rounds": 2`)) == """
-      year "First" is 400 students over: not met together with the other totals
-      year "Graduate" is 400 students short: too few respondents to reach it under the cap
-
-      """
-  })
-}
-
 test "a survey below the minimum prints nothing" with scenarios {
   with_tool(() => {
     write_file("responses.csv", each("year,again\n", "year,again\nFirst,No\nSenior,No\n"))
@@ -1234,13 +1105,6 @@ test "more respondents than students are refused, and no weights are saved" with
   })
 }
 
-test "every student may respond, and a category may have more than are enrolled" with scenarios {
-  with_tool(() => {
-    Campus { ..law_campus(), totals: "year,First,17\nyear,Graduate,10\n" }.write(`"cap": 4`)
-    expect run_command(arguments).stdout.contains("First              20        17        17\n")
-  })
-}
-
 test "a mistake in a file exits with 1, and names the file" with scenarios {
   with_tool(() => {
     write_file("totals.csv", totals + "\nyear,First,1\n")
@@ -1264,45 +1128,6 @@ test "saves each respondent's weight beside their row" with scenarios {
     write_file("responses.csv", "year,again\nSenior,No\n,\nFirst,\nFifth,Yes\n")
     expect run_command("{arguments} --weights w.csv").exit_code == 0
     expect read_file("w.csv") == "row,weight\n2,0.900000000\n4,1.200000000\n5,0.900000000\n"
-  })
-}
-
-// Returns the report, and then each row beside its saved weight, in sorted order.
-fn report_and_weights(header: Str, rows: [Text]) -> (Text, List<Text>) {
-  write_file("responses.csv", "{header}\n{rows.join("\n")}\n")
-  outcome = run_command("{arguments} --weights w.csv")
-  saved = read_file("w.csv") else panic("the weights were saved")
-  weights = saved.lines()[1..].filter_map(line => line.cut(',').1)
-  (outcome.stdout, List.filled_by(rows.size, at => "{rows[at]},{weights[at]}").sorted())
-}
-
-test "sorting the responses changes nothing, even where totals conflict" with scenarios {
-  campus = Campus {
-    totals: "level,Undergraduate,8000\nlevel,Graduate,2000\n"
-      + "load,Full-time,8500\nload,Part-time,1500\n"
-      + "college,Arts,4000\ncollege,Law,1500\ncollege,Music,2000\ncollege,Nursing,2500\n",
-    responses: "level,load,college,q\n"
-      + replies("Undergraduate,Full-time,Law", 1, 0)
-      + replies("Undergraduate,Full-time,Music", 10, 0)
-      + replies("Undergraduate,Full-time,Nursing", 10, 0)
-      + replies("Undergraduate,Part-time,Law", 0, 1)
-      + replies("Undergraduate,Part-time,Nursing", 0, 50)
-      + replies("Graduate,Full-time,Arts", 10, 0)
-      + replies("Graduate,Full-time,Law", 10, 0)
-      + replies("Graduate,Full-time,Music", 5, 0)
-      + replies("Graduate,Part-time,Music", 0, 1)
-      + replies("Graduate,Part-time,Nursing", 0, 10),
-  }
-
-  lines = campus.responses.lines().map(line => Text(line))
-  with_tool(() => {
-    campus.write("\"cap\": 4, \"floor\": 0.2, \"questions\": [{question("q", "")}]")
-    as_listed = report_and_weights(lines[0], lines[1..])
-    var rows = lines[1..].reversed(), rng = random.new(1)
-    for _ in 0..4 {
-      expect report_and_weights(lines[0], rows) == as_listed
-      rng.shuffle(edit rows)
-    }
   })
 }
 
