@@ -28,3 +28,18 @@ pub fn law_campus() -> Campus {
       + replies("Graduate,Arts", 0, 1),
   }
 }
+
+// The graduate students are those in Law and Medicine, and one in Arts.
+pub fn law_and_medicine_campus() -> Campus {
+  Campus {
+    totals: "year,First,3300\nyear,Graduate,1800\ncollege,Arts,2100\ncollege,Music,600\n"
+      + "college,Nursing,700\ncollege,Law,800\ncollege,Medicine,900\n",
+    responses: "year,college,belong\n"
+      + replies("First,Arts", 13, 7)
+      + replies("First,Music", 4, 2)
+      + replies("First,Nursing", 3, 4)
+      + replies("Graduate,Law", 6, 2)
+      + replies("Graduate,Medicine", 5, 4)
+      + replies("Graduate,Arts", 0, 1),
+  }
+}
