@@ -1,5 +1,5 @@
 // The surveys that the tests of several subjects use.
-import ./helpers { Campus, paths, question, replies }
+import ./helpers { Campus, Trait, paths, question, replies }
 
 // Nine respondents, of whom the one fifth-year is merged into Senior.
 pub fn small_campus() -> Campus {
@@ -41,5 +41,29 @@ pub fn law_and_medicine_campus() -> Campus {
       + replies("Graduate,Law", 6, 2)
       + replies("Graduate,Medicine", 5, 4)
       + replies("Graduate,Arts", 0, 1),
+  }
+}
+
+// Housing is a trait, which some left blank. Greek house is thin.
+pub fn housing_campus() -> Campus {
+  Campus {
+    totals: "load,Full-time,600\nload,Part-time,400\n",
+    responses: "load,housing,belong\nFull-time,Commuter,\n"
+      + replies("Full-time,Campus", 8, 2)
+      + replies("Full-time,Greek house", 2, 1)
+      + replies("Full-time,Commuter", 3, 2)
+      + replies("Full-time,", 2, 1)
+      + replies("Part-time,Campus", 1, 0)
+      + replies("Part-time,Commuter", 1, 4)
+      + replies("Part-time,", 0, 1)
+      + replies("Part-time,Not given", 1, 0),
+    traits: [
+      Trait {
+        column: "housing",
+        categories: ["Commuter", "Campus", "Greek house", "Not given"],
+        blank: "Not given",
+      },
+    ],
+    merges: paths("housing", [("Greek house", "Campus")]),
   }
 }
