@@ -71,6 +71,67 @@ test "saves each respondent's weight beside their row" with scenarios {
   })
 }
 
+test "rows are read and numbered as a spreadsheet shows them" with scenarios {
+  campus = Campus {
+    totals: "year,First-year,400\nyear,Senior,600\n",
+    responses: "\u{feff}q, year ,comment\r\n"
+      + "Yes,First-year,\"good,\nmostly\"\r\n"
+      + ",,\r\n"
+      + " Yes ,First-year,\r\n"
+      + "No, \"First-year\" ,\r\n"
+      + "Yes,Senior,\r\n"
+      + "No,Senior,\r\n",
+    min_respondents: 2,
+    thin_below: 2,
+    questions: [question("q", by: ["year"])],
+  }
+
+  campus.with_files(() => {
+    outcome = run_command("{arguments} --weights w.csv")
+    expect read_file("w.csv")
+      == "row,weight\n2,0.666666667\n4,0.666666667\n5,0.666666667\n6,1.500000000\n7,1.500000000\n"
+    expect outcome.exit_code == 0 and outcome.stdout == """
+      Weighting
+      =========
+      Students enrolled             1,000
+      Respondents                       5
+      Effective sample size           4.3
+      Design effect                  1.17
+      Smallest weight               0.666
+      Largest weight                1.500
+      Weights at the cap of 4           0
+      Weights at the floor of 0.01      0
+
+      Totals
+      ======
+      Variable  Category    Respondents  Enrolled  Weighted
+      year      First-year            3       400       400
+                Senior                2       600       600
+
+      Unmatched totals
+      ================
+      None.
+
+      Results
+      =======
+      Margins are for 95% confidence, and a share's is in percentage points.
+      A result is withheld if fewer than 2 answered, or if printing it would
+      reveal such a result when its breakdown is compared with All students
+      or with one other breakdown of the question.
+
+      q
+      Group             Answered  Effective  Answer  Estimate  Margin
+      All students             5        4.3  Yes        56.7%   ±37.4
+                                             No         43.3%   ±37.4
+      year: First-year         3        3.0  Yes        66.7%   ±45.9
+                                             No         33.3%   ±45.9
+      year: Senior             2        2.0  Yes        50.0%   ±40.5
+                                             No         50.0%   ±40.5
+
+      """
+  })
+}
+
 test "the weights never overwrite an input" with scenarios {
   name = each(InputFile.all).path
   small_campus().with_files(() => {

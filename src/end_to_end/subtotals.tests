@@ -239,6 +239,87 @@ test "a subtotal can't print a group that was withheld to hide a small one" with
   expect_withheld(fifth_year_campus(1).asking([asked]), labels)
 }
 
+test "a subtotal that differs from a cell by one student is withheld" with scenarios {
+  campus = Campus {
+    totals: "year,First-year,480\nyear,Senior,520\n",
+    responses: "year,load,classes,q\n"
+      + replies("First-year,Full-time,Day", 5, 2)
+      + replies("First-year,Full-time,Online", 3, 3)
+      + replies("First-year,Part-time,Day", 4, 1)
+      + replies("First-year,Part-time,Online", 2, 3)
+      + replies("First-year,Part-time,Evening", 0, 1)
+      + replies("Senior,Full-time,Day", 5, 4)
+      + replies("Senior,Part-time,Evening", 4, 2),
+    traits: [
+      Trait { column: "load", categories: ["Full-time", "Part-time"] },
+      Trait { column: "classes", categories: ["Day", "Evening", "Online"] },
+    ],
+  }
+
+  asked = question("q", by: ["year", "load", "year × load"], subtotals: [
+    subtotal("Evening", "classes", ["Evening"]),
+    subtotal("Online", "classes", ["Online"]),
+    subtotal("Every year", "year", ["First-year", "Senior"]),
+  ])
+  expect campus.asking([asked]).report() == """
+    Weighting
+    =========
+    Students enrolled             1,000
+    Respondents                      39
+    Effective sample size          36.2
+    Design effect                  1.08
+    Smallest weight               0.780
+    Largest weight                1.352
+    Weights at the cap of 4           0
+    Weights at the floor of 0.01      0
+
+    Totals
+    ======
+    Variable  Category    Respondents  Enrolled  Weighted
+    year      First-year           24       480       480
+              Senior               15       520       520
+
+    Unmatched totals
+    ================
+    None.
+
+    Results
+    =======
+    Margins are for 95% confidence, and a share's is in percentage points.
+    A result is withheld if fewer than 5 answered, or if printing it would
+    reveal such a result when its breakdown is compared with All students
+    or with one other breakdown of the question.
+    A crossed breakdown is also compared with both of its parts at once.
+
+    q
+    Group                                Answered  Effective  Answer  Estimate  Margin
+    All students                               39       36.2  Yes        59.2%   ±16.1
+                                                              No         40.8%   ±16.1
+    year: First-year                           24       24.0  Yes        58.3%   ±19.5
+                                                              No         41.7%   ±19.5
+    year: Senior                               15       15.0  Yes        60.0%   ±24.3
+                                                              No         40.0%   ±24.3
+    load: Full-time                            22       20.4  Yes        58.3%   ±21.0
+                                                              No         41.7%   ±21.0
+    load: Part-time                            17       15.8  Yes        60.4%   ±23.8
+                                                              No         39.6%   ±23.8
+    year × load: First-year × Full-time        13       13.0  Yes        61.5%   ±26.0
+                                                              No         38.5%   ±26.0
+    year × load: First-year × Part-time        11       11.0  Yes        54.5%   ±26.5
+                                                              No         45.5%   ±26.5
+    year × load: Senior × Full-time             9        9.0  Yes        55.6%   ±28.9
+                                                              No         44.4%   ±28.9
+    year × load: Senior × Part-time             6        6.0  Yes        66.7%   ±36.7
+                                                              No         33.3%   ±36.7
+    classes subtotal: Evening            withheld
+    classes subtotal: Online                   11       11.0  Yes        45.5%   ±26.5
+                                                              No         54.5%   ±26.5
+    year subtotal: Every year                  39       36.2  Yes        59.2%   ±16.1
+                                                              No         40.8%   ±16.1
+
+    """
+}
+
 test "of two subtotals that differ by one student, the later is withheld" with scenarios {
   with_fifth = subtotal("Third year on", "year", ["Junior", "Senior", "Fifth-year"])
   asked = question("belong", subtotals: [upper_years(), with_fifth, upper_years()])

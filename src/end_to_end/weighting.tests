@@ -2,7 +2,7 @@
 import random
 import server/scenarios { read_file, run_command, write_file }
 import ./campuses { law_campus, small_campus }
-import ./helpers { Campus, arguments, question, replies }
+import ./helpers { Campus, arguments, paths, question, replies }
 
 // Returns all that follows that heading in the report.
 fn unmatched_totals(campus: Campus) -> Text {
@@ -19,6 +19,70 @@ fn report_and_weights(header: Str, rows: [Text]) -> (Text, List<Text>) {
   saved = read_file("w.csv") else panic("the weights were saved")
   weights = saved.lines()[1..].filter_map(line => line.cut(',').1)
   (outcome.stdout, List.filled_by(rows.size, at => "{rows[at]},{weights[at]}").sorted())
+}
+
+test "thin categories merge along a chain of paths, and around a circle" with scenarios {
+  campus = Campus {
+    totals: "year,First-year,300\nyear,Junior,220\nyear,Senior,200\nyear,Fifth-year,40\n"
+      + "year,Masters,150\nyear,Doctoral,90\n",
+    responses: "year,q\n"
+      + replies("First-year", 8, 3)
+      + replies("Junior", 3, 3)
+      + replies("Senior", 1, 1)
+      + replies("Fifth-year", 0, 1)
+      + replies("Masters", 2, 1)
+      + replies("Doctoral", 2, 1),
+    merges: paths("year", [
+      ("Fifth-year", "Senior"),
+      ("Senior", "Junior"),
+      ("Masters", "Doctoral"),
+      ("Doctoral", "Masters"),
+    ]),
+    questions: [question("q", by: ["year"])],
+  }
+
+  expect campus.report() == """
+    Weighting
+    =========
+    Students enrolled             1,000
+    Respondents                      26
+    Effective sample size          24.2
+    Design effect                  1.07
+    Smallest weight               0.709
+    Largest weight                1.328
+    Weights at the cap of 4           0
+    Weights at the floor of 0.01      0
+
+    Totals
+    ======
+    Variable  Category                      Respondents  Enrolled  Weighted
+    year      First-year                             11       300       300
+              Junior + Senior + Fifth-year            9       460       460  merged
+              Masters + Doctoral                      6       240       240  merged
+
+    Unmatched totals
+    ================
+    None.
+
+    Results
+    =======
+    Margins are for 95% confidence, and a share's is in percentage points.
+    A result is withheld if fewer than 5 answered, or if printing it would
+    reveal such a result when its breakdown is compared with All students
+    or with one other breakdown of the question.
+
+    q
+    Group                               Answered  Effective  Answer  Estimate  Margin
+    All students                              26       24.2  Yes        58.3%   ±19.4
+                                                             No         41.7%   ±19.4
+    year: First-year                          11       11.0  Yes        72.7%   ±29.3
+                                                             No         27.3%   ±29.3
+    year: Junior + Senior + Fifth-year         9        9.0  Yes        44.4%   ±28.9
+                                                             No         55.6%   ±28.9
+    year: Masters + Doctoral                   6        6.0  Yes        66.7%   ±36.7
+                                                             No         33.3%   ±36.7
+
+    """
 }
 
 test "a thin category with no path is kept apart, and its figures are withheld" with scenarios {
@@ -45,6 +109,98 @@ test "counts every weight that the cap holds down" with scenarios {
   campus.totals += "load,Full,400\nload,Part,600\n"
   campus.responses = "year,load\n" + full_time + part_time
   expect campus.report().contains("Weights at the cap of 2           3\n")
+}
+
+test "the other groups give up what the floor adds to one" with scenarios {
+  campus = Campus {
+    totals: "year,First-year,100\nyear,Junior,400\nyear,Senior,500\n",
+    responses: "year,q\n"
+      + replies("First-year", 7, 3)
+      + replies("Junior", 3, 2)
+      + replies("Senior", 1, 4),
+    floor: 0.5,
+    questions: [question("q", by: ["year"])],
+  }
+
+  expect campus.report() == """
+    Weighting
+    =========
+    Students enrolled            1,000
+    Respondents                     20
+    Effective sample size         15.8
+    Design effect                 1.26
+    Smallest weight              0.500
+    Largest weight               1.666
+    Weights at the cap of 4          0
+    Weights at the floor of 0.5     10
+
+    Totals
+    ======
+    Variable  Category    Respondents  Enrolled  Weighted
+    year      First-year           10       100       250  unmatched
+              Junior                5       400       333  unmatched
+              Senior                5       500       417  unmatched
+
+    Unmatched totals
+    ================
+    year "First-year" is 150 students over: too many respondents to reach it above the floor
+    year "Junior" is 67 students short: not met together with the other totals
+    year "Senior" is 83 students short: not met together with the other totals
+
+    Results
+    =======
+    Margins are for 95% confidence, and a share's is in percentage points.
+    A result is withheld if fewer than 5 answered, or if printing it would
+    reveal such a result when its breakdown is compared with All students
+    or with one other breakdown of the question.
+
+    q
+    Group             Answered  Effective  Answer  Estimate  Margin
+    All students            20       15.8  Yes        45.8%   ±22.9
+                                           No         54.2%   ±22.9
+    year: First-year        10       10.0  Yes        70.0%   ±30.3
+                                           No         30.0%   ±30.3
+    year: Junior             5        5.0  Yes        60.0%   ±36.9
+                                           No         40.0%   ±36.9
+    year: Senior             5        5.0  Yes        20.0%   ±42.4
+                                           No         80.0%   ±42.4
+
+    """
+}
+
+test "a group with no respondents is unmatched, unless nobody is enrolled in it" with scenarios {
+  campus = Campus {
+    totals: "college,Arts,500\ncollege,Business,300\ncollege,Law,200\ncollege,Dance,0\n",
+    responses: "college\n" + "Arts\n".repeat(8) + "Business\n".repeat(8),
+  }
+
+  expect campus.report() == """
+    Weighting
+    =========
+    Students enrolled             1,000
+    Respondents                      16
+    Effective sample size          15.1
+    Design effect                  1.06
+    Smallest weight               0.750
+    Largest weight                1.250
+    Weights at the cap of 4           0
+    Weights at the floor of 0.01      0
+
+    Totals
+    ======
+    Variable  Category  Respondents  Enrolled  Weighted
+    college   Arts                8       500       625  unmatched
+              Business            8       300       375  unmatched
+              Law           under 5       200  withheld  thin, with no path left; unmatched
+              Dance         under 5         0  withheld  thin, with no path left
+
+    Unmatched totals
+    ================
+    college "Arts" is 125 students over: not met together with the other totals
+    college "Business" is 75 students over: not met together with the other totals
+    college "Law": nobody responded
+
+    """
 }
 
 test "it says when raking ran out of rounds, with totals still unmatched" with scenarios {
