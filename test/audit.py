@@ -4,20 +4,16 @@
 Every line of the report is worked out again here, from README.md and NOTES.md.
 """
 import collections
-import csv
 import itertools
-import json
 import math
-import os
 import random
 import re
 import statistics
-import subprocess
 import sys
-import time
 from fractions import Fraction
 
 import made_up
+from program import run
 
 CONFLICT = "not met together with the other totals"
 STOPPED = "Raking stopped at its limit of {:,} round{}, before the weights had settled."
@@ -45,25 +41,6 @@ OUTCOMES = [
     "All students +withheld",
     r"withheld\n\w+: .*±",
 ]
-
-
-def run(totals, rows, plan):
-    with open("totals.csv", "w") as file:
-        file.write("variable,category,enrolled\n")
-        for variable, categories in totals.items():
-            file.writelines(f"{variable},{name},{count}\n" for name, count in categories.items())
-    with open("responses.csv", "w", newline="") as file:
-        writer = csv.DictWriter(file, rows[0])
-        writer.writeheader()
-        writer.writerows(rows)
-    with open("plan.json", "w") as file:
-        json.dump(plan, file)
-    arguments = "responses.csv --totals totals.csv --plan plan.json --weights weights.csv".split()
-    report = subprocess.check_output([os.environ["PROGRAM"], *arguments], text=True)
-    with open("weights.csv") as file:
-        saved = list(csv.DictReader(file))
-    assert [int(line["row"]) for line in saved] == list(range(2, len(rows) + 2))
-    return report, [Fraction(line["weight"]) for line in saved]
 
 
 class Rounded:
@@ -548,62 +525,13 @@ def audit_crossed_surveys():
 
 
 def audit_halves():
-    """The weights are round, and add up to 80 or 400, so many estimates are exactly halfway."""
-    question = {"column": "q", "answers": made_up.ANSWERS, "by": ["load"]}
-    plan = dict(cap=4, min_respondents=5, thin_below=5, merges={}, questions=[question])
     for seed in range(40):
         print("survey with halves", seed, file=sys.stderr)
-        rng = random.Random(seed)
-        full_time = rng.choice([250, 500, 625])
-        totals = {"load": {"Full": full_time, "Part": 1000 - full_time}}
-        loads = list(totals["load"]) * rng.choice([40, 200])
-        audit(totals, [dict(load=load, q=rng.choice(made_up.ANSWERS)) for load in loads], plan)
-
-
-def audit_sixty_categories():
-    """There are too many choices to try here, so it's known beforehand what has to be withheld.
-
-    The 58 smaller colleges are safe, if only just. The two largest differ from a year by one
-    student, so every college is withheld in turn, and then the smaller ones are printed again.
-    """
-    question = {"column": "q", "answers": ["Yes", "No"], "by": ["year", "college"]}
-    plan = dict(cap=4, min_respondents=58, thin_below=1, questions=[question])
-    ring = [(at, (at + step) % 58) for at in range(58) for step in (0, 1)] * 29
-    grid = list(itertools.product(range(58), repeat=2))
-    for smaller in (ring, grid):
-        cells = smaller + [(58, 58), (59, 59)] * 100 + [(58, 59)]
-        rows = [dict(year=f"c{year}", college=f"c{college}", q="No") for year, college in cells]
-        totals = {name: collections.Counter(row[name] for row in rows) for name in question["by"]}
-        started = time.monotonic()
-        report, _ = run(totals, rows, plan)
-        assert time.monotonic() - started < 5
-        assert re.findall(r"(\w+: \w+) +withheld", report) == ["college: c58", "college: c59"]
-
-
-def audit_three_hundred_cells():
-    """One student has a cell alone, in the college whose other cells are the largest.
-
-    So nearly every cell is withheld in turn, and all but a rectangle around that one printed again.
-    """
-    cells = list(itertools.product(range(59), range(5))) * 65
-    cells += [(59, year) for year in range(4)] * 206 + [(59, 4)]
-    answers = {f"q{at}": "No" for at in range(10)}
-    rows = [dict(answers, college=f"c{college}", year=f"c{year}") for college, year in cells]
-    assert len(rows) == 20_000
-    parts = ["college", "year"]
-    totals = {name: collections.Counter(row[name] for row in rows) for name in parts}
-    questions = [dict(column=name, answers=["Yes", "No"], by=parts + [parts]) for name in answers]
-    started = time.monotonic()
-    report, _ = run(totals, rows, dict(cap=4, min_respondents=5, thin_below=1, questions=questions))
-    assert time.monotonic() - started < 5
-    withheld = re.findall(r"(\w+ × \w+) +withheld", report)
-    assert withheld == ["c0 × c0", "c0 × c4", "c59 × c0", "c59 × c4"] * 10
+        audit(*made_up.halves_survey(random.Random(seed)))
 
 
 if __name__ == "__main__":
     audit_halves()
-    audit_sixty_categories()
-    audit_three_hundred_cells()
     audit_nested_surveys()
     audit_surveys_with_traits()
     audit_crossed_surveys()

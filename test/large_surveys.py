@@ -1,20 +1,11 @@
 #!/usr/bin/env python3
-"""Times the reports of large universities."""
+"""Times surveys that are too large to audit, and checks what they withhold where it's known."""
 import random
 import re
-import time
 import zlib
 
 import made_up
-from audit import run
-
-
-def run_within(seconds, survey):
-    started = time.monotonic()
-    report, _ = run(*survey)
-    elapsed = time.monotonic() - started
-    assert elapsed < seconds, f"took {elapsed:.0f} s, with a limit of {seconds}"
-    return report
+from program import run_within
 
 
 def withheld_in(report):
@@ -23,7 +14,17 @@ def withheld_in(report):
     return len(labels), zlib.crc32("\n".join(labels).encode())
 
 
-# These are too large to audit. What they withhold was found by settling one group at a time.
+# Every college is withheld in turn, and then all but the two largest are printed again.
+for layout in ["ring", "grid"]:
+    report = run_within(5, made_up.sixty_categories_survey(layout))
+    assert re.findall(r"(\w+: \w+) +withheld", report) == ["college: c58", "college: c59"]
+
+# Nearly every cell is withheld in turn, and all but a rectangle around the lone one printed again.
+report = run_within(5, made_up.three_hundred_cells_survey())
+rectangle = ["c0 × c0", "c0 × c4", "c59 × c0", "c59 × c4"]
+assert re.findall(r"(\w+ × \w+) +withheld", report) == rectangle * 10
+
+# What these withhold was found by settling one group at a time.
 report = run_within(20, made_up.majors_survey(random.Random(0), 150, 8, questions=40))
 assert withheld_in(report) == (6382, 2744351357)
 report = run_within(20, made_up.schools_survey(random.Random(0), 200, 5, questions=40))

@@ -1,4 +1,6 @@
-"""Makes up surveys for audit.py. A survey is its totals, its rows of responses and its plan."""
+"""Makes up the scripts' surveys. A survey is its totals, its rows of responses and its plan."""
+import collections
+import itertools
 
 ANSWERS = ["Good", "Fair", "Poor", "Yes, often", "No"]
 UNIVERSITY = 20_000  # The respondents at a large one.
@@ -18,6 +20,11 @@ def make_totals(rng, students, shape, closed_rate):
         for name in offered + rng.choices(offered, k=students - len(offered)):
             totals[variable][name] += 1
     return totals
+
+
+def totals_of(rows, variables):
+    """The totals of a campus where every student responded."""
+    return {name: collections.Counter(row[name] for row in rows) for name in variables}
 
 
 def make_paths(rng, names):
@@ -104,6 +111,16 @@ def campus_survey(rng, size, shape, cap):
     merges = {"year": dict(zip(years[1:], years))}
     plan = dict(cap=cap, min_respondents=10, thin_below=15, merges=merges, questions=[question])
     return totals, to_rows(rng, columns), plan
+
+
+def halves_survey(rng):
+    """The weights are round, and add up to 80 or 400, so many estimates are exactly halfway."""
+    full_time = rng.choice([250, 500, 625])
+    totals = {"load": {"Full": full_time, "Part": 1000 - full_time}}
+    loads = list(totals["load"]) * rng.choice([40, 200])
+    question = {"column": "q", "answers": ANSWERS, "by": ["load"]}
+    plan = dict(cap=4, min_respondents=5, thin_below=5, merges={}, questions=[question])
+    return totals, [dict(load=load, q=rng.choice(ANSWERS)) for load in loads], plan
 
 
 def nested_survey(rng):
@@ -244,3 +261,36 @@ def schools_survey(rng, districts, schools_in_each, questions):
     ]
     traits = {"district": (districts, given), "school": (count, schools)}
     return university_survey(rng, traits, list(traits), questions)
+
+
+def sixty_categories_survey(layout):
+    """There are 60 years and 60 colleges. The two largest of each differ by one student.
+
+    The 58 smaller colleges are safe, if only just. Each shares its students with two years in a
+    "ring", and with 58 in a "grid".
+    """
+    smaller = {
+        "ring": [(at, (at + step) % 58) for at in range(58) for step in (0, 1)] * 29,
+        "grid": list(itertools.product(range(58), repeat=2)),
+    }
+    cells = smaller[layout] + [(58, 58), (59, 59)] * 100 + [(58, 59)]
+    rows = [dict(year=f"c{year}", college=f"c{college}", q="No") for year, college in cells]
+    question = {"column": "q", "answers": ["Yes", "No"], "by": ["year", "college"]}
+    plan = dict(cap=4, min_respondents=58, thin_below=1, questions=[question])
+    return totals_of(rows, question["by"]), rows, plan
+
+
+def three_hundred_cells_survey():
+    """Ten questions cross 60 colleges with 5 years.
+
+    One student has a cell alone, in the college whose other cells are the largest.
+    """
+    cells = list(itertools.product(range(59), range(5))) * 65
+    cells += [(59, year) for year in range(4)] * 206 + [(59, 4)]
+    answers = {f"q{at}": "No" for at in range(10)}
+    rows = [dict(answers, college=f"c{college}", year=f"c{year}") for college, year in cells]
+    assert len(rows) == UNIVERSITY
+    parts = ["college", "year"]
+    questions = [dict(column=name, answers=["Yes", "No"], by=parts + [parts]) for name in answers]
+    plan = dict(cap=4, min_respondents=5, thin_below=1, questions=questions)
+    return totals_of(rows, parts), rows, plan
