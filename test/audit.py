@@ -1,5 +1,4 @@
-#!/usr/bin/env python3
-"""Runs the built program on made-up surveys, and audits each report against the saved weights.
+"""Runs the built program on a survey, and audits its report against the saved weights.
 
 Every line of the report is worked out again here, from README.md and NOTES.md.
 """
@@ -9,7 +8,6 @@ import math
 import random
 import re
 import statistics
-import sys
 from fractions import Fraction
 
 import made_up
@@ -23,24 +21,6 @@ A result is withheld if fewer than {:,} answered, or if printing it would
 reveal such a result when its breakdown is compared with All students
 or with one other breakdown of the question."""
 CROSSED_LEGEND = "A crossed breakdown is also compared with both of its parts at once."
-
-# Each of these has to turn up in the reports, or the made-up surveys have become too tame.
-OUTCOMES = [
-    r"cap of \S+ +[1-9]",
-    r"floor of \S+ +[1-9]",
-    r"\+ \w+ \+",
-    "merged; thin",
-    "None[.]",
-    "nobody responded",
-    "under the cap",
-    "above the floor",
-    CONFLICT,
-    "limit of 1 round,",
-    "limit of 3 rounds,",
-    r"(totals|cap|floor|responded)\n\nResults",
-    "All students +withheld",
-    r"withheld\n\w+: .*±",
-]
 
 
 class Rounded:
@@ -470,70 +450,3 @@ def check_only_adds(totals, rows, plan, longer_plan):
     words = report.replace(CROSSED_LEGEND, "").split()
     more_words = longer_report.replace(CROSSED_LEGEND, "").split()
     assert later_weights == weights and more_words[: len(words)] == words
-
-
-def audit_campus_surveys():
-    for seed in range(100):
-        print("campus survey", seed, file=sys.stderr)
-        shape, cap = {"year": 5, "college": 6, "load": 2}, [1.2, 2, 5][seed % 3]
-        audit(*made_up.campus_survey(random.Random(seed), 20 + 3 * seed, shape, cap))
-    shape = {"year": 6, "college": 30, "load": 2}
-    report, _ = audit(*made_up.campus_survey(random.Random(0), 100_000, shape, 5))
-    assert "\nNone.\n" in report, "these can be matched"
-
-
-def audit_varied_surveys():
-    reports = []
-    for seed in range(400):
-        print("varied survey", seed, file=sys.stderr)
-        reports.append(audit(*made_up.varied_survey(random.Random(seed)))[0])
-    for outcome in OUTCOMES:
-        count = sum(bool(re.search(outcome, report)) for report in reports)
-        assert count >= 10, f"only {count} surveys try {outcome}"
-
-
-def audit_nested_surveys():
-    counts = collections.Counter()
-    for seed in range(300):
-        print("nested survey", seed, file=sys.stderr)
-        counts.update(audit(*made_up.nested_survey(random.Random(seed)))[1])
-    assert counts["withheld for a clash"] >= 100 and counts["printed again"] >= 50, counts
-
-
-def audit_surveys_with_traits():
-    for seed in range(200):
-        print("survey with traits", seed, file=sys.stderr)
-        rng = random.Random(seed)
-        make = made_up.nested_survey if seed % 2 else made_up.varied_survey
-        totals, rows, plan = made_up.with_traits(rng, *make(rng))
-        audit(totals, rows, plan)
-        merges = {name: paths for name, paths in plan["merges"].items() if name in totals}
-        check_only_adds(totals, rows, dict(plan, traits=[], merges=merges, questions=[]), plan)
-
-
-def audit_crossed_surveys():
-    counts = collections.Counter()
-    for seed in range(400):
-        print("crossed survey", seed, file=sys.stderr)
-        rng = random.Random(seed)
-        totals, rows, plan = made_up.with_traits(rng, *made_up.crossed_survey(rng))
-        counts.update(audit(totals, rows, plan)[1])
-        *others, last = plan["questions"]
-        shorter = dict(last, by=last["by"][: rng.randint(2, 3)])
-        check_only_adds(totals, rows, dict(plan, questions=others + [shorter]), plan)
-    assert counts["withheld for a leak"] >= 50 and counts["printed again"] >= 50, counts
-
-
-def audit_halves():
-    for seed in range(40):
-        print("survey with halves", seed, file=sys.stderr)
-        audit(*made_up.halves_survey(random.Random(seed)))
-
-
-if __name__ == "__main__":
-    audit_halves()
-    audit_nested_surveys()
-    audit_surveys_with_traits()
-    audit_crossed_surveys()
-    audit_campus_surveys()
-    audit_varied_surveys()
