@@ -5,7 +5,7 @@ import random
 import sys
 
 import made_up
-from audit import audit, check_only_adds
+from checks import audit, check_only_adds
 
 
 def audit_nested_surveys():

@@ -5,7 +5,8 @@ import re
 import sys
 
 import made_up
-from audit import CONFLICT, audit
+from checks import audit
+from model import CONFLICT
 
 # Each of these has to turn up in the reports, or the made-up surveys have become too tame.
 OUTCOMES = [

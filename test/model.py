@@ -1,17 +1,12 @@
-"""Runs the built program on a survey, and audits its report against the saved weights.
+"""A slow model, which works out every line of a survey's report from the saved weights.
 
-Every line of the report is worked out again here, from README.md and NOTES.md.
+It's written from README.md and NOTES.md, and shares nothing with the program that it checks.
 """
 import collections
 import itertools
 import math
-import random
-import re
 import statistics
 from fractions import Fraction
-
-import made_up
-from program import run
 
 CONFLICT = "not met together with the other totals"
 STOPPED = "Raking stopped at its limit of {:,} round{}, before the weights had settled."
@@ -105,22 +100,8 @@ def is_crossed(by):
     return isinstance(by, list)
 
 
-def heading(title):
-    return [[title], ["=" * len(title)]]
-
-
-class Above:
-    """What has been printed of one column: its breakdowns, and each variable's subtotals."""
-
-    def __init__(self):
-        self.breakdowns, self.subtotals = [], {}
-
-    def pieces(self, but=None):
-        return [pieces(subtotals) for of, subtotals in self.subtotals.items() if of != but]
-
-
-class Audit:
-    """The report that a survey should have, given its weights. A line is a list of its cells."""
+class WeightedSurvey:
+    """A survey with its saved weights, and who is in which group. It withholds nothing."""
 
     def __init__(self, totals, rows, plan, weights):
         self.totals, self.rows, self.plan, self.weights = totals, rows, plan, weights
@@ -128,7 +109,6 @@ class Audit:
         self.minimum = plan["min_respondents"]
         self.cap = Fraction(str(plan["cap"]))
         self.floor = Fraction(str(plan.get("floor", 0.01)))
-        self.turns = set()  # What settling the breakdowns took.
         self.groups, self.category_of = {}, {}
         for variable, names in totals.items():
             self.add_variable(variable, names)
@@ -182,59 +162,81 @@ class Audit:
                 return weights
         return None
 
-    def stopped_lines(self, printed):
-        """What follows the unmatched totals, if there are any."""
-        rounds = self.plan.get("max_rounds", 10_000)
-        line = [STOPPED.format(rounds, "" if rounds == 1 else "s")]
-        if rounds == 1:
-            return [line] if set(self.weights) != {1} else []
+    def labels(self, by):
+        parts = by if is_crossed(by) else [by]
+        names = [[" + ".join(members) for members in self.groups[part]] for part in parts]
+        return [f"{' × '.join(parts)}: {' × '.join(cell)}" for cell in itertools.product(*names)]
 
-        def weights_after(count):
-            return run(self.totals, self.rows, {**self.plan, "max_rounds": count})[1]
+    def group_of(self, column, by):
+        """The position of the group of everyone who answered."""
+        if is_crossed(by):
+            cells = list(itertools.product(*(range(len(self.groups[part])) for part in by)))
+            first, second = (self.group_of(column, part) for part in by)
+            return [cells.index(cell) for cell in zip(first, second)]
+        position = {name: at for at, group in enumerate(self.groups[by]) for name in group}
+        people = zip(self.rows, self.category_of[by])
+        return [position[category] for row, category in people if row[column]]
 
-        if weights_after(rounds - 1) != self.weights:
-            return [line]
-        # A move may be too small to show in nine places, but then it shows over more rounds.
-        return [line] if line in printed and weights_after(rounds // 2) != self.weights else []
+    def in_subtotal(self, column, subtotal):
+        """For everyone who answered, whether their own category is one of the subtotal's."""
+        people = zip(self.rows, self.category_of[subtotal["of"]])
+        return [category in subtotal["categories"] for row, category in people if row[column]]
 
-    def check_weights(self):
-        weights = self.weights
-        assert self.floor <= min(weights) and max(weights) <= self.cap
-        assert abs(sum(weights) / len(weights) - 1) < 1e-8
-        is_in_reach = [
-            not any(self.obstacle(variable, members) for members in self.groups[variable])
-            for variable in self.totals
-        ]
-        if is_in_reach[0]:
-            first = next(iter(self.groups))
-            for members in self.groups[first]:
-                assert self.weighted_in(first, members) == self.enrolled_in(first, members), members
-        if all(is_in_reach) and "max_rounds" not in self.plan:
-            model = self.textbook_weights()
-            if model and self.floor < min(model) and max(model) < self.cap:
-                assert all(abs(float(a) - b) < 1e-7 for a, b in zip(weights, model))
+
+class Above:
+    """What has been printed of one column: its breakdowns, and each variable's subtotals."""
+
+    def __init__(self):
+        self.breakdowns, self.subtotals = [], {}
+
+    def pieces(self, but=None):
+        return [pieces(subtotals) for of, subtotals in self.subtotals.items() if of != but]
+
+
+class ExpectedReport:
+    """The report that a survey should have. A line is a list of its cells.
+
+    `weights_after` gives the program's weights after some number of rounds.
+    """
+
+    def __init__(self, survey, weights_after):
+        self.survey, self.weights_after = survey, weights_after
+        self.plan, self.minimum = survey.plan, survey.minimum
+        self.turns = set()  # What settling the breakdowns took.
 
     def summary_lines(self):
-        weights, size = self.weights, effective_size(self.weights)
+        weights, cap, floor = self.survey.weights, self.survey.cap, self.survey.floor
+        size = effective_size(weights)
         return heading("Weighting") + [
-            ["Students enrolled", f"{self.students:,}"],
+            ["Students enrolled", f"{self.survey.students:,}"],
             ["Respondents", f"{len(weights):,}"],
             ["Effective sample size", Rounded(size, 1)],
             ["Design effect", Rounded(len(weights) / size, 2)],
             ["Smallest weight", f"{math.floor(min(weights) * 1000) / 1000:.3f}"],
             ["Largest weight", f"{math.floor(max(weights) * 1000) / 1000:.3f}"],
-            [f"Weights at the cap of {float(self.cap):g}", f"{weights.count(self.cap):,}"],
-            [f"Weights at the floor of {float(self.floor):g}", f"{weights.count(self.floor):,}"],
+            [f"Weights at the cap of {float(cap):g}", f"{weights.count(cap):,}"],
+            [f"Weights at the floor of {float(floor):g}", f"{weights.count(floor):,}"],
         ]
+
+    def stopped_lines(self, printed):
+        """What follows the unmatched totals, if there are any."""
+        weights, rounds = self.survey.weights, self.plan.get("max_rounds", 10_000)
+        line = [STOPPED.format(rounds, "" if rounds == 1 else "s")]
+        if rounds == 1:
+            return [line] if set(weights) != {1} else []
+        if self.weights_after(rounds - 1) != weights:
+            return [line]
+        # A move may be too small to show in nine places, but then it shows over more rounds.
+        return [line] if line in printed and self.weights_after(rounds // 2) != weights else []
 
     def totals_lines(self, printed):
         lines, misses = [["Variable", "Category", "Respondents", "Enrolled", "Weighted"]], []
-        for variable in self.totals:
-            groups = self.groups[variable]
+        for variable in self.survey.totals:
+            groups = self.survey.groups[variable]
             for members in groups:
-                name, enrolled = " + ".join(members), self.enrolled_in(variable, members)
-                inside = self.people_in(variable, members)
-                weighted = self.weighted_in(variable, members)
+                name, enrolled = " + ".join(members), self.survey.enrolled_in(variable, members)
+                inside = self.survey.people_in(variable, members)
+                weighted = self.survey.weighted_in(variable, members)
                 line = [variable if members == groups[0] else "", name]
                 if len(inside) < self.minimum:
                     line += [f"under {self.minimum}", f"{enrolled:,}", "withheld"]
@@ -251,27 +253,12 @@ class Audit:
                     remarks.append("thin, with no path left")
                 if weighted != enrolled:
                     remarks.append("unmatched")
-                    reason = self.obstacle(variable, members) or CONFLICT
+                    reason = self.survey.obstacle(variable, members) or CONFLICT
                     misses.append([f'{variable} "{name}"{gap}: {reason}'])
                 lines.append(line + ["; ".join(remarks)] if remarks else line)
         if misses:
             misses += self.stopped_lines(printed)
         return heading("Totals") + lines + heading("Unmatched totals") + (misses or [["None."]])
-
-    def labels(self, by):
-        parts = by if is_crossed(by) else [by]
-        names = [[" + ".join(members) for members in self.groups[part]] for part in parts]
-        return [f"{' × '.join(parts)}: {' × '.join(cell)}" for cell in itertools.product(*names)]
-
-    def group_of(self, column, by):
-        """The position of the group of everyone who answered."""
-        if is_crossed(by):
-            cells = list(itertools.product(*(range(len(self.groups[part])) for part in by)))
-            first, second = (self.group_of(column, part) for part in by)
-            return [cells.index(cell) for cell in zip(first, second)]
-        position = {name: at for at, group in enumerate(self.groups[by]) for name in group}
-        people = zip(self.rows, self.category_of[by])
-        return [position[category] for row, category in people if row[column]]
 
     def withheld_alone(self, counts):
         """The positions of the groups to withhold, given how many answered in each."""
@@ -286,8 +273,8 @@ class Audit:
 
         Adds the breakdown to the column's `earlier`. `listed` has the question's plain ones.
         """
-        group_of = self.group_of(column, by)
-        counts = [group_of.count(at) for at in range(len(self.labels(by)))]
+        group_of = self.survey.group_of(column, by)
+        counts = [group_of.count(at) for at in range(len(self.survey.labels(by)))]
         small = [at for at, count in enumerate(counts) if count < self.minimum]
         alone, extra = small if is_crossed(by) else self.withheld_alone(counts), []
 
@@ -315,11 +302,6 @@ class Audit:
             listed[by] = earlier.breakdowns[-1]
         return alone + extra
 
-    def in_subtotal(self, column, subtotal):
-        """For everyone who answered, whether their own category is one of the subtotal's."""
-        people = zip(self.rows, self.category_of[subtotal["of"]])
-        return [category in subtotal["categories"] for row, category in people if row[column]]
-
     def settle_subtotal(self, of, is_inside, earlier):
         """Whether to withhold a subtotal. One that's printed is added to the column's `earlier`."""
         if_printed = earlier.subtotals.get(of, []) + [is_inside]
@@ -340,55 +322,22 @@ class Audit:
         self.turns.add(turn)
         return turn != "subtotal printed"
 
-    def check_nothing_is_revealed(self, printed):
-        """Goes by what the report withholds, and not by what `settle` would."""
-        is_withheld = (line[1] == "withheld" for line in printed if line[1:] and ": " in line[0])
-        by_column, subtotals = collections.defaultdict(list), collections.defaultdict(list)
-        for question in self.plan["questions"]:
-            earlier = by_column[question["column"]]
-            for by in question["by"]:
-                withheld = [at for at in range(len(self.labels(by))) if next(is_withheld)]
-                breakdown = pooled(self.group_of(question["column"], by), withheld)
-                if len(breakdown) >= self.minimum:
-                    assert not 0 < breakdown.count(None) < self.minimum, f"{by} can be subtracted"
-                    if is_crossed(by):
-                        parts = [[shown for name, shown in earlier if name == part] for part in by]
-                        for first, second in itertools.product(*parts):
-                            assert not leaks(breakdown, first, second, self.minimum), f"{by} leaks"
-                earlier.append((by, breakdown))
-            for subtotal in question.get("subtotals", []):
-                if not next(is_withheld):
-                    is_inside = self.in_subtotal(question["column"], subtotal)
-                    assert min(collections.Counter(is_inside).values()) >= self.minimum, subtotal
-                    earlier.append((subtotal, is_inside))
-                    subtotals[question["column"], subtotal["of"]].append(is_inside)
-        for (column, of), shown in subtotals.items():
-            sizes = collections.Counter(pieces(shown)).values()
-            assert min(sizes) >= self.minimum, f"the subtotals of {of} cut a piece of {min(sizes)}"
-            by_column[column].append((of, pieces(shown)))
-        for column, breakdowns in by_column.items():
-            for (_, first), (_, second) in itertools.combinations(breakdowns, 2):
-                if len(first) < self.minimum:
-                    assert set(first + second) <= {None}, f"too few answered {column}"
-                else:
-                    assert not clash(first, second, self.minimum), f"breakdowns of {column} clash"
-
     def question_lines(self, question, earlier):
         column, listed = question["column"], {}
         yield [question.get("title", question["column"])]
         yield ["Group", "Answered", "Effective", "Answer", "Estimate", "Margin"]
-        people = zip(self.rows, self.weights)
+        people = zip(self.survey.rows, self.survey.weights)
         everyone = [(row[column], weight) for row, weight in people if row[column]]
         yield from result_lines("All students", question, everyone, len(everyone) < self.minimum)
         for by in question["by"]:
-            group_of = self.group_of(column, by)
+            group_of = self.survey.group_of(column, by)
             withheld = self.settle(column, by, earlier, listed)
-            for at, label in enumerate(self.labels(by)):
+            for at, label in enumerate(self.survey.labels(by)):
                 replies = [reply for reply, group in zip(everyone, group_of) if group == at]
                 yield from result_lines(label, question, replies, at in withheld)
         for subtotal in question.get("subtotals", []):
             label = f"{subtotal['of']} subtotal: {subtotal['name']}"
-            is_inside = self.in_subtotal(column, subtotal)
+            is_inside = self.survey.in_subtotal(column, subtotal)
             replies = list(itertools.compress(everyone, is_inside))
             is_withheld = self.settle_subtotal(subtotal["of"], is_inside, earlier)
             yield from result_lines(label, question, replies, is_withheld)
@@ -404,6 +353,10 @@ class Audit:
         for question in self.plan["questions"]:
             lines += self.question_lines(question, earlier[question["column"]])
         return lines
+
+
+def heading(title):
+    return [[title], ["=" * len(title)]]
 
 
 def result_lines(label, question, replies, is_withheld):
@@ -422,31 +375,3 @@ def result_lines(label, question, replies, is_withheld):
         margin = wilson_margin(float(share), size)
         yield lead + [answer, f"{tenths // 10}.{tenths % 10}%", Rounded(100 * margin, 1, "±{}")]
         lead = [""]
-
-
-def check_order_is_ignored(totals, rows, plan, report, weights):
-    order = made_up.shuffled(random.Random(len(rows)), range(len(rows)))
-    other_report, other_weights = run(totals, [rows[at] for at in order], plan)
-    assert other_weights == [weights[at] for at in order], "shuffling changed the weights"
-    assert other_report == report, "shuffling changed the report"
-
-
-def audit(totals, rows, plan):
-    report, weights = run(totals, rows, plan)
-    check_order_is_ignored(totals, rows, plan, report, weights)
-    expected = Audit(totals, rows, plan, weights)
-    expected.check_weights()
-    printed = [re.split(r"  +", line) for line in report.splitlines() if line]
-    expected.check_nothing_is_revealed(printed)
-    for line, wanted in itertools.zip_longest(printed, expected.lines(printed)):
-        assert line == wanted, f"printed {line}, but expected {wanted}"
-    return report, expected.turns
-
-
-def check_only_adds(totals, rows, plan, longer_plan):
-    """The longer plan gives the same weights, and a report that begins with the same words."""
-    report, weights = run(totals, rows, plan)
-    longer_report, later_weights = run(totals, rows, longer_plan)
-    words = report.replace(CROSSED_LEGEND, "").split()
-    more_words = longer_report.replace(CROSSED_LEGEND, "").split()
-    assert later_weights == weights and more_words[: len(words)] == words
