@@ -1,96 +1,5 @@
 part of survey
 
-// Whether the respondents in a group are just those whom its label describes.
-spec fn has_just_labeled(
-  respondents: [Respondent],
-  groupings: [Grouping],
-  variable: Int,
-  group: Int,
-) -> Bool {
-  grouping = groupings.get(variable) else return false
-  grouping.group_of.size == respondents.size and every at, respondent in respondents {
-    (grouping.group_of[at] == group) == fits_label(respondent, groupings, variable, group)
-  }
-}
-
-proof fn cell_fits_label(
-  respondents: [Respondent],
-  groupings: [Grouping],
-  variable: Size,
-  parts: groups.Parts,
-  cell: Size,
-) {
-  require variable < groupings.size, cell < groupings[variable].groups.size
-  require groupings[variable].parts == parts, groups.fits_its_parts(groupings[variable], groupings)
-  require groupings[variable].subtotal is none
-  require groups.places_each_once(groupings[parts.first], categories_in(respondents, parts.first))
-  require groups.places_each_once(groupings[parts.second], categories_in(respondents, parts.second))
-  claim has_just_labeled(respondents, groupings, variable, cell)
-}
-
-proof fn last_is_own(others: [Breakdown], own: [Breakdown], variable: Size, last: Size) {
-  require last < own.size, own[last].variable == variable
-  require every at in last + 1..own.size { own[at].variable != variable }
-  claim (others + own).find_last_where(other => other.variable == variable) is some(found)
-    and (others + own)[found] == own[last]
-}
-
-// Finding a group's respondents by their position or by their category gives the same people.
-proof fn counts_the_same_people(
-  respondents: [Respondent],
-  groupings: [Grouping],
-  variable: Size,
-  group: Size,
-  question: Size,
-  count: Int,
-) {
-  require 0 <= count <= respondents.size, variable < groupings.size
-  require has_just_labeled(respondents, groupings, variable, group)
-  decreases count
-  claim groups.answered_in(
-    answers_to(respondents, question),
-    groupings[variable].group_of,
-    group,
-    count,
-  )
-    == respondents[..count].count(
-      respondent => fits_label(respondent, groupings, variable, group)
-        and respondent.answers.get(question) is some(some(_))
-    )
-
-  if count > 0 {
-    counts_the_same_people(respondents, groupings, variable, group, question, count - 1)
-  }
-}
-
-// So does finding those in a student's piece by its number or by their subtotals.
-proof fn counts_the_same_piece(
-  respondents: [Respondent],
-  piece_of: [Size],
-  subtotals: [Subtotal],
-  variable: Size,
-  student: Size,
-  question: Size,
-  count: Int,
-) {
-  require 0 <= count <= respondents.size, student < respondents.size
-  require piece_of.size == respondents.size and every at, other in respondents {
-    (piece_of[at] == piece_of[student])
-      == share_piece(other, respondents[student], subtotals, variable)
-  }
-
-  decreases count
-  claim groups.answered_in(answers_to(respondents, question), piece_of, piece_of[student], count)
-    == respondents[..count].count(
-      other => share_piece(other, respondents[student], subtotals, variable)
-        and other.answers.get(question) is some(some(_))
-    )
-
-  if count > 0 {
-    counts_the_same_piece(respondents, piece_of, subtotals, variable, student, question, count - 1)
-  }
-}
-
 proof fn later_results_change_nothing(
   column: Str,
   questions: [Question],
@@ -101,30 +10,4 @@ proof fn later_results_change_nothing(
   require count <= published.size
   claim breakdowns_of(column, questions, published + [next], count)
     == breakdowns_of(column, questions, published, count)
-}
-
-proof fn has_every_breakdown(
-  questions: [Question],
-  published: [Results],
-  place: Place,
-  count: Int,
-) {
-  require place.question < count <= min(questions.size, published.size)
-  require place.breakdown < questions[place.question].by.size
-  require place.breakdown < published[place.question].breakdowns.size
-  decreases count
-  claim any other in breakdowns_of(questions[place.question].column, questions, published, count) {
-    other.variable == questions[place.question].by[place.breakdown]
-      and other.is_withheld
-        == published[place.question].breakdowns[place.breakdown].map(shown => shown is none)
-  }
-
-  question = questions[place.question]
-  all = breakdowns_of(question.column, questions, published, count)
-  earlier = breakdowns_of(question.column, questions, published, count - 1)
-  if place.question < count - 1 {
-    has_every_breakdown(questions, published, place, count - 1)
-  } else {
-    prove all[earlier.size + place.breakdown].variable == question.by[place.breakdown]
-  }
 }
