@@ -15,7 +15,7 @@ import ./groups { Grouping, Subtotal }
 import ./pieces
 
 // A breakdown as it's printed. `is_withheld` has an entry for each of the variable's groups.
-pub data Breakdown { variable: Size, is_withheld: List<Bool> }
+pub data Printed { variable: Size, is_withheld: List<Bool> }
 
 // A breakdown as it's compared with others. `group_of` has each respondent's group or piece.
 pub data Division { group_of: List<Size>, is_withheld: List<Bool> }
@@ -65,7 +65,7 @@ pub spec fn clash(
   }
 }
 
-pub spec fn printed_subtotals(earlier: [Breakdown], groupings: [Grouping]) -> [Subtotal] {
+pub spec fn printed_subtotals(earlier: [Printed], groupings: [Grouping]) -> [Subtotal] {
   earlier
     .filter(other => other.is_withheld.first() == false)
     .filter_map(other => groupings.get(other.variable)?.subtotal)
@@ -81,7 +81,7 @@ pub spec fn pieces_of(subtotals: [Subtotal], variable: Int, grouping: Grouping) 
 
 // A subtotal stands for the pieces that all the printed `subtotals` cut its variable into.
 pub spec fn as_compared(
-  breakdown: Breakdown,
+  breakdown: Printed,
   subtotals: [Subtotal],
   groupings: [Grouping],
 ) -> Division? {
@@ -97,7 +97,7 @@ pub spec fn as_compared(
 pub spec fn clashes_with_any(
   group_of: [Size],
   is_withheld: [Bool],
-  earlier: [Breakdown],
+  earlier: [Printed],
   answers: [Size?],
   groupings: [Grouping],
   minimum: Int,
@@ -111,7 +111,7 @@ pub spec fn clashes_with_any(
 // Whether, with a subtotal printed, a piece would hold too few answers or the pieces would clash.
 pub spec fn cuts_too_fine(
   subtotal: Subtotal,
-  earlier: [Breakdown],
+  earlier: [Printed],
   answers: [Size?],
   groupings: [Grouping],
   minimum: Int,
@@ -134,7 +134,7 @@ pub spec fn only_withheld(answers: [Size?], grouping: Grouping, is_withheld: [Bo
 pub spec fn leaks(
   grouping: Grouping,
   is_withheld: [Bool],
-  earlier: [Breakdown],
+  earlier: [Printed],
   answers: [Size?],
   groupings: [Grouping],
   minimum: Int,
@@ -157,7 +157,7 @@ pub spec fn leaks(
 spec fn leaks_or_clashes(
   grouping: Grouping,
   is_withheld: [Bool],
-  earlier: [Breakdown],
+  earlier: [Printed],
   answers: [Size?],
   groupings: [Grouping],
   minimum: Int,
@@ -173,7 +173,7 @@ pub spec fn is_settled(
   grouping: Grouping,
   is_withheld: [Bool],
   alone: [Bool],
-  earlier: [Breakdown],
+  earlier: [Printed],
   answers: [Size?],
   groupings: [Grouping],
   minimum: Int,
@@ -206,7 +206,7 @@ pub fn settle(
   grouping: Grouping,
   alone: [Bool],
   counts: [Int],
-  earlier: [Breakdown],
+  earlier: [Printed],
   answers: [Size?],
   groupings: [Grouping],
   minimum: Int,
@@ -311,7 +311,7 @@ fn print_safe_groups(edit is_withheld: List<Bool>, candidates: [Size], risks: Ri
 // Whether a subtotal has to be withheld for the pieces that it would cut, with the earlier ones.
 pub fn would_cut_too_fine(
   subtotal: Subtotal,
-  earlier: [Breakdown],
+  earlier: [Printed],
   answers: [Size?],
   groupings: [Grouping],
   minimum: Int,
@@ -339,7 +339,7 @@ pub fn would_cut_too_fine(
   has_clash(own.is_withheld, others, overlaps, minimum)
 }
 
-fn subtotals_in(earlier: [Breakdown], groupings: [Grouping]) -> List<Subtotal> {
+fn subtotals_in(earlier: [Printed], groupings: [Grouping]) -> List<Subtotal> {
   claim result == printed_subtotals(earlier, groupings)
 
   earlier
@@ -359,7 +359,7 @@ fn cut_into_pieces(subtotals: [Subtotal], variable: Size, groupings: [Grouping])
 }
 
 // Returns what a later breakdown is compared with, which has each variable's pieces just once.
-fn divisions_of(earlier: [Breakdown], groupings: [Grouping]) -> List<Division> {
+fn divisions_of(earlier: [Printed], groupings: [Grouping]) -> List<Division> {
   require every other in earlier {
     other.variable < groupings.size
       and other.is_withheld.size == groupings[other.variable].groups.size
@@ -441,7 +441,7 @@ fn has_clash(is_withheld: [Bool], others: [Division], overlaps: [Graph], minimum
 data PrintedParts { first: List<Bool>, second: List<Bool> }
 
 // Returns none unless the breakdown is crossed.
-fn printed_parts(grouping: Grouping, earlier: [Breakdown]) -> PrintedParts? {
+fn printed_parts(grouping: Grouping, earlier: [Printed]) -> PrintedParts? {
   parts = try grouping.parts
   PrintedParts {
     first: withheld_in(earlier, parts.first),
@@ -449,7 +449,7 @@ fn printed_parts(grouping: Grouping, earlier: [Breakdown]) -> PrintedParts? {
   }
 }
 
-fn withheld_in(earlier: [Breakdown], variable: Size) -> List<Bool> {
+fn withheld_in(earlier: [Printed], variable: Size) -> List<Bool> {
   at = earlier.find_last_where(other => other.variable == variable)
     else panic("the plan lists both parts before a crossed breakdown")
   earlier[at].is_withheld

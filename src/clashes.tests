@@ -17,7 +17,7 @@ fn withheld_after(cells: [(Size, Size, Size)]) -> List<Size> {
     grouping(counts.map(_ => 1), seconds),
     counts.map(_ => false),
     counts,
-    [Breakdown { variable: 0, is_withheld: earlier }],
+    [Printed { variable: 0, is_withheld: earlier }],
     List<Size?>.filled(firsts.size, 0),
     [grouping(earlier.map(_ => 1), firsts)],
     5,
@@ -58,11 +58,8 @@ fn withheld_cells(rows: [List<Int>], withheld_rows: [Size] = []) -> Text {
 
   groupings = [grouping(rows.map(_ => 1), firsts), grouping(List.filled(columns, 1), seconds)]
   earlier = [
-    Breakdown {
-      variable: 0,
-      is_withheld: List.filled_by(rows.size, row => withheld_rows.has(row)),
-    },
-    Breakdown { variable: 1, is_withheld: List.filled(columns, false) },
+    Printed { variable: 0, is_withheld: List.filled_by(rows.size, row => withheld_rows.has(row)) },
+    Printed { variable: 1, is_withheld: List.filled(columns, false) },
   ]
   is_withheld = settle(
     Grouping.crossed(Parts { first: 0, second: 1 }, groupings),

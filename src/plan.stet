@@ -14,9 +14,9 @@ type Cap = Weight where it >= 1, "must be at least 1"
 type Floor = Weight where 0 < it <= 1, "must be above 0 and at most 1"
 
 // Only the listed answers are accepted, so that nobody's own words can end up in the report.
-// `by` has positions among the enrollment's variables, followed by the plan's traits and then its
-// derived breakdowns. It ends with the question's subtotals.
-pub data Question { column: Text, title: Text, answers: List<Text>, by: List<Size> = [] }
+// `breakdowns` has positions among the enrollment's variables, followed by the plan's traits and
+// then its derived breakdowns. It ends with the question's subtotals.
+pub data Question { column: Text, title: Text, answers: List<Text>, breakdowns: List<Size> = [] }
 
 // A breakdown that a question makes out of variables or traits.
 pub type Derived = crossed(Parts) | subtotal(Subtotal)
@@ -130,12 +130,13 @@ spec fn asks(
   question.column == entry.column
     and question.answers.size == entry.answers.size
     and (every at, answer in question.answers { answer == entry.answers[at] })
-    and question.by.size == entry.by.size + entry.subtotals.size
+    and question.breakdowns.size == entry.by.size + entry.subtotals.size
     and (every at, breakdown in entry.by {
-      refers_to(breakdown, question.by[at], variables, derived)
+      refers_to(breakdown, question.breakdowns[at], variables, derived)
     })
     and every at, listed in entry.subtotals {
-      derived.get(question.by[entry.by.size + at] - variables.size) is some(:subtotal(subtotal))
+      derived.get(question.breakdowns[entry.by.size + at] - variables.size)
+          is some(:subtotal(subtotal))
         and names_subtotal(listed, subtotal, variables)
     }
 }
@@ -270,7 +271,12 @@ fn read_question(
     derived.push(:subtotal(subtotal))
   }
 
-  Question { column: entry.column, title: entry.title else entry.column, answers, by: positions }
+  Question {
+    column: entry.column,
+    title: entry.title else entry.column,
+    answers,
+    breakdowns: positions,
+  }
 }
 
 fn read_parts(names: [json.Tree], earlier: [ByEntry], column: Str, variables: [Variable]) -> Parts {

@@ -61,7 +61,7 @@ test "a question needs distinct answers that a cell could match" {
 
 test "a result can be broken down only by variables and traits" {
   question = `"column": "q", "answers": ["Yes"], "by": `
-  expect read(asking(question + `["load", "year"]`)).questions[0].by == [1, 0]
+  expect read(asking(question + `["load", "year"]`)).questions[0].breakdowns == [1, 0]
   expect refusal(asking(question + `["age"]`))
     == `"age" isn't a variable in the enrollment totals, or a trait`
 }
@@ -105,7 +105,7 @@ fn broken_down_by(entries: Str) -> Text {
 
 test "a crossed breakdown is numbered after the traits, and keeps its parts' order" {
   plan = read(broken_down_by(`"load", "housing", ["housing", "load"], "year", ["load", "year"]`))
-  expect plan.questions[0].by == [1, 2, 3, 0, 4]
+  expect plan.questions[0].breakdowns == [1, 2, 3, 0, 4]
   expect plan.derived
     == [:crossed(Parts { first: 2, second: 1 }), :crossed(Parts { first: 1, second: 0 })]
 }
@@ -144,7 +144,7 @@ fn with_subtotal(fields: Str) -> Text {
 
 test "a subtotal comes after the breakdowns, which needn't include its variable or trait" {
   plan = read(with_subtotal(`"name": "Away", "of": "housing", "categories": ["Other"]`))
-  expect plan.questions[0].by == [1, 3]
+  expect plan.questions[0].breakdowns == [1, 3]
   expect plan.derived == [:subtotal(Subtotal { name: "Away", variable: 2, categories: [1] })]
 }
 

@@ -53,17 +53,17 @@ pub proof fn nobody_is_singled_out(
   group: Size,
 ) {
   require weigh(enrollment, plan, respondents) returns weighed and identical(weighed, survey)
-  require question < plan.questions.size, breakdown < plan.questions[question].by.size
+  require question < plan.questions.size, breakdown < plan.questions[question].breakdowns.size
 
   claim if survey.results[question].breakdowns[breakdown].get(group) is some(some(figures)) {
-    variable = plan.questions[question].by[breakdown]
+    variable = plan.questions[question].breakdowns[breakdown]
     answered = respondents.count(
       respondent => fits_label(respondent, survey.groupings, variable, group)
         and respondent.answers.get(question) is some(some(_))
     )
     figures.respondents == answered and answered >= plan.min_respondents
   } by {
-    variable = plan.questions[question].by[breakdown]
+    variable = plan.questions[question].breakdowns[breakdown]
     if plan.derived.get(variable - plan.paths.size) is some(:crossed(parts)) {
       cell_fits_label(respondents, survey.groupings, variable, parts, group)
     }
@@ -85,9 +85,9 @@ pub proof fn no_subtotal_singles_anyone_out(
   breakdown: Size,
 ) {
   require weigh(enrollment, plan, respondents) returns weighed and identical(weighed, survey)
-  require question < plan.questions.size, breakdown < plan.questions[question].by.size
+  require question < plan.questions.size, breakdown < plan.questions[question].breakdowns.size
 
-  spec position = plan.questions[question].by[breakdown]
+  spec position = plan.questions[question].breakdowns[breakdown]
   claim if plan.derived.get(position - plan.paths.size) is some(:subtotal(subtotal))
       and survey.results[question].breakdowns[breakdown].first() is some(some(figures)) {
     inside = respondents.count(
@@ -108,7 +108,7 @@ pub proof fn no_subtotal_singles_anyone_out(
 }
 
 // The breakdowns that are printed of a place's column, above that place.
-spec fn printed_above(place: Place, plan: Plan, survey: Survey) -> [Breakdown] {
+spec fn printed_above(place: Place, plan: Plan, survey: Survey) -> [Printed] {
   question = plan.questions.get(place.question) else return []
   published = survey.results.get(place.question) else return []
   breakdowns_of(question.column, plan.questions, survey.results, place.question)
@@ -128,11 +128,11 @@ pub proof fn no_printed_subtotal_is_overlooked(
 ) {
   require (first.question, first.breakdown) < (second.question, second.breakdown)
   require second.question < plan.questions.size, survey.results.size == plan.questions.size
-  require first.breakdown < plan.questions[first.question].by.size
+  require first.breakdown < plan.questions[first.question].breakdowns.size
   require first.breakdown < survey.results[first.question].breakdowns.size
   require plan.questions[first.question].column == plan.questions[second.question].column
 
-  spec position = plan.questions[first.question].by[first.breakdown]
+  spec position = plan.questions[first.question].breakdowns[first.breakdown]
   claim if survey.groupings.get(position)?.subtotal is some(subtotal)
       and survey.results[first.question].breakdowns[first.breakdown].first() is some(some(_)) {
     subtotals_above(second, plan, survey).has(subtotal)
@@ -189,9 +189,9 @@ pub proof fn no_piece_singles_anyone_out(
 ) {
   require weigh(enrollment, plan, respondents) returns weighed and identical(weighed, survey)
   require place.question < plan.questions.size, student < respondents.size
-  require place.breakdown < plan.questions[place.question].by.size
+  require place.breakdown < plan.questions[place.question].breakdowns.size
 
-  spec position = plan.questions[place.question].by[place.breakdown]
+  spec position = plan.questions[place.question].breakdowns[place.breakdown]
   claim if plan.derived.get(position - plan.paths.size) is some(:subtotal(subtotal))
       and survey.results[place.question].breakdowns[place.breakdown].first() is some(some(_)) {
     printed = subtotals_above(place, plan, survey) + [subtotal]
@@ -220,9 +220,9 @@ spec fn division_at(
   plan: Plan,
   survey: Survey,
 ) -> clashes.Division? {
-  variable = try (try plan.questions.get(place.question)).by.get(place.breakdown)
+  variable = try (try plan.questions.get(place.question)).breakdowns.get(place.breakdown)
   breakdown = try (try survey.results.get(place.question)).breakdowns.get(place.breakdown)
-  printed = Breakdown { variable, is_withheld: breakdown.map(shown => shown is none) }
+  printed = Printed { variable, is_withheld: breakdown.map(shown => shown is none) }
   clashes.as_compared(printed, subtotals, survey.groupings)
 }
 
@@ -239,15 +239,15 @@ pub proof fn no_two_breakdowns_clash(
   require weigh(enrollment, plan, respondents) returns weighed and identical(weighed, survey)
   require (first.question, first.breakdown) < (second.question, second.breakdown)
   require second.question < plan.questions.size
-  require first.breakdown < plan.questions[first.question].by.size
-  require second.breakdown < plan.questions[second.question].by.size
+  require first.breakdown < plan.questions[first.question].breakdowns.size
+  require second.breakdown < plan.questions[second.question].breakdowns.size
   require plan.questions[first.question].column == plan.questions[second.question].column
 
   claim if survey.results[second.question].breakdowns[second.breakdown].any(
     shown => shown is not none
   ) {
     above = subtotals_above(second, plan, survey)
-    grouping = survey.groupings[plan.questions[second.question].by[second.breakdown]]
+    grouping = survey.groupings[plan.questions[second.question].breakdowns[second.breakdown]]
     so_far = if grouping.subtotal is some(subtotal) { above + [subtotal] } else { above }
     division_at(first, above, plan, survey) is some(earlier)
       and division_at(second, so_far, plan, survey) is some(later)
@@ -278,9 +278,9 @@ pub proof fn no_crossed_breakdown_leaks(
   second: Size,
 ) {
   require weigh(enrollment, plan, respondents) returns weighed and identical(weighed, survey)
-  require question < plan.questions.size, crossed < plan.questions[question].by.size
+  require question < plan.questions.size, crossed < plan.questions[question].breakdowns.size
 
-  spec listed = plan.questions[question].by
+  spec listed = plan.questions[question].breakdowns
   spec breakdowns = survey.results[question].breakdowns
   spec cells = survey.groupings[listed[crossed]]
   claim if cells.parts is some(parts)

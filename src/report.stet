@@ -124,7 +124,7 @@ fn legend(plan: Plan) -> Text {
 fn results_table(question: Question, results: Results, groupings: [Grouping]) -> Text {
   var rows: List<List<Text>> = [["Group", "Answered", "Effective", "Answer", "Estimate", "Margin"]]
   rows.append(result_rows("All students", results.overall, question))
-  for at, variable in question.by {
+  for at, variable in question.breakdowns {
     grouping = groupings[variable]
     for position, group in grouping.listed() {
       label = "{grouping.variable}: {group.name}"

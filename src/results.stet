@@ -1,5 +1,5 @@
 // Decides which results may be published, and works out only those.
-import ./clashes { Breakdown }
+import ./clashes { Printed }
 import ./estimates { Estimate }
 import ./groups { Grouping }
 import ./plan { Minimum, Question }
@@ -85,7 +85,7 @@ spec fn breakdown_meets_minimum(
   answers: [Size?],
   weights: [Weight],
   grouping: Grouping,
-  earlier: [Breakdown],
+  earlier: [Printed],
   groupings: [Grouping],
   minimum: Int,
 ) -> Bool {
@@ -126,12 +126,12 @@ pub spec fn meets_minimum(
   answers: [Size?],
   weights: [Weight],
   groupings: [Grouping],
-  earlier: [Breakdown],
+  earlier: [Printed],
   minimum: Int,
 ) -> Bool {
   overall_meets_minimum(results.overall, answers, weights, minimum)
-    and results.breakdowns.size == question.by.size
-    and every at, variable in question.by {
+    and results.breakdowns.size == question.breakdowns.size
+    and every at, variable in question.breakdowns {
       variable < groupings.size
         and breakdown_meets_minimum(
           results.breakdowns[at],
@@ -150,21 +150,21 @@ pub spec fn first_breakdowns(
   question: Question,
   breakdowns: [List<Figures?>],
   count: Int,
-) -> [Breakdown] {
-  range_list(0, min(count, min(question.by.size, breakdowns.size))).map(at => Breakdown {
-    variable: question.by[at],
+) -> [Printed] {
+  range_list(0, min(count, min(question.breakdowns.size, breakdowns.size))).map(at => Printed {
+    variable: question.breakdowns[at],
     is_withheld: breakdowns[at].map(shown => shown is none),
   })
 }
 
 // The question's breakdowns, as far as they've been settled.
-pub fn as_printed(question: Question, breakdowns: [List<Figures?>]) -> List<Breakdown> {
-  require breakdowns.size <= question.by.size
+pub fn as_printed(question: Question, breakdowns: [List<Figures?>]) -> List<Printed> {
+  require breakdowns.size <= question.breakdowns.size
 
   claim result == first_breakdowns(question, breakdowns, breakdowns.size)
 
-  List.filled_by(breakdowns.size, at => Breakdown {
-    variable: question.by[at],
+  List.filled_by(breakdowns.size, at => Printed {
+    variable: question.breakdowns[at],
     is_withheld: breakdowns[at].map(shown => shown is none),
   })
 }
@@ -176,7 +176,7 @@ pub fn publish(
   answers: [Size?],
   weights: [Weight],
   groupings: [Grouping],
-  earlier: [Breakdown],
+  earlier: [Printed],
   minimum: Minimum,
 ) -> Results {
   require answers.size == weights.size
@@ -198,15 +198,15 @@ pub fn publish(
   }
 
   var breakdowns = List<List<Figures?>>()
-  for done, variable in question.by {
+  for done, variable in question.breakdowns {
     invariant breakdowns.size == done and every at, breakdown in breakdowns {
       before = earlier + first_breakdowns(question, breakdowns, at)
-      question.by[at] < groupings.size
+      question.breakdowns[at] < groupings.size
         and breakdown_meets_minimum(
           breakdown,
           answers,
           weights,
-          groupings[question.by[at]],
+          groupings[question.breakdowns[at]],
           before,
           groupings,
           minimum,
@@ -230,7 +230,7 @@ fn break_down(
   answers: [Size?],
   weights: [Weight],
   grouping: Grouping,
-  earlier: [Breakdown],
+  earlier: [Printed],
   groupings: [Grouping],
   minimum: Minimum,
 ) -> List<Figures?> {

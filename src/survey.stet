@@ -1,7 +1,7 @@
 // Puts the steps together: merge, rake, check the totals and answer the questions.
 part privacy, proofs/privacy, proofs/survey
 
-import ./clashes { Breakdown }
+import ./clashes { Printed }
 import ./enrollment { Enrollment, Headcount, Variable }
 import ./groups { Grouping, Subtotal }
 import ./merging { Paths }
@@ -42,12 +42,13 @@ spec fn breakdowns_of(
   questions: [Question],
   published: [Results],
   count: Int,
-) -> [Breakdown] {
+) -> [Printed] {
   if not 0 < count <= min(questions.size, published.size) { return [] }
   earlier = breakdowns_of(column, questions, published, count - 1)
   question = questions[count - 1]
   if question.column != column { return earlier }
-  earlier + results.first_breakdowns(question, published[count - 1].breakdowns, question.by.size)
+  earlier
+    + results.first_breakdowns(question, published[count - 1].breakdowns, question.breakdowns.size)
 }
 
 spec fn is_merged_from(
@@ -173,7 +174,7 @@ pub fn weigh(enrollment: Enrollment, plan: Plan, respondents: [Respondent]) -> S
   })
 
   // A column that the plan lists twice is one question, whose breakdowns mustn't clash.
-  var published = List<Results>(), settled = Map<Text, List<Breakdown>>()
+  var published = List<Results>(), settled = Map<Text, List<Printed>>()
   for at, question in plan.questions {
     invariant published.size == at
     invariant every column: Text {

@@ -52,7 +52,7 @@ spec fn cuts_any(is_withheld: [Bool], others: [Division], overlaps: [Graph], lim
 // Whether the divisions are just the breakdowns, as they're compared.
 spec fn are_compared_as(
   divisions: [Division],
-  breakdowns: [Breakdown],
+  breakdowns: [Printed],
   subtotals: [Subtotal],
   groupings: [Grouping],
 ) -> Bool {
@@ -138,7 +138,7 @@ proof fn cuts_are_clashes(
   is_withheld: [Bool],
   others: [Division],
   overlaps: [Graph],
-  earlier: [Breakdown],
+  earlier: [Printed],
   answers: [Size?],
   groupings: [Grouping],
   minimum: Int,

@@ -28,7 +28,7 @@ proof fn cell_fits_label(
   claim has_just_labeled(respondents, groupings, variable, cell)
 }
 
-proof fn last_is_own(others: [Breakdown], own: [Breakdown], variable: Size, last: Size) {
+proof fn last_is_own(others: [Printed], own: [Printed], variable: Size, last: Size) {
   require last < own.size, own[last].variable == variable
   require every at in last + 1..own.size { own[at].variable != variable }
   claim (others + own).find_last_where(other => other.variable == variable) is some(found)
@@ -98,11 +98,11 @@ proof fn has_every_breakdown(
   count: Int,
 ) {
   require place.question < count <= min(questions.size, published.size)
-  require place.breakdown < questions[place.question].by.size
+  require place.breakdown < questions[place.question].breakdowns.size
   require place.breakdown < published[place.question].breakdowns.size
   decreases count
   claim any other in breakdowns_of(questions[place.question].column, questions, published, count) {
-    other.variable == questions[place.question].by[place.breakdown]
+    other.variable == questions[place.question].breakdowns[place.breakdown]
       and other.is_withheld
         == published[place.question].breakdowns[place.breakdown].map(shown => shown is none)
   }
@@ -113,7 +113,7 @@ proof fn has_every_breakdown(
   if place.question < count - 1 {
     has_every_breakdown(questions, published, place, count - 1)
   } else {
-    prove all[earlier.size + place.breakdown].variable == question.by[place.breakdown]
+    prove all[earlier.size + place.breakdown].variable == question.breakdowns[place.breakdown]
   }
 }
 
@@ -121,12 +121,12 @@ proof fn has_every_breakdown(
 proof fn earlier_place_is_above(plan: Plan, survey: Survey, first: Place, second: Place) {
   require (first.question, first.breakdown) < (second.question, second.breakdown)
   require second.question < plan.questions.size, survey.results.size == plan.questions.size
-  require first.breakdown < plan.questions[first.question].by.size
+  require first.breakdown < plan.questions[first.question].breakdowns.size
   require first.breakdown < survey.results[first.question].breakdowns.size
   require plan.questions[first.question].column == plan.questions[second.question].column
 
   claim any other in printed_above(second, plan, survey) {
-    other.variable == plan.questions[first.question].by[first.breakdown]
+    other.variable == plan.questions[first.question].breakdowns[first.breakdown]
       and other.is_withheld
         == survey.results[first.question].breakdowns[first.breakdown].map(shown => shown is none)
   }
