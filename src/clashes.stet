@@ -10,12 +10,13 @@
 // The printed subtotals of one variable count as one breakdown, whose groups are their pieces.
 part proofs/clashes, proofs/leaks
 
+import ./breakdowns { Breakdown, Subtotal }
 import ./cuts { Cut, Graph, Link }
-import ./groups { Grouping, Subtotal }
+import ./groups { Grouping }
 import ./pieces
 
-// A breakdown as it's printed. `is_withheld` has an entry for each of the variable's groups.
-pub data Printed { variable: Size, is_withheld: List<Bool> }
+// A breakdown as it's printed. `is_withheld` has an entry for each of its groups.
+pub data Printed { breakdown: Breakdown, is_withheld: List<Bool> }
 
 // A breakdown as it's compared with others. `group_of` has each respondent's group or piece.
 pub data Division { group_of: List<Size>, is_withheld: List<Bool> }
@@ -65,10 +66,10 @@ pub spec fn clash(
   }
 }
 
-pub spec fn printed_subtotals(earlier: [Printed], groupings: [Grouping]) -> [Subtotal] {
+pub spec fn printed_subtotals(earlier: [Printed]) -> [Subtotal] {
   earlier
     .filter(other => other.is_withheld.first() == false)
-    .filter_map(other => groupings.get(other.variable)?.subtotal)
+    .filter_map(other => if other.breakdown is :subtotal(subtotal) { some(subtotal) } else { none })
 }
 
 // The pieces that some subtotals cut a variable into. None is withheld.
@@ -81,17 +82,17 @@ pub spec fn pieces_of(subtotals: [Subtotal], variable: Int, grouping: Grouping) 
 
 // A subtotal stands for the pieces that all the printed `subtotals` cut its variable into.
 pub spec fn as_compared(
-  breakdown: Printed,
+  printed: Printed,
   subtotals: [Subtotal],
   groupings: [Grouping],
 ) -> Division? {
-  grouping = try groupings.get(breakdown.variable)
-  if grouping.subtotal is some(subtotal) {
+  if printed.breakdown is :subtotal(subtotal) {
     return pieces_of(subtotals, subtotal.variable, try groupings.get(subtotal.variable))
   }
 
-  if breakdown.is_withheld.size != grouping.groups.size { return none }
-  Division { group_of: grouping.group_of, is_withheld: breakdown.is_withheld }
+  if printed.is_withheld.size != breakdowns.size_of(printed.breakdown, groupings) { return none }
+  group_of = breakdowns.placement(printed.breakdown, groupings)
+  Division { group_of, is_withheld: printed.is_withheld }
 }
 
 pub spec fn clashes_with_any(
@@ -103,7 +104,7 @@ pub spec fn clashes_with_any(
   minimum: Int,
 ) -> Bool {
   any breakdown in earlier {
-    as_compared(breakdown, printed_subtotals(earlier, groupings), groupings) is some(other)
+    as_compared(breakdown, printed_subtotals(earlier), groupings) is some(other)
       and clash(group_of, is_withheld, other.group_of, other.is_withheld, answers, minimum)
   }
 }
@@ -117,7 +118,7 @@ pub spec fn cuts_too_fine(
   minimum: Int,
 ) -> Bool {
   grouping = groupings.get(subtotal.variable) else return true
-  cut = pieces_of(printed_subtotals(earlier, groupings) + [subtotal], subtotal.variable, grouping)
+  cut = pieces_of(printed_subtotals(earlier) + [subtotal], subtotal.variable, grouping)
   clashes_with_any(cut.group_of, cut.is_withheld, earlier, answers, groupings, minimum)
     or any piece in 0..grouping.category_count {
       0 < groups.answered_in(answers, cut.group_of, piece, answers.size) < minimum
@@ -125,23 +126,24 @@ pub spec fn cuts_too_fine(
 }
 
 // The answers, as if all but those in the withheld groups had skipped the question.
-pub spec fn only_withheld(answers: [Size?], grouping: Grouping, is_withheld: [Bool]) -> [Size?] {
-  range_list(0, min(answers.size, grouping.group_of.size))
-    .map(at => if is_marked(is_withheld, grouping.group_of[at]) { answers[at] } else { none })
+pub spec fn only_withheld(answers: [Size?], group_of: [Size], is_withheld: [Bool]) -> [Size?] {
+  range_list(0, min(answers.size, group_of.size))
+    .map(at => if is_marked(is_withheld, group_of[at]) { answers[at] } else { none })
 }
 
 // Whether a breakdown is crossed, and leaks with its parts as they were last printed.
 pub spec fn leaks(
-  grouping: Grouping,
+  breakdown: Breakdown,
   is_withheld: [Bool],
   earlier: [Printed],
   answers: [Size?],
   groupings: [Grouping],
   minimum: Int,
 ) -> Bool {
-  parts = grouping.parts else return false
-  first = earlier.find_last_where(other => other.variable == parts.first) else return false
-  second = earlier.find_last_where(other => other.variable == parts.second) else return false
+  :crossed(parts) = breakdown else return false
+  first = earlier.find_last_where(other => other.breakdown == :plain(parts.first)) else return false
+  second =
+    earlier.find_last_where(other => other.breakdown == :plain(parts.second)) else return false
   parts.first < groupings.size
     and parts.second < groupings.size
     and clash(
@@ -149,28 +151,35 @@ pub spec fn leaks(
       earlier[first].is_withheld,
       groupings[parts.second].group_of,
       earlier[second].is_withheld,
-      only_withheld(answers, grouping, is_withheld),
+      only_withheld(answers, breakdowns.placement(breakdown, groupings), is_withheld),
       minimum,
     )
 }
 
 spec fn leaks_or_clashes(
-  grouping: Grouping,
+  breakdown: Breakdown,
   is_withheld: [Bool],
   earlier: [Printed],
   answers: [Size?],
   groupings: [Grouping],
   minimum: Int,
 ) -> Bool {
-  leaks(grouping, is_withheld, earlier, answers, groupings, minimum)
-    or clashes_with_any(grouping.group_of, is_withheld, earlier, answers, groupings, minimum)
+  leaks(breakdown, is_withheld, earlier, answers, groupings, minimum)
+    or clashes_with_any(
+      breakdowns.placement(breakdown, groupings),
+      is_withheld,
+      earlier,
+      answers,
+      groupings,
+      minimum,
+    )
 }
 
 // Whether a breakdown that prints anything neither leaks nor clashes with an earlier one, and it
 // withholds just the groups that it would `alone`, and others that would each make a leak or a
 // clash if they were printed.
 pub spec fn is_settled(
-  grouping: Grouping,
+  breakdown: Breakdown,
   is_withheld: [Bool],
   alone: [Bool],
   earlier: [Printed],
@@ -180,30 +189,28 @@ pub spec fn is_settled(
 ) -> Bool {
   is_withheld.size == alone.size
     and (is_withheld.all(each => each)
-      or not leaks_or_clashes(grouping, is_withheld, earlier, answers, groupings, minimum))
+      or not leaks_or_clashes(breakdown, is_withheld, earlier, answers, groupings, minimum))
     and every group, withheld in is_withheld {
       if alone[group] {
         withheld
       } else if withheld {
         if_printed = is_withheld.with_item_at(group, false)
-        leaks_or_clashes(grouping, if_printed, earlier, answers, groupings, minimum)
+        leaks_or_clashes(breakdown, if_printed, earlier, answers, groupings, minimum)
       }
     }
 }
 
 // Whether `counts` has how many answered in each group.
-pub spec fn counts_answers(counts: [Int], grouping: Grouping, answers: [Size?]) -> Bool {
-  counts.size == grouping.groups.size
-    and answers.size == grouping.group_of.size
-    and every group, count in counts {
-      count == groups.answered_in(answers, grouping.group_of, group, answers.size)
-    }
+pub spec fn counts_answers(counts: [Int], group_of: [Size], answers: [Size?]) -> Bool {
+  answers.size == group_of.size and every group, count in counts {
+    count == groups.answered_in(answers, group_of, group, answers.size)
+  }
 }
 
 // Says which groups to withhold, so that the breakdown neither leaks nor clashes with an earlier
 // one. `alone` has those that would be withheld anyway, and `counts` has how many answered in each.
 pub fn settle(
-  grouping: Grouping,
+  breakdown: Breakdown,
   alone: [Bool],
   counts: [Int],
   earlier: [Printed],
@@ -211,31 +218,26 @@ pub fn settle(
   groupings: [Grouping],
   minimum: Int,
 ) -> List<Bool> {
-  require alone.size == grouping.groups.size, counts.size == alone.size
-  require every other in earlier {
-    other.variable < groupings.size
-      and other.is_withheld.size == groupings[other.variable].groups.size
-  }
-
-  proved require counts_answers(counts, grouping, answers),
-    groups.fits_its_parts(grouping, groupings)
+  require counts.size == alone.size
+  proved require counts.size == breakdowns.size_of(breakdown, groupings)
+  proved require counts_answers(counts, breakdowns.placement(breakdown, groupings), answers)
   proved require every group, count in counts { alone[group] or count >= minimum }
 
-  claim is_settled(grouping, result, alone, earlier, answers, groupings, minimum)
-  claim every breakdown in earlier {
-    as_compared(breakdown, printed_subtotals(earlier, groupings), groupings) is some(other)
+  claim is_settled(breakdown, result, alone, earlier, answers, groupings, minimum)
+  claim every printed in earlier {
+    as_compared(printed, printed_subtotals(earlier), groupings) is some(other)
       and other.group_of.size == answers.size
   }
 
-  parts = printed_parts(grouping, earlier)
-  own = Division { group_of: grouping.group_of, is_withheld: alone }
+  parts = printed_parts(breakdown, earlier)
+  own = Division { group_of: breakdown.group_of(groupings), is_withheld: alone }
   others = divisions_of(earlier, groupings)
   overlaps = others.map(other => overlaps_of(own, other, answers, minimum))
 
   prove every marks: List<Bool> {
     if marks.size == alone.size {
       cuts_any(marks, others, overlaps, minimum)
-        == clashes_with_any(grouping.group_of, marks, earlier, answers, groupings, minimum)
+        == clashes_with_any(own.group_of, marks, earlier, answers, groupings, minimum)
     }
   } by {
     cuts_are_clashes(own, marks, others, overlaps, earlier, answers, groupings, minimum)
@@ -243,12 +245,12 @@ pub fn settle(
 
   prove every marks: List<Bool> {
     cuts_cells(marks, parts, counts, minimum)
-      == leaks(grouping, marks, earlier, answers, groupings, minimum)
+      == leaks(breakdown, marks, earlier, answers, groupings, minimum)
   } by {
-    if grouping.parts is some(named) and parts is some(printed) {
+    if breakdown is :crossed(named) and parts is some(printed) {
       first = groupings[named.first]
       second = groupings[named.second]
-      cut_is_leak(grouping, marks, counts, first, second, printed, answers, minimum)
+      cut_is_leak(own.group_of, marks, counts, first, second, printed, answers, minimum)
     }
   }
 
@@ -318,7 +320,7 @@ pub fn would_cut_too_fine(
 ) -> Bool {
   claim result == cuts_too_fine(subtotal, earlier, answers, groupings, minimum)
 
-  own = cut_into_pieces(subtotals_in(earlier, groupings) + [subtotal], subtotal.variable, groupings)
+  own = cut_into_pieces(subtotals_in(earlier) + [subtotal], subtotal.variable, groupings)
   var counts = List.filled(own.is_withheld.size, 0)
   for respondent, answer in answers {
     invariant every piece, count in counts {
@@ -339,12 +341,12 @@ pub fn would_cut_too_fine(
   has_clash(own.is_withheld, others, overlaps, minimum)
 }
 
-fn subtotals_in(earlier: [Printed], groupings: [Grouping]) -> List<Subtotal> {
-  claim result == printed_subtotals(earlier, groupings)
+fn subtotals_in(earlier: [Printed]) -> List<Subtotal> {
+  claim result == printed_subtotals(earlier)
 
   earlier
     .filter(other => other.is_withheld.first() == false)
-    .filter_map(other => groupings[other.variable].subtotal)
+    .filter_map(other => if other.breakdown is :subtotal(subtotal) { some(subtotal) } else { none })
 }
 
 fn cut_into_pieces(subtotals: [Subtotal], variable: Size, groupings: [Grouping]) -> Division {
@@ -361,13 +363,12 @@ fn cut_into_pieces(subtotals: [Subtotal], variable: Size, groupings: [Grouping])
 // Returns what a later breakdown is compared with, which has each variable's pieces just once.
 fn divisions_of(earlier: [Printed], groupings: [Grouping]) -> List<Division> {
   require every other in earlier {
-    other.variable < groupings.size
-      and other.is_withheld.size == groupings[other.variable].groups.size
+    other.is_withheld.size == other.breakdown.group_count(groupings)
   }
 
-  claim are_compared_as(result, earlier, printed_subtotals(earlier, groupings), groupings)
+  claim are_compared_as(result, earlier, printed_subtotals(earlier), groupings)
 
-  subtotals = subtotals_in(earlier, groupings)
+  subtotals = subtotals_in(earlier)
   var divisions = List<Division>(), cut_variables = List<Size>()
   for other in earlier {
     invariant every variable in cut_variables {
@@ -375,13 +376,13 @@ fn divisions_of(earlier: [Printed], groupings: [Grouping]) -> List<Division> {
         and divisions.has(pieces_of(subtotals, variable, groupings[variable]))
     }
 
-    grouping = groupings[other.variable]
-    if grouping.subtotal is some(subtotal) {
+    if other.breakdown is :subtotal(subtotal) {
       if cut_variables.has(subtotal.variable) { continue }
       cut_variables.push(subtotal.variable)
       divisions.push(cut_into_pieces(subtotals, subtotal.variable, groupings))
     } else {
-      divisions.push(Division { group_of: grouping.group_of, is_withheld: other.is_withheld })
+      group_of = other.breakdown.group_of(groupings)
+      divisions.push(Division { group_of, is_withheld: other.is_withheld })
     }
   }
 
@@ -441,8 +442,8 @@ fn has_clash(is_withheld: [Bool], others: [Division], overlaps: [Graph], minimum
 data PrintedParts { first: List<Bool>, second: List<Bool> }
 
 // Returns none unless the breakdown is crossed.
-fn printed_parts(grouping: Grouping, earlier: [Printed]) -> PrintedParts? {
-  parts = try grouping.parts
+fn printed_parts(breakdown: Breakdown, earlier: [Printed]) -> PrintedParts? {
+  :crossed(parts) = breakdown else return none
   PrintedParts {
     first: withheld_in(earlier, parts.first),
     second: withheld_in(earlier, parts.second),
@@ -450,7 +451,7 @@ fn printed_parts(grouping: Grouping, earlier: [Printed]) -> PrintedParts? {
 }
 
 fn withheld_in(earlier: [Printed], variable: Size) -> List<Bool> {
-  at = earlier.find_last_where(other => other.variable == variable)
+  at = earlier.find_last_where(other => other.breakdown == :plain(variable))
     else panic("the plan lists both parts before a crossed breakdown")
   earlier[at].is_withheld
 }

@@ -1,4 +1,4 @@
-import ./groups { Parts }
+import ./breakdowns { Parts }
 import ./samples { grouping }
 
 // Settles a breakdown after one that prints every group, with a minimum of 5, and returns the
@@ -14,12 +14,12 @@ fn withheld_after(cells: [(Size, Size, Size)]) -> List<Size> {
   }
 
   is_withheld = settle(
-    grouping(counts.map(_ => 1), seconds),
+    :plain(1),
     counts.map(_ => false),
     counts,
-    [Printed { variable: 0, is_withheld: earlier }],
+    [Printed { breakdown: :plain(0), is_withheld: earlier }],
     List<Size?>.filled(firsts.size, 0),
-    [grouping(earlier.map(_ => 1), firsts)],
+    [grouping(earlier.map(_ => 1), firsts), grouping(counts.map(_ => 1), seconds)],
     5,
   )
   List.filled_by(counts.size, group => Size(group)).filter(group => is_withheld[group])
@@ -58,11 +58,14 @@ fn withheld_cells(rows: [List<Int>], withheld_rows: [Size] = []) -> Text {
 
   groupings = [grouping(rows.map(_ => 1), firsts), grouping(List.filled(columns, 1), seconds)]
   earlier = [
-    Printed { variable: 0, is_withheld: List.filled_by(rows.size, row => withheld_rows.has(row)) },
-    Printed { variable: 1, is_withheld: List.filled(columns, false) },
+    Printed {
+      breakdown: :plain(0),
+      is_withheld: List.filled_by(rows.size, row => withheld_rows.has(row)),
+    },
+    Printed { breakdown: :plain(1), is_withheld: List.filled(columns, false) },
   ]
   is_withheld = settle(
-    Grouping.crossed(Parts { first: 0, second: 1 }, groupings),
+    :crossed(Parts { first: 0, second: 1 }),
     counts.map(count => count < 5),
     counts,
     earlier,

@@ -1,4 +1,4 @@
-// A variable after merging. Weights and results use these groups in place of the categories.
+// Gathers the categories of a variable or a trait into groups, by merging the thin ones.
 part proofs/groups
 
 import ./enrollment { Variable }
@@ -7,29 +7,26 @@ import ./merging { Paths }
 // A category, `home`, together with any that were merged into it.
 pub data Group { name: Text, home: Size, members: List<Size>, enrolled: Int, respondents: Size }
 
-// The positions of the two variables that a crossed breakdown pairs up.
-pub data Parts { first: Size, second: Size }
-
-// Some of one variable's categories, which are reported together. Both are given by position.
-pub data Subtotal { name: Text, variable: Size, categories: List<Size> }
-
-// `group_of` has each respondent's position among the groups. If it has `parts`, its groups are the
-// cells of a crossed breakdown. If it has a `subtotal`, they're that and everyone else. If it has
-// neither, `category_of` has each respondent's own category, before any merge.
+// A variable or a trait after merging. `group_of` has each respondent's position among the groups,
+// and `category_of` has their own category, before any merge.
 pub type Grouping {
   pub readonly variable: Text,
   pub readonly groups: List<Group>,
   pub readonly group_of: List<Size>,
-  pub readonly parts: Parts? = none,
-  pub readonly subtotal: Subtotal? = none,
-  pub readonly category_count: Size = 0,
-  pub readonly category_of: List<Size> = [],
+  pub readonly category_count: Size,
+  pub readonly category_of: List<Size>,
 }
-  claim @parts is none or @subtotal is none
   claim @category_count <= Size.max_items()
   claim every category in @category_of { category < @category_count }
   claim every group in @group_of { group < @groups.size }
   claim every at, group in @groups { group.respondents == @group_of.count(each => each == at) }
+
+// Whether each grouping places this many respondents.
+pub spec fn are_of(groupings: [Grouping], respondents: Int) -> Bool {
+  every grouping in groupings {
+    grouping.group_of.size == respondents and grouping.category_of.size == respondents
+  }
+}
 
 // Whether each of the variable's categories is in exactly one group, even if nobody responded from
 // it, and each group's enrollment is that of its categories.
@@ -104,7 +101,7 @@ pub fn Grouping.new(
   require paths.next.size == variable.categories.size
   require every category in categories { category < variable.categories.size }
 
-  claim divides(result, variable) and result.parts is none and result.subtotal is none
+  claim divides(result, variable)
   claim places_each_once(result, categories) and result.category_of == categories
   claim keeps_to_paths(result, paths)
   claim merges_when_thin(result, categories, paths, thin_below)
@@ -183,93 +180,4 @@ fn gather(variable: Variable, counts: [Size], homes: [Size], home: Size) -> Grou
     enrolled: members.sum(member => Int(variable.categories[member].enrolled)),
     respondents: members.sum(member => counts[member]),
   }
-}
-
-// Whether there's a cell for every pair of the parts' groups, ordered by the first part and then
-// the second, and each respondent is in the cell of their own two groups.
-pub spec fn pairs_up(cells: Grouping, first: Grouping, second: Grouping) -> Bool {
-  columns = second.groups.size
-  cells.groups.size == first.groups.size * columns
-    and cells.group_of.size == first.group_of.size
-    and cells.group_of.size == second.group_of.size
-    and every respondent, cell in cells.group_of {
-      columns > 0
-        and cell / columns == first.group_of[respondent]
-        and cell % columns == second.group_of[respondent]
-    }
-}
-
-// Whether a grouping pairs up the parts that it names, if it has any.
-pub spec fn fits_its_parts(grouping: Grouping, groupings: [Grouping]) -> Bool {
-  if grouping.parts is some(parts) {
-    parts.first < groupings.size
-      and parts.second < groupings.size
-      and pairs_up(grouping, groupings[parts.first], groupings[parts.second])
-  }
-}
-
-pub fn Grouping.crossed(parts: Parts, groupings: [Grouping]) -> Grouping {
-  require parts.first < groupings.size, parts.second < groupings.size
-  require groupings[parts.first].group_of.size == groupings[parts.second].group_of.size
-
-  claim result.parts == parts and result.subtotal is none and fits_its_parts(result, groupings)
-
-  first = groupings[parts.first]
-  second = groupings[parts.second]
-  columns = second.groups.size
-  group_of = List.filled_by(first.group_of.size, respondent => {
-    Size(first.group_of[respondent] * columns + second.group_of[respondent])
-  })
-
-  counts = count_each(group_of, first.groups.size * columns)
-  cells = List.filled_by(counts.size, cell => {
-    name = "{first.groups[cell / columns].name} × {second.groups[cell % columns].name}"
-    derived_group(name, cell, counts)
-  })
-
-  Grouping { variable: "{first.variable} × {second.variable}", groups: cells, group_of, parts }
-}
-
-// Whether the first of two groups has just the respondents in the subtotal's categories.
-pub spec fn sets_apart(grouping: Grouping, subtotal: Subtotal, categories: [Size]) -> Bool {
-  grouping.subtotal == subtotal
-    and grouping.parts is none
-    and grouping.groups.size == 2
-    and grouping.group_of.size == categories.size
-    and every respondent, category in categories {
-      (grouping.group_of[respondent] == 0) == subtotal.categories.has(category)
-    }
-}
-
-// A subtotal is a breakdown into two groups: its own categories, and all the others. The second
-// gets no line in the report, but subtracting from the overall result gives its figures, so it has
-// to be kept from revealing anyone just as a printed group does.
-//
-// `categories` has each respondent's own category, before any merge.
-pub fn Grouping.of_subtotal(
-  subtotal: Subtotal,
-  variable: Variable,
-  categories: [Size],
-) -> Grouping {
-  claim sets_apart(result, subtotal, categories)
-
-  group_of = categories.map(category => Size(if subtotal.categories.has(category) { 0 } else { 1 }))
-  names: List<Text> = [subtotal.name, "Everyone else"]
-  counts = count_each(group_of, names.size)
-  Grouping {
-    variable: "{variable.name} subtotal",
-    groups: List.filled_by(counts.size, at => derived_group(names[at], at, counts)),
-    group_of,
-    subtotal,
-  }
-}
-
-// A group that's a category of its own, which is never merged and has no enrollment total.
-fn derived_group(name: Str, position: Size, counts: [Size]) -> Group {
-  Group { name, home: position, members: [position], enrolled: 0, respondents: counts[position] }
-}
-
-// The groups that get a line in the report.
-pub fn Grouping.listed(self) -> [Group] {
-  if @subtotal is none { @groups } else { @groups[..1] }
 }

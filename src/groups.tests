@@ -1,15 +1,4 @@
-import ./enrollment { Category }
-
-fn years() -> Variable {
-  Variable {
-    name: "year",
-    categories: [
-      Category { name: "First", enrolled: 40 },
-      Category { name: "Senior", enrolled: 50 },
-      Category { name: "Fifth", enrolled: 10 },
-    ],
-  }
-}
+import ./samples { years }
 
 test "a merged group has its members' names, enrollment and respondents" {
   var paths = Paths.new(3)
@@ -36,23 +25,4 @@ test "no student or respondent is lost or counted twice" (
   for at, group in grouping.groups {
     expect group.respondents == grouping.group_of.count(each => each == at)
   }
-}
-
-test "the cells are every pair of merged groups, even the empty ones" {
-  var paths = Paths.new(3)
-  paths.allow(2, 1)
-  merged = Grouping.new(years(), [2, 0, 1, 0, 1], paths, 2)
-  at_entry = Grouping.new(Variable { ..years(), name: "entry" }, [1, 0, 0, 0, 1], Paths.new(3), 2)
-  cells = Grouping.crossed(Parts { first: 1, second: 0 }, [at_entry, merged])
-  expect cells.variable == "year × entry" and cells.group_of == [4, 0, 3, 0, 4]
-  expect cells.groups.map(cell => cell.respondents) == [2, 0, 0, 1, 2, 0]
-  expect cells.groups[3].name == "Senior + Fifth × First"
-}
-
-test "a subtotal parts its categories from the others, and lists only its own group" {
-  subtotal = Subtotal { name: "Upper years", variable: 0, categories: [2, 1] }
-  grouping = Grouping.of_subtotal(subtotal, years(), [2, 0, 1, 0, 1])
-  expect grouping.variable == "year subtotal" and grouping.group_of == [0, 1, 0, 1, 0]
-  expect grouping.groups.map(group => group.respondents) == [3, 2]
-  expect grouping.listed().map(group => group.name) == ["Upper years"]
 }

@@ -1,6 +1,7 @@
 // A question's printed subtotals of one variable cut the respondents into pieces. People share a
 // piece if they're in just the same subtotals, and those in none are a piece too.
-import ./groups { Grouping, Subtotal }
+import ./breakdowns { Subtotal }
+import ./groups { Grouping }
 
 // For each subtotal, whether it's of this variable and has this category.
 spec fn memberships(subtotals: [Subtotal], variable: Int, category: Size) -> [Bool] {

@@ -1,8 +1,8 @@
 // The office's plan, which says how to weight the survey and what may be published.
 import json { Json }
 import unicode
+import ./breakdowns { Breakdown, Parts, Subtotal }
 import ./enrollment { Category, Enrollment, Variable }
-import ./groups { Parts, Subtotal }
 import ./input { Problem }
 import ./merging { Paths }
 import ./raking { Limits, Weight }
@@ -14,12 +14,13 @@ type Cap = Weight where it >= 1, "must be at least 1"
 type Floor = Weight where 0 < it <= 1, "must be above 0 and at most 1"
 
 // Only the listed answers are accepted, so that nobody's own words can end up in the report.
-// `breakdowns` has positions among the enrollment's variables, followed by the plan's traits and
-// then its derived breakdowns. It ends with the question's subtotals.
-pub data Question { column: Text, title: Text, answers: List<Text>, breakdowns: List<Size> = [] }
-
-// A breakdown that a question makes out of variables or traits.
-pub type Derived = crossed(Parts) | subtotal(Subtotal)
+// `breakdowns` has those of the question's `by`, and then its subtotals.
+pub data Question {
+  column: Text,
+  title: Text,
+  answers: List<Text>,
+  breakdowns: List<Breakdown> = [],
+}
 
 // `paths` has an entry for each of the enrollment's variables, and then for each trait.
 pub data Plan {
@@ -28,7 +29,6 @@ pub data Plan {
   thin_below: Minimum,
   traits: List<Variable>,
   paths: List<Paths>,
-  derived: List<Derived>,
   questions: List<Question>,
 }
 
@@ -120,37 +120,23 @@ spec fn describes(entry: TraitEntry, variable: Variable) -> Bool {
     }
 }
 
-// Whether a question has the entry's column and answers, its breakdowns and then its subtotals.
-spec fn asks(
-  question: Question,
-  entry: QuestionEntry,
-  variables: [Variable],
-  derived: [Derived],
-) -> Bool {
+// Whether a question has the entry's column and answers, its `by` and then its subtotals.
+spec fn asks(question: Question, entry: QuestionEntry, variables: [Variable]) -> Bool {
   question.column == entry.column
     and question.answers.size == entry.answers.size
     and (every at, answer in question.answers { answer == entry.answers[at] })
     and question.breakdowns.size == entry.by.size + entry.subtotals.size
-    and (every at, breakdown in entry.by {
-      refers_to(breakdown, question.breakdowns[at], variables, derived)
-    })
+    and (every at, listed in entry.by { refers_to(listed, question.breakdowns[at], variables) })
     and every at, listed in entry.subtotals {
-      derived.get(question.breakdowns[entry.by.size + at] - variables.size)
-          is some(:subtotal(subtotal))
+      question.breakdowns[entry.by.size + at] is :subtotal(subtotal)
         and names_subtotal(listed, subtotal, variables)
     }
 }
 
-spec fn refers_to(
-  entry: ByEntry,
-  position: Int,
-  variables: [Variable],
-  derived: [Derived],
-) -> Bool {
+spec fn refers_to(entry: ByEntry, breakdown: Breakdown, variables: [Variable]) -> Bool {
   match entry {
-    :plain(name) => variables.get(position)?.name == name
-    :crossed(names) => derived.get(position - variables.size) is some(:crossed(parts))
-      and names_parts(names, parts, variables)
+    :plain(name) => breakdown is :plain(variable) and variables.get(variable)?.name == name
+    :crossed(names) => breakdown is :crossed(parts) and names_parts(names, parts, variables)
   }
 }
 
@@ -184,9 +170,7 @@ pub fn parse(text: Str, enrollment: Enrollment) -> Plan {
       and allows_only_listed(result.paths, file.merges, variables)
       and allows_all_listed(result.paths, file.merges, variables)
       and result.questions.size == file.questions.size
-      and every at, question in result.questions {
-        asks(question, file.questions[at], variables, result.derived)
-      }
+      and every at, question in result.questions { asks(question, file.questions[at], variables) }
   }
 
   // This is strict, so that a misspelled setting isn't ignored.
@@ -202,18 +186,13 @@ pub fn parse(text: Str, enrollment: Enrollment) -> Plan {
   }
 
   paths = read_paths(file.merges, variables)
-  var questions = List<Question>(), derived = List<Derived>()
-  for entry in file.questions {
-    questions.push(read_question(entry, variables, edit derived))
-  }
-
+  questions = file.questions.map(entry => read_question(entry, variables))
   Plan {
     limits: Limits { floor: file.floor, cap: file.cap, max_rounds: file.max_rounds },
     min_respondents: file.min_respondents,
     thin_below: file.thin_below,
     traits,
     paths,
-    derived,
     questions,
   }
 }
@@ -237,13 +216,8 @@ fn read_trait(entry: TraitEntry) -> Variable {
   variable
 }
 
-// Adds the question's crossed breakdowns and subtotals to `derived`.
-fn read_question(
-  entry: QuestionEntry,
-  variables: [Variable],
-  edit derived: List<Derived>,
-) -> Question {
-  claim if succeeds { asks(result, entry, variables, derived) }
+fn read_question(entry: QuestionEntry, variables: [Variable]) -> Question {
+  claim if succeeds { asks(result, entry, variables) }
 
   answers = entry.answers.map(answer => Text(answer))
   if answers.is_empty() { fail Problem { message: "{entry.column} has no answers" } }
@@ -251,15 +225,12 @@ fn read_question(
     fail Problem { message: "{entry.column} lists an answer twice" }
   }
 
-  var positions = List<Size>()
-  for at, breakdown in entry.by {
-    match breakdown {
-      :plain(name) => positions.push(find_variable(variables, name))
-      :crossed(names) => {
-        positions.push(variables.size + derived.size)
-        derived.push(:crossed(read_parts(names, entry.by[..at], entry.column, variables)))
-      }
-    }
+  var breakdowns = List<Breakdown>()
+  for at, listed in entry.by {
+    breakdowns.push(match listed {
+      :plain(name) => :plain(find_variable(variables, name))
+      :crossed(names) => :crossed(read_parts(names, entry.by[..at], entry.column, variables))
+    })
   }
 
   for listed in entry.subtotals {
@@ -267,16 +238,10 @@ fn read_question(
       fail Problem { message: "the subtotal \"{listed.name}\" of {entry.column}: {e.message}" }
     }
 
-    positions.push(variables.size + derived.size)
-    derived.push(:subtotal(subtotal))
+    breakdowns.push(:subtotal(subtotal))
   }
 
-  Question {
-    column: entry.column,
-    title: entry.title else entry.column,
-    answers,
-    breakdowns: positions,
-  }
+  Question { column: entry.column, title: entry.title else entry.column, answers, breakdowns }
 }
 
 fn read_parts(names: [json.Tree], earlier: [ByEntry], column: Str, variables: [Variable]) -> Parts {

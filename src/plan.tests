@@ -61,7 +61,8 @@ test "a question needs distinct answers that a cell could match" {
 
 test "a result can be broken down only by variables and traits" {
   question = `"column": "q", "answers": ["Yes"], "by": `
-  expect read(asking(question + `["load", "year"]`)).questions[0].breakdowns == [1, 0]
+  expect read(asking(question + `["load", "year"]`)).questions[0].breakdowns
+    == [:plain(1), :plain(0)]
   expect refusal(asking(question + `["age"]`))
     == `"age" isn't a variable in the enrollment totals, or a trait`
 }
@@ -103,11 +104,15 @@ fn broken_down_by(entries: Str) -> Text {
   asking(`"column": "q", "answers": ["Yes"], "by": [` + entries + "]") + ", \"traits\": [{housing}]"
 }
 
-test "a crossed breakdown is numbered after the traits, and keeps its parts' order" {
+test "a crossed breakdown keeps its place in the list, and its parts' order" {
   plan = read(broken_down_by(`"load", "housing", ["housing", "load"], "year", ["load", "year"]`))
-  expect plan.questions[0].breakdowns == [1, 2, 3, 0, 4]
-  expect plan.derived
-    == [:crossed(Parts { first: 2, second: 1 }), :crossed(Parts { first: 1, second: 0 })]
+  expect plan.questions[0].breakdowns == [
+    :plain(1),
+    :plain(2),
+    :crossed(Parts { first: 2, second: 1 }),
+    :plain(0),
+    :crossed(Parts { first: 1, second: 0 }),
+  ]
 }
 
 test "a crossed breakdown is two different names" {
@@ -144,8 +149,8 @@ fn with_subtotal(fields: Str) -> Text {
 
 test "a subtotal comes after the breakdowns, which needn't include its variable or trait" {
   plan = read(with_subtotal(`"name": "Away", "of": "housing", "categories": ["Other"]`))
-  expect plan.questions[0].breakdowns == [1, 3]
-  expect plan.derived == [:subtotal(Subtotal { name: "Away", variable: 2, categories: [1] })]
+  expect plan.questions[0].breakdowns
+    == [:plain(1), :subtotal(Subtotal { name: "Away", variable: 2, categories: [1] })]
 }
 
 test "a subtotal needs distinct categories of one variable or trait, or it's refused by name" {

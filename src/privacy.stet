@@ -5,7 +5,7 @@
 // These claims speak of the respondents and what's printed, and not of how it was decided.
 part of survey
 
-// A breakdown's place in the plan: its question's position, and its own in that question's `by`.
+// A breakdown's place in the plan: its question's position, and its own within that question.
 pub data Place { question: Size, breakdown: Size }
 
 // Whether a respondent has one of the categories in a variable's group.
@@ -29,16 +29,19 @@ spec fn is_in(respondent: Respondent, subtotal: Subtotal) -> Bool {
 spec fn fits_label(
   respondent: Respondent,
   groupings: [Grouping],
-  variable: Int,
+  breakdown: Breakdown,
   group: Int,
 ) -> Bool {
-  grouping = groupings.get(variable) else return false
-  if grouping.subtotal is some(subtotal) { return is_in(respondent, subtotal) == (group == 0) }
-  parts = grouping.parts else return has_category(respondent, groupings, variable, group)
-  columns = groupings.get(parts.second)?.groups.size else 0
-  columns > 0
-    and has_category(respondent, groupings, parts.first, group / columns)
-    and has_category(respondent, groupings, parts.second, group % columns)
+  match breakdown {
+    :plain(variable) => has_category(respondent, groupings, variable, group)
+    :crossed(parts) => {
+      columns = groupings.get(parts.second)?.groups.size else 0
+      columns > 0
+        and has_category(respondent, groupings, parts.first, group / columns)
+        and has_category(respondent, groupings, parts.second, group % columns)
+    }
+    :subtotal(subtotal) => is_in(respondent, subtotal) == (group == 0)
+  }
 }
 
 // A group's line: it counts just those who answered and whom its label describes, and they're at
@@ -48,28 +51,25 @@ pub proof fn nobody_is_singled_out(
   plan: Plan,
   respondents: [Respondent],
   survey: Survey,
-  question: Size,
-  breakdown: Size,
+  place: Place,
   group: Size,
 ) {
   require weigh(enrollment, plan, respondents) returns weighed and identical(weighed, survey)
-  require question < plan.questions.size, breakdown < plan.questions[question].breakdowns.size
+  require place.question < plan.questions.size
+  require place.breakdown < plan.questions[place.question].breakdowns.size
 
-  claim if survey.results[question].breakdowns[breakdown].get(group) is some(some(figures)) {
-    variable = plan.questions[question].breakdowns[breakdown]
+  spec question = place.question
+  spec breakdown = plan.questions[question].breakdowns[place.breakdown]
+  claim if survey.results[question].breakdowns[place.breakdown].get(group) is some(some(figures)) {
     answered = respondents.count(
-      respondent => fits_label(respondent, survey.groupings, variable, group)
+      respondent => fits_label(respondent, survey.groupings, breakdown, group)
         and respondent.answers.get(question) is some(some(_))
     )
     figures.respondents == answered and answered >= plan.min_respondents
   } by {
-    variable = plan.questions[question].breakdowns[breakdown]
-    if plan.derived.get(variable - plan.paths.size) is some(:crossed(parts)) {
-      cell_fits_label(respondents, survey.groupings, variable, parts, group)
-    }
-
+    if breakdown is :crossed(parts) { cell_fits_label(respondents, survey.groupings, parts, group) }
     counts_the_same_people(
-      respondents, survey.groupings, variable, group, question, respondents.size,
+      respondents, survey.groupings, breakdown, group, question, respondents.size,
     )
   }
 }
@@ -81,15 +81,16 @@ pub proof fn no_subtotal_singles_anyone_out(
   plan: Plan,
   respondents: [Respondent],
   survey: Survey,
-  question: Size,
-  breakdown: Size,
+  place: Place,
 ) {
   require weigh(enrollment, plan, respondents) returns weighed and identical(weighed, survey)
-  require question < plan.questions.size, breakdown < plan.questions[question].breakdowns.size
+  require place.question < plan.questions.size
+  require place.breakdown < plan.questions[place.question].breakdowns.size
 
-  spec position = plan.questions[question].breakdowns[breakdown]
-  claim if plan.derived.get(position - plan.paths.size) is some(:subtotal(subtotal))
-      and survey.results[question].breakdowns[breakdown].first() is some(some(figures)) {
+  spec question = place.question
+  spec breakdown = plan.questions[question].breakdowns[place.breakdown]
+  claim if breakdown is :subtotal(subtotal)
+      and survey.results[question].breakdowns[place.breakdown].first() is some(some(figures)) {
     inside = respondents.count(
       respondent => is_in(respondent, subtotal)
         and respondent.answers.get(question) is some(some(_))
@@ -102,8 +103,8 @@ pub proof fn no_subtotal_singles_anyone_out(
       and inside >= plan.min_respondents
       and not 0 < outside < plan.min_respondents
   } by {
-    counts_the_same_people(respondents, survey.groupings, position, 0, question, respondents.size)
-    counts_the_same_people(respondents, survey.groupings, position, 1, question, respondents.size)
+    counts_the_same_people(respondents, survey.groupings, breakdown, 0, question, respondents.size)
+    counts_the_same_people(respondents, survey.groupings, breakdown, 1, question, respondents.size)
   }
 }
 
@@ -116,7 +117,7 @@ spec fn printed_above(place: Place, plan: Plan, survey: Survey) -> [Printed] {
 }
 
 spec fn subtotals_above(place: Place, plan: Plan, survey: Survey) -> [Subtotal] {
-  clashes.printed_subtotals(printed_above(place, plan, survey), survey.groupings)
+  clashes.printed_subtotals(printed_above(place, plan, survey))
 }
 
 // Every printed subtotal helps to make the pieces, even one in an earlier table of the column.
@@ -132,8 +133,8 @@ pub proof fn no_printed_subtotal_is_overlooked(
   require first.breakdown < survey.results[first.question].breakdowns.size
   require plan.questions[first.question].column == plan.questions[second.question].column
 
-  spec position = plan.questions[first.question].breakdowns[first.breakdown]
-  claim if survey.groupings.get(position)?.subtotal is some(subtotal)
+  spec breakdown = plan.questions[first.question].breakdowns[first.breakdown]
+  claim if breakdown is :subtotal(subtotal)
       and survey.results[first.question].breakdowns[first.breakdown].first() is some(some(_)) {
     subtotals_above(second, plan, survey).has(subtotal)
   } by {
@@ -164,7 +165,7 @@ pub proof fn pieces_follow_subtotals(
   student: Size,
 ) {
   require weigh(enrollment, plan, respondents) returns weighed and identical(weighed, survey)
-  require variable < plan.paths.size, student < respondents.size
+  require variable < survey.groupings.size, student < respondents.size
 
   spec piece_of = clashes.pieces_of(subtotals, variable, survey.groupings[variable]).group_of
   claim piece_of.size == respondents.size
@@ -191,8 +192,8 @@ pub proof fn no_piece_singles_anyone_out(
   require place.question < plan.questions.size, student < respondents.size
   require place.breakdown < plan.questions[place.question].breakdowns.size
 
-  spec position = plan.questions[place.question].breakdowns[place.breakdown]
-  claim if plan.derived.get(position - plan.paths.size) is some(:subtotal(subtotal))
+  spec breakdown = plan.questions[place.question].breakdowns[place.breakdown]
+  claim if breakdown is :subtotal(subtotal)
       and survey.results[place.question].breakdowns[place.breakdown].first() is some(some(_)) {
     printed = subtotals_above(place, plan, survey) + [subtotal]
     answered = respondents.count(
@@ -201,7 +202,7 @@ pub proof fn no_piece_singles_anyone_out(
     )
     not 0 < answered < plan.min_respondents
   } by {
-    if survey.groupings[position].subtotal is some(subtotal) {
+    if breakdown is :subtotal(subtotal) {
       printed = subtotals_above(place, plan, survey) + [subtotal]
       variable = subtotal.variable
       piece_of = clashes.pieces_of(printed, variable, survey.groupings[variable]).group_of
@@ -220,9 +221,9 @@ spec fn division_at(
   plan: Plan,
   survey: Survey,
 ) -> clashes.Division? {
-  variable = try (try plan.questions.get(place.question)).breakdowns.get(place.breakdown)
-  breakdown = try (try survey.results.get(place.question)).breakdowns.get(place.breakdown)
-  printed = Printed { variable, is_withheld: breakdown.map(shown => shown is none) }
+  breakdown = try (try plan.questions.get(place.question)).breakdowns.get(place.breakdown)
+  lines = try (try survey.results.get(place.question)).breakdowns.get(place.breakdown)
+  printed = Printed { breakdown, is_withheld: lines.map(shown => shown is none) }
   clashes.as_compared(printed, subtotals, survey.groupings)
 }
 
@@ -247,8 +248,8 @@ pub proof fn no_two_breakdowns_clash(
     shown => shown is not none
   ) {
     above = subtotals_above(second, plan, survey)
-    grouping = survey.groupings[plan.questions[second.question].breakdowns[second.breakdown]]
-    so_far = if grouping.subtotal is some(subtotal) { above + [subtotal] } else { above }
+    breakdown = plan.questions[second.question].breakdowns[second.breakdown]
+    so_far = if breakdown is :subtotal(subtotal) { above + [subtotal] } else { above }
     division_at(first, above, plan, survey) is some(earlier)
       and division_at(second, so_far, plan, survey) is some(later)
       and not clashes.clash(
@@ -281,28 +282,28 @@ pub proof fn no_crossed_breakdown_leaks(
   require question < plan.questions.size, crossed < plan.questions[question].breakdowns.size
 
   spec listed = plan.questions[question].breakdowns
-  spec breakdowns = survey.results[question].breakdowns
-  spec cells = survey.groupings[listed[crossed]]
-  claim if cells.parts is some(parts)
-      and listed[..crossed].find_last_where(each => each == parts.first) == first
-      and listed[..crossed].find_last_where(each => each == parts.second) == second
-      and breakdowns[crossed].any(shown => shown is not none) {
-    is_withheld = breakdowns[crossed].map(shown => shown is none)
+  spec lines = survey.results[question].breakdowns
+  spec cell_of = breakdowns.placement(listed[crossed], survey.groupings)
+  claim if listed[crossed] is :crossed(parts)
+      and listed[..crossed].find_last_where(each => each == :plain(parts.first)) == first
+      and listed[..crossed].find_last_where(each => each == :plain(parts.second)) == second
+      and lines[crossed].any(shown => shown is not none) {
+    is_withheld = lines[crossed].map(shown => shown is none)
     not clashes.clash(
       survey.groupings[parts.first].group_of,
-      breakdowns[first].map(shown => shown is none),
+      lines[first].map(shown => shown is none),
       survey.groupings[parts.second].group_of,
-      breakdowns[second].map(shown => shown is none),
-      clashes.only_withheld(answers_to(respondents, question), cells, is_withheld),
+      lines[second].map(shown => shown is none),
+      clashes.only_withheld(answers_to(respondents, question), cell_of, is_withheld),
       plan.min_respondents,
     )
   } by {
     asked = plan.questions[question]
     others = breakdowns_of(asked.column, plan.questions, survey.results, question)
-    own = results.first_breakdowns(asked, breakdowns, crossed)
-    marks = breakdowns[crossed].map(shown => shown is none)
+    own = results.first_breakdowns(asked, lines, crossed)
+    marks = lines[crossed].map(shown => shown is none)
     prove not clashes.leaks(
-      cells,
+      listed[crossed],
       marks,
       others + own,
       answers_to(respondents, question),

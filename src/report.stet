@@ -114,7 +114,7 @@ fn legend(plan: Plan) -> Text {
     or with one other breakdown of the question.
 
     """
-  if plan.derived.any(breakdown => breakdown is :crossed(_)) {
+  if plan.questions.any(question => question.breakdowns.any(each => each is :crossed(_))) {
     lines.add("A crossed breakdown is also compared with both of its parts at once.\n")
   }
 
@@ -124,11 +124,9 @@ fn legend(plan: Plan) -> Text {
 fn results_table(question: Question, results: Results, groupings: [Grouping]) -> Text {
   var rows: List<List<Text>> = [["Group", "Answered", "Effective", "Answer", "Estimate", "Margin"]]
   rows.append(result_rows("All students", results.overall, question))
-  for at, variable in question.breakdowns {
-    grouping = groupings[variable]
-    for position, group in grouping.listed() {
-      label = "{grouping.variable}: {group.name}"
-      rows.append(result_rows(label, results.breakdowns[at][position], question))
+  for at, breakdown in question.breakdowns {
+    for group, label in breakdown.labels(groupings) {
+      rows.append(result_rows(label, results.breakdowns[at][group], question))
     }
   }
 

@@ -1,4 +1,5 @@
 // Decides which results may be published, and works out only those.
+import ./breakdowns { Breakdown }
 import ./clashes { Printed }
 import ./estimates { Estimate }
 import ./groups { Grouping }
@@ -24,8 +25,8 @@ pub type Figures {
     ),
   )
 
-// A result is none if it's withheld. `breakdowns` has an entry for each variable in the question's
-// `by`, with a result for each of its groups.
+// A result is none if it's withheld. `breakdowns` has an entry for each of the question's, with a
+// result for each of its groups.
 pub data Results { overall: Figures?, breakdowns: List<List<Figures?>> }
 
 data Reply { answer: Size, weight: Weight }
@@ -81,40 +82,38 @@ spec fn overall_meets_minimum(
 // that neither the overall result, an earlier breakdown, a leak nor a piece reveals one from too
 // few. No other group is withheld.
 spec fn breakdown_meets_minimum(
-  breakdown: [Figures?],
+  results: [Figures?],
   answers: [Size?],
   weights: [Weight],
-  grouping: Grouping,
+  breakdown: Breakdown,
   earlier: [Printed],
   groupings: [Grouping],
   minimum: Int,
 ) -> Bool {
-  counts = range_list(0, breakdown.size)
-    .map(group => replies_in(answers, weights, grouping.group_of, group, answers.size).size)
-  is_withheld = breakdown.map(shown => shown is none)
-  alone = if grouping.parts is none {
+  group_of = breakdowns.placement(breakdown, groupings)
+  counts = range_list(0, results.size)
+    .map(group => replies_in(answers, weights, group_of, group, answers.size).size)
+  is_withheld = results.map(shown => shown is none)
+  alone = if breakdown is not :crossed(_) {
     withheld_alone(counts, minimum)
   } else {
     counts.map(count => count < minimum)
   }
 
-  is_settled = if grouping.subtotal is some(subtotal) {
+  is_settled = if breakdown is :subtotal(subtotal) {
     is_too_fine = clashes.cuts_too_fine(subtotal, earlier, answers, groupings, minimum)
     is_withheld == alone.map(withheld => withheld or is_too_fine)
   } else {
-    clashes.is_settled(grouping, is_withheld, alone, earlier, answers, groupings, minimum)
+    clashes.is_settled(breakdown, is_withheld, alone, earlier, answers, groupings, minimum)
   }
 
-  breakdown.size == grouping.groups.size
+  breakdowns.is_of(breakdown, groupings)
+    and results.size == breakdowns.size_of(breakdown, groupings)
     and is_safe_to_subtract(counts, is_withheld, minimum)
     and is_settled
-    and every group, shown in breakdown {
+    and every group, shown in results {
       if shown is some(figures) {
-        is_based_on(
-          figures,
-          replies_in(answers, weights, grouping.group_of, group, answers.size),
-          minimum,
-        )
+        is_based_on(figures, replies_in(answers, weights, group_of, group, answers.size), minimum)
       }
     }
 }
@@ -131,17 +130,16 @@ pub spec fn meets_minimum(
 ) -> Bool {
   overall_meets_minimum(results.overall, answers, weights, minimum)
     and results.breakdowns.size == question.breakdowns.size
-    and every at, variable in question.breakdowns {
-      variable < groupings.size
-        and breakdown_meets_minimum(
-          results.breakdowns[at],
-          answers,
-          weights,
-          groupings[variable],
-          earlier + first_breakdowns(question, results.breakdowns, at),
-          groupings,
-          minimum,
-        )
+    and every at, breakdown in question.breakdowns {
+      breakdown_meets_minimum(
+        results.breakdowns[at],
+        answers,
+        weights,
+        breakdown,
+        earlier + first_breakdowns(question, results.breakdowns, at),
+        groupings,
+        minimum,
+      )
     }
 }
 
@@ -152,7 +150,7 @@ pub spec fn first_breakdowns(
   count: Int,
 ) -> [Printed] {
   range_list(0, min(count, min(question.breakdowns.size, breakdowns.size))).map(at => Printed {
-    variable: question.breakdowns[at],
+    breakdown: question.breakdowns[at],
     is_withheld: breakdowns[at].map(shown => shown is none),
   })
 }
@@ -164,7 +162,7 @@ pub fn as_printed(question: Question, breakdowns: [List<Figures?>]) -> List<Prin
   claim result == first_breakdowns(question, breakdowns, breakdowns.size)
 
   List.filled_by(breakdowns.size, at => Printed {
-    variable: question.breakdowns[at],
+    breakdown: question.breakdowns[at],
     is_withheld: breakdowns[at].map(shown => shown is none),
   })
 }
@@ -180,7 +178,7 @@ pub fn publish(
   minimum: Minimum,
 ) -> Results {
   require answers.size == weights.size
-  proved require every grouping in groupings { groups.fits_its_parts(grouping, groupings) }
+  proved require groups.are_of(groupings, answers.size)
 
   claim meets_minimum(result, question, answers, weights, groupings, earlier, minimum)
   claim (result.overall is none) == (answers.count(answer => answer is not none) < minimum)
@@ -198,25 +196,22 @@ pub fn publish(
   }
 
   var breakdowns = List<List<Figures?>>()
-  for done, variable in question.breakdowns {
+  for done, breakdown in question.breakdowns {
     invariant breakdowns.size == done and every at, breakdown in breakdowns {
       before = earlier + first_breakdowns(question, breakdowns, at)
-      question.breakdowns[at] < groupings.size
-        and breakdown_meets_minimum(
-          breakdown,
-          answers,
-          weights,
-          groupings[question.breakdowns[at]],
-          before,
-          groupings,
-          minimum,
-        )
+      breakdown_meets_minimum(
+        breakdown,
+        answers,
+        weights,
+        question.breakdowns[at],
+        before,
+        groupings,
+        minimum,
+      )
     }
 
     settled = earlier + as_printed(question, breakdowns)
-    breakdowns.push(
-      break_down(question, answers, weights, groupings[variable], settled, groupings, minimum)
-    )
+    breakdowns.push(break_down(question, answers, weights, breakdown, settled, groupings, minimum))
   }
 
   Results {
@@ -229,51 +224,49 @@ fn break_down(
   question: Question,
   answers: [Size?],
   weights: [Weight],
-  grouping: Grouping,
+  breakdown: Breakdown,
   earlier: [Printed],
   groupings: [Grouping],
   minimum: Minimum,
 ) -> List<Figures?> {
-  require answers.size == weights.size, answers.size == grouping.group_of.size
-  proved require groups.fits_its_parts(grouping, groupings)
+  require answers.size == weights.size
+  proved require groups.are_of(groupings, answers.size)
 
-  claim breakdown_meets_minimum(result, answers, weights, grouping, earlier, groupings, minimum)
+  claim breakdown_meets_minimum(result, answers, weights, breakdown, earlier, groupings, minimum)
 
-  var replies = List.filled(grouping.groups.size, List<Reply>())
+  group_of = breakdown.group_of(groupings)
+  var replies = List.filled(breakdown.group_count(groupings), List<Reply>())
   for respondent, answer in answers {
     invariant every group, given in replies {
-      given == replies_in(answers, weights, grouping.group_of, group, respondent)
+      given == replies_in(answers, weights, group_of, group, respondent)
     }
 
     given = answer else continue
-    replies[grouping.group_of[respondent]].push(Reply {
-      answer: given,
-      weight: weights[respondent],
-    })
+    replies[group_of[respondent]].push(Reply { answer: given, weight: weights[respondent] })
   }
 
   counts = replies.map(given => Int(given.size))
 
   // Cells need no smallest other one. If subtracting them from the overall result revealed too few,
   // they'd clash with their parts.
-  alone = if grouping.parts is none {
+  alone = if breakdown is not :crossed(_) {
     choose_withheld(counts, minimum)
   } else {
     counts.map(count => count < minimum)
   }
 
-  is_withheld = if grouping.subtotal is some(subtotal) {
+  is_withheld = if breakdown is :subtotal(subtotal) {
     is_too_fine = clashes.would_cut_too_fine(subtotal, earlier, answers, groupings, minimum)
     alone.map(withheld => withheld or is_too_fine)
   } else {
-    clashes.settle(grouping, alone, counts, earlier, answers, groupings, minimum)
+    clashes.settle(breakdown, alone, counts, earlier, answers, groupings, minimum)
   }
 
-  prove if grouping.parts is none { is_safe_to_subtract(counts, is_withheld, minimum) }
-  prove if grouping.parts is not none { is_safe_to_subtract(counts, is_withheld, minimum) } by {
-    subtotals = clashes.printed_subtotals(earlier, groupings)
+  prove if breakdown is not :crossed(_) { is_safe_to_subtract(counts, is_withheld, minimum) }
+  prove if breakdown is :crossed(_) { is_safe_to_subtract(counts, is_withheld, minimum) } by {
+    subtotals = clashes.printed_subtotals(earlier)
     if clashes.as_compared(earlier[0], subtotals, groupings) is some(other) {
-      clashes.too_few_withheld_clash(grouping, is_withheld, counts, other, answers, minimum)
+      clashes.too_few_withheld_clash(group_of, is_withheld, counts, other, answers, minimum)
     }
   }
 
@@ -289,7 +282,7 @@ fn break_down(
 
   prove results.map(shown => shown is none) == is_withheld
   prove counts == range_list(0, results.size)
-    .map(group => replies_in(answers, weights, grouping.group_of, group, answers.size).size)
+    .map(group => replies_in(answers, weights, group_of, group, answers.size).size)
   results
 }
 

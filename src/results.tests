@@ -14,8 +14,15 @@ test "the minimum counts people who answered, and not weights or those who skipp
 test "a group's result uses only its own members who answered" {
   answers: List<Size?> = [0, 1, 1, none, 1]
   years = grouping([50, 50], [0, 1, 0, 1, 1])
-  [some(first), some(second)] = break_down(yes_or_no(), answers, [3, 1, 1, 1, 1], years, [], [], 2)
-    else panic("two answered in each group")
+  [some(first), some(second)] = break_down(
+    yes_or_no(),
+    answers,
+    [3, 1, 1, 1, 1],
+    :plain(0),
+    [],
+    [years],
+    2,
+  ) else panic("two answered in each group")
   expect first.respondents == 2 and first.estimates[0].percent == 75
   expect second.respondents == 2 and second.estimates[0].percent == 0
 }

@@ -15,3 +15,14 @@ pub fn grouping(enrolled: [Int], categories: [Size]) -> Grouping {
 
   Grouping.new(variable, categories, Paths.new(enrolled.size), 1)
 }
+
+pub fn years() -> Variable {
+  Variable {
+    name: "year",
+    categories: [
+      Category { name: "First", enrolled: 40 },
+      Category { name: "Senior", enrolled: 50 },
+      Category { name: "Fifth", enrolled: 10 },
+    ],
+  }
+}

@@ -1,9 +1,10 @@
 // Puts the steps together: merge, rake, check the totals and answer the questions.
 part privacy, proofs/privacy, proofs/survey
 
+import ./breakdowns { Breakdown, Parts, Subtotal }
 import ./clashes { Printed }
 import ./enrollment { Enrollment, Headcount, Variable }
-import ./groups { Grouping, Subtotal }
+import ./groups { Grouping }
 import ./merging { Paths }
 import ./pieces
 import ./plan { Plan, Question }
@@ -12,9 +13,8 @@ import ./responses { Respondent }
 import ./results { Results }
 import ./totals { Total }
 
-// `totals` has an entry for each of the enrollment's variables, and `groupings` for those, the
-// traits and the derived breakdowns. `weights` has one for each respondent, and `results` for each
-// question.
+// `totals` has an entry for each of the enrollment's variables, and `groupings` for those and the
+// traits. `weights` has one for each respondent, and `results` for each question.
 pub data Survey {
   students: Headcount,
   groupings: List<Grouping>,
@@ -58,9 +58,7 @@ spec fn is_merged_from(
   paths: Paths,
   thin_below: Int,
 ) -> Bool {
-  grouping.parts is none
-    and grouping.subtotal is none
-    and grouping.category_of == categories
+  grouping.category_of == categories
     and groups.divides(grouping, variable)
     and groups.places_each_once(grouping, categories)
     and groups.keeps_to_paths(grouping, paths)
@@ -81,33 +79,16 @@ pub fn weigh(enrollment: Enrollment, plan: Plan, respondents: [Respondent]) -> S
   // Each variable and trait is merged by its own paths, and has every category and respondent once.
   claim if succeeds {
     variables = enrollment.variables + plan.traits
-    result.groupings.size == variables.size + plan.derived.size
-      and every at, variable in variables {
-        categories = categories_in(respondents, at)
-        is_merged_from(result.groupings[at], variable, categories, plan.paths[at], plan.thin_below)
-      }
+    result.groupings.size == variables.size and every at, variable in variables {
+      categories = categories_in(respondents, at)
+      is_merged_from(result.groupings[at], variable, categories, plan.paths[at], plan.thin_below)
+    }
   }
 
-  // Raking is given the enrollment's variables, and no trait or derived breakdown.
+  // Raking is given the enrollment's variables, and no trait.
   claim before raking.rake(raked, _, _) {
     raked.size == enrollment.variables.size
       and every at, grouping in raked { groups.divides(grouping, enrollment.variables[at]) }
-  }
-
-  // A crossing's cells are the pairs of its parts' merged groups. A subtotal goes by each
-  // respondent's own category.
-  claim if succeeds {
-    every at, breakdown in plan.derived {
-      grouping = result.groupings[plan.paths.size + at]
-      match breakdown {
-        :crossed(parts) => grouping.parts == parts
-          and grouping.subtotal is none
-          and max(parts.first, parts.second) < plan.paths.size
-          and groups.fits_its_parts(grouping, result.groupings)
-        :subtotal(subtotal) => subtotal.variable < plan.paths.size
-          and groups.sets_apart(grouping, subtotal, categories_in(respondents, subtotal.variable))
-      }
-    }
   }
 
   // Every total is either matched by the final weights or marked as unmatched.
@@ -153,18 +134,6 @@ pub fn weigh(enrollment: Enrollment, plan: Plan, respondents: [Respondent]) -> S
     categories = respondents.map(respondent => respondent.categories[at])
     groupings.push(Grouping.new(variable, categories, plan.paths[at], plan.thin_below))
   }
-
-  derived = plan.derived.map(breakdown => match breakdown {
-    :crossed(parts) => Grouping.crossed(parts, groupings)
-    :subtotal(subtotal) => {
-      categories = respondents.map(respondent => respondent.categories[subtotal.variable])
-      Grouping.of_subtotal(subtotal, variables[subtotal.variable], categories)
-    }
-  })
-
-  spec plain = groupings
-  groupings.append(derived)
-  prove every at, grouping in plain { groupings[at] == grouping }
 
   with_totals = groupings[..enrollment.variables.size]
   Raked { weights, has_settled } = raking.rake(with_totals, respondents.size, plan.limits)

@@ -144,7 +144,7 @@ proof fn cuts_are_clashes(
   minimum: Int,
 ) {
   require is_withheld.size == own.is_withheld.size, overlaps.size == others.size
-  require are_compared_as(others, earlier, printed_subtotals(earlier, groupings), groupings)
+  require are_compared_as(others, earlier, printed_subtotals(earlier), groupings)
   require every at, other in others { stands_for(overlaps[at], own, other, answers, minimum) }
 
   claim cuts_any(is_withheld, others, overlaps, minimum)

@@ -108,19 +108,19 @@ proof fn marked_are_on_one_side(
 
 proof fn split_are_on_one_side(
   cut: Cut,
-  cells: Grouping,
+  cell_of: [Size],
   is_withheld: [Bool],
   counts: [Int],
   first: Grouping,
   second: Grouping,
   answers: [Size?],
 ) {
-  require groups.pairs_up(cells, first, second), counts_answers(counts, cells, answers)
+  require breakdowns.pairs_up(cell_of, first, second), counts_answers(counts, cell_of, answers)
   claim split_total(cut, is_withheld, counts, first.groups.size, second.groups.size) == on_one_side(
     choice_of(cut, first.groups.size, second.groups.size),
     first.group_of,
     second.group_of,
-    only_withheld(answers, cells, is_withheld),
+    only_withheld(answers, cell_of, is_withheld),
     answers.size,
   )
 
@@ -128,15 +128,15 @@ proof fn split_are_on_one_side(
   columns = second.groups.size
   marks = range_list(0, counts.size)
     .map(cell => is_marked(is_withheld, cell) and splits(cut, cell, rows, columns))
-  counted = only_withheld(answers, cells, is_withheld)
+  counted = only_withheld(answers, cell_of, is_withheld)
   choice = choice_of(cut, rows, columns)
   marked_are_on_one_side(
-    marks, answers, cells.group_of, choice, first.group_of, second.group_of, counted, answers.size,
+    marks, answers, cell_of, choice, first.group_of, second.group_of, counted, answers.size,
   )
 }
 
 proof fn cut_is_leak(
-  cells: Grouping,
+  cell_of: [Size],
   is_withheld: [Bool],
   counts: [Int],
   first: Grouping,
@@ -145,24 +145,24 @@ proof fn cut_is_leak(
   answers: [Size?],
   minimum: Int,
 ) {
-  require groups.pairs_up(cells, first, second), counts_answers(counts, cells, answers)
+  require breakdowns.pairs_up(cell_of, first, second), counts_answers(counts, cell_of, answers)
   require parts.first.size == first.groups.size, parts.second.size == second.groups.size
   claim cuts_cells(is_withheld, parts, counts, minimum) == clash(
     first.group_of,
     parts.first,
     second.group_of,
     parts.second,
-    only_withheld(answers, cells, is_withheld),
+    only_withheld(answers, cell_of, is_withheld),
     minimum,
   )
 
-  counted = only_withheld(answers, cells, is_withheld)
+  counted = only_withheld(answers, cell_of, is_withheld)
   prove every cut: Cut {
     if is_leaking(cut, is_withheld, parts, counts, minimum) {
       clash(first.group_of, parts.first, second.group_of, parts.second, counted, minimum)
     }
   } by {
-    split_are_on_one_side(cut, cells, is_withheld, counts, first, second, answers)
+    split_are_on_one_side(cut, cell_of, is_withheld, counts, first, second, answers)
   }
 
   prove every choice: Choice {
@@ -176,31 +176,30 @@ proof fn cut_is_leak(
   } by {
     cut = Cut { side: choice.first + choice.second }
     prove choice_of(cut, first.groups.size, second.groups.size) == choice
-    split_are_on_one_side(cut, cells, is_withheld, counts, first, second, answers)
+    split_are_on_one_side(cut, cell_of, is_withheld, counts, first, second, answers)
   }
 }
 
 // Withheld groups that hold too few clash with any breakdown: choose them, and nothing of the
 // other.
 pub proof fn too_few_withheld_clash(
-  grouping: Grouping,
+  group_of: [Size],
   is_withheld: [Bool],
   counts: [Int],
   other: Division,
   answers: [Size?],
   minimum: Int,
 ) {
-  require counts_answers(counts, grouping, answers), is_withheld.size == counts.size
+  require counts_answers(counts, group_of, answers), is_withheld.size == counts.size
   require other.group_of.size == answers.size
   claim if 0
       < range_list(0, counts.size).sum(at => if is_withheld[at] { counts[at] } else { 0 })
       < minimum {
-    clash(grouping.group_of, is_withheld, other.group_of, other.is_withheld, answers, minimum)
+    clash(group_of, is_withheld, other.group_of, other.is_withheld, answers, minimum)
   }
 
   choice = Choice { first: is_withheld, second: other.is_withheld.map(_ => false) }
   marked_are_on_one_side(
-    is_withheld, answers, grouping.group_of, choice, grouping.group_of, other.group_of, answers,
-    answers.size,
+    is_withheld, answers, group_of, choice, group_of, other.group_of, answers, answers.size,
   )
 }

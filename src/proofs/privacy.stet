@@ -4,34 +4,32 @@ part of survey
 spec fn has_just_labeled(
   respondents: [Respondent],
   groupings: [Grouping],
-  variable: Int,
+  breakdown: Breakdown,
   group: Int,
 ) -> Bool {
-  grouping = groupings.get(variable) else return false
-  grouping.group_of.size == respondents.size and every at, respondent in respondents {
-    (grouping.group_of[at] == group) == fits_label(respondent, groupings, variable, group)
+  group_of = breakdowns.placement(breakdown, groupings)
+  group_of.size == respondents.size and every at, respondent in respondents {
+    (group_of[at] == group) == fits_label(respondent, groupings, breakdown, group)
   }
 }
 
 proof fn cell_fits_label(
   respondents: [Respondent],
   groupings: [Grouping],
-  variable: Size,
-  parts: groups.Parts,
+  parts: Parts,
   cell: Size,
 ) {
-  require variable < groupings.size, cell < groupings[variable].groups.size
-  require groupings[variable].parts == parts, groups.fits_its_parts(groupings[variable], groupings)
-  require groupings[variable].subtotal is none
+  require breakdowns.is_of(:crossed(parts), groupings)
+  require cell < breakdowns.size_of(:crossed(parts), groupings) <= Size.max_items()
   require groups.places_each_once(groupings[parts.first], categories_in(respondents, parts.first))
   require groups.places_each_once(groupings[parts.second], categories_in(respondents, parts.second))
-  claim has_just_labeled(respondents, groupings, variable, cell)
+  claim has_just_labeled(respondents, groupings, :crossed(parts), cell)
 }
 
-proof fn last_is_own(others: [Printed], own: [Printed], variable: Size, last: Size) {
-  require last < own.size, own[last].variable == variable
-  require every at in last + 1..own.size { own[at].variable != variable }
-  claim (others + own).find_last_where(other => other.variable == variable) is some(found)
+proof fn last_is_own(others: [Printed], own: [Printed], breakdown: Breakdown, last: Size) {
+  require last < own.size, own[last].breakdown == breakdown
+  require every at in last + 1..own.size { own[at].breakdown != breakdown }
+  claim (others + own).find_last_where(other => other.breakdown == breakdown) is some(found)
     and (others + own)[found] == own[last]
 }
 
@@ -39,27 +37,27 @@ proof fn last_is_own(others: [Printed], own: [Printed], variable: Size, last: Si
 proof fn counts_the_same_people(
   respondents: [Respondent],
   groupings: [Grouping],
-  variable: Size,
+  breakdown: Breakdown,
   group: Size,
   question: Size,
   count: Int,
 ) {
-  require 0 <= count <= respondents.size, variable < groupings.size
-  require has_just_labeled(respondents, groupings, variable, group)
+  require 0 <= count <= respondents.size
+  require has_just_labeled(respondents, groupings, breakdown, group)
   decreases count
   claim groups.answered_in(
     answers_to(respondents, question),
-    groupings[variable].group_of,
+    breakdowns.placement(breakdown, groupings),
     group,
     count,
   )
     == respondents[..count].count(
-      respondent => fits_label(respondent, groupings, variable, group)
+      respondent => fits_label(respondent, groupings, breakdown, group)
         and respondent.answers.get(question) is some(some(_))
     )
 
   if count > 0 {
-    counts_the_same_people(respondents, groupings, variable, group, question, count - 1)
+    counts_the_same_people(respondents, groupings, breakdown, group, question, count - 1)
   }
 }
 
@@ -102,7 +100,7 @@ proof fn has_every_breakdown(
   require place.breakdown < published[place.question].breakdowns.size
   decreases count
   claim any other in breakdowns_of(questions[place.question].column, questions, published, count) {
-    other.variable == questions[place.question].breakdowns[place.breakdown]
+    other.breakdown == questions[place.question].breakdowns[place.breakdown]
       and other.is_withheld
         == published[place.question].breakdowns[place.breakdown].map(shown => shown is none)
   }
@@ -113,7 +111,7 @@ proof fn has_every_breakdown(
   if place.question < count - 1 {
     has_every_breakdown(questions, published, place, count - 1)
   } else {
-    prove all[earlier.size + place.breakdown].variable == question.breakdowns[place.breakdown]
+    prove all[earlier.size + place.breakdown].breakdown == question.breakdowns[place.breakdown]
   }
 }
 
@@ -126,7 +124,7 @@ proof fn earlier_place_is_above(plan: Plan, survey: Survey, first: Place, second
   require plan.questions[first.question].column == plan.questions[second.question].column
 
   claim any other in printed_above(second, plan, survey) {
-    other.variable == plan.questions[first.question].breakdowns[first.breakdown]
+    other.breakdown == plan.questions[first.question].breakdowns[first.breakdown]
       and other.is_withheld
         == survey.results[first.question].breakdowns[first.breakdown].map(shown => shown is none)
   }
