@@ -11,12 +11,10 @@
 part proofs/clashes, proofs/leaks
 
 import ./breakdowns { Breakdown, Subtotal }
+import ./context { Context, Printed }
 import ./cuts { Cut, Graph, Link }
 import ./groups { Grouping }
 import ./pieces
-
-// A breakdown as it's printed. `is_withheld` has an entry for each of its groups.
-pub data Printed { breakdown: Breakdown, is_withheld: List<Bool> }
 
 // A breakdown as it's compared with others. `group_of` has each respondent's group or piece.
 pub data Division { group_of: List<Size>, is_withheld: List<Bool> }
@@ -95,33 +93,24 @@ pub spec fn as_compared(
   Division { group_of, is_withheld: printed.is_withheld }
 }
 
-pub spec fn clashes_with_any(
-  group_of: [Size],
-  is_withheld: [Bool],
-  earlier: [Printed],
-  answers: [Size?],
-  groupings: [Grouping],
-  minimum: Int,
-) -> Bool {
-  any breakdown in earlier {
-    as_compared(breakdown, printed_subtotals(earlier), groupings) is some(other)
-      and clash(group_of, is_withheld, other.group_of, other.is_withheld, answers, minimum)
+pub spec fn clashes_with_any(group_of: [Size], is_withheld: [Bool], context: Context) -> Bool {
+  any breakdown in context.earlier {
+    as_compared(breakdown, printed_subtotals(context.earlier), context.groupings) is some(other)
+      and clash(
+        group_of, is_withheld, other.group_of, other.is_withheld, context.answers, context.minimum,
+      )
   }
 }
 
 // Whether, with a subtotal printed, a piece would hold too few answers or the pieces would clash.
-pub spec fn cuts_too_fine(
-  subtotal: Subtotal,
-  earlier: [Printed],
-  answers: [Size?],
-  groupings: [Grouping],
-  minimum: Int,
-) -> Bool {
-  grouping = groupings.get(subtotal.variable) else return true
-  cut = pieces_of(printed_subtotals(earlier) + [subtotal], subtotal.variable, grouping)
-  clashes_with_any(cut.group_of, cut.is_withheld, earlier, answers, groupings, minimum)
+pub spec fn cuts_too_fine(subtotal: Subtotal, context: Context) -> Bool {
+  grouping = context.groupings.get(subtotal.variable) else return true
+  cut = pieces_of(printed_subtotals(context.earlier) + [subtotal], subtotal.variable, grouping)
+  clashes_with_any(cut.group_of, cut.is_withheld, context)
     or any piece in 0..grouping.category_count {
-      0 < groups.answered_in(answers, cut.group_of, piece, answers.size) < minimum
+      0
+        < groups.answered_in(context.answers, cut.group_of, piece, context.answers.size)
+        < context.minimum
     }
 }
 
@@ -132,47 +121,31 @@ pub spec fn only_withheld(answers: [Size?], group_of: [Size], is_withheld: [Bool
 }
 
 // Whether a breakdown is crossed, and leaks with its parts as they were last printed.
-pub spec fn leaks(
-  breakdown: Breakdown,
-  is_withheld: [Bool],
-  earlier: [Printed],
-  answers: [Size?],
-  groupings: [Grouping],
-  minimum: Int,
-) -> Bool {
+pub spec fn leaks(breakdown: Breakdown, is_withheld: [Bool], context: Context) -> Bool {
   :crossed(parts) = breakdown else return false
-  first = earlier.find_last_where(other => other.breakdown == :plain(parts.first)) else return false
-  second =
-    earlier.find_last_where(other => other.breakdown == :plain(parts.second)) else return false
-  parts.first < groupings.size
-    and parts.second < groupings.size
+  first = context.earlier.find_last_where(other => other.breakdown == :plain(parts.first))
+    else return false
+  second = context.earlier.find_last_where(other => other.breakdown == :plain(parts.second))
+    else return false
+  parts.first < context.groupings.size
+    and parts.second < context.groupings.size
     and clash(
-      groupings[parts.first].group_of,
-      earlier[first].is_withheld,
-      groupings[parts.second].group_of,
-      earlier[second].is_withheld,
-      only_withheld(answers, breakdowns.placement(breakdown, groupings), is_withheld),
-      minimum,
+      context.groupings[parts.first].group_of,
+      context.earlier[first].is_withheld,
+      context.groupings[parts.second].group_of,
+      context.earlier[second].is_withheld,
+      only_withheld(
+        context.answers,
+        breakdowns.placement(breakdown, context.groupings),
+        is_withheld,
+      ),
+      context.minimum,
     )
 }
 
-spec fn leaks_or_clashes(
-  breakdown: Breakdown,
-  is_withheld: [Bool],
-  earlier: [Printed],
-  answers: [Size?],
-  groupings: [Grouping],
-  minimum: Int,
-) -> Bool {
-  leaks(breakdown, is_withheld, earlier, answers, groupings, minimum)
-    or clashes_with_any(
-      breakdowns.placement(breakdown, groupings),
-      is_withheld,
-      earlier,
-      answers,
-      groupings,
-      minimum,
-    )
+spec fn leaks_or_clashes(breakdown: Breakdown, is_withheld: [Bool], context: Context) -> Bool {
+  leaks(breakdown, is_withheld, context)
+    or clashes_with_any(breakdowns.placement(breakdown, context.groupings), is_withheld, context)
 }
 
 // Whether a breakdown that prints anything neither leaks nor clashes with an earlier one, and it
@@ -182,20 +155,16 @@ pub spec fn is_settled(
   breakdown: Breakdown,
   is_withheld: [Bool],
   alone: [Bool],
-  earlier: [Printed],
-  answers: [Size?],
-  groupings: [Grouping],
-  minimum: Int,
+  context: Context,
 ) -> Bool {
   is_withheld.size == alone.size
-    and (is_withheld.all(each => each)
-      or not leaks_or_clashes(breakdown, is_withheld, earlier, answers, groupings, minimum))
+    and (is_withheld.all(each => each) or not leaks_or_clashes(breakdown, is_withheld, context))
     and every group, withheld in is_withheld {
       if alone[group] {
         withheld
       } else if withheld {
         if_printed = is_withheld.with_item_at(group, false)
-        leaks_or_clashes(breakdown, if_printed, earlier, answers, groupings, minimum)
+        leaks_or_clashes(breakdown, if_printed, context)
       }
     }
 }
@@ -209,48 +178,45 @@ pub spec fn counts_answers(counts: [Int], group_of: [Size], answers: [Size?]) ->
 
 // Says which groups to withhold, so that the breakdown neither leaks nor clashes with an earlier
 // one. `alone` has those that would be withheld anyway, and `counts` has how many answered in each.
-pub fn settle(
-  breakdown: Breakdown,
-  alone: [Bool],
-  counts: [Int],
-  earlier: [Printed],
-  answers: [Size?],
-  groupings: [Grouping],
-  minimum: Int,
-) -> List<Bool> {
+pub fn settle(breakdown: Breakdown, alone: [Bool], counts: [Int], context: Context) -> List<Bool> {
   require counts.size == alone.size
-  proved require counts.size == breakdowns.size_of(breakdown, groupings)
-  proved require counts_answers(counts, breakdowns.placement(breakdown, groupings), answers)
-  proved require every group, count in counts { alone[group] or count >= minimum }
+  proved require counts.size == breakdowns.size_of(breakdown, context.groupings)
+  proved require counts_answers(
+    counts,
+    breakdowns.placement(breakdown, context.groupings),
+    context.answers,
+  )
+  proved require every group, count in counts { alone[group] or count >= context.minimum }
 
-  claim is_settled(breakdown, result, alone, earlier, answers, groupings, minimum)
-  claim every printed in earlier {
-    as_compared(printed, printed_subtotals(earlier), groupings) is some(other)
-      and other.group_of.size == answers.size
+  claim is_settled(breakdown, result, alone, context)
+  claim every printed in context.earlier {
+    as_compared(printed, printed_subtotals(context.earlier), context.groupings) is some(other)
+      and other.group_of.size == context.answers.size
   }
 
-  parts = printed_parts(breakdown, earlier)
-  own = Division { group_of: breakdown.group_of(groupings), is_withheld: alone }
-  others = divisions_of(earlier, groupings)
-  overlaps = others.map(other => overlaps_of(own, other, answers, minimum))
+  parts = printed_parts(breakdown, context.earlier)
+  own = Division { group_of: breakdown.group_of(context.groupings), is_withheld: alone }
+  others = divisions_of(context.earlier, context.groupings)
+  overlaps = others.map(other => overlaps_of(own, other, context.answers, context.minimum))
 
   prove every marks: List<Bool> {
     if marks.size == alone.size {
-      cuts_any(marks, others, overlaps, minimum)
-        == clashes_with_any(own.group_of, marks, earlier, answers, groupings, minimum)
+      cuts_any(marks, others, overlaps, context.minimum)
+        == clashes_with_any(own.group_of, marks, context)
     }
   } by {
-    cuts_are_clashes(own, marks, others, overlaps, earlier, answers, groupings, minimum)
+    cuts_are_clashes(own, marks, others, overlaps, context)
   }
 
   prove every marks: List<Bool> {
-    cuts_cells(marks, parts, counts, minimum)
-      == leaks(breakdown, marks, earlier, answers, groupings, minimum)
+    cuts_cells(marks, parts, counts, context.minimum) == leaks(breakdown, marks, context)
   } by {
     if breakdown is :crossed(named) and parts is some(printed) {
-      first = groupings[named.first]
-      second = groupings[named.second]
-      cut_is_leak(own.group_of, marks, counts, first, second, printed, answers, minimum)
+      first = context.groupings[named.first]
+      second = context.groupings[named.second]
+      cut_is_leak(
+        own.group_of, marks, counts, first, second, printed, context.answers, context.minimum,
+      )
     }
   }
 
@@ -259,7 +225,7 @@ pub fn settle(
   // that the rule never withholds are all safe.
   positions = List.filled_by(alone.size, group => Size(group))
   by_size = positions.filter(group => not alone[group]).sorted_by(group => counts[group])
-  risks = Risks { parts, counts, others, overlaps, minimum }
+  risks = Risks { parts, counts, others, overlaps, minimum: context.minimum }
   var is_withheld = List.filled(alone.size, true)
   print_safe_groups(edit is_withheld, by_size.reversed(), risks)
   is_withheld
@@ -311,34 +277,30 @@ fn print_safe_groups(edit is_withheld: List<Bool>, candidates: [Size], risks: Ri
 }
 
 // Whether a subtotal has to be withheld for the pieces that it would cut, with the earlier ones.
-pub fn would_cut_too_fine(
-  subtotal: Subtotal,
-  earlier: [Printed],
-  answers: [Size?],
-  groupings: [Grouping],
-  minimum: Int,
-) -> Bool {
-  claim result == cuts_too_fine(subtotal, earlier, answers, groupings, minimum)
+pub fn would_cut_too_fine(subtotal: Subtotal, context: Context) -> Bool {
+  claim result == cuts_too_fine(subtotal, context)
 
-  own = cut_into_pieces(subtotals_in(earlier) + [subtotal], subtotal.variable, groupings)
+  own = cut_into_pieces(
+    subtotals_in(context.earlier) + [subtotal],
+    subtotal.variable,
+    context.groupings,
+  )
   var counts = List.filled(own.is_withheld.size, 0)
-  for respondent, answer in answers {
+  for respondent, answer in context.answers {
     invariant every piece, count in counts {
-      count == groups.answered_in(answers, own.group_of, piece, respondent)
+      count == groups.answered_in(context.answers, own.group_of, piece, respondent)
     }
 
     counts[own.group_of[respondent]] += if answer is none { 0 } else { 1 }
   }
 
-  if counts.any(count => 0 < count < minimum) { return true }
+  if counts.any(count => 0 < count < context.minimum) { return true }
 
   // These include the variable's own earlier pieces, which only a small piece could clash with.
-  others = divisions_of(earlier, groupings)
-  overlaps = others.map(other => overlaps_of(own, other, answers, minimum))
-  proof cuts_are_clashes(
-    own, own.is_withheld, others, overlaps, earlier, answers, groupings, minimum,
-  )
-  has_clash(own.is_withheld, others, overlaps, minimum)
+  others = divisions_of(context.earlier, context.groupings)
+  overlaps = others.map(other => overlaps_of(own, other, context.answers, context.minimum))
+  proof cuts_are_clashes(own, own.is_withheld, others, overlaps, context)
+  has_clash(own.is_withheld, others, overlaps, context.minimum)
 }
 
 fn subtotals_in(earlier: [Printed]) -> List<Subtotal> {

@@ -1,8 +1,20 @@
 import ./breakdowns { Parts }
 import ./samples { grouping }
 
-// Settles a breakdown after one that prints every group, with a minimum of 5, and returns the
-// groups that it withholds. A cell is an earlier group, a later one, and how many are in both.
+// Settles a breakdown of a question that everyone answered, with a minimum of 5.
+fn withheld(
+  breakdown: Breakdown,
+  counts: [Int],
+  groupings: [Grouping],
+  earlier: [Printed],
+) -> List<Bool> {
+  answers = List<Size?>.filled(counts.sum(), 0)
+  context = Context { answers, groupings, earlier, minimum: 5 }
+  settle(breakdown, counts.map(count => count < 5), counts, context)
+}
+
+// Settles a breakdown after one that prints every group, and returns the groups that it withholds.
+// A cell is an earlier group, a later one, and how many are in both.
 fn withheld_after(cells: [(Size, Size, Size)]) -> List<Size> {
   var firsts = List<Size>(), seconds = List<Size>(), counts = List<Int>(), earlier = List<Bool>()
   for (first, second, size) in cells {
@@ -13,15 +25,9 @@ fn withheld_after(cells: [(Size, Size, Size)]) -> List<Size> {
     counts[second] += size
   }
 
-  is_withheld = settle(
-    :plain(1),
-    counts.map(_ => false),
-    counts,
-    [Printed { breakdown: :plain(0), is_withheld: earlier }],
-    List<Size?>.filled(firsts.size, 0),
-    [grouping(earlier.map(_ => 1), firsts), grouping(counts.map(_ => 1), seconds)],
-    5,
-  )
+  groupings = [grouping(earlier.map(_ => 1), firsts), grouping(counts.map(_ => 1), seconds)]
+  printed = Printed { breakdown: :plain(0), is_withheld: earlier }
+  is_withheld = withheld(:plain(1), counts, groupings, [printed])
   List.filled_by(counts.size, group => Size(group)).filter(group => is_withheld[group])
 }
 
@@ -64,15 +70,7 @@ fn withheld_cells(rows: [List<Int>], withheld_rows: [Size] = []) -> Text {
     },
     Printed { breakdown: :plain(1), is_withheld: List.filled(columns, false) },
   ]
-  is_withheld = settle(
-    :crossed(Parts { first: 0, second: 1 }),
-    counts.map(count => count < 5),
-    counts,
-    earlier,
-    List<Size?>.filled(firsts.size, 0),
-    groupings,
-    5,
-  )
+  is_withheld = withheld(:crossed(Parts { first: 0, second: 1 }), counts, groupings, earlier)
   is_withheld.chunks(columns)
     .map(row => row.map(each => if each { "x" } else { "." }).join(""))
     .join(" ")

@@ -299,18 +299,11 @@ pub proof fn no_crossed_breakdown_leaks(
     )
   } by {
     asked = plan.questions[question]
-    others = breakdowns_of(asked.column, plan.questions, survey.results, question)
+    context = context_of(question, plan, respondents, survey.groupings, survey.results)
     own = results.first_breakdowns(asked, lines, crossed)
     marks = lines[crossed].map(shown => shown is none)
-    prove not clashes.leaks(
-      listed[crossed],
-      marks,
-      others + own,
-      answers_to(respondents, question),
-      survey.groupings,
-      plan.min_respondents,
-    )
-    last_is_own(others, own, listed[first], first)
-    last_is_own(others, own, listed[second], second)
+    prove not clashes.leaks(listed[crossed], marks, context.after(own))
+    last_is_own(context.earlier, own, listed[first], first)
+    last_is_own(context.earlier, own, listed[second], second)
   }
 }

@@ -1,8 +1,9 @@
 // Decides which results may be published, and works out only those.
 import ./breakdowns { Breakdown }
-import ./clashes { Printed }
+import ./clashes
+import ./context { Context, Printed }
 import ./estimates { Estimate }
-import ./groups { Grouping }
+import ./groups
 import ./plan { Minimum, Question }
 import ./raking { Weight }
 
@@ -83,37 +84,38 @@ spec fn overall_meets_minimum(
 // few. No other group is withheld.
 spec fn breakdown_meets_minimum(
   results: [Figures?],
-  answers: [Size?],
   weights: [Weight],
   breakdown: Breakdown,
-  earlier: [Printed],
-  groupings: [Grouping],
-  minimum: Int,
+  context: Context,
 ) -> Bool {
-  group_of = breakdowns.placement(breakdown, groupings)
+  group_of = breakdowns.placement(breakdown, context.groupings)
   counts = range_list(0, results.size)
-    .map(group => replies_in(answers, weights, group_of, group, answers.size).size)
+    .map(group => replies_in(context.answers, weights, group_of, group, context.answers.size).size)
   is_withheld = results.map(shown => shown is none)
   alone = if breakdown is not :crossed(_) {
-    withheld_alone(counts, minimum)
+    withheld_alone(counts, context.minimum)
   } else {
-    counts.map(count => count < minimum)
+    counts.map(count => count < context.minimum)
   }
 
   is_settled = if breakdown is :subtotal(subtotal) {
-    is_too_fine = clashes.cuts_too_fine(subtotal, earlier, answers, groupings, minimum)
+    is_too_fine = clashes.cuts_too_fine(subtotal, context)
     is_withheld == alone.map(withheld => withheld or is_too_fine)
   } else {
-    clashes.is_settled(breakdown, is_withheld, alone, earlier, answers, groupings, minimum)
+    clashes.is_settled(breakdown, is_withheld, alone, context)
   }
 
-  breakdowns.is_of(breakdown, groupings)
-    and results.size == breakdowns.size_of(breakdown, groupings)
-    and is_safe_to_subtract(counts, is_withheld, minimum)
+  breakdowns.is_of(breakdown, context.groupings)
+    and results.size == breakdowns.size_of(breakdown, context.groupings)
+    and is_safe_to_subtract(counts, is_withheld, context.minimum)
     and is_settled
     and every group, shown in results {
       if shown is some(figures) {
-        is_based_on(figures, replies_in(answers, weights, group_of, group, answers.size), minimum)
+        is_based_on(
+          figures,
+          replies_in(context.answers, weights, group_of, group, context.answers.size),
+          context.minimum,
+        )
       }
     }
 }
@@ -122,23 +124,17 @@ spec fn breakdown_meets_minimum(
 pub spec fn meets_minimum(
   results: Results,
   question: Question,
-  answers: [Size?],
   weights: [Weight],
-  groupings: [Grouping],
-  earlier: [Printed],
-  minimum: Int,
+  context: Context,
 ) -> Bool {
-  overall_meets_minimum(results.overall, answers, weights, minimum)
+  overall_meets_minimum(results.overall, context.answers, weights, context.minimum)
     and results.breakdowns.size == question.breakdowns.size
     and every at, breakdown in question.breakdowns {
       breakdown_meets_minimum(
         results.breakdowns[at],
-        answers,
         weights,
         breakdown,
-        earlier + first_breakdowns(question, results.breakdowns, at),
-        groupings,
-        minimum,
+        context.after(first_breakdowns(question, results.breakdowns, at)),
       )
     }
 }
@@ -167,28 +163,20 @@ pub fn as_printed(question: Question, breakdowns: [List<Figures?>]) -> List<Prin
   })
 }
 
-// `answers` has each respondent's answer to the question, or none if they skipped it. `earlier` has
-// the breakdowns that the plan has already made of the same column.
-pub fn publish(
-  question: Question,
-  answers: [Size?],
-  weights: [Weight],
-  groupings: [Grouping],
-  earlier: [Printed],
-  minimum: Minimum,
-) -> Results {
-  require answers.size == weights.size
-  proved require groups.are_of(groupings, answers.size)
+pub fn publish(question: Question, weights: [Weight], context: Context) -> Results {
+  require context.answers.size == weights.size
+  proved require groups.are_of(context.groupings, context.answers.size)
 
-  claim meets_minimum(result, question, answers, weights, groupings, earlier, minimum)
-  claim (result.overall is none) == (answers.count(answer => answer is not none) < minimum)
+  claim meets_minimum(result, question, weights, context)
+  claim (result.overall is none)
+    == (context.answers.count(answer => answer is not none) < context.minimum)
   claim if result.overall is some(figures) {
-    figures.respondents == answers.count(answer => answer is not none)
+    figures.respondents == context.answers.count(answer => answer is not none)
   }
 
   var replies = List<Reply>()
-  for respondent, answer in answers {
-    invariant replies == all_replies(answers, weights, respondent)
+  for respondent, answer in context.answers {
+    invariant replies == all_replies(context.answers, weights, respondent)
 
     if answer is some(given) {
       replies.push(Reply { answer: given, weight: weights[respondent] })
@@ -198,47 +186,39 @@ pub fn publish(
   var breakdowns = List<List<Figures?>>()
   for done, breakdown in question.breakdowns {
     invariant breakdowns.size == done and every at, breakdown in breakdowns {
-      before = earlier + first_breakdowns(question, breakdowns, at)
-      breakdown_meets_minimum(
-        breakdown,
-        answers,
-        weights,
-        question.breakdowns[at],
-        before,
-        groupings,
-        minimum,
-      )
+      before = context.after(first_breakdowns(question, breakdowns, at))
+      breakdown_meets_minimum(breakdown, weights, question.breakdowns[at], before)
     }
 
-    settled = earlier + as_printed(question, breakdowns)
-    breakdowns.push(break_down(question, answers, weights, breakdown, settled, groupings, minimum))
+    settled = context.earlier + as_printed(question, breakdowns)
+    breakdowns.push(break_down(question, weights, breakdown, Context {
+      ..context,
+      earlier: settled,
+    }))
   }
 
   Results {
-    overall: if replies.size < minimum { none } else { measure(question, replies) },
+    overall: if replies.size < context.minimum { none } else { measure(question, replies) },
     breakdowns,
   }
 }
 
 fn break_down(
   question: Question,
-  answers: [Size?],
   weights: [Weight],
   breakdown: Breakdown,
-  earlier: [Printed],
-  groupings: [Grouping],
-  minimum: Minimum,
+  context: Context,
 ) -> List<Figures?> {
-  require answers.size == weights.size
-  proved require groups.are_of(groupings, answers.size)
+  require context.answers.size == weights.size
+  proved require groups.are_of(context.groupings, context.answers.size)
 
-  claim breakdown_meets_minimum(result, answers, weights, breakdown, earlier, groupings, minimum)
+  claim breakdown_meets_minimum(result, weights, breakdown, context)
 
-  group_of = breakdown.group_of(groupings)
-  var replies = List.filled(breakdown.group_count(groupings), List<Reply>())
-  for respondent, answer in answers {
+  group_of = breakdown.group_of(context.groupings)
+  var replies = List.filled(breakdown.group_count(context.groupings), List<Reply>())
+  for respondent, answer in context.answers {
     invariant every group, given in replies {
-      given == replies_in(answers, weights, group_of, group, respondent)
+      given == replies_in(context.answers, weights, group_of, group, respondent)
     }
 
     given = answer else continue
@@ -250,23 +230,30 @@ fn break_down(
   // Cells need no smallest other one. If subtracting them from the overall result revealed too few,
   // they'd clash with their parts.
   alone = if breakdown is not :crossed(_) {
-    choose_withheld(counts, minimum)
+    choose_withheld(counts, context.minimum)
   } else {
-    counts.map(count => count < minimum)
+    counts.map(count => count < context.minimum)
   }
 
   is_withheld = if breakdown is :subtotal(subtotal) {
-    is_too_fine = clashes.would_cut_too_fine(subtotal, earlier, answers, groupings, minimum)
+    is_too_fine = clashes.would_cut_too_fine(subtotal, context)
     alone.map(withheld => withheld or is_too_fine)
   } else {
-    clashes.settle(breakdown, alone, counts, earlier, answers, groupings, minimum)
+    clashes.settle(breakdown, alone, counts, context)
   }
 
-  prove if breakdown is not :crossed(_) { is_safe_to_subtract(counts, is_withheld, minimum) }
-  prove if breakdown is :crossed(_) { is_safe_to_subtract(counts, is_withheld, minimum) } by {
-    subtotals = clashes.printed_subtotals(earlier)
-    if clashes.as_compared(earlier[0], subtotals, groupings) is some(other) {
-      clashes.too_few_withheld_clash(group_of, is_withheld, counts, other, answers, minimum)
+  prove if breakdown is not :crossed(_) {
+    is_safe_to_subtract(counts, is_withheld, context.minimum)
+  }
+
+  prove if breakdown is :crossed(_) {
+    is_safe_to_subtract(counts, is_withheld, context.minimum)
+  } by {
+    subtotals = clashes.printed_subtotals(context.earlier)
+    if clashes.as_compared(context.earlier[0], subtotals, context.groupings) is some(other) {
+      clashes.too_few_withheld_clash(
+        group_of, is_withheld, counts, other, context.answers, context.minimum,
+      )
     }
   }
 
@@ -274,7 +261,7 @@ fn break_down(
   for group, given in replies {
     invariant results.size == group and every done, shown in results {
       (shown is none) == is_withheld[done]
-        and if shown is some(figures) { is_based_on(figures, replies[done], minimum) }
+        and if shown is some(figures) { is_based_on(figures, replies[done], context.minimum) }
     }
 
     results.push(if is_withheld[group] { none } else { measure(question, given) })
@@ -282,7 +269,7 @@ fn break_down(
 
   prove results.map(shown => shown is none) == is_withheld
   prove counts == range_list(0, results.size)
-    .map(group => replies_in(answers, weights, group_of, group, answers.size).size)
+    .map(group => replies_in(context.answers, weights, group_of, group, context.answers.size).size)
   results
 }
 

@@ -2,7 +2,8 @@
 part privacy, proofs/privacy, proofs/survey
 
 import ./breakdowns { Breakdown, Parts, Subtotal }
-import ./clashes { Printed }
+import ./clashes
+import ./context { Context, Printed }
 import ./enrollment { Enrollment, Headcount, Variable }
 import ./groups { Grouping }
 import ./merging { Paths }
@@ -49,6 +50,24 @@ spec fn breakdowns_of(
   if question.column != column { return earlier }
   earlier
     + results.first_breakdowns(question, published[count - 1].breakdowns, question.breakdowns.size)
+}
+
+// The context of a question's first breakdown, given the results of the questions above it.
+spec fn context_of(
+  question: Int,
+  plan: Plan,
+  respondents: [Respondent],
+  groupings: [Grouping],
+  published: [Results],
+) -> Context {
+  require 0 <= question < plan.questions.size
+
+  Context {
+    answers: answers_to(respondents, question),
+    groupings,
+    earlier: breakdowns_of(plan.questions[question].column, plan.questions, published, question),
+    minimum: plan.min_respondents,
+  }
 }
 
 spec fn is_merged_from(
@@ -108,15 +127,8 @@ pub fn weigh(enrollment: Enrollment, plan: Plan, respondents: [Respondent]) -> S
   // too few answered, or if subtraction, a clash or a leak would reveal a result from too few.
   claim if succeeds {
     result.results.size == plan.questions.size and every at, published in result.results {
-      results.meets_minimum(
-        published,
-        plan.questions[at],
-        answers_to(respondents, at),
-        result.weights,
-        result.groupings,
-        breakdowns_of(plan.questions[at].column, plan.questions, result.results, at),
-        plan.min_respondents,
-      )
+      context = context_of(at, plan, respondents, result.groupings, result.results)
+      results.meets_minimum(published, plan.questions[at], result.weights, context)
     }
   }
 
@@ -151,20 +163,14 @@ pub fn weigh(enrollment: Enrollment, plan: Plan, respondents: [Respondent]) -> S
     }
 
     invariant every done, shown in published {
-      results.meets_minimum(
-        shown,
-        plan.questions[done],
-        answers_to(respondents, done),
-        weights,
-        groupings,
-        breakdowns_of(plan.questions[done].column, plan.questions, published, done),
-        plan.min_respondents,
-      )
+      own = context_of(done, plan, respondents, groupings, published)
+      results.meets_minimum(shown, plan.questions[done], weights, own)
     }
 
     answers = respondents.map(respondent => respondent.answers[at])
     edit earlier = settled.get_or_insert(question.column, [])
-    shown = results.publish(question, answers, weights, groupings, earlier, plan.min_respondents)
+    context = Context { answers, groupings, earlier, minimum: plan.min_respondents }
+    shown = results.publish(question, weights, context)
     earlier.append(results.as_printed(question, shown.breakdowns))
     prove every column: Text {
       every count in 0..=at {

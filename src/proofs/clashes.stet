@@ -138,23 +138,37 @@ proof fn cuts_are_clashes(
   is_withheld: [Bool],
   others: [Division],
   overlaps: [Graph],
-  earlier: [Printed],
-  answers: [Size?],
-  groupings: [Grouping],
-  minimum: Int,
+  context: Context,
 ) {
   require is_withheld.size == own.is_withheld.size, overlaps.size == others.size
-  require are_compared_as(others, earlier, printed_subtotals(earlier), groupings)
-  require every at, other in others { stands_for(overlaps[at], own, other, answers, minimum) }
+  require are_compared_as(
+    others,
+    context.earlier,
+    printed_subtotals(context.earlier),
+    context.groupings,
+  )
+  require every at, other in others {
+    stands_for(overlaps[at], own, other, context.answers, context.minimum)
+  }
 
-  claim cuts_any(is_withheld, others, overlaps, minimum)
-    == clashes_with_any(own.group_of, is_withheld, earlier, answers, groupings, minimum)
+  claim cuts_any(is_withheld, others, overlaps, context.minimum)
+    == clashes_with_any(own.group_of, is_withheld, context)
 
   prove every at, other in others {
-    cuts_between(overlaps[at], is_withheld, other.is_withheld, minimum)
-      == clash(own.group_of, is_withheld, other.group_of, other.is_withheld, answers, minimum)
+    cuts_between(overlaps[at], is_withheld, other.is_withheld, context.minimum) == clash(
+      own.group_of, is_withheld, other.group_of, other.is_withheld, context.answers,
+      context.minimum,
+    )
   } by {
-    cut_is_clash(overlaps[at], own, is_withheld, other, other.is_withheld, answers, minimum)
+    cut_is_clash(
+      overlaps[at],
+      own,
+      is_withheld,
+      other,
+      other.is_withheld,
+      context.answers,
+      context.minimum,
+    )
   }
 }
 

@@ -1,0 +1,18 @@
+// What decides whether a breakdown's results may be printed.
+import ./breakdowns { Breakdown }
+import ./groups { Grouping }
+
+// A breakdown as it's printed. `is_withheld` has an entry for each of its groups.
+pub data Printed { breakdown: Breakdown, is_withheld: List<Bool> }
+
+pub data Context {
+  answers: [Size?],  // Each respondent's answer to the question, or none if they skipped it.
+  groupings: [Grouping],
+  earlier: [Printed],  // The breakdowns above, including those in other tables of the same column.
+  minimum: Int,
+}
+
+// The context once these breakdowns have been printed too.
+pub spec fn Context.after(self, printed: [Printed]) -> Context {
+  Context { ..self, earlier: @earlier + printed }
+}
