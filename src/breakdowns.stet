@@ -14,6 +14,10 @@ pub data Parts { first: Size, second: Size }
 // Some of a variable's or a trait's categories, by position, which are reported together.
 pub data Subtotal { name: Text, variable: Size, categories: List<Size> }
 
+// A breakdown as it's compared with others. `group_of` has each respondent's group or piece.
+pub data Division { group_of: List<Size>, is_withheld: List<Bool> }
+  where every group in group_of { group < is_withheld.size }
+
 // Whether the survey has the variables that a breakdown is made from.
 pub spec fn is_of(breakdown: Breakdown, groupings: [Grouping]) -> Bool {
   match breakdown {

@@ -10,15 +10,11 @@
 // The printed subtotals of one variable count as one breakdown, whose groups are their pieces.
 part proofs/clashes, proofs/leaks
 
-import ./breakdowns { Breakdown, Subtotal }
+import ./breakdowns { Breakdown, Division, Subtotal }
 import ./context { Context, Printed }
 import ./cuts { Cut, Graph, Link }
 import ./groups { Grouping }
 import ./pieces
-
-// A breakdown as it's compared with others. `group_of` has each respondent's group or piece.
-pub data Division { group_of: List<Size>, is_withheld: List<Bool> }
-  where every group in group_of { group < is_withheld.size }
 
 // Which groups are chosen from each of two breakdowns.
 pub spec data Choice { first: List<Bool>, second: List<Bool> }
@@ -64,28 +60,14 @@ pub spec fn clash(
   }
 }
 
-pub spec fn printed_subtotals(earlier: [Printed]) -> [Subtotal] {
-  earlier
-    .filter(other => other.is_withheld.first() == false)
-    .filter_map(other => if other.breakdown is :subtotal(subtotal) { some(subtotal) } else { none })
-}
-
-// The pieces that some subtotals cut a variable into. None is withheld.
-pub spec fn pieces_of(subtotals: [Subtotal], variable: Int, grouping: Grouping) -> Division {
-  Division {
-    group_of: grouping.category_of.map(category => pieces.piece_of(subtotals, variable, category)),
-    is_withheld: range_list(0, grouping.category_count).map(_ => false),
-  }
-}
-
-// A subtotal stands for the pieces that all the printed `subtotals` cut its variable into.
+// A subtotal stands for the pieces that all the printed `subtotals` divide its variable into.
 pub spec fn as_compared(
   printed: Printed,
   subtotals: [Subtotal],
   groupings: [Grouping],
 ) -> Division? {
   if printed.breakdown is :subtotal(subtotal) {
-    return pieces_of(subtotals, subtotal.variable, try groupings.get(subtotal.variable))
+    return pieces.pieces_of(subtotals, subtotal.variable, try groupings.get(subtotal.variable))
   }
 
   if printed.is_withheld.size != breakdowns.size_of(printed.breakdown, groupings) { return none }
@@ -95,7 +77,8 @@ pub spec fn as_compared(
 
 pub spec fn clashes_with_any(group_of: [Size], is_withheld: [Bool], context: Context) -> Bool {
   any breakdown in context.earlier {
-    as_compared(breakdown, printed_subtotals(context.earlier), context.groupings) is some(other)
+    as_compared(breakdown, pieces.printed_subtotals(context.earlier), context.groupings)
+        is some(other)
       and clash(
         group_of, is_withheld, other.group_of, other.is_withheld, context.answers, context.minimum,
       )
@@ -103,15 +86,10 @@ pub spec fn clashes_with_any(group_of: [Size], is_withheld: [Bool], context: Con
 }
 
 // Whether, with a subtotal printed, a piece would hold too few answers or the pieces would clash.
-pub spec fn cuts_too_fine(subtotal: Subtotal, context: Context) -> Bool {
-  grouping = context.groupings.get(subtotal.variable) else return true
-  cut = pieces_of(printed_subtotals(context.earlier) + [subtotal], subtotal.variable, grouping)
-  clashes_with_any(cut.group_of, cut.is_withheld, context)
-    or any piece in 0..grouping.category_count {
-      0
-        < groups.answered_in(context.answers, cut.group_of, piece, context.answers.size)
-        < context.minimum
-    }
+pub spec fn divides_too_finely(subtotal: Subtotal, context: Context) -> Bool {
+  own = pieces.if_printed(subtotal, context) else return true
+  pieces.any_is_small(own, context.answers, context.minimum)
+    or clashes_with_any(own.group_of, own.is_withheld, context)
 }
 
 // The answers, as if all but those in the withheld groups had skipped the question.
@@ -190,7 +168,8 @@ pub fn settle(breakdown: Breakdown, alone: [Bool], counts: [Int], context: Conte
 
   claim is_settled(breakdown, result, alone, context)
   claim every printed in context.earlier {
-    as_compared(printed, printed_subtotals(context.earlier), context.groupings) is some(other)
+    as_compared(printed, pieces.printed_subtotals(context.earlier), context.groupings)
+        is some(other)
       and other.group_of.size == context.answers.size
   }
 
@@ -276,25 +255,11 @@ fn print_safe_groups(edit is_withheld: List<Bool>, candidates: [Size], risks: Ri
   }
 }
 
-// Whether a subtotal has to be withheld for the pieces that it would cut, with the earlier ones.
-pub fn would_cut_too_fine(subtotal: Subtotal, context: Context) -> Bool {
-  claim result == cuts_too_fine(subtotal, context)
+pub fn makes_unsafe_pieces(subtotal: Subtotal, context: Context) -> Bool {
+  claim result == divides_too_finely(subtotal, context)
 
-  own = cut_into_pieces(
-    subtotals_in(context.earlier) + [subtotal],
-    subtotal.variable,
-    context.groupings,
-  )
-  var counts = List.filled(own.is_withheld.size, 0)
-  for respondent, answer in context.answers {
-    invariant every piece, count in counts {
-      count == groups.answered_in(context.answers, own.group_of, piece, respondent)
-    }
-
-    counts[own.group_of[respondent]] += if answer is none { 0 } else { 1 }
-  }
-
-  if counts.any(count => 0 < count < context.minimum) { return true }
+  own = pieces.divide_with(subtotal, context)
+  if pieces.has_small_piece(own, context.answers, context.minimum) { return true }
 
   // These include the variable's own earlier pieces, which only a small piece could clash with.
   others = divisions_of(context.earlier, context.groupings)
@@ -303,45 +268,26 @@ pub fn would_cut_too_fine(subtotal: Subtotal, context: Context) -> Bool {
   has_clash(own.is_withheld, others, overlaps, context.minimum)
 }
 
-fn subtotals_in(earlier: [Printed]) -> List<Subtotal> {
-  claim result == printed_subtotals(earlier)
-
-  earlier
-    .filter(other => other.is_withheld.first() == false)
-    .filter_map(other => if other.breakdown is :subtotal(subtotal) { some(subtotal) } else { none })
-}
-
-fn cut_into_pieces(subtotals: [Subtotal], variable: Size, groupings: [Grouping]) -> Division {
-  require variable < groupings.size
-
-  claim result == pieces_of(subtotals, variable, groupings[variable])
-
-  Division {
-    group_of: pieces.cut(subtotals, variable, groupings[variable]),
-    is_withheld: List.filled(groupings[variable].category_count, false),
-  }
-}
-
 // Returns what a later breakdown is compared with, which has each variable's pieces just once.
 fn divisions_of(earlier: [Printed], groupings: [Grouping]) -> List<Division> {
   require every other in earlier {
     other.is_withheld.size == other.breakdown.group_count(groupings)
   }
 
-  claim are_compared_as(result, earlier, printed_subtotals(earlier), groupings)
+  claim are_compared_as(result, earlier, pieces.printed_subtotals(earlier), groupings)
 
-  subtotals = subtotals_in(earlier)
-  var divisions = List<Division>(), cut_variables = List<Size>()
+  subtotals = pieces.subtotals_in(earlier)
+  var divisions = List<Division>(), divided = List<Size>()
   for other in earlier {
-    invariant every variable in cut_variables {
+    invariant every variable in divided {
       variable < groupings.size
-        and divisions.has(pieces_of(subtotals, variable, groupings[variable]))
+        and divisions.has(pieces.pieces_of(subtotals, variable, groupings[variable]))
     }
 
     if other.breakdown is :subtotal(subtotal) {
-      if cut_variables.has(subtotal.variable) { continue }
-      cut_variables.push(subtotal.variable)
-      divisions.push(cut_into_pieces(subtotals, subtotal.variable, groupings))
+      if divided.has(subtotal.variable) { continue }
+      divided.push(subtotal.variable)
+      divisions.push(pieces.divide(subtotals, subtotal.variable, groupings[subtotal.variable]))
     } else {
       group_of = other.breakdown.group_of(groupings)
       divisions.push(Division { group_of, is_withheld: other.is_withheld })

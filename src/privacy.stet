@@ -117,7 +117,7 @@ spec fn printed_above(place: Place, plan: Plan, survey: Survey) -> [Printed] {
 }
 
 spec fn subtotals_above(place: Place, plan: Plan, survey: Survey) -> [Subtotal] {
-  clashes.printed_subtotals(printed_above(place, plan, survey))
+  pieces.printed_subtotals(printed_above(place, plan, survey))
 }
 
 // Every printed subtotal helps to make the pieces, even one in an earlier table of the column.
@@ -167,7 +167,7 @@ pub proof fn pieces_follow_subtotals(
   require weigh(enrollment, plan, respondents) returns weighed and identical(weighed, survey)
   require variable < survey.groupings.size, student < respondents.size
 
-  spec piece_of = clashes.pieces_of(subtotals, variable, survey.groupings[variable]).group_of
+  spec piece_of = pieces.pieces_of(subtotals, variable, survey.groupings[variable]).group_of
   claim piece_of.size == respondents.size
   claim every at, other in respondents {
     (piece_of[at] == piece_of[student])
@@ -205,7 +205,7 @@ pub proof fn no_piece_singles_anyone_out(
     if breakdown is :subtotal(subtotal) {
       printed = subtotals_above(place, plan, survey) + [subtotal]
       variable = subtotal.variable
-      piece_of = clashes.pieces_of(printed, variable, survey.groupings[variable]).group_of
+      piece_of = pieces.pieces_of(printed, variable, survey.groupings[variable]).group_of
       pieces_follow_subtotals(enrollment, plan, respondents, survey, printed, variable, student)
       counts_the_same_piece(
         respondents, piece_of, printed, variable, student, place.question, respondents.size,
@@ -215,12 +215,7 @@ pub proof fn no_piece_singles_anyone_out(
 }
 
 // The breakdown at a place, as it's compared once these subtotals have been printed.
-spec fn division_at(
-  place: Place,
-  subtotals: [Subtotal],
-  plan: Plan,
-  survey: Survey,
-) -> clashes.Division? {
+spec fn division_at(place: Place, subtotals: [Subtotal], plan: Plan, survey: Survey) -> Division? {
   breakdown = try (try plan.questions.get(place.question)).breakdowns.get(place.breakdown)
   lines = try (try survey.results.get(place.question)).breakdowns.get(place.breakdown)
   printed = Printed { breakdown, is_withheld: lines.map(shown => shown is none) }

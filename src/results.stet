@@ -4,6 +4,7 @@ import ./clashes
 import ./context { Context, Printed }
 import ./estimates { Estimate }
 import ./groups
+import ./pieces
 import ./plan { Minimum, Question }
 import ./raking { Weight }
 
@@ -99,7 +100,7 @@ spec fn breakdown_meets_minimum(
   }
 
   is_settled = if breakdown is :subtotal(subtotal) {
-    is_too_fine = clashes.cuts_too_fine(subtotal, context)
+    is_too_fine = clashes.divides_too_finely(subtotal, context)
     is_withheld == alone.map(withheld => withheld or is_too_fine)
   } else {
     clashes.is_settled(breakdown, is_withheld, alone, context)
@@ -236,7 +237,7 @@ fn break_down(
   }
 
   is_withheld = if breakdown is :subtotal(subtotal) {
-    is_too_fine = clashes.would_cut_too_fine(subtotal, context)
+    is_too_fine = clashes.makes_unsafe_pieces(subtotal, context)
     alone.map(withheld => withheld or is_too_fine)
   } else {
     clashes.settle(breakdown, alone, counts, context)
@@ -249,7 +250,7 @@ fn break_down(
   prove if breakdown is :crossed(_) {
     is_safe_to_subtract(counts, is_withheld, context.minimum)
   } by {
-    subtotals = clashes.printed_subtotals(context.earlier)
+    subtotals = pieces.printed_subtotals(context.earlier)
     if clashes.as_compared(context.earlier[0], subtotals, context.groupings) is some(other) {
       clashes.too_few_withheld_clash(
         group_of, is_withheld, counts, other, context.answers, context.minimum,

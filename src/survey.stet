@@ -1,7 +1,7 @@
 // Puts the steps together: merge, rake, check the totals and answer the questions.
 part privacy, proofs/privacy, proofs/survey
 
-import ./breakdowns { Breakdown, Parts, Subtotal }
+import ./breakdowns { Breakdown, Division, Parts, Subtotal }
 import ./clashes
 import ./context { Context, Printed }
 import ./enrollment { Enrollment, Headcount, Variable }

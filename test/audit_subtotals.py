@@ -28,7 +28,7 @@ for seed in range(200):
     plan["questions"] = [dict(question, by=[]) for question in plan["questions"]]
     counts.update(audit(*made_up.with_subtotals(rng, totals, rows, plan, most=10))[1])
 
-reasons = ["of too few", "of all but a few", "that cuts a small piece", "that clashes"]
+reasons = ["of too few", "of all but a few", "that makes a small piece", "that clashes"]
 for turn in reasons + ["that clashes with pieces", "printed"]:
     assert counts[f"subtotal {turn}"] >= 20, counts
 assert counts["withheld for a clash with pieces"] >= 20, counts

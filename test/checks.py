@@ -78,7 +78,7 @@ def check_nothing_is_revealed(survey, printed):
                 subtotals[question["column"], subtotal["of"]].append(is_inside)
     for (column, of), shown in subtotals.items():
         sizes = collections.Counter(pieces(shown)).values()
-        assert min(sizes) >= minimum, f"the subtotals of {of} cut a piece of {min(sizes)}"
+        assert min(sizes) >= minimum, f"the subtotals of {of} make a piece of {min(sizes)}"
         by_column[column].append((of, pieces(shown)))
     for column, breakdowns in by_column.items():
         for (_, first), (_, second) in itertools.combinations(breakdowns, 2):

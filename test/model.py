@@ -311,7 +311,7 @@ class ExpectedReport:
         elif 0 < is_inside.count(False) < self.minimum:
             turn = "subtotal of all but a few"
         elif min(collections.Counter(piece_of).values()) < self.minimum:
-            turn = "subtotal that cuts a small piece"
+            turn = "subtotal that makes a small piece"
         elif any(clash(piece_of, other, self.minimum) for other in earlier.breakdowns):
             turn = "subtotal that clashes"
         elif any(clash(piece_of, other, self.minimum) for other in earlier.pieces(but=of)):

@@ -93,7 +93,7 @@ test "a piece may hold the minimum, counting just those who answered" with scena
     """)
 }
 
-test "a subtotal that's two others and one student is withheld, and cuts nothing" with scenarios {
+test "a subtotal that's two others and one student is withheld, and makes no piece" with scenarios {
   campus = Campus {
     totals: "year,First-year,130\nyear,Sophomore,110\nyear,Junior,120\nyear,Senior,140\n"
       + "year,Fifth-year,15\n",

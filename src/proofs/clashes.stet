@@ -144,7 +144,7 @@ proof fn cuts_are_clashes(
   require are_compared_as(
     others,
     context.earlier,
-    printed_subtotals(context.earlier),
+    pieces.printed_subtotals(context.earlier),
     context.groupings,
   )
   require every at, other in others {
