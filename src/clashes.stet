@@ -14,12 +14,13 @@ import ./breakdowns { Breakdown, Division, Subtotal }
 import ./context { Context, Printed }
 import ./cuts { Cut, Graph, Link }
 import ./groups { Grouping }
+import ./overlaps { Overlap, can_reveal, choice_of, spares }
 import ./pieces
 
 // Which groups are chosen from each of two breakdowns.
 pub spec data Choice { first: List<Bool>, second: List<Bool> }
 
-spec fn keeps_withheld_together(is_chosen: [Bool], is_withheld: [Bool]) -> Bool {
+pub spec fn keeps_withheld_together(is_chosen: [Bool], is_withheld: [Bool]) -> Bool {
   is_chosen.size == is_withheld.size and every group in 0..is_chosen.size {
     every other in 0..is_chosen.size {
       if is_withheld[group] and is_withheld[other] { is_chosen[group] == is_chosen[other] }
@@ -28,7 +29,7 @@ spec fn keeps_withheld_together(is_chosen: [Bool], is_withheld: [Bool]) -> Bool 
 }
 
 // How many of the first `count` respondents answered, and are on just one side of a choice.
-spec fn on_one_side(
+pub spec fn on_one_side(
   choice: Choice,
   first: [Size],
   second: [Size],
@@ -41,7 +42,9 @@ spec fn on_one_side(
   on_one_side(choice, first, second, answers, count - 1) + if is_counted { 1 } else { 0 }
 }
 
-spec fn is_marked(marks: [Bool], group: Int) -> Bool { 0 <= group < marks.size and marks[group] }
+pub spec fn is_marked(marks: [Bool], group: Int) -> Bool {
+  0 <= group < marks.size and marks[group]
+}
 
 // Whether two breakdowns clash, given each respondent's group in them and which groups are
 // withheld.
@@ -167,26 +170,11 @@ pub fn settle(breakdown: Breakdown, alone: [Bool], counts: [Int], context: Conte
   proved require every group, count in counts { alone[group] or count >= context.minimum }
 
   claim is_settled(breakdown, result, alone, context)
-  claim every printed in context.earlier {
-    as_compared(printed, pieces.printed_subtotals(context.earlier), context.groupings)
-        is some(other)
-      and other.group_of.size == context.answers.size
-  }
+  claim can_compare_all(context)
 
   parts = printed_parts(breakdown, context.earlier)
   own = Division { group_of: breakdown.group_of(context.groupings), is_withheld: alone }
-  others = divisions_of(context.earlier, context.groupings)
-  overlaps = others.map(other => overlaps_of(own, other, context.answers, context.minimum))
-
-  prove every marks: List<Bool> {
-    if marks.size == alone.size {
-      cuts_any(marks, others, overlaps, context.minimum)
-        == clashes_with_any(own.group_of, marks, context)
-    }
-  } by {
-    cuts_are_clashes(own, marks, others, overlaps, context)
-  }
-
+  others = overlaps.with_earlier(own, context)
   prove every marks: List<Bool> {
     cuts_cells(marks, parts, counts, context.minimum) == leaks(breakdown, marks, context)
   } by {
@@ -204,20 +192,15 @@ pub fn settle(breakdown: Breakdown, alone: [Bool], counts: [Int], context: Conte
   // that the rule never withholds are all safe.
   positions = List.filled_by(alone.size, group => Size(group))
   by_size = positions.filter(group => not alone[group]).sorted_by(group => counts[group])
-  risks = Risks { parts, counts, others, overlaps, minimum: context.minimum }
+  risks = Risks { parts, counts, others, minimum: context.minimum }
   var is_withheld = List.filled(alone.size, true)
   print_safe_groups(edit is_withheld, by_size.reversed(), risks)
   is_withheld
 }
 
-// What a breakdown could leak or clash with. `overlaps` has an entry for each of the `others`.
-data Risks {
-  parts: PrintedParts?,
-  counts: List<Int>,
-  others: List<Division>,
-  overlaps: List<Graph>,
-  minimum: Int,
-} where overlaps.size == others.size and every count in counts { count >= 0 }
+// What a breakdown could leak or clash with.
+data Risks { parts: PrintedParts?, counts: List<Int>, others: List<Overlap>, minimum: Int }
+  where every count in counts { count >= 0 }
 
 // Prints each candidate in turn, unless that would make a leak or a clash. Printing more never ends
 // either, so if they're all safe together, there's no need to try them one at a time.
@@ -236,7 +219,7 @@ fn print_safe_groups(edit is_withheld: List<Bool>, candidates: [Size], risks: Ri
   var tried = copy is_withheld
   for group in candidates { tried[group] = false }
   if not has_leak(tried, risks.parts, risks.counts, risks.minimum)
-      and not has_clash(tried, risks.others, risks.overlaps, risks.minimum) {
+      and not overlaps.has_clash(tried, risks.others, risks.minimum) {
     is_withheld = tried
   } else if candidates.size > 1 {
     half = candidates.size / 2
@@ -262,19 +245,40 @@ pub fn makes_unsafe_pieces(subtotal: Subtotal, context: Context) -> Bool {
   if pieces.has_small_piece(own, context.answers, context.minimum) { return true }
 
   // These include the variable's own earlier pieces, which only a small piece could clash with.
-  others = divisions_of(context.earlier, context.groupings)
-  overlaps = others.map(other => overlaps_of(own, other, context.answers, context.minimum))
-  proof cuts_are_clashes(own, own.is_withheld, others, overlaps, context)
-  has_clash(own.is_withheld, others, overlaps, context.minimum)
+  overlaps.has_clash(own.is_withheld, overlaps.with_earlier(own, context), context.minimum)
+}
+
+// Whether each earlier breakdown can be compared, and has a group for every respondent.
+pub spec fn can_compare_all(context: Context) -> Bool {
+  subtotals = pieces.printed_subtotals(context.earlier)
+  every printed in context.earlier {
+    as_compared(printed, subtotals, context.groupings) is some(other)
+      and other.group_of.size == context.answers.size
+  }
+}
+
+// Whether the divisions are just the earlier breakdowns, as they're compared.
+pub spec fn are_compared_as(
+  divisions: [Division],
+  earlier: [Printed],
+  groupings: [Grouping],
+) -> Bool {
+  subtotals = pieces.printed_subtotals(earlier)
+  (every printed in earlier {
+    any division in divisions { as_compared(printed, subtotals, groupings) == division }
+  })
+    and every division in divisions {
+      any printed in earlier { as_compared(printed, subtotals, groupings) == division }
+    }
 }
 
 // Returns what a later breakdown is compared with, which has each variable's pieces just once.
-fn divisions_of(earlier: [Printed], groupings: [Grouping]) -> List<Division> {
+pub fn divisions_of(earlier: [Printed], groupings: [Grouping]) -> List<Division> {
   require every other in earlier {
     other.is_withheld.size == other.breakdown.group_count(groupings)
   }
 
-  claim are_compared_as(result, earlier, pieces.printed_subtotals(earlier), groupings)
+  claim are_compared_as(result, earlier, groupings)
 
   subtotals = pieces.subtotals_in(earlier)
   var divisions = List<Division>(), divided = List<Size>()
@@ -295,55 +299,6 @@ fn divisions_of(earlier: [Printed], groupings: [Grouping]) -> List<Division> {
   }
 
   divisions
-}
-
-// Has a node for each group of the first breakdown, and then for each of the second. A link is the
-// people who answered and are in both of its groups. So a choice of groups is a cut, and the people
-// on just one side are the links that cross it. That graph is then simplified.
-fn overlaps_of(first: Division, second: Division, answers: [Size?], minimum: Int) -> Graph {
-  require first.group_of.size == answers.size, second.group_of.size == answers.size
-
-  claim stands_for(result, first, second, answers, minimum)
-
-  var shared = Map<(Size, Size), Int>()
-  for respondent, answer in answers {
-    invariant every cut: Cut {
-      shared.entry_list()
-          .sum(entry => if cut.has(entry.key.0) != cut.has(entry.key.1) { entry.value } else { 0 })
-        == on_one_side(
-          choice_of(cut, first.is_withheld.size, second.is_withheld.size),
-          first.group_of,
-          second.group_of,
-          answers,
-          respondent,
-        )
-    }
-
-    if answer is none { continue }
-    shared.increment(
-      (first.group_of[respondent], first.is_withheld.size + second.group_of[respondent])
-    )
-  }
-
-  overlaps = Graph {
-    nodes: first.is_withheld.size + second.is_withheld.size,
-    links: shared.map((ends, size) => Link { from: ends.0, to: ends.1, size }),
-  }
-
-  overlaps.simplified(minimum)
-}
-
-// `overlaps` has this breakdown's overlaps with each of the others.
-fn has_clash(is_withheld: [Bool], others: [Division], overlaps: [Graph], minimum: Int) -> Bool {
-  require overlaps.size == others.size
-
-  claim result == cuts_any(is_withheld, others, overlaps, minimum)
-
-  for at, other in others {
-    if can_reveal(overlaps[at], is_withheld, other.is_withheld, minimum) { return true }
-  }
-
-  false
 }
 
 // Which groups are withheld in each part of a crossed breakdown.
@@ -394,29 +349,4 @@ fn withheld_overlaps(is_withheld: [Bool], counts: [Int], rows: Size, columns: Si
   }
 
   Graph { nodes: rows + columns, links }
-}
-
-fn can_reveal(
-  overlaps: Graph,
-  first_withheld: [Bool],
-  second_withheld: [Bool],
-  minimum: Int,
-) -> Bool {
-  claim result == cuts_between(overlaps, first_withheld, second_withheld, minimum)
-
-  homes = pool(first_withheld, 0) + pool(second_withheld, first_withheld.size)
-  pooled = overlaps.merged(homes)
-  proof pooling_keeps_choices(overlaps, first_withheld, second_withheld, homes, pooled, minimum)
-  pooled.has_small_cut(minimum)
-}
-
-// Returns a home for each group's node, with one for all the withheld groups. The nodes are
-// numbered from `first_node`.
-fn pool(is_withheld: [Bool], first_node: Size) -> List<Size> {
-  claim pools(result, is_withheld, first_node)
-
-  first_withheld = is_withheld.find(true)
-  List.filled_by(is_withheld.size, group => {
-    first_node + if is_withheld[group] and first_withheld is some(home) { home } else { group }
-  })
 }
