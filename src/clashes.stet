@@ -4,17 +4,14 @@
 // as one group. Comparing the two sides reveals the answers of the people who are on just one. The
 // breakdowns clash if those can number at least 1, but fewer than the minimum.
 //
-// Subtracting a crossed breakdown's printed cells from its two parts leaves those parts for just
-// the people in its withheld cells. It leaks if what's left of them clashes.
-//
 // The printed subtotals of one variable count as one breakdown, whose groups are their pieces.
-part proofs/clashes, proofs/leaks
+part proofs/clashes
 
 import ./breakdowns { Breakdown, Division, Subtotal }
 import ./context { Context, Printed }
-import ./cuts { Cut, Graph, Link }
 import ./groups { Grouping }
-import ./overlaps { Overlap, can_reveal, choice_of, spares }
+import ./leaks { PrintedParts }
+import ./overlaps { Overlap }
 import ./pieces
 
 // Which groups are chosen from each of two breakdowns.
@@ -95,37 +92,8 @@ pub spec fn divides_too_finely(subtotal: Subtotal, context: Context) -> Bool {
     or clashes_with_any(own.group_of, own.is_withheld, context)
 }
 
-// The answers, as if all but those in the withheld groups had skipped the question.
-pub spec fn only_withheld(answers: [Size?], group_of: [Size], is_withheld: [Bool]) -> [Size?] {
-  range_list(0, min(answers.size, group_of.size))
-    .map(at => if is_marked(is_withheld, group_of[at]) { answers[at] } else { none })
-}
-
-// Whether a breakdown is crossed, and leaks with its parts as they were last printed.
-pub spec fn leaks(breakdown: Breakdown, is_withheld: [Bool], context: Context) -> Bool {
-  :crossed(parts) = breakdown else return false
-  first = context.earlier.find_last_where(other => other.breakdown == :plain(parts.first))
-    else return false
-  second = context.earlier.find_last_where(other => other.breakdown == :plain(parts.second))
-    else return false
-  parts.first < context.groupings.size
-    and parts.second < context.groupings.size
-    and clash(
-      context.groupings[parts.first].group_of,
-      context.earlier[first].is_withheld,
-      context.groupings[parts.second].group_of,
-      context.earlier[second].is_withheld,
-      only_withheld(
-        context.answers,
-        breakdowns.placement(breakdown, context.groupings),
-        is_withheld,
-      ),
-      context.minimum,
-    )
-}
-
 spec fn leaks_or_clashes(breakdown: Breakdown, is_withheld: [Bool], context: Context) -> Bool {
-  leaks(breakdown, is_withheld, context)
+  leaks.would_leak(breakdown, is_withheld, context)
     or clashes_with_any(breakdowns.placement(breakdown, context.groupings), is_withheld, context)
 }
 
@@ -150,19 +118,12 @@ pub spec fn is_settled(
     }
 }
 
-// Whether `counts` has how many answered in each group.
-pub spec fn counts_answers(counts: [Int], group_of: [Size], answers: [Size?]) -> Bool {
-  answers.size == group_of.size and every group, count in counts {
-    count == groups.answered_in(answers, group_of, group, answers.size)
-  }
-}
-
 // Says which groups to withhold, so that the breakdown neither leaks nor clashes with an earlier
 // one. `alone` has those that would be withheld anyway, and `counts` has how many answered in each.
 pub fn settle(breakdown: Breakdown, alone: [Bool], counts: [Int], context: Context) -> List<Bool> {
   require counts.size == alone.size
   proved require counts.size == breakdowns.size_of(breakdown, context.groupings)
-  proved require counts_answers(
+  proved require groups.counts_answers(
     counts,
     breakdowns.placement(breakdown, context.groupings),
     context.answers,
@@ -172,16 +133,17 @@ pub fn settle(breakdown: Breakdown, alone: [Bool], counts: [Int], context: Conte
   claim is_settled(breakdown, result, alone, context)
   claim can_compare_all(context)
 
-  parts = printed_parts(breakdown, context.earlier)
+  parts = leaks.printed_parts(breakdown, context.earlier)
   own = Division { group_of: breakdown.group_of(context.groupings), is_withheld: alone }
   others = overlaps.with_earlier(own, context)
   prove every marks: List<Bool> {
-    cuts_cells(marks, parts, counts, context.minimum) == leaks(breakdown, marks, context)
+    leaks.cuts_cells(marks, parts, counts, context.minimum)
+      == leaks.would_leak(breakdown, marks, context)
   } by {
     if breakdown is :crossed(named) and parts is some(printed) {
       first = context.groupings[named.first]
       second = context.groupings[named.second]
-      cut_is_leak(
+      leaks.cut_is_leak(
         own.group_of, marks, counts, first, second, printed, context.answers, context.minimum,
       )
     }
@@ -218,7 +180,7 @@ fn print_safe_groups(edit is_withheld: List<Bool>, candidates: [Size], risks: Ri
 
   var tried = copy is_withheld
   for group in candidates { tried[group] = false }
-  if not has_leak(tried, risks.parts, risks.counts, risks.minimum)
+  if not leaks.has_leak(tried, risks.parts, risks.counts, risks.minimum)
       and not overlaps.has_clash(tried, risks.others, risks.minimum) {
     is_withheld = tried
   } else if candidates.size > 1 {
@@ -299,54 +261,4 @@ pub fn divisions_of(earlier: [Printed], groupings: [Grouping]) -> List<Division>
   }
 
   divisions
-}
-
-// Which groups are withheld in each part of a crossed breakdown.
-data PrintedParts { first: List<Bool>, second: List<Bool> }
-
-// Returns none unless the breakdown is crossed.
-fn printed_parts(breakdown: Breakdown, earlier: [Printed]) -> PrintedParts? {
-  :crossed(parts) = breakdown else return none
-  PrintedParts {
-    first: withheld_in(earlier, parts.first),
-    second: withheld_in(earlier, parts.second),
-  }
-}
-
-fn withheld_in(earlier: [Printed], variable: Size) -> List<Bool> {
-  at = earlier.find_last_where(other => other.breakdown == :plain(variable))
-    else panic("the plan lists both parts before a crossed breakdown")
-  earlier[at].is_withheld
-}
-
-fn has_leak(is_withheld: [Bool], parts: PrintedParts?, counts: [Int], minimum: Int) -> Bool {
-  proved require every count in counts { count >= 0 }
-
-  claim result == cuts_cells(is_withheld, parts, counts, minimum)
-
-  printed = parts else return false
-  overlaps = withheld_overlaps(is_withheld, counts, printed.first.size, printed.second.size)
-  can_reveal(overlaps, printed.first, printed.second, minimum)
-}
-
-// The overlaps of a crossed breakdown's two parts, among the people in its withheld cells.
-fn withheld_overlaps(is_withheld: [Bool], counts: [Int], rows: Size, columns: Size) -> Graph {
-  proved require every count in counts { count >= 0 }
-
-  claim every cut: Cut {
-    cuts.crossing(result.links, cut) == split_total(cut, is_withheld, counts, rows, columns)
-  }
-
-  var links = List<Link>()
-  for cell, count in counts {
-    invariant every cut: Cut {
-      cuts.crossing(links, cut) == split_total(cut, is_withheld, counts[..cell], rows, columns)
-    }
-
-    if is_withheld[cell] and count > 0 {
-      links.push(Link { from: cell / columns, to: rows + cell % columns, size: count })
-    }
-  }
-
-  Graph { nodes: rows + columns, links }
 }

@@ -80,6 +80,13 @@ pub spec fn answered_in(answers: [Size?], group_of: [Size], group: Int, count: I
   answered_in(answers, group_of, group, count - 1) + if is_counted { 1 } else { 0 }
 }
 
+// Whether `counts` has how many answered in each group.
+pub spec fn counts_answers(counts: [Int], group_of: [Size], answers: [Size?]) -> Bool {
+  answers.size == group_of.size and every group, count in counts {
+    count == answered_in(answers, group_of, group, answers.size)
+  }
+}
+
 spec fn is_only_in(groups: [Group], category: Int, position: Int) -> Bool {
   every at, group in groups {
     (any member in group.members { member == category }) == (at == position)

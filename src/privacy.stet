@@ -289,7 +289,7 @@ pub proof fn no_crossed_breakdown_leaks(
       lines[first].map(shown => shown is none),
       survey.groupings[parts.second].group_of,
       lines[second].map(shown => shown is none),
-      clashes.only_withheld(answers_to(respondents, question), cell_of, is_withheld),
+      leaks.only_withheld(answers_to(respondents, question), cell_of, is_withheld),
       plan.min_respondents,
     )
   } by {
@@ -297,7 +297,7 @@ pub proof fn no_crossed_breakdown_leaks(
     context = context_of(question, plan, respondents, survey.groupings, survey.results)
     own = results.first_breakdowns(asked, lines, crossed)
     marks = lines[crossed].map(shown => shown is none)
-    prove not clashes.leaks(listed[crossed], marks, context.after(own))
+    prove not leaks.would_leak(listed[crossed], marks, context.after(own))
     last_is_own(context.earlier, own, listed[first], first)
     last_is_own(context.earlier, own, listed[second], second)
   }

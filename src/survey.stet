@@ -6,6 +6,7 @@ import ./clashes
 import ./context { Context, Printed }
 import ./enrollment { Enrollment, Headcount, Variable }
 import ./groups { Grouping }
+import ./leaks
 import ./merging { Paths }
 import ./pieces
 import ./plan { Plan, Question }
