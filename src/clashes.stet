@@ -1,4 +1,5 @@
-// Keeps two breakdowns of a question from revealing, together, a result from too few people.
+// Defines when two breakdowns of a question clash, and what a later one is compared with.
+// overlaps.stet has the search for a clash.
 //
 // Choose any groups from one breakdown and any from the other, counting each one's withheld groups
 // as one group. Comparing the two sides reveals the answers of the people who are on just one. The
@@ -7,11 +8,9 @@
 // The printed subtotals of one variable count as one breakdown, whose groups are their pieces.
 part proofs/clashes
 
-import ./breakdowns { Breakdown, Division, Subtotal }
+import ./breakdowns { Division, Subtotal }
 import ./context { Context, Printed }
 import ./groups { Grouping }
-import ./leaks { PrintedParts }
-import ./overlaps { Overlap }
 import ./pieces
 
 // Which groups are chosen from each of two breakdowns.
@@ -76,138 +75,11 @@ pub spec fn as_compared(
 }
 
 pub spec fn clashes_with_any(group_of: [Size], is_withheld: [Bool], context: Context) -> Bool {
-  any breakdown in context.earlier {
-    as_compared(breakdown, pieces.printed_subtotals(context.earlier), context.groupings)
-        is some(other)
-      and clash(
-        group_of, is_withheld, other.group_of, other.is_withheld, context.answers, context.minimum,
-      )
+  Context { answers, groupings, earlier, minimum } = context
+  any printed in earlier {
+    as_compared(printed, pieces.printed_subtotals(earlier), groupings) is some(other)
+      and clash(group_of, is_withheld, other.group_of, other.is_withheld, answers, minimum)
   }
-}
-
-// Whether, with a subtotal printed, a piece would hold too few answers or the pieces would clash.
-pub spec fn divides_too_finely(subtotal: Subtotal, context: Context) -> Bool {
-  own = pieces.if_printed(subtotal, context) else return true
-  pieces.any_is_small(own, context.answers, context.minimum)
-    or clashes_with_any(own.group_of, own.is_withheld, context)
-}
-
-spec fn leaks_or_clashes(breakdown: Breakdown, is_withheld: [Bool], context: Context) -> Bool {
-  leaks.would_leak(breakdown, is_withheld, context)
-    or clashes_with_any(breakdowns.placement(breakdown, context.groupings), is_withheld, context)
-}
-
-// Whether a breakdown that prints anything neither leaks nor clashes with an earlier one, and it
-// withholds just the groups that it would `alone`, and others that would each make a leak or a
-// clash if they were printed.
-pub spec fn is_settled(
-  breakdown: Breakdown,
-  is_withheld: [Bool],
-  alone: [Bool],
-  context: Context,
-) -> Bool {
-  is_withheld.size == alone.size
-    and (is_withheld.all(each => each) or not leaks_or_clashes(breakdown, is_withheld, context))
-    and every group, withheld in is_withheld {
-      if alone[group] {
-        withheld
-      } else if withheld {
-        if_printed = is_withheld.with_item_at(group, false)
-        leaks_or_clashes(breakdown, if_printed, context)
-      }
-    }
-}
-
-// Says which groups to withhold, so that the breakdown neither leaks nor clashes with an earlier
-// one. `alone` has those that would be withheld anyway, and `counts` has how many answered in each.
-pub fn settle(breakdown: Breakdown, alone: [Bool], counts: [Int], context: Context) -> List<Bool> {
-  require counts.size == alone.size
-  proved require counts.size == breakdowns.size_of(breakdown, context.groupings)
-  proved require groups.counts_answers(
-    counts,
-    breakdowns.placement(breakdown, context.groupings),
-    context.answers,
-  )
-  proved require every group, count in counts { alone[group] or count >= context.minimum }
-
-  claim is_settled(breakdown, result, alone, context)
-  claim can_compare_all(context)
-
-  parts = leaks.printed_parts(breakdown, context.earlier)
-  own = Division { group_of: breakdown.group_of(context.groupings), is_withheld: alone }
-  others = overlaps.with_earlier(own, context)
-  prove every marks: List<Bool> {
-    leaks.cuts_cells(marks, parts, counts, context.minimum)
-      == leaks.would_leak(breakdown, marks, context)
-  } by {
-    if breakdown is :crossed(named) and parts is some(printed) {
-      first = context.groupings[named.first]
-      second = context.groupings[named.second]
-      leaks.cut_is_leak(
-        own.group_of, marks, counts, first, second, printed, context.answers, context.minimum,
-      )
-    }
-  }
-
-  // README.md's rule is to withhold the smallest groups until the breakdown is safe, and then try
-  // them again, last first. Trying every group from the largest comes to the same, since the ones
-  // that the rule never withholds are all safe.
-  positions = List.filled_by(alone.size, group => Size(group))
-  by_size = positions.filter(group => not alone[group]).sorted_by(group => counts[group])
-  risks = Risks { parts, counts, others, minimum: context.minimum }
-  var is_withheld = List.filled(alone.size, true)
-  print_safe_groups(edit is_withheld, by_size.reversed(), risks)
-  is_withheld
-}
-
-// What a breakdown could leak or clash with.
-data Risks { parts: PrintedParts?, counts: List<Int>, others: List<Overlap>, minimum: Int }
-  where every count in counts { count >= 0 }
-
-// Prints each candidate in turn, unless that would make a leak or a clash. Printing more never ends
-// either, so if they're all safe together, there's no need to try them one at a time.
-fn print_safe_groups(edit is_withheld: List<Bool>, candidates: [Size], risks: Risks) {
-  proved require is_withheld.size == risks.counts.size
-  proved require every group in candidates {
-    group < risks.counts.size and risks.counts[group] >= risks.minimum
-  }
-
-  claim prints_only(candidates, old is_withheld, is_withheld)
-  claim is_withheld == old is_withheld or not is_unsafe(is_withheld, risks)
-  claim every group in candidates {
-    if is_withheld[group] { is_unsafe(is_withheld.with_item_at(group, false), risks) }
-  }
-
-  var tried = copy is_withheld
-  for group in candidates { tried[group] = false }
-  if not leaks.has_leak(tried, risks.parts, risks.counts, risks.minimum)
-      and not overlaps.has_clash(tried, risks.others, risks.minimum) {
-    is_withheld = tried
-  } else if candidates.size > 1 {
-    half = candidates.size / 2
-    print_safe_groups(edit is_withheld, candidates[..half], risks)
-    spec midway = is_withheld
-    print_safe_groups(edit is_withheld, candidates[half..], risks)
-    prove every group in candidates[..half] {
-      if is_withheld[group] { is_unsafe(is_withheld.with_item_at(group, false), risks) }
-    } by {
-      printing_keeps_risks(
-        midway.with_item_at(group, false),
-        is_withheld.with_item_at(group, false),
-        risks,
-      )
-    }
-  }
-}
-
-pub fn makes_unsafe_pieces(subtotal: Subtotal, context: Context) -> Bool {
-  claim result == divides_too_finely(subtotal, context)
-
-  own = pieces.divide_with(subtotal, context)
-  if pieces.has_small_piece(own, context.answers, context.minimum) { return true }
-
-  // These include the variable's own earlier pieces, which only a small piece could clash with.
-  overlaps.has_clash(own.is_withheld, overlaps.with_earlier(own, context), context.minimum)
 }
 
 // Whether each earlier breakdown can be compared, and has a group for every respondent.

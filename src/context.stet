@@ -16,3 +16,9 @@ pub data Context {
 pub spec fn Context.after(self, printed: [Printed]) -> Context {
   Context { ..self, earlier: @earlier + printed }
 }
+
+// Whether `counts` has how many answered in each of a breakdown's groups.
+pub spec fn Context.has_counts(self, breakdown: Breakdown, counts: [Int]) -> Bool {
+  counts.size == breakdowns.size_of(breakdown, @groupings)
+    and groups.counts_answers(counts, breakdowns.placement(breakdown, @groupings), @answers)
+}

@@ -1,12 +1,11 @@
-// Decides which results may be published, and works out only those.
+// Works out a question's results, but only those that may be published.
 import ./breakdowns { Breakdown }
-import ./clashes
 import ./context { Context, Printed }
 import ./estimates { Estimate }
 import ./groups
-import ./pieces
-import ./plan { Minimum, Question }
+import ./plan { Question }
 import ./raking { Weight }
+import ./withholding
 
 // One result. It can only be made here, and `estimates` has an entry for each of the answers.
 pub type Figures {
@@ -80,43 +79,23 @@ spec fn overall_meets_minimum(
   }
 }
 
-// Whether each result comes from enough of its own group's replies, and the groups are withheld so
-// that neither the overall result, an earlier breakdown, a leak nor a piece reveals one from too
-// few. No other group is withheld.
+// Whether each group has a result from enough of its own replies, or is withheld by the rules.
 spec fn breakdown_meets_minimum(
   results: [Figures?],
   weights: [Weight],
   breakdown: Breakdown,
   context: Context,
 ) -> Bool {
-  group_of = breakdowns.placement(breakdown, context.groupings)
+  Context { answers, groupings, minimum, .. } = context
+  group_of = breakdowns.placement(breakdown, groupings)
   counts = range_list(0, results.size)
-    .map(group => replies_in(context.answers, weights, group_of, group, context.answers.size).size)
-  is_withheld = results.map(shown => shown is none)
-  alone = if breakdown is not :crossed(_) {
-    withheld_alone(counts, context.minimum)
-  } else {
-    counts.map(count => count < context.minimum)
-  }
-
-  is_settled = if breakdown is :subtotal(subtotal) {
-    is_too_fine = clashes.divides_too_finely(subtotal, context)
-    is_withheld == alone.map(withheld => withheld or is_too_fine)
-  } else {
-    clashes.is_settled(breakdown, is_withheld, alone, context)
-  }
-
-  breakdowns.is_of(breakdown, context.groupings)
-    and results.size == breakdowns.size_of(breakdown, context.groupings)
-    and is_safe_to_subtract(counts, is_withheld, context.minimum)
-    and is_settled
+    .map(group => replies_in(answers, weights, group_of, group, answers.size).size)
+  breakdowns.is_of(breakdown, groupings)
+    and results.size == breakdowns.size_of(breakdown, groupings)
+    and withholding.follows_rules(breakdown, results.map(shown => shown is none), counts, context)
     and every group, shown in results {
       if shown is some(figures) {
-        is_based_on(
-          figures,
-          replies_in(context.answers, weights, group_of, group, context.answers.size),
-          context.minimum,
-        )
+        is_based_on(figures, replies_in(answers, weights, group_of, group, answers.size), minimum)
       }
     }
 }
@@ -143,24 +122,24 @@ pub spec fn meets_minimum(
 // The first `count` of a question's breakdowns, as they're printed.
 pub spec fn first_breakdowns(
   question: Question,
-  breakdowns: [List<Figures?>],
+  settled: [List<Figures?>],
   count: Int,
 ) -> [Printed] {
-  range_list(0, min(count, min(question.breakdowns.size, breakdowns.size))).map(at => Printed {
+  range_list(0, min(count, min(question.breakdowns.size, settled.size))).map(at => Printed {
     breakdown: question.breakdowns[at],
-    is_withheld: breakdowns[at].map(shown => shown is none),
+    is_withheld: settled[at].map(shown => shown is none),
   })
 }
 
 // The question's breakdowns, as far as they've been settled.
-pub fn as_printed(question: Question, breakdowns: [List<Figures?>]) -> List<Printed> {
-  require breakdowns.size <= question.breakdowns.size
+pub fn as_printed(question: Question, settled: [List<Figures?>]) -> List<Printed> {
+  require settled.size <= question.breakdowns.size
 
-  claim result == first_breakdowns(question, breakdowns, breakdowns.size)
+  claim result == first_breakdowns(question, settled, settled.size)
 
-  List.filled_by(breakdowns.size, at => Printed {
+  List.filled_by(settled.size, at => Printed {
     breakdown: question.breakdowns[at],
-    is_withheld: breakdowns[at].map(shown => shown is none),
+    is_withheld: settled[at].map(shown => shown is none),
   })
 }
 
@@ -184,23 +163,20 @@ pub fn publish(question: Question, weights: [Weight], context: Context) -> Resul
     }
   }
 
-  var breakdowns = List<List<Figures?>>()
+  var settled = List<List<Figures?>>()
   for done, breakdown in question.breakdowns {
-    invariant breakdowns.size == done and every at, breakdown in breakdowns {
-      before = context.after(first_breakdowns(question, breakdowns, at))
-      breakdown_meets_minimum(breakdown, weights, question.breakdowns[at], before)
+    invariant settled.size == done and every at, results in settled {
+      before = context.after(first_breakdowns(question, settled, at))
+      breakdown_meets_minimum(results, weights, question.breakdowns[at], before)
     }
 
-    settled = context.earlier + as_printed(question, breakdowns)
-    breakdowns.push(break_down(question, weights, breakdown, Context {
-      ..context,
-      earlier: settled,
-    }))
+    earlier = context.earlier + as_printed(question, settled)
+    settled.push(break_down(question, weights, breakdown, Context { ..context, earlier }))
   }
 
   Results {
     overall: if replies.size < context.minimum { none } else { measure(question, replies) },
-    breakdowns,
+    breakdowns: settled,
   }
 }
 
@@ -227,36 +203,7 @@ fn break_down(
   }
 
   counts = replies.map(given => Int(given.size))
-
-  // Cells need no smallest other one. If subtracting them from the overall result revealed too few,
-  // they'd clash with their parts.
-  alone = if breakdown is not :crossed(_) {
-    choose_withheld(counts, context.minimum)
-  } else {
-    counts.map(count => count < context.minimum)
-  }
-
-  is_withheld = if breakdown is :subtotal(subtotal) {
-    is_too_fine = clashes.makes_unsafe_pieces(subtotal, context)
-    alone.map(withheld => withheld or is_too_fine)
-  } else {
-    clashes.settle(breakdown, alone, counts, context)
-  }
-
-  prove if breakdown is not :crossed(_) {
-    is_safe_to_subtract(counts, is_withheld, context.minimum)
-  }
-
-  prove if breakdown is :crossed(_) {
-    is_safe_to_subtract(counts, is_withheld, context.minimum)
-  } by {
-    subtotals = pieces.printed_subtotals(context.earlier)
-    if clashes.as_compared(context.earlier[0], subtotals, context.groupings) is some(other) {
-      clashes.too_few_withheld_clash(
-        group_of, is_withheld, counts, other, context.answers, context.minimum,
-      )
-    }
-  }
+  is_withheld = withholding.decide(breakdown, counts, context)
 
   var results = List<Figures?>()
   for group, given in replies {
@@ -272,54 +219,6 @@ fn break_down(
   prove counts == range_list(0, results.size)
     .map(group => replies_in(context.answers, weights, group_of, group, context.answers.size).size)
   results
-}
-
-// Whether the withheld groups together hold nobody or at least the minimum, if any group is
-// printed.
-spec fn is_safe_to_subtract(counts: [Int], is_withheld: [Bool], minimum: Int) -> Bool {
-  if counts.size != is_withheld.size { return false }
-  hidden = range_list(0, counts.size).sum(at => if is_withheld[at] { counts[at] } else { 0 })
-  is_withheld.all(each => each) or not 0 < hidden < minimum
-}
-
-// The groups that are withheld whatever the other breakdowns are. They're those with too few
-// answers, and if those would be revealed, the first of the smallest others.
-spec fn withheld_alone(counts: [Int], minimum: Int) -> [Bool] {
-  hidden = counts.sum(each => if each < minimum { each } else { 0 })
-  range_list(0, counts.size).map(group => {
-    counts[group] < minimum or (0 < hidden < minimum and is_smallest(counts, group, minimum))
-  })
-}
-
-spec fn is_smallest(counts: [Int], group: Int, minimum: Int) -> Bool {
-  0 <= group < counts.size and every other, count in counts {
-    count < minimum or count > counts[group] or (count == counts[group] and other >= group)
-  }
-}
-
-// Says which groups a breakdown withholds by itself, given how many answered in each.
-//
-// Subtracting the printed groups from the overall result gives the result for the withheld ones
-// together. If that would be based on too few, the smallest other group is withheld with them.
-fn choose_withheld(counts: [Int], minimum: Minimum) -> List<Bool> {
-  require every count in counts { count >= 0 }
-
-  claim result.size == counts.size
-  claim every group, count in counts {
-    if count < minimum { result[group] }
-  }
-
-  claim is_safe_to_subtract(counts, result, minimum)
-  claim result == withheld_alone(counts, minimum)
-
-  var is_withheld = counts.map(count => count < minimum)
-  if 0 < counts.sum(count => if count < minimum { count } else { 0 }) < minimum {
-    smallest =
-      counts.find_min_by(count => (count < minimum, count)) else panic("a group is too small")
-    is_withheld[smallest] = true
-  }
-
-  is_withheld
 }
 
 fn measure(question: Question, replies: [Reply]) -> Figures {

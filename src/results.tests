@@ -20,15 +20,3 @@ test "a group's result uses only its own members who answered" {
   expect first.respondents == 2 and first.estimates[0].percent == 75
   expect second.respondents == 2 and second.estimates[0].percent == 0
 }
-
-test "the smallest other group is withheld if a subtraction would reveal too few" {
-  expect choose_withheld([50, 9, 20, 20], 10) == [false, true, true, false]
-  expect choose_withheld([4, 5, 50], 10) == [true, true, true]
-  expect choose_withheld([4, 5], 10) == [true, true]
-}
-
-test "no other group is withheld if the small ones hold nobody, or enough together" {
-  expect choose_withheld([10, 0, 50], 10) == [false, true, false]
-  expect choose_withheld([5, 5, 50], 10) == [true, true, false]
-  expect choose_withheld([], 10).is_empty()
-}

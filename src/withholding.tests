@@ -1,4 +1,6 @@
 import ./breakdowns { Parts }
+import ./context { Printed }
+import ./groups { Grouping }
 import ./samples { grouping }
 
 // Settles a breakdown of a question that everyone answered, with a minimum of 5.
@@ -89,4 +91,16 @@ test "a part's withheld groups count as one in a leak" {
   rows: List<List<Int>> = [[3, 9], [3, 9], [20, 20]]
   expect withheld_cells(rows) == "xx xx .."
   expect withheld_cells(rows, withheld_rows: [0, 1]) == "x. x. .."
+}
+
+test "the smallest other group is withheld if a subtraction would reveal too few" {
+  expect choose_withheld([50, 9, 20, 20], 10) == [false, true, true, false]
+  expect choose_withheld([4, 5, 50], 10) == [true, true, true]
+  expect choose_withheld([4, 5], 10) == [true, true]
+}
+
+test "no other group is withheld if the small ones hold nobody, or enough together" {
+  expect choose_withheld([10, 0, 50], 10) == [false, true, false]
+  expect choose_withheld([5, 5, 50], 10) == [true, true, false]
+  expect choose_withheld([], 10).is_empty()
 }
