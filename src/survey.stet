@@ -7,7 +7,6 @@ import ./context { Context, Printed }
 import ./enrollment { Enrollment, Headcount, Variable }
 import ./groups { Grouping }
 import ./leaks
-import ./merging { Paths }
 import ./pieces
 import ./plan { Plan, Question }
 import ./raking { Raked, Weight }
@@ -28,63 +27,6 @@ pub data Survey {
 
 pub type WrongSize = too_few_respondents | too_many_respondents
 
-// Each respondent's category in one variable.
-spec fn categories_in(respondents: [Respondent], variable: Int) -> [Size] {
-  respondents.map(respondent => respondent.categories.get(variable) else 0)
-}
-
-// Each respondent's answer to one question, or none if they skipped it.
-spec fn answers_to(respondents: [Respondent], question: Int) -> [Size?] {
-  respondents.map(respondent => respondent.answers.get(question) else none)
-}
-
-// The breakdowns that the first `count` questions make of one column, in the plan's order.
-spec fn breakdowns_of(
-  column: Str,
-  questions: [Question],
-  published: [Results],
-  count: Int,
-) -> [Printed] {
-  if not 0 < count <= min(questions.size, published.size) { return [] }
-  earlier = breakdowns_of(column, questions, published, count - 1)
-  question = questions[count - 1]
-  if question.column != column { return earlier }
-  earlier
-    + results.first_breakdowns(question, published[count - 1].breakdowns, question.breakdowns.size)
-}
-
-// The context of a question's first breakdown, given the results of the questions above it.
-spec fn context_of(
-  question: Int,
-  plan: Plan,
-  respondents: [Respondent],
-  groupings: [Grouping],
-  published: [Results],
-) -> Context {
-  require 0 <= question < plan.questions.size
-
-  Context {
-    answers: answers_to(respondents, question),
-    groupings,
-    earlier: breakdowns_of(plan.questions[question].column, plan.questions, published, question),
-    minimum: plan.min_respondents,
-  }
-}
-
-spec fn is_merged_from(
-  grouping: Grouping,
-  variable: Variable,
-  categories: [Size],
-  paths: Paths,
-  thin_below: Int,
-) -> Bool {
-  grouping.category_of == categories
-    and groups.divides(grouping, variable)
-    and groups.places_each_once(grouping, categories)
-    and groups.keeps_to_paths(grouping, paths)
-    and groups.merges_when_thin(grouping, categories, paths, thin_below)
-}
-
 pub fn weigh(enrollment: Enrollment, plan: Plan, respondents: [Respondent]) -> Survey {
   require plan.paths.size == enrollment.variables.size + plan.traits.size
 
@@ -96,13 +38,8 @@ pub fn weigh(enrollment: Enrollment, plan: Plan, respondents: [Respondent]) -> S
       and every weight in result.weights { plan.limits.floor <= weight <= plan.limits.cap }
   }
 
-  // Each variable and trait is merged by its own paths, and has every category and respondent once.
   claim if succeeds {
-    variables = enrollment.variables + plan.traits
-    result.groupings.size == variables.size and every at, variable in variables {
-      categories = categories_in(respondents, at)
-      is_merged_from(result.groupings[at], variable, categories, plan.paths[at], plan.thin_below)
-    }
+    are_merged(result.groupings, enrollment.variables + plan.traits, plan, respondents)
   }
 
   // Raking is given the enrollment's variables, and no trait.
@@ -111,49 +48,53 @@ pub fn weigh(enrollment: Enrollment, plan: Plan, respondents: [Respondent]) -> S
       and every at, grouping in raked { groups.divides(grouping, enrollment.variables[at]) }
   }
 
-  // Every total is either matched by the final weights or marked as unmatched.
   claim if succeeds {
-    result.students == enrollment.students
-      and result.totals.size == enrollment.variables.size
-      and every at, compared in result.totals {
-        grouping = result.groupings[at]
-        totals.marks_every_miss(compared, grouping, result.weights, result.students)
-          and totals.withholds_small_samples(
-            compared, grouping, result.weights, result.students, plan.min_respondents,
-          )
-      }
+    reports_every_total(result, enrollment, plan.min_respondents)
   }
 
-  // Each result comes from its own question's answers and the final weights, and is withheld if
-  // too few answered, or if subtraction, a clash or a leak would reveal a result from too few.
   claim if succeeds {
-    result.results.size == plan.questions.size and every at, published in result.results {
-      context = context_of(at, plan, respondents, result.groupings, result.results)
-      results.meets_minimum(published, plan.questions[at], result.weights, context)
-    }
+    answers_every_question(result.results, plan, respondents, result.groupings, result.weights)
   }
 
-  if respondents.size > enrollment.students { fail WrongSize.too_many_respondents }
+  students = enrollment.students
+  if respondents.size > students { fail WrongSize.too_many_respondents }
   if respondents.size < plan.min_respondents { fail WrongSize.too_few_respondents }
 
-  variables = enrollment.variables + plan.traits
-  var groupings = List<Grouping>()
-  for at, variable in variables {
-    invariant groupings.size == at and every done, grouping in groupings {
-      own = categories_in(respondents, done)
-      is_merged_from(grouping, variables[done], own, plan.paths[done], plan.thin_below)
-    }
-
-    categories = respondents.map(respondent => respondent.categories[at])
-    groupings.push(Grouping.new(variable, categories, plan.paths[at], plan.thin_below))
-  }
-
+  groupings = merge_categories(enrollment.variables + plan.traits, plan, respondents)
   with_totals = groupings[..enrollment.variables.size]
   Raked { weights, has_settled } = raking.rake(with_totals, respondents.size, plan.limits)
-  students = enrollment.students
   compared = with_totals.map(grouping => {
     totals.compare(grouping, weights, students, plan.limits, plan.min_respondents)
   })
+
+  published = answer_questions(plan, respondents, groupings, weights)
+  Survey { students, groupings, weights, has_settled, totals: compared, results: published }
+}
+
+fn merge_categories(
+  variables: [Variable],
+  plan: Plan,
+  respondents: [Respondent],
+) -> List<Grouping> {
+  require plan.paths.size == variables.size
+
+  claim are_merged(result, variables, plan, respondents)
+
+  List.filled_by(variables.size, at => {
+    categories = respondents.map(respondent => respondent.categories[at])
+    Grouping.new(variables[at], categories, plan.paths[at], plan.thin_below)
+  })
+}
+
+fn answer_questions(
+  plan: Plan,
+  respondents: [Respondent],
+  groupings: [Grouping],
+  weights: [Weight],
+) -> List<Results> {
+  proved require groups.are_of(groupings, respondents.size)
+
+  claim answers_every_question(result, plan, respondents, groupings, weights)
 
   // A column that the plan lists twice is one question, whose breakdowns mustn't clash.
   var published = List<Results>(), settled = Map<Text, List<Printed>>()
@@ -185,5 +126,94 @@ pub fn weigh(enrollment: Enrollment, plan: Plan, respondents: [Respondent]) -> S
     published.push(shown)
   }
 
-  Survey { students, groupings, weights, has_settled, totals: compared, results: published }
+  published
+}
+
+// Whether each variable and trait is merged by its own paths, and has every category and respondent
+// once.
+spec fn are_merged(
+  groupings: [Grouping],
+  variables: [Variable],
+  plan: Plan,
+  respondents: [Respondent],
+) -> Bool {
+  if groupings.size != variables.size or plan.paths.size != variables.size { return false }
+  every at, grouping in groupings {
+    categories = categories_in(respondents, at)
+    grouping.category_of == categories
+      and groups.divides(grouping, variables[at])
+      and groups.places_each_once(grouping, categories)
+      and groups.keeps_to_paths(grouping, plan.paths[at])
+      and groups.merges_when_thin(grouping, categories, plan.paths[at], plan.thin_below)
+  }
+}
+
+// Whether every total is either matched by the final weights or marked as unmatched.
+spec fn reports_every_total(survey: Survey, enrollment: Enrollment, minimum: Int) -> Bool {
+  Survey { students, groupings, weights, .. } = survey
+  students == enrollment.students
+    and survey.totals.size == enrollment.variables.size
+    and survey.totals.size <= groupings.size
+    and every at, compared in survey.totals {
+      totals.marks_every_miss(compared, groupings[at], weights, students)
+        and totals.withholds_small_samples(compared, groupings[at], weights, students, minimum)
+    }
+}
+
+// Whether each result comes from its own question's answers and the final weights, and is withheld
+// if too few answered, or if a comparison would reveal a result from too few.
+spec fn answers_every_question(
+  published: [Results],
+  plan: Plan,
+  respondents: [Respondent],
+  groupings: [Grouping],
+  weights: [Weight],
+) -> Bool {
+  published.size == plan.questions.size and every at, shown in published {
+    context = context_of(at, plan, respondents, groupings, published)
+    results.meets_minimum(shown, plan.questions[at], weights, context)
+  }
+}
+
+// The context of a question's first breakdown, given the results of the questions above it.
+spec fn context_of(
+  question: Int,
+  plan: Plan,
+  respondents: [Respondent],
+  groupings: [Grouping],
+  published: [Results],
+) -> Context {
+  require 0 <= question < plan.questions.size
+
+  Context {
+    answers: answers_to(respondents, question),
+    groupings,
+    earlier: breakdowns_of(plan.questions[question].column, plan.questions, published, question),
+    minimum: plan.min_respondents,
+  }
+}
+
+// The breakdowns that the first `count` questions make of one column, in the plan's order.
+spec fn breakdowns_of(
+  column: Str,
+  questions: [Question],
+  published: [Results],
+  count: Int,
+) -> [Printed] {
+  if not 0 < count <= min(questions.size, published.size) { return [] }
+  earlier = breakdowns_of(column, questions, published, count - 1)
+  question = questions[count - 1]
+  if question.column != column { return earlier }
+  earlier
+    + results.first_breakdowns(question, published[count - 1].breakdowns, question.breakdowns.size)
+}
+
+// Each respondent's category in one variable.
+spec fn categories_in(respondents: [Respondent], variable: Int) -> [Size] {
+  respondents.map(respondent => respondent.categories.get(variable) else 0)
+}
+
+// Each respondent's answer to one question, or none if they skipped it.
+spec fn answers_to(respondents: [Respondent], question: Int) -> [Size?] {
+  respondents.map(respondent => respondent.answers.get(question) else none)
 }
