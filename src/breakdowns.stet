@@ -75,7 +75,7 @@ spec fn sets_apart(group_of: [Size], subtotal: Subtotal, categories: [Size]) -> 
 }
 
 pub fn Breakdown.group_count(self, groupings: [Grouping]) -> Size {
-  claim is_of(self, groupings) and result == size_of(self, groupings)
+  claim if is_of(self, groupings) { result == size_of(self, groupings) }
 
   match self {
     :plain(variable) => groupings[variable].groups.size
@@ -113,6 +113,15 @@ fn find_cells(first: Grouping, second: Grouping) -> List<Size> {
   List.filled_by(first.group_of.size, respondent => {
     Size(first.group_of[respondent] * second.groups.size + second.group_of[respondent])
   })
+}
+
+pub fn Breakdown.to_division(self, is_withheld: [Bool], groupings: [Grouping]) -> Division {
+  require is_withheld.size == @group_count(groupings)
+
+  claim is_of(self, groupings) and is_withheld.size == size_of(self, groupings)
+  claim result.group_of == placement(self, groupings) and result.is_withheld == is_withheld
+
+  Division { group_of: @group_of(groupings), is_withheld }
 }
 
 // Returns a label for each group that gets a line in the report.

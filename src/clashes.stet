@@ -108,15 +108,19 @@ pub spec fn are_compared_as(
 
 // Returns what a later breakdown is compared with, which has each variable's pieces just once.
 pub fn divisions_of(earlier: [Printed], groupings: [Grouping]) -> List<Division> {
-  require every other in earlier {
-    other.is_withheld.size == other.breakdown.group_count(groupings)
-  }
-
   claim are_compared_as(result, earlier, groupings)
 
   subtotals = pieces.subtotals_in(earlier)
   var divisions = List<Division>(), divided = List<Size>()
-  for other in earlier {
+  for done, other in earlier {
+    invariant every printed in earlier[..done] {
+      any division in divisions { as_compared(printed, subtotals, groupings) == division }
+    }
+
+    invariant every division in divisions {
+      any printed in earlier { as_compared(printed, subtotals, groupings) == division }
+    }
+
     invariant every variable in divided {
       variable < groupings.size
         and divisions.has(pieces.pieces_of(subtotals, variable, groupings[variable]))
@@ -127,8 +131,7 @@ pub fn divisions_of(earlier: [Printed], groupings: [Grouping]) -> List<Division>
       divided.push(subtotal.variable)
       divisions.push(pieces.divide(subtotals, subtotal.variable, groupings[subtotal.variable]))
     } else {
-      group_of = other.breakdown.group_of(groupings)
-      divisions.push(Division { group_of, is_withheld: other.is_withheld })
+      divisions.push(other.breakdown.to_division(other.is_withheld, groupings))
     }
   }
 

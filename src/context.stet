@@ -12,9 +12,21 @@ pub data Context {
   minimum: Int,
 }
 
+// Makes a context in a claim. It's none if a list is longer than the program could hold, since a
+// proof's lists have no limit.
+pub spec fn Context.from_lists(
+  answers: [Size?],
+  groupings: [Grouping],
+  earlier: [Printed],
+  minimum: Int,
+) -> Context? {
+  if max(answers.size, max(groupings.size, earlier.size)) > Size.max_items() { return none }
+  Context { answers, groupings, earlier, minimum }
+}
+
 // The context once these breakdowns have been printed too.
-pub spec fn Context.after(self, printed: [Printed]) -> Context {
-  Context { ..self, earlier: @earlier + printed }
+pub spec fn Context.after(self, printed: [Printed]) -> Context? {
+  Context.from_lists(@answers, @groupings, @earlier + printed, @minimum)
 }
 
 // Whether `counts` has how many answered in each of a breakdown's groups.

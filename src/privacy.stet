@@ -202,6 +202,7 @@ pub proof fn no_piece_singles_anyone_out(
     )
     not 0 < answered < plan.min_respondents
   } by {
+    place_follows_rules(enrollment, plan, respondents, survey, place)
     if breakdown is :subtotal(subtotal) {
       printed = subtotals_above(place, plan, survey) + [subtotal]
       variable = subtotal.variable
@@ -256,6 +257,7 @@ pub proof fn no_two_breakdowns_clash(
         plan.min_respondents,
       )
   } by {
+    place_follows_rules(enrollment, plan, respondents, survey, second)
     earlier_place_is_above(plan, survey, first, second)
   }
 }
@@ -294,11 +296,13 @@ pub proof fn no_crossed_breakdown_leaks(
     )
   } by {
     asked = plan.questions[question]
-    context = context_of(question, plan, respondents, survey.groupings, survey.results)
+    others = breakdowns_of(asked.column, plan.questions, survey.results, question)
     own = results.first_breakdowns(asked, lines, crossed)
-    marks = lines[crossed].map(shown => shown is none)
-    prove not leaks.would_leak(listed[crossed], marks, context.after(own))
-    last_is_own(context.earlier, own, listed[first], first)
-    last_is_own(context.earlier, own, listed[second], second)
+    place = Place { question, breakdown: crossed }
+    place_follows_rules(enrollment, plan, respondents, survey, place)
+    prove context_at(place, plan, respondents, survey) is some(context)
+      and not leaks.would_leak(listed[crossed], lines[crossed].map(shown => shown is none), context)
+    last_is_own(others, own, listed[first], first)
+    last_is_own(others, own, listed[second], second)
   }
 }

@@ -80,7 +80,7 @@ spec fn overall_meets_minimum(
 }
 
 // Whether each group has a result from enough of its own replies, or is withheld by the rules.
-spec fn breakdown_meets_minimum(
+pub spec fn breakdown_meets_minimum(
   results: [Figures?],
   weights: [Weight],
   breakdown: Breakdown,
@@ -110,12 +110,8 @@ pub spec fn meets_minimum(
   overall_meets_minimum(results.overall, context.answers, weights, context.minimum)
     and results.breakdowns.size == question.breakdowns.size
     and every at, breakdown in question.breakdowns {
-      breakdown_meets_minimum(
-        results.breakdowns[at],
-        weights,
-        breakdown,
-        context.after(first_breakdowns(question, results.breakdowns, at)),
-      )
+      context.after(first_breakdowns(question, results.breakdowns, at)) is some(own)
+        and breakdown_meets_minimum(results.breakdowns[at], weights, breakdown, own)
     }
 }
 
@@ -166,8 +162,8 @@ pub fn publish(question: Question, weights: [Weight], context: Context) -> Resul
   var settled = List<List<Figures?>>()
   for done, breakdown in question.breakdowns {
     invariant settled.size == done and every at, results in settled {
-      before = context.after(first_breakdowns(question, settled, at))
-      breakdown_meets_minimum(results, weights, question.breakdowns[at], before)
+      context.after(first_breakdowns(question, settled, at)) is some(own)
+        and breakdown_meets_minimum(results, weights, question.breakdowns[at], own)
     }
 
     earlier = context.earlier + as_printed(question, settled)

@@ -105,8 +105,8 @@ fn answer_questions(
     }
 
     invariant every done, shown in published {
-      own = context_of(done, plan, respondents, groupings, published)
-      results.meets_minimum(shown, plan.questions[done], weights, own)
+      context_of(done, plan, respondents, groupings, published) is some(own)
+        and results.meets_minimum(shown, plan.questions[done], weights, own)
     }
 
     answers = respondents.map(respondent => respondent.answers[at])
@@ -170,8 +170,8 @@ spec fn answers_every_question(
   weights: [Weight],
 ) -> Bool {
   published.size == plan.questions.size and every at, shown in published {
-    context = context_of(at, plan, respondents, groupings, published)
-    results.meets_minimum(shown, plan.questions[at], weights, context)
+    context_of(at, plan, respondents, groupings, published) is some(context)
+      and results.meets_minimum(shown, plan.questions[at], weights, context)
   }
 }
 
@@ -182,15 +182,10 @@ spec fn context_of(
   respondents: [Respondent],
   groupings: [Grouping],
   published: [Results],
-) -> Context {
-  require 0 <= question < plan.questions.size
-
-  Context {
-    answers: answers_to(respondents, question),
-    groupings,
-    earlier: breakdowns_of(plan.questions[question].column, plan.questions, published, question),
-    minimum: plan.min_respondents,
-  }
+) -> Context? {
+  column = (try plan.questions.get(question)).column
+  earlier = breakdowns_of(column, plan.questions, published, question)
+  Context.from_lists(answers_to(respondents, question), groupings, earlier, plan.min_respondents)
 }
 
 // The breakdowns that the first `count` questions make of one column, in the plan's order.

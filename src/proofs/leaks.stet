@@ -37,8 +37,9 @@ proof fn split_are_on_one_side(
   second: Grouping,
   answers: [Size?],
 ) {
-  require breakdowns.pairs_up(cell_of, first, second),
-    groups.counts_answers(counts, cell_of, answers)
+  require breakdowns.pairs_up(cell_of, first, second)
+  require counts.size == first.groups.size * second.groups.size
+  require groups.counts_answers(counts, cell_of, answers)
   claim split_total(cut, is_withheld, counts, first.groups.size, second.groups.size) == on_one_side(
     choice_of(cut, first.groups.size, second.groups.size),
     first.group_of,
@@ -68,8 +69,9 @@ pub proof fn cut_is_leak(
   answers: [Size?],
   minimum: Int,
 ) {
-  require breakdowns.pairs_up(cell_of, first, second),
-    groups.counts_answers(counts, cell_of, answers)
+  require breakdowns.pairs_up(cell_of, first, second)
+  require counts.size == first.groups.size * second.groups.size
+  require groups.counts_answers(counts, cell_of, answers)
   require parts.first.size == first.groups.size, parts.second.size == second.groups.size
   claim cuts_cells(is_withheld, parts, counts, minimum) == clash(
     first.group_of,

@@ -139,3 +139,32 @@ proof fn earlier_place_is_above(plan: Plan, survey: Survey, first: Place, second
     prove (others + own)[others.size + first.breakdown] == own[first.breakdown]
   }
 }
+
+spec fn context_at(
+  place: Place,
+  plan: Plan,
+  respondents: [Respondent],
+  survey: Survey,
+) -> Context? {
+  answers = answers_to(respondents, place.question)
+  earlier = printed_above(place, plan, survey)
+  Context.from_lists(answers, survey.groupings, earlier, plan.min_respondents)
+}
+
+// What `weigh` claims of the breakdown at one place.
+proof fn place_follows_rules(
+  enrollment: Enrollment,
+  plan: Plan,
+  respondents: [Respondent],
+  survey: Survey,
+  place: Place,
+) {
+  require weigh(enrollment, plan, respondents) returns weighed and identical(weighed, survey)
+  require place.question < plan.questions.size
+  require place.breakdown < plan.questions[place.question].breakdowns.size
+
+  spec breakdown = plan.questions[place.question].breakdowns[place.breakdown]
+  spec lines = survey.results[place.question].breakdowns[place.breakdown]
+  claim context_at(place, plan, respondents, survey) is some(context)
+    and results.breakdown_meets_minimum(lines, survey.weights, breakdown, context)
+}
