@@ -81,32 +81,30 @@ fn graph_of(first: Division, second: Division, answers: [Size?], minimum: Int) -
 
   claim stands_for(result, first, second, answers, minimum)
 
-  var shared = Map<(Size, Size), Int>()
+  // A link's two ends are packed into one key, which is quicker to look up than a pair.
+  nodes = first.is_withheld.size + second.is_withheld.size
+  base = nodes + 1  // This is above every node, and is never 0.
+  var shared = Map<Size, Int>()
   for respondent, answer in answers {
     invariant every cut: Cut {
-      shared.entry_list()
-          .sum(entry => if cut.has(entry.key.0) != cut.has(entry.key.1) { entry.value } else { 0 })
-        == on_one_side(
-          choice_of(cut, first.is_withheld.size, second.is_withheld.size),
-          first.group_of,
-          second.group_of,
-          answers,
-          respondent,
-        )
+      choice = choice_of(cut, first.is_withheld.size, second.is_withheld.size)
+      crossing = shared.entry_list().sum(entry => {
+        if cut.has(entry.key / base) != cut.has(entry.key % base) { entry.value } else { 0 }
+      })
+
+      crossing == on_one_side(choice, first.group_of, second.group_of, answers, respondent)
     }
 
     if answer is none { continue }
-    shared.increment(
-      (first.group_of[respondent], first.is_withheld.size + second.group_of[respondent])
-    )
+    from = first.group_of[respondent]
+    to = first.is_withheld.size + second.group_of[respondent]
+    key = from * base + to
+    prove key / base == from and key % base == to
+    shared.increment(key)
   }
 
-  graph = Graph {
-    nodes: first.is_withheld.size + second.is_withheld.size,
-    links: shared.map((ends, size) => Link { from: ends.0, to: ends.1, size }),
-  }
-
-  graph.simplified(minimum)
+  links = shared.map((key, size) => Link { from: key / base, to: key % base, size })
+  Graph { nodes, links }.simplified(minimum)
 }
 
 pub fn has_clash(is_withheld: [Bool], overlaps: [Overlap], minimum: Int) -> Bool {

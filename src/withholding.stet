@@ -1,7 +1,7 @@
 // Decides which of a breakdown's groups are withheld. It counts people, and never sees a weight.
 part proofs/withholding
 
-import ./breakdowns { Breakdown, Division, Subtotal }
+import ./breakdowns { Breakdown, Subtotal }
 import ./clashes
 import ./context { Context }
 import ./leaks { PrintedParts }
@@ -150,7 +150,7 @@ fn settle(breakdown: Breakdown, alone: [Bool], counts: [Int], context: Context) 
   claim clashes.can_compare_all(context)
 
   parts = leaks.printed_parts(breakdown, context.earlier)
-  own = Division { group_of: breakdown.group_of(context.groupings), is_withheld: alone }
+  own = breakdown.to_division(alone, context.groupings)
   others = overlaps.with_earlier(own, context)
   prove every marks: List<Bool> {
     leaks.cuts_cells(marks, parts, counts, context.minimum)
