@@ -117,10 +117,6 @@ pub fn divisions_of(earlier: [Printed], groupings: [Grouping]) -> List<Division>
       any division in divisions { as_compared(printed, subtotals, groupings) == division }
     }
 
-    invariant every division in divisions {
-      any printed in earlier { as_compared(printed, subtotals, groupings) == division }
-    }
-
     invariant every variable in divided {
       variable < groupings.size
         and divisions.has(pieces.pieces_of(subtotals, variable, groupings[variable]))

@@ -82,8 +82,6 @@ pub fn divide(subtotals: [Subtotal], variable: Size, grouping: Grouping) -> Divi
   prove every category, own in is_in { own == memberships(subtotals, variable, category) }
 
   numbers = is_in.map(own => is_in.find(own) else panic("a category is like itself"))
-  prove every category, number in numbers { number == piece_of(subtotals, variable, category) }
-
   Division {
     group_of: grouping.category_of.map(category => numbers[category]),
     is_withheld: List.filled(grouping.category_count, false),

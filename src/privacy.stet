@@ -1,8 +1,8 @@
-// What a weighed survey never gives away. A result from too few people could be read in five
-// ways, and each is ruled out in turn: from a group's own line, from a subtotal, from the pieces of
-// several subtotals, from a clash and from a leak.
+// Claims that a weighed survey reveals no result from too few people in these ways, in turn: a
+// group's own line, a subtotal, the pieces of several subtotals, a clash and a leak. README.md's
+// "Limits" has the ways that aren't ruled out.
 //
-// These claims speak of the respondents and what's printed, and not of how it was decided.
+// They speak of the respondents and what's printed, and not of how it was decided.
 part of survey
 
 // A breakdown's place in the plan: its question's position, and its own within that question.

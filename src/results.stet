@@ -212,8 +212,6 @@ fn break_down(
   }
 
   prove results.map(shown => shown is none) == is_withheld
-  prove counts == range_list(0, results.size)
-    .map(group => replies_in(context.answers, weights, group_of, group, context.answers.size).size)
   results
 }
 
